@@ -1,0 +1,88 @@
+// Decides which files are logs, and gives temporary files names that stay the same from one trip
+// round a loop to the next.
+import glob
+
+// Shell patterns that the user gave. One that doesn't begin with a slash matches in any folder.
+pub type Patterns { patterns: List<(Text, glob.Pattern)> = [] }
+
+pub data BadPattern { pattern: Text, reason: glob.Error }
+
+pub fn Patterns.new(texts: [Text]) -> Patterns {
+  var patterns = List<(Text, glob.Pattern)>()
+  for text in texts {
+    anywhere = if text.starts_with("/") { text } else { "**/" + text.trim_prefix("./") }
+    pattern = glob.Pattern.read(anywhere, glob.Options {}) catch reason {
+      fail BadPattern { pattern: text, reason }
+    }
+
+    patterns.push((text, pattern))
+  }
+
+  Patterns { patterns }
+}
+
+// Returns the first pattern that matches, as the user wrote it.
+fn Patterns.find(self, path: Str) -> Text? {
+  for (text, pattern) in @patterns {
+    if pattern.matches(path) { return text }
+  }
+
+  none
+}
+
+pub data Naming {
+  logs: Patterns = Patterns.new([]),
+  temporary: Patterns = Patterns.new([]),
+  kept: Patterns = Patterns.new([]),  // These are never temporary, whatever they look like.
+}
+
+pub fn Naming.is_log(self, path: Str) -> Bool { @logs.find(path) is not none }
+
+// Returns the path, with a star in place of each part that seems to be made up afresh each time.
+pub fn Naming.steady_name(self, path: Str) -> Text {
+  if @kept.find(path) is not none { return path }
+  if @temporary.find(path) is some(pattern) { return pattern }
+
+  var parts = List<Text>(), parent = ""
+  for part in path.split('/') {
+    is_temporary = scratch_folders.has(parent) or says_temporary(part)
+    parts.push(if is_temporary { masked(part) } else { part })
+    parent = part
+  }
+
+  parts.join("/")
+}
+
+// Helpers are often handed temporary files, so each word of a command is treated as a path.
+pub fn Naming.steady_command(self, command: Str) -> Text {
+  command.words().map(word => @steady_name(word)).join(" ")
+}
+
+// /proc is here because the names in it are process ids, which change with each helper.
+const scratch_folders: List<Text> = ["tmp", ".tmp", "temp", "shm", "proc"]
+const separators = ascii_set("._-=")
+
+fn says_temporary(name: Str) -> Bool {
+  name.ends_with(".part")
+    or name.split_in(separators).any(word => word.starts_with("tmp") or word == "temp")
+}
+
+// Keeps the plain words at the start of a name, and its extension.
+fn masked(name: Str) -> Text {
+  (stem, extension) = split_extension(name)
+
+  // What follows this prefix may be all small letters, and so look like a word.
+  if stem.starts_with("tmp") and stem != "tmp" { return "tmp*{extension}" }
+
+  generated = stem.bytes.find_where(byte => byte is '0'..='9' | 'A'..='Z') else return name
+  separator = stem.bytes[..generated].find_last_where(byte => separators.has(byte))
+  prefix = if separator is some(at) { stem[..=at] } else { "" }
+  "{prefix}*{extension}"
+}
+
+// The random ending of a name such as score.x7Kq2p isn't an extension.
+fn split_extension(name: Str) -> (Str, Str) {
+  (stem, some(ending)) = name.cut_last('.') else return (name, "")
+  is_extension = 1 <= ending.size <= 4 and ending.bytes.all(byte => byte is 'a'..='z')
+  if is_extension { (stem, name[stem.size..]) } else { (name, "") }
+}

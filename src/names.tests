@@ -1,0 +1,50 @@
+fn steady(path: Str) -> Text { Naming {}.steady_name(path) }
+
+test "the names that common tools make up are masked" {
+  expect steady("/tmp/tmp.aB3dE9xQ1z") == "/tmp/tmp*"
+  expect steady("/tmp/tmpab_cdefg.ps") == "/tmp/tmp*.ps"
+  expect steady("/tmp/gs_x7Kq2p") == "/tmp/gs_*"
+  expect steady("/tmp/ccAbCdEf.s") == "/tmp/*.s"
+  expect steady("/var/tmp/job-4711/page-3.ps") == "/var/tmp/job-*/page-3.ps"
+  expect steady("/dev/shm/3f2a-beef-77c1") == "/dev/shm/*"
+  expect steady("/music/lilypond-tmp-8812345") == "/music/lilypond-tmp-*"
+  expect steady("/music/score.pdf.4711.tmp") == "/music/score.pdf.*.tmp"
+  expect steady("/music/score.x7Kq2p.part") == "/music/score.*.part"
+  expect steady("/proc/4711/stat") == "/proc/*/stat"
+}
+
+test "ordinary names are left alone, so that page 2 isn't taken for page 1" {
+  path = each("/music/page-2.pdf", "/music/template2.ly", "/tmp/score.pdf", "/tmp", "/", "", "/é/1")
+  expect steady(path) == path
+}
+
+test "the user's patterns overrule the guess" {
+  naming = Naming {
+    temporary: Patterns.new(["draft-*"]),
+    kept: Patterns.new(["/tmp/page-*", "draft-final"]),
+  }
+
+  expect naming.steady_name("/music/draft-17") == "draft-*"
+  expect naming.steady_name("/music/draft-final") == "/music/draft-final"
+  expect naming.steady_name("/tmp/page-2.pdf") == "/tmp/page-2.pdf"
+}
+
+test "only a marked file is a log" {
+  expect not Naming {}.is_log("/music/run.log")
+
+  naming = Naming { logs: Patterns.new(["*.log", "./out/trace", "/var/log/**"]) }
+  expect naming.is_log(each("/music/run.log", "/music/out/trace", "/var/log/a/b", "/.a/.b.log"))
+  expect not naming.is_log(each("/music/score.pdf", "/music/trace", "/music/var/log/a"))
+}
+
+test "a helper's temporary arguments are masked" {
+  expect Naming {}.steady_command("gs -sOutputFile=/tmp/gs_x7Kq2p page-2.ps")
+    == "gs -sOutputFile=/tmp/gs_* page-2.ps"
+}
+
+expect Patterns.new(["logs/"]) fails BadPattern { pattern: "logs/", .. }
+
+test "any name can be masked, and keeps its depth" (name: Text) {
+  path = "/tmp/{name}"
+  expect steady(path).count("/") == path.count("/")
+}
