@@ -1,0 +1,5 @@
+// Short ways to write the files that tests need.
+import ./state { File }
+
+pub fn reads(name: Str, offset: Int) -> File { File { name, access: :reading, offset } }
+pub fn writes(name: Str, size: Int) -> File { File { name, access: :writing, offset: size, size } }

@@ -1,0 +1,55 @@
+// What one look at a process shows, and the state that it's reduced to.
+import ./names { Naming }
+
+pub type Access = reading | writing | listing
+
+// The size is 0 unless the file is an output, and a folder's offset is 0.
+pub data File { name: Text, access: Access, offset: Int = 0, size: Int = 0 }
+
+// The files are those of the process and of its helpers, under their real names.
+pub data Sample {
+  files: List<File> = [],
+  helpers: List<Text> = [],  // each one's command line
+  cpu_ticks: Int = 0,
+}
+
+// A sample without what may differ between two visits to the same point of a loop: temporary names,
+// logs, process ids and descriptor numbers.
+pub data State { files: List<File> = [], helpers: List<Text> = [] }
+
+pub fn File.is_output(self) -> Bool { @access is :writing }
+
+pub fn State.of(sample: Sample, naming: Naming) -> State {
+  var files = List<File>()
+  for file in sample.files {
+    if naming.is_log(file.name) { continue }
+    files.push(File { ..file, name: naming.steady_name(file.name) })
+  }
+
+  files.sort_by(file => (file.name[..], Int(file.access), file.offset, file.size))
+  State { files, helpers: sample.helpers.map(command => naming.steady_command(command)).sorted() }
+}
+
+// Returns the state with every offset and size set to 0.
+pub fn State.shape(self) -> State {
+  State { files: @files.map(file => File { ..file, offset: 0, size: 0 }), helpers: @helpers }
+}
+
+// Returns what `shape` leaves out: each file's offset and then its size.
+pub fn State.marks(self) -> List<Int> {
+  var marks = List<Int>()
+  for file in @files { marks.extend([file.offset, file.size]) }
+  marks
+}
+
+// Puts a shape and its marks back together.
+pub fn State.with_marks(self, marks: [Int]) -> State {
+  require marks.size == 2 * @files.size
+
+  var files = List<File>()
+  for at, file in @files {
+    files.push(File { ..file, offset: marks[2 * at], size: marks[2 * at + 1] })
+  }
+
+  State { files, helpers: @helpers }
+}

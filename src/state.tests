@@ -1,0 +1,26 @@
+import ./examples { reads, writes }
+import ./names { Patterns }
+
+test "order, temporary names and logs make no difference to a state" {
+  naming = Naming { logs: Patterns.new(["*.log"]) }
+  first = Sample {
+    files: [reads("/m/score.ly", 7), writes("/tmp/gs_a1B2c3", 90), writes("/m/run.log", 10)],
+    helpers: ["gs /tmp/gs_a1B2c3", "cat"],
+    cpu_ticks: 5,
+  }
+
+  second = Sample {
+    files: [writes("/m/run.log", 999), writes("/tmp/gs_Zz9Yy8", 90), reads("/m/score.ly", 7)],
+    helpers: ["cat", "gs /tmp/gs_Zz9Yy8"],
+    cpu_ticks: 80,
+  }
+
+  expect State.of(each(first, second), naming) == State {
+    files: [reads("/m/score.ly", 7), writes("/tmp/gs_*", 90)],
+    helpers: ["cat", "gs /tmp/gs_*"],
+  }
+}
+
+test "a shape and its marks hold the whole state" (state: State) {
+  expect state.shape().with_marks(state.marks()) == state
+}
