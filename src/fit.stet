@@ -1,0 +1,147 @@
+// Lines a guessed loop up with a trail, and scores how well it explains what was seen.
+//
+// It works back from the newest visit, since only a loop that's still going matters. So a ring
+// lists a loop's steps newest first. Unrolled for ever, it gives a row of slots: slot 0 is its
+// first step, and slot `size` is that step one lap earlier. Each visit fills a slot, or else is a
+// stray.
+import ./cycle { Cycle, Lap, Sighting }
+import ./trail { Trail }
+
+type Ring { steps: List<Size>, places: Map<Size, List<Size>> } where steps.size > 0
+
+fn Ring.new(take steps: List<Size>) -> Ring {
+  require steps.size > 0
+
+  var places = Map<Size, List<Size>>()
+  for place, step in steps { places.get_or_insert(step, []).push(place) }
+  Ring { steps, places }
+}
+
+// Returns how many slots would have been missed if `step` came next, or none if it isn't in the
+// ring.
+fn Ring.misses(self, slot: Size, step: Size) -> Size? {
+  places = try @places.get(step)
+  here = slot % @steps.size
+  (places.get(places.partition_point(place => place < here)) else places[0] + @steps.size) - here
+}
+
+// Like `misses` for the last of `visits`, but also none if the visit before it shows that it's out
+// of place. Otherwise one odd glimpse of a step would cost a whole lap.
+fn Ring.misses_for_last(self, slot: Size, visits: [Size]) -> Size? {
+  missed = try @misses(slot, visits[visits.size - 1])
+  if missed == 0 { return 0 }
+
+  for next in reverse visits[..visits.size - 1].last_items(3) {
+    if @misses(slot, next) is some(if_stray) and @misses(slot + missed + 1, next) is some(if_seen) {
+      return if missed + if_seen <= if_stray + 2 { missed } else { none }
+    }
+  }
+
+  if 2 * missed <= @steps.size { missed } else { none }
+}
+
+// Returns the ring turned to where the newest visits are, or none if it has none of them. A step
+// may be in a ring twice, and then the visits before it tell which was meant.
+fn Ring.turned_to(self, visits: [Size]) -> Ring? {
+  newest = try visits.find_last_where(step => @places.has(step))
+  recent = visits[..=newest].last_items(32)
+  start = try @places[visits[newest]].min_by(place => @slots_used(place, recent))
+  Ring.new(@steps[start..] + @steps[..start])
+}
+
+fn Ring.slots_used(self, start: Size, visits: [Size]) -> Int {
+  var slot = start
+  for step in reverse visits {
+    if @misses(slot, step) is some(missed) { slot += missed + 1 }
+  }
+
+  slot - start
+}
+
+data Filled { slot: Size, at: Size }
+
+// Tells the strays that are just brief parts of a loop from those that suggest real work.
+type Strays { trends: Map<Size, Trend> = Map() }
+
+// The last stray of one shape, and how many times in a row its offsets have gone up, or if
+// negative, down.
+data Trend { step: Size, run: Int = 0 }
+
+// Notes a stray, and returns true if it has a new set of files and helpers, or if its offsets keep
+// creeping the same way.
+fn Strays.is_surprise(edit self, number: Size, trail: Trail) -> Bool {
+  step = trail.step(number)
+  edit trend = @trends.get(step.shape) else {
+    @trends[step.shape] = Trend { step: number }
+    return true
+  }
+
+  if trend.step == number { return false }
+  has_risen = trail.step(trend.step).marks < step.marks
+  run = if has_risen { max(trend.run, 0) + 1 } else { min(trend.run, 0) - 1 }
+  trend = Trend { step: number, run }
+  run.abs() >= 3
+}
+
+pub type Fit {
+  steps: List<Size>,
+  filled: List<Filled> = [],
+  // A point for each visit that the loop explains, less one for each stray, for each missed step
+  // and for each step of the loop itself, which keeps two laps from being taken for one. A lap with
+  // a surprise in it costs two laps' points, so a job that starts on something new in most of its
+  // laps never gets ahead.
+  pub readonly score: Int,
+} where steps.size > 0
+
+// Fits the loop, whose steps are newest first, to as much of the trail's end as scores best.
+pub fn Fit.of(steps: [Size], trail: Trail) -> Fit? {
+  require steps.size > 0
+
+  ring = try Ring.new(steps).turned_to(trail.visits)
+  var fit = Fit { steps: ring.steps, score: -steps.size }
+  var strays = Strays {}, surprising_laps = Set<Int>()
+  var slot: Size = 0, points = 0, most_points = 0, best_count = 0
+  for at in reverse 0..trail.visits.size {
+    if ring.misses_for_last(slot, trail.visits[..=at]) is some(missed) {
+      fit.filled.push(Filled { slot: slot + missed, at })
+      slot += missed + 1
+      points += 1 - missed
+    } else {
+      step = trail.visits[at]
+      if not ring.places.has(step) and strays.is_surprise(step, trail) {
+        surprising_laps.add(slot / steps.size)
+      }
+
+      points -= 1
+    }
+
+    score = points - steps.size * (1 + 2 * surprising_laps.size)
+    if score > fit.score {
+      fit.score = score
+      best_count = fit.filled.size
+    }
+
+    // A few bad laps in a row mean that the process was doing something else back then.
+    most_points = max(most_points, points)
+    if points < most_points - 3 * steps.size - 8 { break }
+  }
+
+  fit.filled.truncate(best_count)
+  fit
+}
+
+// Returns the loop in the order of time, with the laps that count. Those were run to their end, and
+// had most of their steps seen.
+pub fn Fit.cycle(self) -> Cycle {
+  size = @steps.size
+  whole_laps = if @filled.last() is some(oldest) { (oldest.slot + 1) / size } else { 0 }
+  var laps = List.filled(whole_laps, Lap { sightings: [] })
+  for filled in reverse @filled {
+    if edit laps.get(filled.slot / size) is some(lap) {
+      lap.sightings.push(Sighting { at: filled.at, step: size - 1 - filled.slot % size })
+    }
+  }
+
+  laps.retain(lap => 2 * lap.sightings.size > size)
+  Cycle { steps: @steps.reversed(), laps: laps.reversed() }
+}

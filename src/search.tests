@@ -1,0 +1,107 @@
+import random
+import ./examples { reads }
+import ./state { State }
+
+// Each word is a state. Its letters name an open file, and any digits after a colon are the offset.
+fn trail_of(words: Str) -> Trail {
+  var trail = Trail.new(), previous = ""
+  for word in words.words() {
+    if word == previous { continue }
+    (name, offset) = word.cut(':')
+    trail.visit(
+      State { files: [reads(name, (offset else "0").to_int() else panic("an offset"))] },
+      0s,
+    )
+    previous = word
+  }
+
+  trail
+}
+
+// Returns the loop's files, from the one that was seen first, and its number of laps.
+fn found(words: Str, required: Repeats) -> (Text, Int)? {
+  trail = trail_of(words)
+  cycle = try find_cycle(trail, required)
+  (from_lowest(cycle.steps).map(step => trail.state(step).files[0].name).join(" "), cycle.laps.size)
+}
+
+test "a loop is found at its last required step, and not one step sooner" {
+  steps = each("a b", "a b c", "a b a c", "x a x b x c x d", "a b c d e f g h i j k l m n")
+  required = each(2, 3, 10)
+  history = each("", "p q r ") + "{steps} ".repeat(required)
+  expect found(history, required)?.1 == required
+  expect found(history, required)?.0.size == steps.size
+  expect found(history[..history.size - 2], required) is none
+}
+
+// Until its second lap ends, this one is also "a c b" with missed steps, so two laps can't tell.
+test "a loop in which every step comes twice is found on time" {
+  required = each(3, 10)
+  history = "a b a c b c ".repeat(required)
+  expect found(history, required) == ("a b a c b c", required)
+  expect found(history[..history.size - 2], required) is none
+}
+
+test "a history with no loop has none" {
+  expect found(each("", "a", "a b", "a b a", "a b c d e f g h"), 2) is none
+}
+
+test "a loop that the process has left isn't reported" {
+  left = List.filled_by(30, n => "other{n}").join(" ")
+  expect found("a b c ".repeat(50) + left, 10) is none
+}
+
+test "missed steps are tolerated" {
+  expect found("a b c d  a c d  a b d  b c d  a b c d  a b c  a b c d", 7) == ("a b c d", 7)
+}
+
+test "a lap that was mostly missed doesn't count" {
+  expect found("a b c d  a b c d  a b c d  a d  a b c d  a b c d", 2) == ("a b c d", 5)
+}
+
+test "a step that's glimpsed out of its place doesn't cost a lap" {
+  expect found("a b c d e  a b c d e  a b a c d e  a b c d e", 4) == ("a b c d e", 4)
+}
+
+test "an inner loop is shown as part of the outer one" {
+  expect found("a b a b a b c ".repeat(10), 10) == ("a b a b a b c", 10)
+  expect found("a b a b a b c ".repeat(4), 10) is none
+}
+
+test "a job that takes up a new file in each round isn't a loop, even on its second pass" {
+  var words = ""
+  for page in 0..120 {
+    words.add("a b c d e page{page % 60} ")
+    expect found(words, 10) is none
+  }
+}
+
+test "a job that gets further into a file in each round isn't a loop" {
+  direction = each(1, -1)
+  var words = ""
+  for round in 0..120 {
+    words.add("a b c d e score:{1000 + direction * (round % 60)} ")
+    expect found(words, 10) is none
+  }
+}
+
+test "a job that gets stuck on one of its files is caught there" {
+  healthy = List.filled_by(200, page => "a b c page{page} ").join("")
+  expect found(healthy + "a b c stuck ".repeat(10), 10) == ("a b c stuck", 10)
+}
+
+test "steps in no order aren't a loop" {
+  var rng = random.new(each(0..5)), words = ""
+  for _ in 0..300 {
+    words.add("s{rng.below(12)} ")
+    expect found(words, 10) is none
+  }
+}
+
+type Letter = Int where 0 <= it <= 5
+
+test "any history can be searched, and each lap takes two visits" (letters: List<Letter>) {
+  if found(letters.map(letter => "s{letter}").join(" "), 2) is some((_, laps)) {
+    expect 2 * laps <= letters.size
+  }
+}
