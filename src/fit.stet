@@ -83,8 +83,28 @@ fn Strays.is_surprise(edit self, number: Size, trail: Trail) -> Bool {
   run.abs() >= 3
 }
 
+// What was seen at one place of a ring, over all the laps that were looked at.
+data Place { times_filled: Int = 0, strays_before: Map<Size, Int> = Map() }
+
+// Returns a better guess: without the steps that were seldom seen, and with the strays that kept
+// turning up in one place.
+fn revise(steps: [Size], places: [Place], laps: Int) -> List<Size> {
+  var revised = List<Size>()
+  for at, place in places {
+    commonest = place.strays_before.entry_list().max_by(stray => stray.value)
+    if commonest is some(stray) and stray.value >= 2 and 3 * stray.value >= laps {
+      revised.push(stray.key)
+    }
+
+    if place.times_filled >= 2 and 4 * place.times_filled >= laps { revised.push(steps[at]) }
+  }
+
+  revised
+}
+
 pub type Fit {
   steps: List<Size>,
+  pub readonly revised: List<Size> = [],  // the guess to try next, which may be empty
   filled: List<Filled> = [],
   // A point for each visit that the loop explains, less one for each stray, for each missed step
   // and for each step of the loop itself, which keeps two laps from being taken for one. A lap with
@@ -100,14 +120,17 @@ pub fn Fit.of(steps: [Size], trail: Trail) -> Fit? {
   ring = try Ring.new(steps).turned_to(trail.visits)
   var fit = Fit { steps: ring.steps, score: -steps.size }
   var strays = Strays {}, surprising_laps = Set<Int>()
+  var places = List.filled(steps.size, Place {})
   var slot: Size = 0, points = 0, most_points = 0, best_count = 0
   for at in reverse 0..trail.visits.size {
     if ring.misses_for_last(slot, trail.visits[..=at]) is some(missed) {
       fit.filled.push(Filled { slot: slot + missed, at })
+      places[(slot + missed) % steps.size].times_filled += 1
       slot += missed + 1
       points += 1 - missed
     } else {
       step = trail.visits[at]
+      places[slot % steps.size].strays_before.increment(step)
       if not ring.places.has(step) and strays.is_surprise(step, trail) {
         surprising_laps.add(slot / steps.size)
       }
@@ -127,7 +150,15 @@ pub fn Fit.of(steps: [Size], trail: Trail) -> Fit? {
   }
 
   fit.filled.truncate(best_count)
+  fit.revised = revise(ring.steps, places, slot / steps.size)
   fit
+}
+
+// A step that was seen just once can't be called part of a loop.
+pub fn Fit.has_every_step_twice(self) -> Bool {
+  var counts = List.filled(@steps.size, 0)
+  for filled in @filled { counts[filled.slot % @steps.size] += 1 }
+  counts.all(count => count >= 2)
 }
 
 // Returns the loop in the order of time, with the laps that count. Those were run to their end, and

@@ -17,16 +17,26 @@ pub fn find_cycle(trail: Trail, required: Repeats) -> Cycle? {
   if best.laps.size >= required { best } else { none }
 }
 
+// Revisions usually settle in two or three rounds, but nothing says that they have to.
+const max_rounds = 8
+
 fn best_cycle(trail: Trail) -> Cycle? {
-  var fits = guesses(trail.visits).filter_map(guess => Fit.of(guess, trail))
-  fits.retain(fit => fit.score > 0)
-  fits.sort_by(fit => -fit.score)
-  for fit in fits {
-    cycle = fit.cycle()
-    if cycle.laps.size >= 2 { return cycle }
+  var best: Cycle? = none, best_score = 0, tried = Set<List<Size>>()
+  for first_guess in guesses(trail.visits) {
+    var guess = first_guess
+    for _ in 0..max_rounds {
+      if guess.is_empty() or not tried.add(from_lowest(guess)) { break }
+      fit = Fit.of(guess, trail) else break
+      if fit.score > best_score and fit.has_every_step_twice() {
+        best = fit.cycle()
+        best_score = fit.score
+      }
+
+      guess = fit.revised
+    }
   }
 
-  none
+  best
 }
 
 const anchor_count = 12
@@ -45,16 +55,16 @@ fn guesses(visits: [Size]) -> List<List<Size>> {
     }
   }
 
-  var found = Set<List<Size>>()
+  var found = List<List<Size>>()
   for _, seen_at in anchors {
     for (newer, older) in spans {
       if older < seen_at.size {
-        found.add(from_lowest(visits[seen_at[older]..seen_at[newer]].reversed()))
+        found.push(visits[seen_at[older]..seen_at[newer]].reversed())
       }
     }
   }
 
-  found.keys()
+  found
 }
 
 // Turns a ring to begin at its lowest step, so that it isn't tried once for each step in it.

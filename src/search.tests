@@ -55,6 +55,35 @@ test "missed steps are tolerated" {
   expect found("a b c d  a c d  a b d  b c d  a b c d  a b c  a b c d", 7) == ("a b c d", 7)
 }
 
+test "a loop is pieced together though no lap of it was seen whole" {
+  expect found("a b c d e f  " + "a c d e f  a b d e f  a b c e f  a b c d f  ".repeat(3), 12)
+    == ("a b c d e f", 13)
+}
+
+test "a step that happened once isn't shown as part of the loop" {
+  expect found("a b c d e ".repeat(8) + "a b once c d e  a b c d e", 10) == ("a b c d e", 10)
+}
+
+// Returns laps of the steps s0, s1 and so on. All but the first miss some steps, and have strays.
+fn noisy_laps(size: Int, laps: Int, missed_percent: Int, seed: Int) -> Text {
+  var rng = random.new(seed), words = ""
+  for lap in 0..laps {
+    for step in 0..size {
+      if lap == 0 or rng.below(100) >= missed_percent { words.add("s{step} ") }
+      if lap > 0 and rng.below(100) < 3 { words.add("glimpse{rng.below(3)} ") }
+    }
+  }
+
+  words
+}
+
+test "with a quarter of the steps missed, the loop is exact and its laps aren't overcounted" {
+  size = each(3, 5, 8, 20, 60)
+  (steps, laps) = found(noisy_laps(size, 40, 25, each(0..20)), 10) else panic("no loop was found")
+  expect steps == List.filled_by(size, step => "s{step}").join(" ")
+  expect laps <= 40
+}
+
 test "a lap that was mostly missed doesn't count" {
   expect found("a b c d  a b c d  a b c d  a d  a b c d  a b c d", 2) == ("a b c d", 5)
 }
