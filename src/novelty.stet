@@ -1,0 +1,34 @@
+// Notices when a process does something that it has never been seen to do.
+import ./state { Access, File, State }
+
+pub type News = grew(File) | opened(File) | reached(File) | started(command: Text)
+
+data Offsets { lowest: Int, highest: Int }
+
+pub type Familiar { files: Map<(Text, Access), Offsets> = Map(), helpers: Set<Text> = Set() }
+
+pub fn Familiar.new() -> Familiar { Familiar {} }
+
+// Notes all that's in the state, and returns one thing in it that's new. An offset between two that
+// were seen isn't new, since the process will have passed it between samples.
+pub fn Familiar.note(edit self, state: State) -> News? {
+  var news: News? = none
+  for file in state.files {
+    edit offsets = @files.get((file.name, file.access)) else {
+      @files[(file.name, file.access)] = Offsets { lowest: file.offset, highest: file.offset }
+      news = :opened(file)
+      continue
+    }
+
+    if offsets.lowest <= file.offset <= offsets.highest { continue }
+    offsets.lowest = min(offsets.lowest, file.offset)
+    offsets.highest = max(offsets.highest, file.offset)
+    news = :reached(file)
+  }
+
+  for command in state.helpers {
+    if @helpers.add(command) { news = :started(command) }
+  }
+
+  news
+}
