@@ -19,11 +19,24 @@ pub data State { files: List<File> = [], helpers: List<Text> = [] }
 
 pub fn File.is_output(self) -> Bool { @access is :writing }
 
+fn File.renamed(self, naming: Naming) -> File { File { ..self, name: naming.steady_name(@name) } }
+
 pub fn State.of(sample: Sample, naming: Naming) -> State {
+  // The state has every file that isn't a log, and no other.
+  claim every file in sample.files {
+    naming.is_log(file.name) or result.files.has(file.renamed(naming))
+  }
+
+  claim every kept in result.files {
+    any file in sample.files {
+      not naming.is_log(file.name) and kept == file.renamed(naming)
+    }
+  }
+
   var files = List<File>()
   for file in sample.files {
     if naming.is_log(file.name) { continue }
-    files.push(File { ..file, name: naming.steady_name(file.name) })
+    files.push(file.renamed(naming))
   }
 
   files.sort_by(file => (file.name[..], Int(file.access), file.offset, file.size))

@@ -1,0 +1,113 @@
+// Takes in the samples of one process, and says what they add up to. Times are counted from the
+// start of the watch.
+import ./cycle { Cycle }
+import ./growth { Greatest, has_grown }
+import ./names { Naming }
+import ./novelty { Familiar, News }
+import ./search { Repeats }
+import ./state { Sample, State }
+import ./trail { Trail }
+
+pub data Rules {
+  naming: Naming = Naming {},
+  repeats: Repeats,
+  patience: Duration,  // how long a process may show no change before it's called unreadable
+}
+
+pub data LoopStep { state: State, laps_seen: Size }
+pub data Loop { steps: List<LoopStep>, repeats: Size, began: Duration, lap_time: Duration }
+pub type Verdict = looping(Loop) | unreadable | changing
+
+pub type Watcher {
+  pub readonly rules: Rules,
+  greatest: Greatest = Greatest.new(),
+  familiar: Familiar = Familiar.new(),
+  trail: Trail = Trail.new(),  // what has happened since an output last grew
+  pub readonly state: State? = none,
+  pub readonly sampled_at: Duration = 0s,
+  pub readonly changed_at: Duration? = none,
+  pub readonly news: (News, Duration)? = none,
+}
+
+pub fn Watcher.new(rules: Rules) -> Watcher { Watcher { rules } }
+
+pub fn Watcher.observe(edit self, sample: Sample, now: Duration) {
+  spec seen = State.of(sample, (old @rules).naming)
+
+  // Growth leaves nothing but this sample to count against the process.
+  claim if has_grown(seen.files, old @greatest) { @trail.visits.size == 1 }
+
+  // Nothing else wipes the slate, and a sample that shows no change adds nothing to it.
+  claim if not has_grown(seen.files, old @greatest) {
+    @trail.visits.size == (old @trail.visits).size + (if old @state == seen { 0 } else { 1 })
+  }
+
+  claim @state == seen and not has_grown(seen.files, @greatest)
+  claim every name: Text { @greatest.size_of(name) >= (old @greatest).size_of(name) }
+
+  state = State.of(sample, @rules.naming)
+  grown = @greatest.note(state.files)
+  @sampled_at = now
+  if grown is none and @state == state { return }
+
+  novelty = @familiar.note(state)
+
+  // What the first sample shows may have been so for hours.
+  if @state is not none {
+    @changed_at = now
+    if (grown.map(file => News.grew(file)) else novelty) is some(news) { @news = (news, now) }
+  }
+
+  if grown is not none { @trail = Trail.new() }
+  @trail.visit(state, now)
+  @state = state
+}
+
+pub fn Watcher.still_for(self) -> Duration { @sampled_at - (@changed_at else 0s) }
+
+pub fn Watcher.verdict(self) -> Verdict {
+  claim if result is :looping(found) { @rules.repeats <= found.repeats <= @trail.visits.size }
+  claim if @changed_at is none { result is :unreadable }
+  claim if @still_for() >= @rules.patience { result is not :changing }
+
+  if @changed_at is none { return :unreadable }
+  if @loop_in(@trail) is some(found) { return :looping(found) }
+  if @still_for() >= @rules.patience { :unreadable } else { :changing }
+}
+
+fn Watcher.loop_in(self, trail: Trail) -> Loop? {
+  claim if result is some(found) { @rules.repeats <= found.repeats <= trail.visits.size }
+
+  cycle = try search.find_cycle(trail, @rules.repeats)
+  lap_time = median_lap_time(cycle, trail)
+
+  // A loop that has stopped turning is over. But a slow one may stand still for a long time.
+  overdue = @sampled_at - trail.times[cycle.laps[cycle.laps.size - 1].end()]
+  if overdue >= max(lap_time * 3, @rules.patience) { return none }
+
+  Loop {
+    steps: loop_steps(cycle, trail),
+    repeats: cycle.laps.size,
+    began: trail.times[cycle.laps[0].start()],
+    lap_time,
+  }
+}
+
+fn median_lap_time(cycle: Cycle, trail: Trail) -> Duration {
+  require cycle.laps.size >= 2
+
+  ends = cycle.laps.map(lap => trail.times[lap.end()])
+  gaps = List.filled_by(ends.size - 1, at => ends[at + 1] - ends[at]).sorted()
+  gaps[gaps.size / 2]
+}
+
+// Begins with the step that was seen first, so that a loop reads the same whenever it's reported.
+fn loop_steps(cycle: Cycle, trail: Trail) -> List<LoopStep> {
+  var steps = cycle.steps.map(step => LoopStep { state: trail.state(step), laps_seen: 0 })
+  for lap in cycle.laps {
+    for sighting in lap.sightings { steps[sighting.step].laps_seen += 1 }
+  }
+
+  first = cycle.steps.find_min_by(step => step) else panic("a loop has steps")
+  steps[first..] + steps[..first]
+}
