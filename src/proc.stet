@@ -1,0 +1,119 @@
+// Reads one process's entries in /proc. It may exit, or close a file, between any two reads.
+import file_details
+import io
+import system
+import ./state { Access, File }
+
+pub type Pid = Int where it > 0, "has to be a process id"
+
+pub data Status {
+  name: Text,
+  parent: Int,
+  start_time: Int,  // With the id, this tells a process from a later one that's given the same id.
+  cpu_ticks: Int,   // This includes the children that it has waited for.
+  is_running: Bool,
+}
+
+pub data Malformed { path: Text }
+
+Malformed is Shown {
+  fn text(self) -> Text { "{@path} isn't laid out as Linux lays it out" }
+}
+
+const exiting_flag = 0x4
+
+// The fields are numbered as in proc(5). The name may have spaces and parentheses in it.
+fn parse_status(line: [u8]) -> Status? {
+  (head, tail) = line.cut_last(')')
+  name = try head.cut('(').1
+  fields = (try tail).words().list()
+
+  // When the main thread exits, the process looks dead though its other threads run on.
+  is_exiting = (try number(fields, 9) & exiting_flag) != 0
+  Status {
+    name: system.decode_file_name(name),
+    parent: try number(fields, 4),
+    start_time: try number(fields, 22),
+    cpu_ticks: try number(fields, 14)
+      + try number(fields, 15)
+      + try number(fields, 16)
+      + try number(fields, 17),
+    is_running: not is_exiting or try number(fields, 20) > 1,
+  }
+}
+
+fn number(fields: [[u8]], field: Int) -> Int? { (try fields.get(field - 3)).to_int() }
+
+pub fn all_ids() -> List<Pid> {
+  io.list_names("/proc").filter_map(name => Pid.of(try name.parse_digits(10)))
+}
+
+// Returns none if there's no such process, or it has exited.
+pub fn status(pid: Pid) -> Status? {
+  line = io.read("/proc/{pid}/stat") catch e {
+    // If it goes after the file is opened, the read fails with ESRCH, which has no case of its own.
+    if e.reason is :missing or not io.exists("/proc/{pid}") { return none }
+    fail e
+  }
+
+  found = parse_status(line) else fail Malformed { path: "/proc/{pid}/stat" }
+  if found.is_running { found } else { none }
+}
+
+// A process has no command line for a moment while it starts a program, and then its name is used.
+pub fn command(pid: Pid, status: Status) -> Text {
+  line = system.decode_file_name(io.read("/proc/{pid}/cmdline")).replace("\0", " ")
+  if line.is_blank() { status.name } else { line.trim() }
+}
+
+// Returns the regular files and folders that are open. Pipes, sockets and devices have no offset
+// or size to go by.
+pub fn open_files(pid: Pid) -> List<File> {
+  var files = List<File>()
+  for descriptor in io.list_names("/proc/{pid}/fd") {
+    file = open_file(pid, descriptor) catch io.Error { reason: :missing, .. } { continue }
+    if file is some(found) { files.push(found) }
+  }
+
+  files
+}
+
+fn open_file(pid: Pid, descriptor: Str) -> File? {
+  entry: Path = "/proc/{pid}/fd/{descriptor}"
+  link = entry.any_links()
+  metadata = try file_details.metadata(link, follow: true)
+  if metadata.kind is not :file | :folder { return none }
+
+  (offset, is_writable) = parse_descriptor(io.read("/proc/{pid}/fdinfo/{descriptor}"))
+    else fail Malformed { path: "/proc/{pid}/fdinfo/{descriptor}" }
+  name = if metadata.links == 0 {
+    "(deleted)"
+  } else {
+    path_of(link) else "(inode {metadata.inode})"
+  }
+
+  // If the descriptor was closed or reused meanwhile, those facts may be about different files.
+  if not (try file_details.metadata(link, follow: true)).is_same_file(metadata) { return none }
+
+  if metadata.kind is :folder { return File { name, access: :listing } }
+  if is_writable {
+    File { name, access: :writing, offset, size: metadata.size }
+  } else {
+    File { name, access: :reading, offset }
+  }
+}
+
+// Returns none for a file that has no path from here, as in a container or a private folder.
+fn path_of(link: Path) -> Text? {
+  io.real_path(link) catch io.Error { reason: :missing | :denied | :not_folder | :invalid, .. } {
+    none
+  }
+}
+
+const access_mode_bits = 0o3
+
+// Returns the offset, and whether the file is open for writing.
+fn parse_descriptor(info: [u8]) -> (Int, Bool)? {
+  ["pos:", offset, "flags:", flags, ..] = info.utf8_lossy().words().list() else return none
+  (try offset.to_int(), (try flags.parse_digits(8) & access_mode_bits) != 0)
+}

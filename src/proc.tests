@@ -1,0 +1,45 @@
+import system { FakeDisk }
+import ./examples { reads, writes }
+import ./fake_proc
+
+with Fs, Disk, FileInfo, FileControl = FakeDisk.new()
+
+test "a name can't pose as the fields after it" {
+  expect parse_status(fake_proc.stat_line(7, "a) Z 9 (b", parent: 3, ticks: 12))
+    == Status { name: "a) Z 9 (b", parent: 3, start_time: 500, cpu_ticks: 12, is_running: true }
+}
+
+test "a zombie has ended, unless it has other threads" {
+  threads = each(1, 2)
+  line = "7 (gs) Z 3 1 1 0 -1 4227084 0 0 0 0 0 0 0 0 20 0 {threads} 0 500 0"
+  expect parse_status(line)?.is_running == (threads == 2)
+}
+
+test "a process that isn't there has no status, and a garbled one is an error" {
+  fake_proc.start(7, "engrave score.ly")
+  expect all_ids() == [7] and status(8) is none
+  expect command(7, status(7) else panic("it's running")) == "engrave score.ly"
+
+  io.save("/proc/7/stat", "7 (engrave) R 1")
+  expect status(7) fails Malformed { .. }
+}
+
+test "open files come with their offsets, and outputs with their sizes" {
+  Fs.files["/m/score.ly"] = "notes".bytes
+  Fs.files["/m/score.pdf"] = "pages".bytes
+  fake_proc.start(7, "engrave")
+  fake_proc.open(7, 0, "/dev/null", 0)
+  fake_proc.open(7, 3, "/m/score.ly", 2)
+  fake_proc.open(7, 4, "/m/score.pdf", 5, is_output: true)
+  fake_proc.open(7, 5, "/m", 9999)
+  expect open_files(7)
+    == [reads("/m/score.ly", 2), writes("/m/score.pdf", 5), File { name: "/m", access: :listing }]
+}
+
+test "a file that's closed during the sample is left out" {
+  Fs.files["/m/score.ly"] = "notes".bytes
+  fake_proc.start(7, "engrave")
+  fake_proc.open(7, 3, "/m/score.ly", 2)
+  io.remove("/proc/7/fdinfo/3")
+  expect open_files(7) == []
+}
