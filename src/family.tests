@@ -1,0 +1,65 @@
+import system { FakeDisk }
+import ./examples { writes }
+import ./fake_proc
+
+with Fs, Disk, FileInfo, FileControl = FakeDisk.new()
+
+fn engraver() -> Family {
+  fake_proc.start(1, "init", parent: 0)
+  fake_proc.start(70, "engrave score.ly")
+  fake_proc.start(99, "nowhere 70", parent: 70)
+  Family.new(70, watcher: 99)
+}
+
+fn Family.commands(edit self) -> List<Text> {
+  (@sample() else panic("it's running")).helpers.sorted()
+}
+
+test "helpers are the descendants, apart from the watcher, and their files count too" {
+  var family = engraver()
+  fake_proc.start(80, "sh convert", parent: 70)
+  fake_proc.start(12, "gs page.ps", parent: 80)
+  fake_proc.start(81, "unrelated")
+  Fs.files["/m/score.pdf"] = "pages".bytes
+  fake_proc.open(12, 3, "/m/score.pdf", 5, is_output: true)
+
+  expect family.command == "engrave score.ly"
+  expect family.commands() == ["gs page.ps", "sh convert"]
+  expect family.sample()?.files == [writes("/m/score.pdf", 5)]
+}
+
+test "an orphan stays a helper, but a process that gets its id doesn't become one" {
+  var family = engraver()
+  fake_proc.start(80, "gs", parent: 70)
+  expect family.commands() == ["gs"]
+  fake_proc.start(80, "gs", parent: 1)
+  expect family.commands() == ["gs"]
+  fake_proc.start(80, "unrelated", parent: 1, start_time: 900)
+  expect family.commands() == []
+}
+
+test "a helper may get the id of a stranger that has gone" {
+  var family = engraver()
+  fake_proc.start(80, "unrelated")
+  expect family.commands() == []
+  fake_proc.end(80)
+  expect family.commands() == []
+  fake_proc.start(80, "gs", parent: 70, start_time: 900)
+  expect family.commands() == ["gs"]
+}
+
+test "the watch ends with the process, even if its id is used again" {
+  var family = engraver()
+  fake_proc.end(70)
+  if each(false, true) { fake_proc.start(70, "unrelated", start_time: 900) }
+  expect family.sample() is none
+}
+
+test "hidden files are an error for the process, but not for a helper" {
+  var family = engraver()
+  fake_proc.start(80, "sudo gs", parent: 70)
+  Fs.denied = ["/proc/80/fd"]
+  expect family.commands() == ["sudo gs"]
+  Fs.denied = ["/proc/70/fd"]
+  expect family.sample() fails io.Error { reason: :denied, .. }
+}
