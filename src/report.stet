@@ -1,0 +1,119 @@
+// Puts a verdict into words.
+import printf
+import zone { Zone }
+import ./novelty { News }
+import ./state { File, State }
+import ./watcher { Loop, Verdict, Watcher }
+
+// `now` is the time of the watcher's last sample.
+pub data Context { pid: Int, command: Text, now: Moment, zone: Zone }
+
+pub fn describe(verdict: Verdict, watcher: Watcher, context: Context) -> Text {
+  subject = "Process {context.pid} ({context.command})"
+  lines = match verdict {
+    :looping(found) => looping_lines(subject, found, watcher, context)
+    :unreadable => unreadable_lines(subject, watcher)
+    :changing => ["{subject} is changing, and no loop has repeated {watcher.rules.repeats} times."]
+  }
+
+  printable(lines + [news_line(watcher, context)])
+}
+
+pub fn describe_end(watcher: Watcher, context: Context) -> Text {
+  printable(["Process {context.pid} ({context.command}) has ended.", news_line(watcher, context)])
+}
+
+// The watched process chooses its names, and mustn't be able to send escapes to the terminal.
+fn printable(lines: [Text]) -> Text {
+  lines.map(line => printf.replace_control_chars(line) + "\n").join("")
+}
+
+fn looping_lines(subject: Str, found: Loop, watcher: Watcher, context: Context) -> List<Text> {
+  var lines: List<Text> = ["{subject} appears to be trapped in this loop:", ""]
+  steps = found.steps.map(step => facts(step.state))
+  constant = Set.of(steps[0].filter(fact => steps.all(step => step.has(fact))))
+  for at, step in found.steps {
+    var own = steps[at].filter(fact => not constant.has(fact))
+    if own.is_empty() { own.push("nothing else open or running") }
+    if step.laps_seen < found.repeats {
+      own.push("(seen in {step.laps_seen} of {found.repeats} repeats)")
+    }
+
+    number = "{at + 1}.".pad_start(4)
+    for line, fact in own {
+      lines.push("{if line == 0 { number } else { "    " }} {fact}")
+    }
+  }
+
+  if not constant.is_empty() {
+    lines.extend(["", "  All the while:"])
+    for fact in constant { lines.push("     {fact}") }
+  }
+
+  began = clock_time(found.began, watcher, context)
+  lap_time = rough(found.lap_time)
+  lines + ["", "It has repeated {found.repeats} times since {began}, about once every {lap_time}."]
+}
+
+fn unreadable_lines(subject: Str, watcher: Watcher) -> List<Text> {
+  [
+    "{subject} is unreadable from outside.",
+    "Its files, offsets, output sizes and helpers have shown no change for {rough(watcher.still_for())}.",
+  ]
+}
+
+// A file that a helper inherited is listed only once, but each copy of a helper is counted.
+fn facts(state: State) -> List<Text> {
+  var lines = state.files.map(file => file_fact(file))
+  lines.dedup()
+  for copies in state.helpers.chunks_by(command => command) {
+    lines.push(
+      if copies.size == 1 { "running {copies[0]}" } else { "running {copies.size} of {copies[0]}" }
+    )
+  }
+
+  lines
+}
+
+fn file_fact(file: File) -> Text {
+  offset = file.offset.with_commas()
+  match file.access {
+    :reading => "reading {file.name}, offset {offset}"
+    :writing => "writing {file.name}, offset {offset}, size {file.size.with_commas()}"
+    :listing => "listing {file.name}"
+  }
+}
+
+fn news_line(watcher: Watcher, context: Context) -> Text {
+  (news, time) = watcher.news
+    else return "Nothing new has happened since the watch began, {when(0s, watcher, context)}."
+  "Something new last happened {when(time, watcher, context)}: {news_fact(news)}."
+}
+
+fn news_fact(news: News) -> Text {
+  match news {
+    :grew(file) => "{file.name} reached a new greatest size, {file.size.with_commas()}"
+    :opened(file) => "it began {file.access.name} {file.name}"
+    :reached(file) => "it reached offset {file.offset.with_commas()} of {file.name}"
+    :started(command) => "it started {command}"
+  }
+}
+
+fn when(time: Duration, watcher: Watcher, context: Context) -> Text {
+  "{rough(watcher.sampled_at - time)} ago, at {clock_time(time, watcher, context)}"
+}
+
+fn clock_time(time: Duration, watcher: Watcher, context: Context) -> Text {
+  context.zone.format("%Y-%m-%d %H:%M:%S", context.now - (watcher.sampled_at - time))
+}
+
+fn rough(time: Duration) -> Text {
+  seconds = time.seconds()
+  if time < 1s { return "{time.ms()}ms" }
+  if time < 1m { return "{time.round_down(100ms)}" }
+  if time < 1h {
+    "{seconds / 60}m {seconds % 60}s"
+  } else {
+    "{seconds / 3600}h {seconds / 60 % 60}m"
+  }
+}

@@ -1,0 +1,59 @@
+import ./examples { reads, writes }
+import ./state { Sample }
+import ./watcher { Rules }
+
+// Reports on samples that were taken a second apart, the last at 01:00.
+fn report_on(samples: [Sample]) -> Text {
+  var watching = Watcher.new(Rules { repeats: 3, patience: 30s })
+  for second, sample in samples { watching.observe(sample, 1s * second) }
+  now = Moment.epoch() + 1h
+  describe(watching.verdict(), watching, Context {
+    pid: 70,
+    command: "engrave",
+    now,
+    zone: Zone.new_utc(),
+  })
+}
+
+test "a loop shows what changes in each step, and the rest once" {
+  score = reads("/m/score.ly", 4096)
+  long = Sample { files: [score, writes("/m/score.pdf", 1200)] }
+  helping = Sample { files: [score, score], helpers: ["gs", "gs", "lp"] }
+  idle = Sample { files: [score] }
+  expect report_on([long, helping, idle, long, idle, long, helping, idle]) == """
+    Process 70 (engrave) appears to be trapped in this loop:
+
+      1. writing /m/score.pdf, offset 1,200, size 1,200
+      2. running 2 of gs
+         running lp
+         (seen in 2 of 3 repeats)
+      3. nothing else open or running
+
+      All the while:
+         reading /m/score.ly, offset 4,096
+
+    It has repeated 3 times since 1970-01-01 00:59:53, about once every 3s.
+    Something new last happened 6s ago, at 1970-01-01 00:59:54: it started lp.
+
+    """
+}
+
+test "a process that shows no change is described as unreadable" {
+  expect report_on(List.filled(91, Sample {})) == """
+    Process 70 (engrave) is unreadable from outside.
+    Its files, offsets, output sizes and helpers have shown no change for 1m 30s.
+    Nothing new has happened since the watch began, 1m 30s ago, at 1970-01-01 00:58:30.
+
+    """
+}
+
+test "a name can't send escapes or extra lines to the terminal" {
+  expect report_on([Sample {}, Sample { files: [writes("/m/\u{1b}[2J\nx", 5)] }]) == """
+    Process 70 (engrave) is changing, and no loop has repeated 3 times.
+    Something new last happened 0ms ago, at 1970-01-01 01:00:00: /m/�[2J�x reached a new greatest size, 5.
+
+    """
+}
+
+expect [999ms, 1s, 59_990ms, 1m, 59m + 59s, 9h + 5m].map(time => rough(time))
+  == ["999ms", "1s", "59.9s", "1m 0s", "59m 59s", "9h 5m"]
