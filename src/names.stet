@@ -21,6 +21,17 @@ pub fn Patterns.new(texts: [Text]) -> Patterns {
   Patterns { patterns }
 }
 
+// Returns a pattern that matches just this path.
+pub fn literal_pattern(path: Str) -> Text {
+  var pattern = ""
+  for char in path.chars {
+    if char is '*' | '?' | '[' | '{' | '}' | '(' | ',' | ' ' | '\\' { pattern.push('\\') }
+    pattern.push_char(char)
+  }
+
+  pattern
+}
+
 // Returns the first pattern that matches, as the user wrote it.
 fn Patterns.find(self, path: Str) -> Text? {
   for (text, pattern) in @patterns {

@@ -37,6 +37,12 @@ test "only a marked file is a log" {
   expect not naming.is_log(each("/music/score.pdf", "/music/trace", "/music/var/log/a"))
 }
 
+test "a path with pattern characters in it can be marked" {
+  path = each("/m/run[1].log", "/m/*?", `/m/{a, b}`, "/m/+(x)", `/m/a\b`)
+  naming = Naming { logs: Patterns.new([literal_pattern(path)]) }
+  expect naming.is_log(path) and not naming.is_log("/m/run1.log")
+}
+
 test "a helper's temporary arguments are masked" {
   expect Naming {}.steady_command("gs -sOutputFile=/tmp/gs_x7Kq2p page-2.ps")
     == "gs -sOutputFile=/tmp/gs_* page-2.ps"

@@ -25,7 +25,7 @@ pub fn describe_end(watcher: Watcher, context: Context) -> Text {
 
 // The watched process chooses its names, and mustn't be able to send escapes to the terminal.
 fn printable(lines: [Text]) -> Text {
-  lines.map(line => printf.replace_control_chars(line) + "\n").join("")
+  lines.map(line => printf.replace_control_chars(line)).join("\n")
 }
 
 fn looping_lines(subject: Str, found: Loop, watcher: Watcher, context: Context) -> List<Text> {

@@ -34,7 +34,6 @@ test "a loop shows what changes in each step, and the rest once" {
 
     It has repeated 3 times since 1970-01-01 00:59:53, about once every 3s.
     Something new last happened 6s ago, at 1970-01-01 00:59:54: it started lp.
-
     """
 }
 
@@ -43,7 +42,6 @@ test "a process that shows no change is described as unreadable" {
     Process 70 (engrave) is unreadable from outside.
     Its files, offsets, output sizes and helpers have shown no change for 1m 30s.
     Nothing new has happened since the watch began, 1m 30s ago, at 1970-01-01 00:58:30.
-
     """
 }
 
@@ -51,7 +49,6 @@ test "a name can't send escapes or extra lines to the terminal" {
   expect report_on([Sample {}, Sample { files: [writes("/m/\u{1b}[2J\nx", 5)] }]) == """
     Process 70 (engrave) is changing, and no loop has repeated 3 times.
     Something new last happened 0ms ago, at 1970-01-01 01:00:00: /m/�[2J�x reached a new greatest size, 5.
-
     """
 }
 
