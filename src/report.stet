@@ -30,8 +30,11 @@ fn printable(lines: [Text]) -> Text {
 
 fn looping_lines(subject: Str, found: Loop, watcher: Watcher, context: Context) -> List<Text> {
   var lines: List<Text> = ["{subject} appears to be trapped in this loop:", ""]
-  steps = found.steps.map(step => facts(step.state))
-  constant = Set.of(steps[0].filter(fact => steps.all(step => step.has(fact))))
+  steps = found.steps.map(step => facts(step.state, step.until else step.state))
+
+  // A file that's swept isn't constant, even if every step sweeps it.
+  at_rest = facts(found.steps[0].state, found.steps[0].state)
+  constant = Set.of(at_rest.filter(fact => steps.all(step => step.has(fact))))
   for at, step in found.steps {
     var own = steps[at].filter(fact => not constant.has(fact))
     if own.is_empty() { own.push("nothing else open or running") }
@@ -63,8 +66,8 @@ fn unreadable_lines(subject: Str, watcher: Watcher) -> List<Text> {
 }
 
 // A file that a helper inherited is listed only once, but each copy of a helper is counted.
-fn facts(state: State) -> List<Text> {
-  var lines = state.files.map(file => file_fact(file))
+fn facts(state: State, until: State) -> List<Text> {
+  var lines = List.filled_by(state.files.size, at => file_fact(state.files[at], until.files[at]))
   lines.dedup()
   for copies in state.helpers.chunks_by(command => command) {
     lines.push(
@@ -75,13 +78,17 @@ fn facts(state: State) -> List<Text> {
   lines
 }
 
-fn file_fact(file: File) -> Text {
-  offset = file.offset.with_commas()
+fn file_fact(file: File, until: File) -> Text {
+  offset = stretch(file.offset, until.offset)
   match file.access {
     :reading => "reading {file.name}, offset {offset}"
-    :writing => "writing {file.name}, offset {offset}, size {file.size.with_commas()}"
+    :writing => "writing {file.name}, offset {offset}, size {stretch(file.size, until.size)}"
     :listing => "listing {file.name}"
   }
+}
+
+fn stretch(from: Int, to: Int) -> Text {
+  if from == to { from.with_commas() } else { "{from.with_commas()} to {to.with_commas()}" }
 }
 
 fn news_line(watcher: Watcher, context: Context) -> Text {

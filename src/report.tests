@@ -37,6 +37,17 @@ test "a loop shows what changes in each step, and the rest once" {
     """
 }
 
+test "a sweep shows the stretch that it covers" {
+  var samples = List<Sample>()
+  for lap in 0..4 {
+    for block in 0..5 {
+      samples.push(Sample { files: [reads("/m/score.ly", 1000 * block + lap)] })
+    }
+  }
+
+  expect report_on(samples).contains("\n  1. reading /m/score.ly, offset 0 to 4,000\n")
+}
+
 test "a process that shows no change is described as unreadable" {
   expect report_on(List.filled(91, Sample {})) == """
     Process 70 (engrave) is unreadable from outside.

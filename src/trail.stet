@@ -1,11 +1,16 @@
 // The steps that a process has taken, in order. Each different step is stored once, and numbered.
 import ./state { State }
 
-pub data Step { shape: Size, marks: List<Int> }
+// A step is one state, or a sweep that begins with that state.
+pub data Step { shape: Size, marks: List<Int>, sweep: Sweep? = none }
+
+// Where each mark got to, and the furthest that it moved between two samples on the way.
+pub data Sweep { last: List<Int>, strides: List<i128> }
 
 pub type Trail {
   shapes: Map<State, ()> = Map(),  // A key's position is its number, here and in `steps`.
   steps: Map<Step, ()> = Map(),
+  sweeps: Map<Size, List<Size>> = Map(),  // the numbers of each shape's sweeps
   pub readonly visits: List<Size> = [],
   pub readonly times: List<Duration> = [],  // when each visit began
 }
@@ -18,9 +23,46 @@ pub fn Trail.visit(edit self, state: State, time: Duration) {
   @times.push(time)
 }
 
+pub fn Trail.visit_sweep(edit self, first: State, sweep: Sweep, time: Duration) {
+  shape = @shapes.position_or_insert(first.shape(), ())
+  step = Step { shape, marks: first.marks(), sweep }
+
+  // The newest match is taken, so that a sweep that was only partly seen stops being used.
+  known = @sweeps.get(shape)?.last_where(number => is_same_sweep(@steps.key_at(number), step))
+  @visits.push(known else @add_sweep(step))
+  @times.push(time)
+}
+
+fn Trail.add_sweep(edit self, step: Step) -> Size {
+  number = @steps.position_or_insert(step, ())
+  @sweeps.get_or_insert(step.shape, []).push(number)
+  number
+}
+
+// A sweep's true ends are within a stride of those that were seen. Half as much again allows for
+// uneven samples. So a mark that stood still in both has to match exactly.
+fn is_same_sweep(a: Step, b: Step) -> Bool {
+  (some(a_sweep), some(b_sweep)) = (a.sweep, b.sweep) else panic("only sweeps are compared")
+  for at in 0..a.marks.size {
+    slack = max(a_sweep.strides[at], b_sweep.strides[at]) * 3 / 2
+    if not -slack <= i128(a.marks[at]) - b.marks[at] <= slack { return false }
+    if not -slack <= i128(a_sweep.last[at]) - b_sweep.last[at] <= slack { return false }
+  }
+
+  true
+}
+
+pub fn Trail.has_sweeps(self) -> Bool { not @sweeps.is_empty() }
+
 pub fn Trail.step(self, number: Size) -> read Step { @steps.key_at(number) }
 
 pub fn Trail.state(self, number: Size) -> State {
   step = @step(number)
   @shapes.key_at(step.shape).with_marks(step.marks)
+}
+
+// Returns the state that a sweep ends with, or none if the step isn't one.
+pub fn Trail.last_state(self, number: Size) -> State? {
+  step = @step(number)
+  @shapes.key_at(step.shape).with_marks((try step.sweep).last)
 }

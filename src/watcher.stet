@@ -6,6 +6,7 @@ import ./names { Naming }
 import ./novelty { Familiar, News }
 import ./search { Repeats }
 import ./state { Sample, State }
+import ./sweeps { Sweeps }
 import ./trail { Trail }
 
 pub data Rules {
@@ -14,7 +15,9 @@ pub data Rules {
   patience: Duration,  // how long a process may show no change before it's called unreadable
 }
 
-pub data LoopStep { state: State, laps_seen: Size }
+// `until` is where the offsets and sizes get to, if they move during the step.
+pub data LoopStep { state: State, until: State? = none, laps_seen: Size }
+
 pub data Loop { steps: List<LoopStep>, repeats: Size, began: Duration, lap_time: Duration }
 pub type Verdict = looping(Loop) | unreadable | changing
 
@@ -22,7 +25,8 @@ pub type Watcher {
   pub readonly rules: Rules,
   greatest: Greatest = Greatest.new(),
   familiar: Familiar = Familiar.new(),
-  trail: Trail = Trail.new(),  // what has happened since an output last grew
+  trail: Trail = Trail.new(),     // what has happened since an output last grew
+  sweeps: Sweeps = Sweeps.new(),  // the same, seen less finely
   pub readonly state: State? = none,
   pub readonly sampled_at: Duration = 0s,
   pub readonly changed_at: Duration? = none,
@@ -35,7 +39,9 @@ pub fn Watcher.observe(edit self, sample: Sample, now: Duration) {
   spec seen = State.of(sample, (old @rules).naming)
 
   // Growth leaves nothing but this sample to count against the process.
-  claim if has_grown(seen.files, old @greatest) { @trail.visits.size == 1 }
+  claim if has_grown(seen.files, old @greatest) {
+    @trail.visits.size == 1 and @sweeps.trail.visits.is_empty()
+  }
 
   // Nothing else wipes the slate, and a sample that shows no change adds nothing to it.
   claim if not has_grown(seen.files, old @greatest) {
@@ -58,20 +64,32 @@ pub fn Watcher.observe(edit self, sample: Sample, now: Duration) {
     if (grown.map(file => News.grew(file)) else novelty) is some(news) { @news = (news, now) }
   }
 
-  if grown is not none { @trail = Trail.new() }
+  if grown is not none {
+    @trail = Trail.new()
+    @sweeps = Sweeps.new()
+  }
+
   @trail.visit(state, now)
+  @sweeps.visit(state, now)
   @state = state
 }
 
 pub fn Watcher.still_for(self) -> Duration { @sampled_at - (@changed_at else 0s) }
 
 pub fn Watcher.verdict(self) -> Verdict {
-  claim if result is :looping(found) { @rules.repeats <= found.repeats <= @trail.visits.size }
+  claim if result is :looping(found) {
+    @rules.repeats <= found.repeats <= max(@trail.visits.size, @sweeps.trail.visits.size)
+  }
+
   claim if @changed_at is none { result is :unreadable }
   claim if @still_for() >= @rules.patience { result is not :changing }
 
   if @changed_at is none { return :unreadable }
   if @loop_in(@trail) is some(found) { return :looping(found) }
+  if @sweeps.trail.has_sweeps() and @loop_in(@sweeps.trail) is some(found) {
+    return :looping(found)
+  }
+
   if @still_for() >= @rules.patience { :unreadable } else { :changing }
 }
 
@@ -103,7 +121,12 @@ fn median_lap_time(cycle: Cycle, trail: Trail) -> Duration {
 
 // Begins with the step that was seen first, so that a loop reads the same whenever it's reported.
 fn loop_steps(cycle: Cycle, trail: Trail) -> List<LoopStep> {
-  var steps = cycle.steps.map(step => LoopStep { state: trail.state(step), laps_seen: 0 })
+  var steps = cycle.steps.map(step => LoopStep {
+    state: trail.state(step),
+    until: trail.last_state(step),
+    laps_seen: 0,
+  })
+
   for lap in cycle.laps {
     for sighting in lap.sightings { steps[sighting.step].laps_seen += 1 }
   }

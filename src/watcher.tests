@@ -1,3 +1,4 @@
+import random
 import ./examples { reads, writes }
 import ./names { Patterns }
 import ./state { File }
@@ -93,6 +94,56 @@ test "a loop whose steps outlast the patience is still a loop" {
   var watcher = new_watcher()
   for second in 0..800 { watcher.see([reads("/m/score.ly", second / 100 % 2)]) }
   expect watcher.repeats() == 4
+}
+
+// Streams through part of the score, and is caught at other offsets each time.
+fn Watcher.see_sweep(edit self, from: Int, to: Int, others: [File], edit rng: random.Rng) {
+  var offset = from + rng.below(1000)
+  while offset < to {
+    @see([reads("/m/score.ly", offset)] + others)
+    offset += 750 + rng.below(500)
+  }
+}
+
+test "a loop that streams through a file is found, though no offset repeats" {
+  var watcher = new_watcher(), rng = random.new(each(0..10))
+  length = each(6000, 50_000)
+  has_helper = each(false, true)
+  for lap in 0..8 {
+    expect (watcher.repeats() else 0) <= lap
+    watcher.see_sweep(0, length, [], edit rng)
+    if has_helper { watcher.see([], ["gs"]) }
+  }
+
+  expect watcher.repeats() == 7
+}
+
+test "sweeps that move along, or that go with progress in another file, aren't a loop" {
+  var sliding = new_watcher(), joining = new_watcher(), rng = random.new(each(0..5))
+  for lap in 0..30 {
+    sliding.see_sweep(2000 * lap, 2000 * lap + 50_000, [], edit rng)
+    joining.see_sweep(0, 10_000, [reads("/m/parts", lap)], edit rng)
+    expect sliding.repeats() is none and joining.repeats() is none
+  }
+}
+
+test "reading a file at random isn't a loop" {
+  var watcher = Watcher.new(Rules { repeats: 10, patience: 30s }), rng = random.new(each(0..3))
+  for _ in 0..1500 {
+    watcher.see([reads("/m/fonts.db", rng.below(1_000_000))])
+    expect watcher.repeats() is none
+  }
+}
+
+test "offsets from one end of their range to the other are handled" {
+  var watcher = new_watcher()
+  for _ in 0..5 {
+    for offset in [Int.min_value(), 0, 1, Int.max_value()] {
+      watcher.see([reads("/dev/shm/mem", offset)])
+    }
+  }
+
+  expect watcher.repeats() == 5
 }
 
 type Small = Int where 0 <= it <= 2

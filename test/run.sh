@@ -64,6 +64,13 @@ start "$engraver_setup" "$engraver_lap"
 watch 0 --repeats 3 --for 3s
 expect_text 'run.log reached a new greatest size'
 
+# Streaming through a file again and again, in pieces of no fixed size.
+start "import random; score = open('score.ly', 'rb', 0)" "
+  score.seek(0)
+  while score.read(random.randint(1, 1000)): time.sleep(0.002)"
+watch 3 --repeats 5 --for 40s
+expect_text 'reading .*/score.ly, offset [0-9,]* to [0-9,]*'
+
 # Busy, with nothing to show for it.
 start "" "pass"
 watch 4 --for 1s
