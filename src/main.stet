@@ -24,13 +24,14 @@ type Span = Duration where it > 0s, "has to be more than 0s"
 // 4 if the process is unreadable from outside, and 0 if it has ended or is still changing.
 data Options {
   pid: Pid,
-  every: Span = 200ms,    // the average time between samples
-  repeats: Repeats = 10,  // how many times a loop has to be seen
-  patience: Span = 30s,   // how long without a change makes a process unreadable
-  limit: Span?,           // stop watching after this long
-  log: List<cli.File>,    // a log, whose growth isn't progress
-  temp: List<Text>,       // files whose names are made up afresh each time
-  keep: List<Text>,       // files whose names only look temporary
+  every: Span = 200ms,     // the average time between samples
+  repeats: Repeats = 10,   // how many times a loop has to be seen
+  patience: Span = 30s,    // how long without a change makes a process unreadable
+  limit: Span?,            // stop watching after this long
+  output: List<cli.File>,  // an output that's never open for long enough to be noticed
+  log: List<cli.File>,     // a log, whose growth isn't progress
+  temp: List<Text>,        // files whose names are made up afresh each time
+  keep: List<Text>,        // files whose names only look temporary
 }
 
 Options is cli.Cli {
@@ -39,6 +40,7 @@ Options is cli.Cli {
   repeats as "--repeats N"
   patience as "--patience TIME"
   limit as "--for TIME"
+  output as "--output FILE"
   log as "--log PATTERN"
   temp as "--temp PATTERN"
   keep as "--keep PATTERN"
@@ -77,6 +79,7 @@ fn run(options: Options) -> u8 {
 
   plan = Plan {
     rules: Rules { naming, repeats: options.repeats, patience: options.patience },
+    outputs: options.output.map(file => file.path()),
     interval: options.every,
     limit: options.limit,
     zone: zone.local(system.time_zone()),

@@ -72,6 +72,20 @@ test "a log only stops counting as progress once it's marked" with scenarios {
   })
 }
 
+test "an output that's never seen open can show a loop, or progress" with scenarios {
+  is_growing = each(false, true)
+  with_engraver(() => {
+    watcher = start_command("70 --output /m/score.pdf --repeats 3 --for 10s")
+    for second in 0..11 {
+      write_file("/m/score.pdf", "x".repeat(9 - second % 2 + if is_growing { second } else { 0 }))
+      wait(1s)
+    }
+
+    expect watcher.exit_code() == if is_growing { 0 } else { 3 }
+    expect has_said(watcher, "2. /m/score.pdf has size 8") == not is_growing
+  })
+}
+
 test "an unreadable process is described once, and the watch goes on" with scenarios {
   with_engraver(() => {
     watcher = start_command("70")

@@ -33,8 +33,8 @@ fn looping_lines(subject: Str, found: Loop, watcher: Watcher, context: Context) 
   steps = found.steps.map(step => facts(step.state, step.until else step.state))
 
   // A file that's swept isn't constant, even if every step sweeps it.
-  at_rest = facts(found.steps[0].state, found.steps[0].state)
-  constant = Set.of(at_rest.filter(fact => steps.all(step => step.has(fact))))
+  first = found.steps[0].state
+  constant = Set.of(facts(first, first).filter(fact => steps.all(step => step.has(fact))))
   for at, step in found.steps {
     var own = steps[at].filter(fact => not constant.has(fact))
     if own.is_empty() { own.push("nothing else open or running") }
@@ -48,9 +48,12 @@ fn looping_lines(subject: Str, found: Loop, watcher: Watcher, context: Context) 
     }
   }
 
-  if not constant.is_empty() {
+  // Outputs that were finished earlier have no part in the loop.
+  held = State { ..first, files: first.files.filter(file => file.access is not :closed) }
+  background = facts(held, held).filter(fact => constant.has(fact))
+  if not background.is_empty() {
     lines.extend(["", "  All the while:"])
-    for fact in constant { lines.push("     {fact}") }
+    for fact in background { lines.push("     {fact}") }
   }
 
   began = clock_time(found.began, watcher, context)
@@ -83,6 +86,7 @@ fn file_fact(file: File, until: File) -> Text {
   match file.access {
     :reading => "reading {file.name}, offset {offset}"
     :writing => "writing {file.name}, offset {offset}, size {stretch(file.size, until.size)}"
+    :closed => "{file.name} has size {stretch(file.size, until.size)}"
     :listing => "listing {file.name}"
   }
 }

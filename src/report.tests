@@ -1,4 +1,4 @@
-import ./examples { reads, writes }
+import ./examples { closed, reads, writes }
 import ./state { Sample }
 import ./watcher { Rules }
 
@@ -17,9 +17,10 @@ fn report_on(samples: [Sample]) -> Text {
 
 test "a loop shows what changes in each step, and the rest once" {
   score = reads("/m/score.ly", 4096)
-  long = Sample { files: [score, writes("/m/score.pdf", 1200)] }
-  helping = Sample { files: [score, score], helpers: ["gs", "gs", "lp"] }
-  idle = Sample { files: [score] }
+  cover = closed("/m/cover.pdf", 50)
+  long = Sample { files: [cover, score, writes("/m/score.pdf", 1200)] }
+  helping = Sample { files: [cover, score, score], helpers: ["gs", "gs", "lp"] }
+  idle = Sample { files: [cover, score] }
   expect report_on([long, helping, idle, long, idle, long, helping, idle]) == """
     Process 70 (engrave) appears to be trapped in this loop:
 

@@ -2,10 +2,19 @@
 import tasks
 import zone { Zone }
 import ./family { Family }
+import ./outputs { Outputs }
 import ./report { Context }
+import ./state { Sample }
 import ./watcher { Rules, Verdict, Watcher }
 
-pub data Plan { rules: Rules, interval: Duration, limit: Duration?, zone: Zone }
+pub data Plan {
+  rules: Rules,
+  outputs: List<Path>,
+  interval: Duration,
+  limit: Duration?,
+  zone: Zone,
+}
+
 pub type Outcome = ended | changing | looping | unreadable
 
 // A search takes longer as the history grows, so it's held to about one part in this many of the
@@ -16,9 +25,13 @@ const search_share = 20
 pub fn watch(edit family: Family, plan: Plan) -> Outcome {
   began = Clock.monotonic()
   var watching = Watcher.new(plan.rules), next_search = began
+  var known_outputs = Outputs.new(plan.outputs)
   var has_said_unreadable = false
   loop {
-    sample = tasks.uncanceled(forever, () => family.sample()) else {
+    sample = tasks.uncanceled(
+      forever,
+      () => take_sample(edit family, edit known_outputs, plan),
+    ) else {
       Console.print(report.describe_end(watching, context(family, plan)))
       return :ended
     }
@@ -42,6 +55,12 @@ pub fn watch(edit family: Family, plan: Plan) -> Outcome {
 
     _ = tasks.sleep(min(jittered(plan.interval), time_left))
   }
+}
+
+fn take_sample(edit family: Family, edit known_outputs: Outputs, plan: Plan) -> Sample? {
+  var sample = try family.sample()
+  sample.files.append(known_outputs.closed(sample.files, plan.rules.naming))
+  sample
 }
 
 // At a fixed interval, a loop with the same period would always be caught at the same step.

@@ -1,9 +1,10 @@
 // What one look at a process shows, and the state that it's reduced to.
 import ./names { Naming }
 
-pub type Access = reading | writing | listing
+// A closed file is an output that the process doesn't have open at the moment.
+pub type Access = reading | writing | listing | closed
 
-// The size is 0 unless the file is an output, and a folder's offset is 0.
+// The size is 0 unless the file is an output, and the offset is 0 for a folder or a closed file.
 pub data File { name: Text, access: Access, offset: Int = 0, size: Int = 0 }
 
 // The files are those of the process and of its helpers, under their real names.
@@ -17,7 +18,7 @@ pub data Sample {
 // logs, process ids and descriptor numbers.
 pub data State { files: List<File> = [], helpers: List<Text> = [] }
 
-pub fn File.is_output(self) -> Bool { @access is :writing }
+pub fn File.is_output(self) -> Bool { @access is :writing | :closed }
 
 fn File.renamed(self, naming: Naming) -> File { File { ..self, name: naming.steady_name(@name) } }
 

@@ -64,6 +64,13 @@ start "$engraver_setup" "$engraver_lap"
 watch 0 --repeats 3 --for 3s
 expect_text 'run.log reached a new greatest size'
 
+# The same steps again, but each lap adds to an output that's seldom open.
+start "$engraver_setup; pages = open('pages.pdf', 'wb', 0)" "$engraver_lap
+  pages.close()
+  with open('pages.pdf', 'ab') as pages: pages.write(b'page')"
+watch 0 --log run.log --repeats 3 --for 3s
+expect_text 'pages.pdf reached a new greatest size'
+
 # Streaming through a file again and again, in pieces of no fixed size.
 start "import random; score = open('score.ly', 'rb', 0)" "
   score.seek(0)

@@ -1,0 +1,59 @@
+// Keeps an eye on outputs while they're closed. Many programs open one only for an instant, which
+// few samples would catch.
+import io
+import system
+import ./names { Naming }
+import ./state { File }
+
+// Each costs a system call in every sample, and a batch job may write any number of files.
+const most_followed = 256
+
+pub type Outputs {
+  named: List<Path>,          // The user gave these, and they needn't exist yet.
+  followed: List<File> = [],  // as each was last seen, with the most recently open at the end
+}
+
+pub fn Outputs.new(named: [Path]) -> Outputs { Outputs { named } }
+
+// Notes the outputs among a sample's files, and returns the known outputs that aren't among them.
+pub fn Outputs.closed(edit self, open_files: [File], naming: Naming) -> List<File> {
+  open_outputs = open_files.filter(file => file.is_output())
+  var accounted_for = Set.of(open_outputs.map(file => file.name))
+  var closed = List<File>()
+  for path in @named {
+    name = io.real_path(path) catch io.Error { reason: :missing, .. } { continue }
+    if accounted_for.add(name) and look_at(name) is some(file) { closed.push(file) }
+  }
+
+  var followed = List<File>()
+  for before in @followed {
+    if accounted_for.has(before.name) { continue }
+    now = look_at(before.name)
+    is_temporary = naming.steady_name(before.name) != before.name
+    if now is some(file) {
+      // Leftover temporary files would pile up in the state, so only their growth is shown.
+      if not is_temporary or file.size > before.size { closed.push(file) }
+      followed.push(file)
+    } else if not is_temporary {
+      followed.push(before)  // It may be written again.
+    }
+  }
+
+  var added = Set<Text>()
+  for file in open_outputs {
+    if file.name.starts_with("/") and added.add(file.name) { followed.push(file) }
+  }
+
+  @followed = followed.last_items(most_followed)
+  closed
+}
+
+// The name comes from the kernel or the user, and only the file's size is read.
+fn look_at(name: Str) -> File? {
+  found = io.stat_no_follow(system.any_path(name)) catch io.Error { reason: :denied, .. } { none }
+  if found is some(stat) and stat.kind is :file {
+    File { name, access: :closed, size: stat.size }
+  } else {
+    none
+  }
+}

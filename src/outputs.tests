@@ -1,0 +1,49 @@
+import system { FakeDisk }
+import ./examples { closed, reads, writes }
+
+with Fs, Disk, FileInfo, FileControl = FakeDisk.new()
+
+fn put(name: Str, size: Size) { Fs.files[name] = List.filled(size, u8(0)) }
+fn Outputs.beside(edit self, open_files: [File]) -> List<File> { @closed(open_files, Naming {}) }
+
+test "an output is followed once it has been seen open, even if it's removed for a while" {
+  var outputs = Outputs.new([])
+  put("/m/score.pdf", 5)
+  put("/m/score.ly", 5)
+  expect outputs.beside([
+    reads("/m/score.ly", 0),
+    writes("/m/score.pdf", 5),
+    writes("/m/score.pdf", 5),
+  ]) == []
+  expect outputs.beside([]) == [closed("/m/score.pdf", 5)]
+  io.remove("/m/score.pdf")
+  expect outputs.beside([]) == []
+  put("/m/score.pdf", 9)
+  expect outputs.beside([]) == [closed("/m/score.pdf", 9)]
+}
+
+test "a named output is followed from when it exists, and is never listed twice" {
+  var outputs = Outputs.new(["/m/score.pdf", "/m/../m/score.pdf"])
+  expect outputs.beside([]) == []
+  put("/m/score.pdf", 5)
+  expect outputs.beside([]) == [closed("/m/score.pdf", 5)]
+  expect outputs.beside([writes("/m/score.pdf", 5)]) == []
+  expect outputs.beside([]) == [closed("/m/score.pdf", 5)]
+}
+
+test "a closed temporary file only shows when it grows" {
+  var outputs = Outputs.new([])
+  put("/m/tmp123", 5)
+  expect outputs.beside([writes("/m/tmp123", 5)]) == []
+  expect outputs.beside([]) == []
+  put("/m/tmp123", 6)
+  expect outputs.beside([]) == [closed("/m/tmp123", 6)]
+  expect outputs.beside([]) == []
+}
+
+test "of many outputs, the most recent are followed" {
+  var outputs = Outputs.new([])
+  for page in 0..300 { put("/m/page{page}", 1) }
+  _ = outputs.beside(List.filled_by(300, page => writes("/m/page{page}", 1)))
+  expect outputs.beside([]) == List.filled_by(256, page => closed("/m/page{page + 44}", 1))
+}
