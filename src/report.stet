@@ -62,9 +62,12 @@ fn looping_lines(subject: Str, found: Loop, watcher: Watcher, context: Context) 
 }
 
 fn unreadable_lines(subject: Str, watcher: Watcher) -> List<Text> {
+  signs = watcher.signs_of_life()
+  cpu = if signs.uses_cpu { "It is using the CPU" } else { "It isn't using the CPU" }
   [
     "{subject} is unreadable from outside.",
     "Its files, offsets, output sizes and helpers have shown no change for {rough(watcher.still_for())}.",
+    if signs.writes_logs { "{cpu}, and only its logs are changing." } else { "{cpu}." },
   ]
 }
 

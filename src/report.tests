@@ -1,10 +1,16 @@
 import ./examples { closed, reads, writes }
+import ./names { Naming, Patterns }
 import ./state { Sample }
 import ./watcher { Rules }
 
 // Reports on samples that were taken a second apart, the last at 01:00.
 fn report_on(samples: [Sample]) -> Text {
-  var watching = Watcher.new(Rules { repeats: 3, patience: 30s })
+  var watching = Watcher.new(Rules {
+    naming: Naming { logs: Patterns.new(["*.log"]) },
+    repeats: 3,
+    patience: 30s,
+  })
+
   for second, sample in samples { watching.observe(sample, 1s * second) }
   now = Moment.epoch() + 1h
   describe(watching.verdict(), watching, Context {
@@ -53,8 +59,19 @@ test "a process that shows no change is described as unreadable" {
   expect report_on(List.filled(91, Sample {})) == """
     Process 70 (engrave) is unreadable from outside.
     Its files, offsets, output sizes and helpers have shown no change for 1m 30s.
+    It isn't using the CPU.
     Nothing new has happened since the watch began, 1m 30s ago, at 1970-01-01 00:58:30.
     """
+}
+
+test "an unreadable process's signs of life are mentioned while they last" {
+  busy = List.filled_by(40, second => Sample {
+    files: [writes("/m/run.log", second)],
+    cpu_ticks: second,
+  })
+
+  expect report_on(busy).contains("\nIt is using the CPU, and only its logs are changing.\n")
+  expect report_on(busy + List.filled(60, busy[39])).contains("\nIt isn't using the CPU.\n")
 }
 
 test "a name can't send escapes or extra lines to the terminal" {

@@ -1,5 +1,6 @@
 // Takes in the samples of one process, and says what they add up to. Times are counted from the
 // start of the watch.
+import ./activity { Activity, Signs }
 import ./cycle { Cycle }
 import ./growth { Greatest, has_grown }
 import ./names { Naming }
@@ -30,6 +31,7 @@ pub type Watcher {
   pub readonly state: State? = none,
   pub readonly sampled_at: Duration = 0s,
   pub readonly changed_at: Duration? = none,
+  activity: Activity = Activity.new(),
   pub readonly news: (News, Duration)? = none,
 }
 
@@ -54,6 +56,7 @@ pub fn Watcher.observe(edit self, sample: Sample, now: Duration) {
   state = State.of(sample, @rules.naming)
   grown = @greatest.note(state.files)
   @sampled_at = now
+  @activity.note(sample, @rules.naming, now)
   if grown is none and @state == state { return }
 
   novelty = @familiar.note(state)
@@ -75,6 +78,9 @@ pub fn Watcher.observe(edit self, sample: Sample, now: Duration) {
 }
 
 pub fn Watcher.still_for(self) -> Duration { @sampled_at - (@changed_at else 0s) }
+
+// Looks at just the later half of a still spell, since the work before it may have run over.
+pub fn Watcher.signs_of_life(self) -> Signs { @activity.since(@sampled_at - @still_for() / 2) }
 
 pub fn Watcher.verdict(self) -> Verdict {
   claim if result is :looping(found) {

@@ -82,6 +82,7 @@ expect_text 'reading .*/score.ly, offset [0-9,]* to [0-9,]*'
 start "" "pass"
 watch 4 --for 1s
 expect_text 'unreadable from outside'
+expect_text 'It is using the CPU'
 
 # A file that has no name any more.
 start "scratch = tempfile.TemporaryFile(dir='.', buffering=0)" "scratch.write(b'x'); time.sleep(0.01)"
