@@ -28,6 +28,7 @@ data Options {
   repeats: Repeats = 10,   // how many times a loop has to be seen
   patience: Span = 30s,    // how long without a change makes a process unreadable
   limit: Span?,            // stop watching after this long
+  follow: Bool,            // keep watching after a loop is found
   output: List<cli.File>,  // an output that's never open for long enough to be noticed
   log: List<cli.File>,     // a log, whose growth isn't progress
   temp: List<Text>,        // files whose names are made up afresh each time
@@ -82,6 +83,7 @@ fn run(options: Options) -> u8 {
     outputs: options.output.map(file => file.path()),
     interval: options.every,
     limit: options.limit,
+    follows: options.follow,
     zone: zone.local(system.time_zone()),
   }
 

@@ -110,6 +110,23 @@ test "the verdict so far is printed when the time is up, or at Ctrl-C" with scen
   })
 }
 
+test "--follow goes on counting, and says when growth has ended the loop" with scenarios {
+  with_engraver(() => {
+    watcher = start_command("70 --follow --repeats 3")
+    run_laps(14)
+    counts = watcher.stdout()
+      .lines()
+      .filter_map(line => (try line.strip_prefix("It has repeated ")).cut(' ').0.to_int())
+    expect counts == [3, 6, 12] and not has_said(watcher, "is changing")
+
+    main_host().run_function(() => fake_proc.open(70, 1, "/m/run.log", 0, is_output: true))
+    wait(1s)
+    expect watcher.stdout().count("is changing") == 1 and watcher.exit_code() is none
+    watcher.signal(:term)
+    expect watcher.wait_for_exit(1s) == 143
+  })
+}
+
 test "the watch ends with the process" with scenarios {
   with_engraver(() => {
     watcher = start_command("70")

@@ -1,6 +1,7 @@
 // The watch itself: sample, judge, report and sleep.
 import tasks
 import zone { Zone }
+import ./announcer { Announcer }
 import ./family { Family }
 import ./outputs { Outputs }
 import ./report { Context }
@@ -12,6 +13,7 @@ pub data Plan {
   outputs: List<Path>,
   interval: Duration,
   limit: Duration?,
+  follows: Bool,  // whether to go on after a loop is found
   zone: Zone,
 }
 
@@ -21,18 +23,16 @@ pub type Outcome = ended | changing | looping | unreadable
 // time.
 const search_share = 20
 
-// Watches until there's a loop, the process ends, the time is up or the task is canceled.
+// Watches until the process ends, the time is up, the task is canceled or there's a loop to stop
+// at.
 pub fn watch(edit family: Family, plan: Plan) -> Outcome {
   began = Clock.monotonic()
   var watching = Watcher.new(plan.rules), next_search = began
   var known_outputs = Outputs.new(plan.outputs)
-  var has_said_unreadable = false
+  var announcing = Announcer.new(), has_spoken = false
   loop {
-    sample = tasks.uncanceled(
-      forever,
-      () => take_sample(edit family, edit known_outputs, plan),
-    ) else {
-      Console.print(report.describe_end(watching, context(family, plan)))
+    sample = take_sample(edit family, edit known_outputs, plan) else {
+      say(report.describe_end(watching, context(family, plan)), edit has_spoken)
       return :ended
     }
 
@@ -44,23 +44,31 @@ pub fn watch(edit family: Family, plan: Plan) -> Outcome {
       verdict = watching.verdict()
       next_search = now + (Clock.monotonic() - now) * search_share
 
-      is_unreadable = verdict is :unreadable and watching.still_for() >= plan.rules.patience
-      if is_last or verdict is :looping(_) or is_unreadable and not has_said_unreadable {
-        Console.print(report.describe(verdict, watching, context(family, plan)))
+      is_out_of_patience = watching.still_for() >= plan.rules.patience
+      if is_last or announcing.should_print(verdict, is_out_of_patience) {
+        say(report.describe(verdict, watching, context(family, plan)), edit has_spoken)
       }
 
-      has_said_unreadable = is_unreadable
-      if is_last or verdict is :looping(_) { return outcome(verdict) }
+      if is_last or verdict is :looping(_) and not plan.follows { return outcome(verdict) }
     }
 
     _ = tasks.sleep(min(jittered(plan.interval), time_left))
   }
 }
 
+fn say(message: Str, edit has_spoken: Bool) {
+  if has_spoken { Console.print("") }
+  Console.print(message)
+  has_spoken = true
+}
+
+// Ctrl-C doesn't cut a sample short, since the last verdict rests on it.
 fn take_sample(edit family: Family, edit known_outputs: Outputs, plan: Plan) -> Sample? {
-  var sample = try family.sample()
-  sample.files.append(known_outputs.closed(sample.files, plan.rules.naming))
-  sample
+  tasks.uncanceled(forever, () => {
+    var sample = family.sample() else return none
+    sample.files.append(known_outputs.closed(sample.files, plan.rules.naming))
+    sample
+  })
 }
 
 // At a fixed interval, a loop with the same period would always be caught at the same step.
