@@ -6,6 +6,7 @@
 // stray.
 import ./cycle { Cycle, Lap, Sighting }
 import ./trail { Trail }
+import ./trend { Trend }
 
 type Ring { steps: List<Size>, places: Map<Size, List<Size>> } where steps.size > 0
 
@@ -63,24 +64,16 @@ data Filled { slot: Size, at: Size }
 // Tells the strays that are just brief parts of a loop from those that suggest real work.
 type Strays { trends: Map<Size, Trend> = Map() }
 
-// The last stray of one shape, and how many times in a row its offsets have gone up, or if
-// negative, down.
-data Trend { step: Size, run: Int = 0 }
-
 // Notes a stray, and returns true if it has a new set of files and helpers, or if its offsets keep
 // creeping the same way.
 fn Strays.is_surprise(edit self, number: Size, trail: Trail) -> Bool {
   step = trail.step(number)
   edit trend = @trends.get(step.shape) else {
-    @trends[step.shape] = Trend { step: number }
+    @trends[step.shape] = Trend.new(step.marks)
     return true
   }
 
-  if trend.step == number { return false }
-  has_risen = trail.step(trend.step).marks < step.marks
-  run = if has_risen { max(trend.run, 0) + 1 } else { min(trend.run, 0) - 1 }
-  trend = Trend { step: number, run }
-  run.abs() >= 3
+  trend.creeps_to(step.marks)
 }
 
 // What was seen at one place of a ring, over all the laps that were looked at.

@@ -4,7 +4,7 @@ import ./state { State }
 import ./trail { Sweep, Trail }
 
 // Fewer states than this often rise by chance, in a file that's read at random.
-const shortest_sweep = 4
+pub const shortest_sweep = 4
 
 // States of one shape, in which no offset or size has gone back.
 type Run {

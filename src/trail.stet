@@ -1,7 +1,7 @@
 // The steps that a process has taken, in order. Each different step is stored once, and numbered.
 import ./state { State }
 
-// A step is one state, or a sweep that begins with that state.
+// A step is one state, a sweep that begins with that state, or a blur, which has no marks.
 pub data Step { shape: Size, marks: List<Int>, sweep: Sweep? = none }
 
 // Where each mark got to, and the furthest that it moved between two samples on the way.
@@ -10,7 +10,8 @@ pub data Sweep { last: List<Int>, strides: List<i128> }
 pub type Trail {
   shapes: Map<State, ()> = Map(),  // A key's position is its number, here and in `steps`.
   steps: Map<Step, ()> = Map(),
-  sweeps: Map<Size, List<Size>> = Map(),  // the numbers of each shape's sweeps
+  sweeps: Map<Size, List<Size>> = Map(),             // the numbers of each shape's sweeps
+  blurs: Map<Size, (List<Int>, List<Int>)> = Map(),  // each blur's lowest and highest marks
   pub readonly visits: List<Size> = [],
   pub readonly times: List<Duration> = [],  // when each visit began
 }
@@ -20,6 +21,20 @@ pub fn Trail.new() -> Trail { Trail {} }
 pub fn Trail.visit(edit self, state: State, time: Duration) {
   shape = @shapes.position_or_insert(state.shape(), ())
   @visits.push(@steps.position_or_insert(Step { shape, marks: state.marks() }, ()))
+  @times.push(time)
+}
+
+pub fn Trail.has_visited(self, state: State) -> Bool {
+  @shapes.position(state.shape()) is some(shape)
+    and @steps.has(Step { shape, marks: state.marks() })
+}
+
+// Each shape has one blur, which stays the same step as it widens.
+pub fn Trail.visit_blur(edit self, lowest: State, highest: [Int], time: Duration) {
+  shape = @shapes.position_or_insert(lowest.shape(), ())
+  number = @steps.position_or_insert(Step { shape, marks: [] }, ())
+  @blurs[number] = (lowest.marks(), highest)
+  @visits.push(number)
   @times.push(time)
 }
 
@@ -52,17 +67,19 @@ fn is_same_sweep(a: Step, b: Step) -> Bool {
   true
 }
 
-pub fn Trail.has_sweeps(self) -> Bool { not @sweeps.is_empty() }
+pub fn Trail.has_moving_steps(self) -> Bool { not @sweeps.is_empty() or not @blurs.is_empty() }
 
 pub fn Trail.step(self, number: Size) -> read Step { @steps.key_at(number) }
 
 pub fn Trail.state(self, number: Size) -> State {
   step = @step(number)
-  @shapes.key_at(step.shape).with_marks(step.marks)
+  marks = if @blurs.get(number) is some((lowest, _)) { lowest } else { step.marks }
+  @shapes.key_at(step.shape).with_marks(marks)
 }
 
-// Returns the state that a sweep ends with, or none if the step isn't one.
+// Returns the state that a sweep or a blur reaches, or none for any other step.
 pub fn Trail.last_state(self, number: Size) -> State? {
   step = @step(number)
-  @shapes.key_at(step.shape).with_marks((try step.sweep).last)
+  marks = if @blurs.get(number) is some((_, highest)) { highest } else { (try step.sweep).last }
+  @shapes.key_at(step.shape).with_marks(marks)
 }

@@ -2,6 +2,7 @@
 // start of the watch.
 import ./activity { Activity, Signs }
 import ./cycle { Cycle }
+import ./glimpses { Glimpses }
 import ./growth { Greatest, has_grown }
 import ./names { Naming }
 import ./novelty { Familiar, News }
@@ -26,8 +27,9 @@ pub type Watcher {
   pub readonly rules: Rules,
   greatest: Greatest = Greatest.new(),
   familiar: Familiar = Familiar.new(),
-  trail: Trail = Trail.new(),     // what has happened since an output last grew
-  sweeps: Sweeps = Sweeps.new(),  // the same, seen less finely
+  trail: Trail = Trail.new(),           // what has happened since an output last grew
+  sweeps: Sweeps = Sweeps.new(),        // the same, seen less finely
+  glimpses: Glimpses = Glimpses.new(),  // and again
   pub readonly state: State? = none,
   pub readonly sampled_at: Duration = 0s,
   pub readonly changed_at: Duration? = none,
@@ -42,7 +44,9 @@ pub fn Watcher.observe(edit self, sample: Sample, now: Duration) {
 
   // Growth leaves nothing but this sample to count against the process.
   claim if has_grown(seen.files, old @greatest) {
-    @trail.visits.size == 1 and @sweeps.trail.visits.is_empty()
+    @trail.visits.size == 1
+      and @sweeps.trail.visits.is_empty()
+      and @glimpses.trail.visits.is_empty()
   }
 
   // Nothing else wipes the slate, and a sample that shows no change adds nothing to it.
@@ -57,7 +61,7 @@ pub fn Watcher.observe(edit self, sample: Sample, now: Duration) {
   grown = @greatest.note(state.files)
   @sampled_at = now
   @activity.note(sample, @rules.naming, now)
-  if grown is none and @state == state { return }
+  if grown is none and @state == state { return @glimpses.rest() }
 
   novelty = @familiar.note(state)
 
@@ -70,10 +74,12 @@ pub fn Watcher.observe(edit self, sample: Sample, now: Duration) {
   if grown is not none {
     @trail = Trail.new()
     @sweeps = Sweeps.new()
+    @glimpses = Glimpses.new()
   }
 
   @trail.visit(state, now)
   @sweeps.visit(state, now)
+  @glimpses.visit(state, now)
   @state = state
 }
 
@@ -83,20 +89,24 @@ pub fn Watcher.still_for(self) -> Duration { @sampled_at - (@changed_at else 0s)
 pub fn Watcher.signs_of_life(self) -> Signs { @activity.since(@sampled_at - @still_for() / 2) }
 
 pub fn Watcher.verdict(self) -> Verdict {
-  claim if result is :looping(found) {
-    @rules.repeats <= found.repeats <= max(@trail.visits.size, @sweeps.trail.visits.size)
+  claim if result is :looping(reported) {
+    @rules.repeats
+      <= reported.repeats
+      <= max(@trail.visits.size, max(@sweeps.trail.visits.size, @glimpses.trail.visits.size))
   }
 
   claim if @changed_at is none { result is :unreadable }
   claim if @still_for() >= @rules.patience { result is not :changing }
 
   if @changed_at is none { return :unreadable }
-  if @loop_in(@trail) is some(found) { return :looping(found) }
-  if @sweeps.trail.has_sweeps() and @loop_in(@sweeps.trail) is some(found) {
-    return :looping(found)
-  }
-
+  found = @loop_in(@trail) else @coarse_loop_in(@sweeps.trail) else @coarse_loop_in(@glimpses.trail)
+  if found is some(current) { return :looping(current) }
   if @still_for() >= @rules.patience { :unreadable } else { :changing }
+}
+
+// Without moving steps, a coarse trail is only an older copy of the exact one.
+fn Watcher.coarse_loop_in(self, trail: Trail) -> Loop? {
+  if trail.has_moving_steps() { @loop_in(trail) } else { none }
 }
 
 fn Watcher.loop_in(self, trail: Trail) -> Loop? {

@@ -1,5 +1,5 @@
 import random
-import ./examples { reads, writes }
+import ./examples { closed, reads, writes }
 import ./names { Patterns }
 import ./state { File }
 
@@ -131,6 +131,42 @@ test "reading a file at random isn't a loop" {
   var watcher = Watcher.new(Rules { repeats: 10, patience: 30s }), rng = random.new(each(0..3))
   for _ in 0..1500 {
     watcher.see([reads("/m/fonts.db", rng.below(1_000_000))])
+    expect watcher.repeats() is none
+  }
+}
+
+// Thinks for a while, and is then caught in the middle of its output at each of these sizes.
+fn Watcher.see_burst(edit self, sizes: [Int]) {
+  for _ in 0..3 { @see([closed("/m/score.pdf", 100_000)]) }
+  for size in sizes { @see([writes("/m/score.pdf", size)]) }
+}
+
+test "a loop that thinks and then writes briefly is found, however often the write is caught" {
+  var watcher = Watcher.new(Rules { repeats: 10, patience: 30s }), rng = random.new(each(0..10))
+  gap = each(150_000, 70_000, 40_000, 28_000, 22_000)
+  for lap in 1..=80 {
+    var sizes = List<Int>(), size = rng.below(gap)
+    while size < 100_000 {
+      sizes.push(size)
+      size += gap
+    }
+
+    watcher.see_burst(sizes)
+    if watcher.repeats() is some(repeats) {
+      expect repeats <= lap
+      return
+    }
+  }
+
+  panic("no loop was found")
+}
+
+test "brief writes that creep along aren't a loop, even on a second pass" {
+  var watcher = Watcher.new(Rules { repeats: 10, patience: 30s })
+  direction = each(1, -1)
+  for lap in 0..100 {
+    size = 50_000 + direction * 100 * (lap % 50) + lap / 50
+    watcher.see_burst([size, size + 30])
     expect watcher.repeats() is none
   }
 }

@@ -1,0 +1,83 @@
+// A brief read or write is caught once or twice in a lap, at other offsets each time, and is too
+// short to be a sweep. This keeps a trail in which such glimpses of one shape are all the same
+// step, as long as nothing in them suggests that the process is getting anywhere.
+import ./state { State }
+import ./sweeps { shortest_sweep }
+import ./trail { Trail }
+import ./trend { Trend }
+
+// All the glimpses of one shape so far. The trend is that of the first in each burst.
+data Blur { lowest: List<Int>, highest: List<Int>, trend: Trend }
+
+// Widens the blur to take in the marks, and returns true if it had to.
+fn Blur.widen(edit self, marks: [Int]) -> Bool {
+  var has_widened = false
+  for at, mark in marks {
+    if @lowest[at] <= mark <= @highest[at] { continue }
+    @lowest[at] = min(@lowest[at], mark)
+    @highest[at] = max(@highest[at], mark)
+    has_widened = true
+  }
+
+  has_widened
+}
+
+// Glimpses of one shape, in consecutive samples.
+data Burst { shape: State, last: List<Int>, length: Int }
+
+data Pending { state: State, time: Duration, has_rested: Bool = false }
+
+pub type Glimpses {
+  pub readonly trail: Trail = Trail.new(),
+  blurs: Map<State, Blur> = Map(),
+  burst: Burst? = none,
+  pending: Pending? = none,
+}
+
+pub fn Glimpses.new() -> Glimpses { Glimpses {} }
+
+// Notes that a sample showed no change. A state that lasts isn't a glimpse.
+pub fn Glimpses.rest(edit self) {
+  if edit @pending is some(pending) { pending.has_rested = true }
+}
+
+// A state reaches the trail when the next one comes.
+pub fn Glimpses.visit(edit self, state: State, time: Duration) {
+  ended = replace(edit @pending, Pending { state, time }) else return
+  if ended.has_rested or @trail.has_visited(ended.state) {
+    @burst = none
+    @trail.visit(ended.state, ended.time)
+  } else {
+    @add_glimpse(ended.state, ended.time)
+  }
+}
+
+fn Glimpses.add_glimpse(edit self, state: State, time: Duration) {
+  shape = state.shape()
+  marks = state.marks()
+  is_new_shape = not @blurs.has(shape)
+  edit blur = @blurs.get_or_insert_by(shape, () => Blur {
+    lowest: marks,
+    highest: marks,
+    trend: Trend.new(marks),
+  })
+
+  is_new = blur.widen(marks) or is_new_shape
+
+  if edit @burst is some(burst) and burst.shape == shape {
+    // The burst already has its step, which stands for this too if it's still one short move
+    // forward.
+    burst.length += 1
+    is_covered = not is_new and burst.length < shortest_sweep and burst.last < marks
+    burst.last = marks
+    if not is_covered { @trail.visit(state, time) }
+    return
+  }
+
+  @burst = Burst { shape, last: marks, length: 1 }
+  if blur.trend.creeps_to(marks) or is_new {
+    @trail.visit(state, time)
+  } else {
+    @trail.visit_blur(shape.with_marks(blur.lowest), blur.highest, time)
+  }
+}
