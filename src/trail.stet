@@ -7,11 +7,14 @@ pub data Step { shape: Size, marks: List<Int>, sweep: Sweep? = none }
 // Where each mark got to, and the furthest that it moved between two samples on the way.
 pub data Sweep { last: List<Int>, strides: List<i128> }
 
+const entry_bytes = 64
+
 pub type Trail {
   shapes: Map<State, ()> = Map(),  // A key's position is its number, here and in `steps`.
   steps: Map<Step, ()> = Map(),
   sweeps: Map<Size, List<Size>> = Map(),             // the numbers of each shape's sweeps
   blurs: Map<Size, (List<Int>, List<Int>)> = Map(),  // each blur's lowest and highest marks
+  pub readonly bytes: Int = 0,                       // roughly what the different states take up
   pub readonly visits: List<Size> = [],
   pub readonly times: List<Duration> = [],  // when each visit began
 }
@@ -19,9 +22,16 @@ pub type Trail {
 pub fn Trail.new() -> Trail { Trail {} }
 
 pub fn Trail.visit(edit self, state: State, time: Duration) {
+  (shape_count, step_count) = (@shapes.size, @steps.size)
   shape = @shapes.position_or_insert(state.shape(), ())
   @visits.push(@steps.position_or_insert(Step { shape, marks: state.marks() }, ()))
   @times.push(time)
+
+  if @steps.size > step_count { @bytes += entry_bytes + 16 * state.files.size }
+  if @shapes.size > shape_count {
+    @bytes += state.files.sum(file => entry_bytes + file.name.size)
+    @bytes += state.helpers.sum(command => entry_bytes + command.size)
+  }
 }
 
 pub fn Trail.has_visited(self, state: State) -> Bool {

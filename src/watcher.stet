@@ -15,6 +15,8 @@ pub data Rules {
   naming: Naming = Naming {},
   repeats: Repeats,
   patience: Duration,  // how long a process may show no change before it's called unreadable
+  // A process that keeps reaching new states, with no output, would otherwise use up the memory.
+  history_bytes: Int = 64 << 20,
 }
 
 // `until` is where the offsets and sizes get to, if they move during the step.
@@ -49,8 +51,8 @@ pub fn Watcher.observe(edit self, sample: Sample, now: Duration) {
       and @glimpses.trail.visits.is_empty()
   }
 
-  // Nothing else wipes the slate, and a sample that shows no change adds nothing to it.
-  claim if not has_grown(seen.files, old @greatest) {
+  // Only a full history also wipes the slate, and a sample that shows no change adds nothing to it.
+  claim if not has_grown(seen.files, old @greatest) and old (@trail.bytes <= @rules.history_bytes) {
     @trail.visits.size == (old @trail.visits).size + (if old @state == seen { 0 } else { 1 })
   }
 
@@ -71,7 +73,7 @@ pub fn Watcher.observe(edit self, sample: Sample, now: Duration) {
     if (grown.map(file => News.grew(file)) else novelty) is some(news) { @news = (news, now) }
   }
 
-  if grown is not none {
+  if grown is not none or @trail.bytes > @rules.history_bytes {
     @trail = Trail.new()
     @sweeps = Sweeps.new()
     @glimpses = Glimpses.new()

@@ -182,6 +182,17 @@ test "offsets from one end of their range to the other are handled" {
   expect watcher.repeats() == 5
 }
 
+test "new states can't fill the memory, and a loop after them is still counted in full" {
+  var watcher = Watcher.new(Rules { repeats: 4, patience: 30s, history_bytes: 10_000 })
+  for page in 0..1000 {
+    watcher.see([reads("/m/page{page}", 0)])
+    expect watcher.trail.visits.size < 100
+  }
+
+  watcher.see_laps(1000)
+  expect watcher.repeats() == 1000
+}
+
 type Small = Int where 0 <= it <= 2
 data Glance { offset: Small, pdf_size: Small, log_size: u16 }
 

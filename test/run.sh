@@ -93,3 +93,11 @@ expect_text '(deleted) reached a new greatest size'
 start "end = time.time() + 4" "open('score.ly').close(); subprocess.run('true'); time.time() < end or exit()"
 watch 0 --repeats 1000000
 expect_text 'has ended'
+
+# A large family: 800 open files, and a hundred helpers that end when it does.
+start "
+files = [open('score.ly', 'rb', 0) for _ in range(800)]
+helpers = [subprocess.Popen('cat', stdin=subprocess.PIPE) for _ in range(100)]" "
+  for offset in 1, 2: files[0].seek(offset); time.sleep(0.3)"
+watch 3 --repeats 3 --for 40s
+expect_text 'running 100 of cat'
