@@ -56,6 +56,11 @@ pub fn Watcher.observe(edit self, sample: Sample, now: Duration) {
     @trail.visits.size == (old @trail.visits).size + (if old @state == seen { 0 } else { 1 })
   }
 
+  // Neither the first sample nor one that's the same as the last counts as a change.
+  claim if old @state is none or (old @state == seen and not has_grown(seen.files, old @greatest)) {
+    @changed_at == old @changed_at
+  }
+
   claim @state == seen and not has_grown(seen.files, @greatest)
   claim every name: Text { @greatest.size_of(name) >= (old @greatest).size_of(name) }
 
@@ -113,6 +118,9 @@ fn Watcher.coarse_loop_in(self, trail: Trail) -> Loop? {
 
 fn Watcher.loop_in(self, trail: Trail) -> Loop? {
   claim if result is some(found) { @rules.repeats <= found.repeats <= trail.visits.size }
+  claim if result is some(found) {
+    search.find_cycle(trail, @rules.repeats) is some(checked) and found.repeats == checked.laps.size
+  }
 
   cycle = try search.find_cycle(trail, @rules.repeats)
   lap_time = median_lap_time(cycle, trail)
