@@ -13,3 +13,18 @@
 4. A process that shows no change is called unreadable from outside, and is never said to be looping.
 5. A loop is still found when some of its steps are missed, or its temporary files have new names each time.
 6. Watching does nothing to my process or its files.
+
+## Other rules
+- Helpers are all of the process's descendants, told apart by their command lines. Their files count as the process's. One that was seen stays a helper after its parent exits.
+- Only regular files and folders are in a state. An output is a regular file that's open for writing.
+- A file with no name left is called `(deleted)`, which `--log` can mark. One with no path from here is called `(inode N)`.
+- Outputs that share a temporary name share one greatest size. So do all deleted files.
+- An output that's seen for the first time has grown, unless it's empty.
+- The 256 outputs that were most recently seen open are still measured after they're closed, and so is every `--output`.
+- "Something new" is a new greatest size, a file or a helper that hasn't been seen, or an offset outside the range seen in that file. Only the first resets the suspicion. But a job that takes up something new in most of its rounds isn't reported as a loop.
+- Moving forward through a file counts as one step, shown as "offset A to B", if it covers about the same stretch in each repeat.
+- A loop is over once it has stopped turning for three of its trips and for the patience. Until then, a slow loop that stands still isn't called unreadable.
+- An unreadable process is described once for each still spell, and the watch goes on. If the watch stops before any change was seen, the process is unreadable however short the watch was.
+- With `--follow`, a loop is printed again each time that its count doubles, and a verdict is printed when it's over.
+- When the different states since the last growth take about 64 MB, the history starts afresh, and so does any count of repeats. Greatest sizes are kept.
+- After SIGINT, SIGTERM or SIGHUP it prints the verdict, and then ends by that signal.
