@@ -75,18 +75,10 @@ pub fn Cycle.is_borne_out(self, history: [Size]) -> Bool {
     }
 
     if not lap.is_borne_out(@steps, history) { return false }
-    proof keeps_its_order(lap, @steps, history, 0, lap.sightings.size - 1)
     if i > 0 and @laps[i - 1].end() >= lap.start() { return false }
   }
 
   true
-}
-
-proof fn keeps_its_order(lap: Lap, steps: [Size], history: [Size], i: Int, j: Int) {
-  require is_real_lap(lap, steps, history), 0 <= i <= j < lap.sightings.size
-  claim lap.sightings[i].at <= lap.sightings[j].at
-
-  if i < j { keeps_its_order(lap, steps, history, i, j - 1) }
 }
 
 pub spec fn never_returns(history: [Size]) -> Bool {
@@ -121,12 +113,6 @@ proof fn use_up_steps(a: Lap, b: Lap, steps: [Size], history: [Size], i: Int, j:
   require j == 0 or b.sightings[j - 1].step < bound
   claim i + j <= bound
   decreases i + j
-
-  if i > 0 and j > 0 {
-    keeps_its_order(a, steps, history, i - 1, a.sightings.size - 1)
-    keeps_its_order(b, steps, history, 0, j - 1)
-    prove a.sightings[i - 1].step != b.sightings[j - 1].step
-  }
 
   if i > 0 and (j == 0 or a.sightings[i - 1].step > b.sightings[j - 1].step) {
     use_up_steps(a, b, steps, history, i - 1, j, a.sightings[i - 1].step)
