@@ -1,22 +1,36 @@
 // Decides when a verdict is worth printing, so that a night's watch doesn't fill the screen.
-import ./watcher { Verdict }
+import ./watcher { Verdict, Watcher }
 
 type Said = nothing | unreadable | looping(repeats: Size)
 
-pub type Announcer { said: Said = :nothing }
+pub type Announcer { said: Said = :nothing, said_at: Duration = 0s }
 
 pub fn Announcer.new() -> Announcer { Announcer {} }
 
 // A loop is announced when it's found, each time that its count has doubled, and when it's over.
 // A still spell is announced once, when it has outlasted the patience.
-pub fn Announcer.should_print(edit self, verdict: Verdict, is_out_of_patience: Bool) -> Bool {
+//
+// A long history is searched seldom, so a spell or a loop may have ended, and another begun, since
+// the last verdict.
+pub fn Announcer.should_print(edit self, verdict: Verdict, watcher: Watcher) -> Bool {
   match verdict {
     :looping(found) => {
-      if @said is :looping(repeats) and found.repeats < 2 * repeats { return false }
+      is_same_loop = found.began <= @said_at
+      if @said is :looping(repeats) and is_same_loop and found.repeats < 2 * repeats {
+        return false
+      }
+
       @said = :looping(found.repeats)
-      true
     }
-    :unreadable => is_out_of_patience and replace(edit @said, :unreadable) is not :unreadable
-    :changing => replace(edit @said, :nothing) is :looping(_)
+    :unreadable => {
+      if watcher.still_for() < watcher.rules.patience { return false }
+      is_same_spell = (watcher.changed_at else 0s) <= @said_at
+      if @said is :unreadable and is_same_spell { return false }
+      @said = :unreadable
+    }
+    :changing => return replace(edit @said, :nothing) is :looping(_)
   }
+
+  @said_at = watcher.sampled_at
+  true
 }

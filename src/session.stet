@@ -44,8 +44,7 @@ pub fn watch(edit family: Family, plan: Plan) -> Outcome {
       verdict = watching.verdict()
       next_search = now + (Clock.monotonic() - now) * search_share
 
-      is_out_of_patience = watching.still_for() >= plan.rules.patience
-      if is_last or announcing.should_print(verdict, is_out_of_patience) {
+      if is_last or announcing.should_print(verdict, watching) {
         say(report.describe(verdict, watching, context(family, plan)), edit has_spoken)
       }
 
