@@ -22,23 +22,64 @@ while True:
   rmdir ready.d
 }
 
+# Stops that process, and checks that the watcher's exit code, $code, is the given one.
+finish() {
+  kill "$subject" 2> /dev/null || true
+  wait "$subject" 2> /dev/null || true
+  subject=
+  if [ "$code" != "$1" ]; then
+    echo "expected exit code $1, but got $code: $(cat out)"
+    exit 1
+  fi
+}
+
 # Watches that process with the given options, checks the exit code, and stops the process.
 watch() {
   expected_code=$1
   shift
   code=0
   "$PROGRAM" "$subject" --every 20ms "$@" > out 2>&1 || code=$?
-  kill "$subject" 2> /dev/null || true
-  wait "$subject" 2> /dev/null || true
-  subject=
-  if [ "$code" != "$expected_code" ]; then
-    echo "expected exit code $expected_code, but got $code: $(cat out)"
-    exit 1
-  fi
+  finish "$expected_code"
 }
 
 expect_text() {
   grep -q -- "$1" out || { echo "expected '$1', but got: $(cat out)"; exit 1; }
+}
+
+# Waits for a watcher that's running in the background to print this.
+await_text() {
+  while ! grep -q -- "$1" out && kill -0 "$watcher" 2> /dev/null; do sleep 0.05; done
+  expect_text "$1"
+}
+
+# Takes a file's name, a setup, a lap that adds to that file, and options. Checks that ten laps
+# aren't taken for a loop of three, and that the file's growth is the last new thing.
+#
+# Any lap may bring other news, since a helper has other command lines and files for an instant as
+# it starts. So the process waits until it has been seen, runs its laps, grows the file once more
+# and stands still. That last growth moves no offset, which a later sample could find new.
+expect_growth() {
+  name=$1
+  rm -f go
+  start "$2" "
+  while not os.path.exists('go'): time.sleep(0.01)
+  $3
+  if lap == 10: os.truncate('$name', 50000); signal.pause()"
+  shift 3
+
+  : > out
+  "$PROGRAM" "$subject" --every 20ms --repeats 3 --patience 500ms "$@" >> out 2>&1 &
+  watcher=$!
+  await_text 'unreadable from outside'
+  : > go
+  news="$name reached a new greatest size, 50,000"
+  await_text "$news"
+
+  kill "$subject"
+  code=0
+  wait "$watcher" || code=$?
+  finish 0
+  tail -n 1 out | grep -q -- "$news" || { echo "expected '$news' last: $(cat out)"; exit 1; }
 }
 
 head -c 100000 /dev/zero > score.ly
@@ -62,14 +103,13 @@ expect_text 'running sleep 0.1'
 # The same, but the log isn't marked.
 start "$engraver_setup" "$engraver_lap"
 watch 0 --repeats 3 --for 3s
-expect_text 'run.log reached a new greatest size'
+expect_text 'is changing, and no loop has repeated 3 times'
+expect_growth run.log "$engraver_setup" "$engraver_lap"
 
 # The same steps again, but each lap adds to an output that's seldom open.
-start "$engraver_setup; pages = open('pages.pdf', 'wb', 0)" "$engraver_lap
+expect_growth pages.pdf "$engraver_setup; pages = open('pages.pdf', 'wb', 0)" "$engraver_lap
   pages.close()
-  with open('pages.pdf', 'ab') as pages: pages.write(b'page')"
-watch 0 --log run.log --repeats 3 --for 3s
-expect_text 'pages.pdf reached a new greatest size'
+  with open('pages.pdf', 'ab') as pages: pages.write(b'page')" --log run.log
 
 # Streaming through a file again and again, in pieces of no fixed size.
 start "import random; score = open('score.ly', 'rb', 0)" "
@@ -84,8 +124,9 @@ watch 4 --for 1s
 expect_text 'unreadable from outside'
 expect_text 'It is using the CPU'
 
-# A file that has no name any more.
-start "scratch = tempfile.TemporaryFile(dir='.', buffering=0)" "scratch.write(b'x'); time.sleep(0.01)"
+# A file that has no name any more. Its offset stays put, so that only its size can be new.
+start "scratch = tempfile.TemporaryFile(dir='.', buffering=0)" "
+  os.pwrite(scratch.fileno(), b'x', lap); time.sleep(0.01)"
 watch 0 --for 1s
 expect_text '(deleted) reached a new greatest size'
 
