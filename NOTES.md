@@ -20,7 +20,7 @@
 - A file with no name left is called `(deleted)`, which `--log` can mark. One with no path from here is called `(inode N)`.
 - Outputs that share a temporary name share one greatest size. So do all deleted files.
 - An output that's seen for the first time has grown, unless it's empty.
-- The 256 outputs that were most recently seen open are still measured after they're closed, and so is every `--output`.
+- The 256 outputs that were most recently seen open are still measured after they're closed, and so is every `--output`. Logs have 256 places of their own.
 - "Something new" is a new greatest size, a file or a helper that hasn't been seen, or an offset outside the range seen in that file. Only the first resets the suspicion. But a job that takes up something new in most of its rounds isn't reported as a loop.
 - Moving forward through a file counts as one step, shown as "offset A to B", if it covers about the same stretch in each repeat.
 - A loop is over once it has stopped turning for three of its trips and for the patience. Until then, a slow loop that stands still isn't called unreadable.

@@ -44,7 +44,13 @@ pub fn Outputs.closed(edit self, open_files: [File], naming: Naming) -> List<Fil
     if file.name.starts_with("/") and added.add(file.name) { followed.push(file) }
   }
 
-  @followed = followed.last_items(most_followed)
+  // Logs are counted apart, or new ones would push out the other outputs and so change the state.
+  var logs = List<File>(), others = List<File>()
+  for file in take followed {
+    if naming.is_log(file.name) { logs.push(file) } else { others.push(file) }
+  }
+
+  @followed = others.last_items(most_followed) + logs.last_items(most_followed)
   closed
 }
 

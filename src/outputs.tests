@@ -1,5 +1,6 @@
 import system { FakeDisk }
 import ./examples { closed, reads, writes }
+import ./names { Patterns }
 
 with Fs, Disk, FileInfo, FileControl = FakeDisk.new()
 
@@ -46,4 +47,15 @@ test "of many outputs, the most recent are followed" {
   for page in 0..300 { put("/m/page{page}", 1) }
   _ = outputs.beside(List.filled_by(300, page => writes("/m/page{page}", 1)))
   expect outputs.beside([]) == List.filled_by(256, page => closed("/m/page{page + 44}", 1))
+}
+
+test "logs don't take the other outputs' places, however many there are" {
+  var outputs = Outputs.new([])
+  naming = Naming { logs: Patterns.new(["*.log"]) }
+  put("/m/score.pdf", 5)
+  _ = outputs.closed([writes("/m/score.pdf", 5)], naming)
+  for run in 0..300 { put("/m/{run}.log", 1) }
+  _ = outputs.closed(List.filled_by(300, run => writes("/m/{run}.log", 1)), naming)
+  expect outputs.closed([], naming)
+    == [closed("/m/score.pdf", 5)] + List.filled_by(256, run => closed("/m/{run + 44}.log", 1))
 }
