@@ -58,17 +58,26 @@ fn log_patterns(logs: [cli.File]) -> Patterns {
   var texts = List<Text>()
   for log in logs {
     texts.push(log.text())
-    real_path = io.real_path(log.path()) catch io.Error {
-      reason: :missing | :not_folder | :denied,
-      ..,
-    } {
-      continue
-    }
-
-    texts.push(names.literal_pattern(real_path))
+    if real_pattern(log) is some(pattern) { texts.push(pattern) }
   }
 
   Patterns.new(texts)
+}
+
+// Resolves as much of the path as exists. The rest may be a pattern, or a log that's yet to be
+// made.
+fn real_pattern(log: cli.File) -> Text? {
+  var start = log.setting(), rest = ""
+  loop {
+    if proc.path_of("{start}") is some(real_path) {
+      return names.literal_pattern(real_path).trim_suffix("/") + rest
+    }
+
+    name = try start.cut_last('/').1
+    if name is "" | "." | ".." { return none }
+    rest = "/{name}{rest}"
+    start = start.parent_folder()
+  }
 }
 
 fn run(options: Options) -> u8 {

@@ -1,5 +1,6 @@
 // These tests run the real main on a simulated machine, whose /proc they write themselves.
 // test/run.sh watches real processes.
+import file_details
 import server/scenarios {
   CommandResult, HostProcess, main_host, run_command, start_command, wait, write_file,
 }
@@ -69,6 +70,24 @@ test "a log only stops counting as progress once it's marked" with scenarios {
     run_laps(13)
     expect unmarked.exit_code() == 0 and has_said(unmarked, "run.log reached a new greatest size")
     expect by_pattern.exit_code() == 3 and by_path.exit_code() == 3
+  })
+}
+
+test "a log can be marked through a link or by .., before it exists" with scenarios {
+  pattern = each("../m/logs/1.log", "/music/logs/1.log", "/music/logs/*.log", "/music/**/?.log")
+  with_engraver(() => {
+    main_host().run_function(() => file_details.make_symlink("/m", "/music"))
+    marked = start_command("70 --repeats 3 --log {pattern}")
+    unmarked = start_command("70 --repeats 3 --for 9s --log /music/other/*.log")
+    wait(1s)
+    write_file("/m/logs/1.log", "")
+    main_host().run_function(() => fake_proc.open(70, 1, "/m/logs/1.log", 0, is_output: true))
+    for lap in 1..=5 {
+      write_file("/m/logs/1.log", "x".repeat(lap))
+      run_laps(1)
+    }
+
+    expect marked.exit_code() == 3 and unmarked.exit_code() == 0
   })
 }
 

@@ -104,7 +104,7 @@ fn open_file(pid: Pid, descriptor: Str) -> File? {
 }
 
 // Returns none for a file that has no path from here, as in a container or a private folder.
-fn path_of(link: Path) -> Text? {
+pub fn path_of(link: Path) -> Text? {
   io.real_path(link) catch io.Error { reason: :missing | :denied | :not_folder | :invalid, .. } {
     none
   }
