@@ -1,5 +1,6 @@
 // The steps that a process has taken, in order. Each different step is stored once, and numbered.
 import ./state { State }
+import ./trend { Trend }
 
 // A step is one state, a sweep that begins with that state, or a blur, which has no marks.
 pub data Step { shape: Size, marks: List<Int>, sweep: Sweep? = none }
@@ -7,12 +8,24 @@ pub data Step { shape: Size, marks: List<Int>, sweep: Sweep? = none }
 // Where each mark got to, and the furthest that it moved between two samples on the way.
 pub data Sweep { last: List<Int>, strides: List<i128> }
 
+// How the sweeps that were taken for one step have moved, at their start and at their end.
+data Drift { first: Trend, last: Trend }
+
+// Each end of a sweep that's caught at random moves the same way this often in 1 lap of 360.
+const drifting_moves = 5
+
+fn Drift.creeps_to(edit self, first: [Int], last: [Int]) -> Bool {
+  has_start_crept = @first.creeps_to(first, drifting_moves)
+  @last.creeps_to(last, drifting_moves) or has_start_crept
+}
+
 const entry_bytes = 64
 
 pub type Trail {
   shapes: Map<State, ()> = Map(),  // A key's position is its number, here and in `steps`.
   steps: Map<Step, ()> = Map(),
   sweeps: Map<Size, List<Size>> = Map(),             // the numbers of each shape's sweeps
+  drifts: Map<Size, Drift> = Map(),                  // one for each of those numbers
   blurs: Map<Size, (List<Int>, List<Int>)> = Map(),  // each blur's lowest and highest marks
   pub readonly bytes: Int = 0,                       // roughly what the different states take up
   pub readonly visits: List<Size> = [],
@@ -54,13 +67,23 @@ pub fn Trail.visit_sweep(edit self, first: State, sweep: Sweep, time: Duration) 
 
   // The newest match is taken, so that a sweep that was only partly seen stops being used.
   known = @sweeps.get(shape)?.last_where(number => is_same_sweep(@steps.key_at(number), step))
-  @visits.push(known else @add_sweep(step))
+  number = match known {
+    none => @add_sweep(step, sweep)
+
+    // Real work may get on by less than a stride in each lap, so such a sweep matches no other.
+    some(same) if @drifts[same].creeps_to(step.marks, sweep.last) =>
+      @steps.position_or_insert(step, ())
+    some(same) => same
+  }
+
+  @visits.push(number)
   @times.push(time)
 }
 
-fn Trail.add_sweep(edit self, step: Step) -> Size {
+fn Trail.add_sweep(edit self, step: Step, sweep: Sweep) -> Size {
   number = @steps.position_or_insert(step, ())
   @sweeps.get_or_insert(step.shape, []).push(number)
+  @drifts[number] = Drift { first: Trend.new(step.marks), last: Trend.new(sweep.last) }
   number
 }
 

@@ -6,10 +6,10 @@ pub type Trend { last: List<Int>, run: Int = 0 }
 
 pub fn Trend.new(marks: [Int]) -> Trend { Trend { last: marks } }
 
-// Notes the next marks, and returns true if this is at least their third move the same way.
-pub fn Trend.creeps_to(edit self, marks: [Int]) -> Bool {
+// Notes the next marks, and returns true if they've now moved the same way that many times.
+pub fn Trend.creeps_to(edit self, marks: [Int], moves: Int = 3) -> Bool {
   if marks == @last { return false }
   @run = if @last < marks { max(@run, 0) + 1 } else { min(@run, 0) - 1 }
   @last = marks
-  @run.abs() >= 3
+  @run.abs() >= moves
 }

@@ -127,6 +127,42 @@ test "sweeps that move along, or that go with progress in another file, aren't a
   }
 }
 
+test "a job that reads an index, and then seeks to its next record, isn't a loop" {
+  var watcher = Watcher.new(Rules { repeats: each(7, 10), patience: 30s })
+  direction = each(1, -1)
+  for lap in 0..60 {
+    for offset in [0, 100, 200, 500_000 + direction * 1000 * lap] {
+      watcher.see([reads("/m/parts.db", offset)])
+    }
+
+    expect watcher.repeats() is none
+  }
+}
+
+test "sweeps that start or end a little further on each time aren't a loop" {
+  var watcher = Watcher.new(Rules { repeats: 10, patience: 30s }), rng = random.new(each(0..3))
+  (start_gain, end_gain) = each((50, 0), (0, 50))
+  for lap in 0..100 {
+    (start, end) = (start_gain * lap, 20_000 + end_gain * lap)
+    watcher.see([reads("/m/score.ly", start)])
+    watcher.see_sweep(start, end, [], edit rng)
+    watcher.see([reads("/m/score.ly", end)])
+    expect watcher.repeats() is none
+  }
+}
+
+test "a job that was creeping along is caught once it sticks" {
+  var watcher = Watcher.new(Rules { repeats: 10, patience: 30s }), rng = random.new(each(0..3))
+  for lap in 0..=41 {
+    end = 20_000 + 10 * min(lap, 30)
+    watcher.see_sweep(0, end, [], edit rng)
+    watcher.see([reads("/m/score.ly", end)])
+
+    // Lap 30 was the last to get further, and a sweep only counts once the next has begun.
+    expect (watcher.repeats() is not none) == (lap == 41)
+  }
+}
+
 test "reading a file at random isn't a loop" {
   var watcher = Watcher.new(Rules { repeats: 10, patience: 30s }), rng = random.new(each(0..3))
   for _ in 0..1500 {
