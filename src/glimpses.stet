@@ -3,7 +3,7 @@
 // step, as long as nothing in them suggests that the process is getting anywhere.
 import ./state { State }
 import ./sweeps { shortest_sweep }
-import ./trail { Trail }
+import ./trail { Seen, Source, Trail }
 import ./trend { Trend }
 
 // All the glimpses of one shape so far. The trend is that of the first in each burst.
@@ -33,26 +33,42 @@ pub type Glimpses {
   burst: Burst? = none,
   pending: Pending? = none,
 }
+  // What's held back is the latest sample, which hasn't reached the trail.
+  claim if @pending is some(held) {
+    @trail.is_unused(Source { at: @trail.samples.size - 1 })
+      and @trail.samples.last() == Seen { state: held.state, time: held.time }
+  }
 
 pub fn Glimpses.new() -> Glimpses { Glimpses {} }
 
 // Notes that a sample showed no change. A state that lasts isn't a glimpse.
 pub fn Glimpses.rest(edit self) {
+  claim identical(@trail, old @trail)
+
   if edit @pending is some(pending) { pending.has_rested = true }
 }
 
 // A state reaches the trail when the next one comes.
 pub fn Glimpses.visit(edit self, state: State, time: Duration) {
+  claim @trail.samples == old @trail.samples + [Seen { state, time }]
+  claim if old @pending is none { @trail.visits == old @trail.visits }
+
+  spec source = Source { at: @trail.samples.size - 1 }
+  @trail.hold(state, time)
   ended = replace(edit @pending, Pending { state, time }) else return
   if ended.has_rested or @trail.has_visited(ended.state) {
     @burst = none
-    @trail.visit(ended.state, ended.time)
+    @trail.visit_held(ended.state, ended.time, proof_only(source))
   } else {
-    @add_glimpse(ended.state, ended.time)
+    @add_glimpse(ended.state, ended.time, proof_only(source))
   }
 }
 
-fn Glimpses.add_glimpse(edit self, state: State, time: Duration) {
+fn Glimpses.add_glimpse(edit self, state: State, time: Duration, source: ProofOnly<Source>) {
+  proved require @trail.is_unused(source) and source.at < @trail.samples.size - 1
+  proved require @trail.samples[source.at] == Seen { state, time }
+  claim @trail.samples == old @trail.samples
+
   shape = state.shape()
   marks = state.marks()
   is_new_shape = not @blurs.has(shape)
@@ -70,14 +86,14 @@ fn Glimpses.add_glimpse(edit self, state: State, time: Duration) {
     burst.length += 1
     is_covered = not is_new and burst.length < shortest_sweep and burst.last < marks
     burst.last = marks
-    if not is_covered { @trail.visit(state, time) }
+    if not is_covered { @trail.visit_held(state, time, source) }
     return
   }
 
   @burst = Burst { shape, last: marks, length: 1 }
   if blur.trend.creeps_to(marks) or is_new {
-    @trail.visit(state, time)
+    @trail.visit_held(state, time, source)
   } else {
-    @trail.visit_blur(shape.with_marks(blur.lowest), blur.highest, time)
+    @trail.visit_blur(shape.with_marks(blur.lowest), blur.highest, time, source)
   }
 }

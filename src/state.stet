@@ -44,21 +44,46 @@ pub fn State.of(sample: Sample, naming: Naming) -> State {
   State { files, helpers: sample.helpers.map(command => naming.steady_command(command)).sorted() }
 }
 
+// The two have the same helpers, and the same files open in the same ways.
+pub spec fn State.is_like(self, other: State) -> Bool {
+  @helpers == other.helpers and @files.size == other.files.size and every at in 0..@files.size {
+    @files[at].name == other.files[at].name and @files[at].access == other.files[at].access
+  }
+}
+
+pub spec fn State.has_marks(self, marks: [Int]) -> Bool {
+  marks.size == 2 * @files.size and every at in 0..@files.size {
+    marks[2 * at] == @files[at].offset and marks[2 * at + 1] == @files[at].size
+  }
+}
+
 // Returns the state with every offset and size set to 0.
 pub fn State.shape(self) -> State {
+  claim result.is_like(self)
+
   State { files: @files.map(file => File { ..file, offset: 0, size: 0 }), helpers: @helpers }
 }
 
 // Returns what `shape` leaves out: each file's offset and then its size.
 pub fn State.marks(self) -> List<Int> {
+  claim @has_marks(result)
+
   var marks = List<Int>()
-  for file in @files { marks.extend([file.offset, file.size]) }
+  for at, file in @files {
+    invariant marks.size == 2 * at and every done in 0..at {
+      marks[2 * done] == @files[done].offset and marks[2 * done + 1] == @files[done].size
+    }
+
+    marks.extend([file.offset, file.size])
+  }
+
   marks
 }
 
 // Puts a shape and its marks back together.
 pub fn State.with_marks(self, marks: [Int]) -> State {
   require marks.size == 2 * @files.size
+  claim result.is_like(self) and result.has_marks(marks)
 
   var files = List<File>()
   for at, file in @files {
@@ -66,4 +91,10 @@ pub fn State.with_marks(self, marks: [Int]) -> State {
   }
 
   State { files, helpers: @helpers }
+}
+
+// Splitting a state loses nothing.
+pub proof fn shape_and_marks_decide(a: State, b: State, marks: [Int]) {
+  require a.is_like(b), a.has_marks(marks), b.has_marks(marks)
+  claim a == b
 }

@@ -19,6 +19,10 @@ fn Drift.creeps_to(edit self, first: [Int], last: [Int]) -> Bool {
   @last.creeps_to(last, drifting_moves) or has_start_crept
 }
 
+// A sample that showed a change, and the place of one in a list of them.
+pub data Seen { state: State, time: Duration }
+pub spec data Source { at: Int }
+
 const entry_bytes = 64
 
 pub type Trail {
@@ -29,16 +33,83 @@ pub type Trail {
   blurs: Map<Size, (List<Int>, List<Int>)> = Map(),  // each blur's lowest and highest marks
   pub readonly bytes: Int = 0,                       // roughly what the different states take up
   pub readonly visits: List<Size> = [],
-  pub readonly times: List<Duration> = [],  // when each visit began
+  pub readonly times: List<Duration> = [],                         // when each visit began
+  pub readonly samples: ProofOnly<List<Seen>> = proof_only([]),    // all that it has been told of
+  pub readonly sources: ProofOnly<List<Source>> = proof_only([]),  // the sample behind each visit
+}
+  claim @times.size == @visits.size and @sources.size == @visits.size
+
+  // Each visit is to a step that a sample really showed, at that time.
+  claim every visit in 0..@visits.size {
+    0 <= @sources[visit].at < @samples.size
+      and @samples[@sources[visit].at].time == @times[visit]
+      and @stands_for(@visits[visit], @samples[@sources[visit].at].state)
+  }
+
+  // The visits are in the samples' order, and no sample is behind two of them.
+  claim every later in 0..@sources.size {
+    every earlier in 0..later { @sources[earlier].at < @sources[later].at }
+  }
+
+  claim every shape, numbers in @sweeps {
+    every number in numbers { @is_sweep_of(number, shape) }
+  }
+
+spec fn Trail.is_sweep_of(self, number: Size, shape: Size) -> Bool {
+  number < @steps.size
+    and @steps.key_at(number).shape == shape
+    and @steps.key_at(number).sweep is not none
+}
+
+pub spec fn Trail.is_moving(self, number: Size) -> Bool {
+  @blurs.has(number) or number < @steps.size and @steps.key_at(number).sweep is not none
+}
+
+// The step has the state's files and helpers, and unless it's a sweep or a blur, its marks too.
+pub spec fn Trail.stands_for(self, number: Size, state: State) -> Bool {
+  number < @steps.size
+    and @steps.key_at(number).shape < @shapes.size
+    and @shapes.key_at(@steps.key_at(number).shape).is_like(state)
+    and (@is_moving(number) or state.has_marks(@steps.key_at(number).marks))
+}
+
+// The sample comes after all those that have made visits.
+pub spec fn Trail.is_unused(self, source: Source) -> Bool {
+  0 <= source.at < @samples.size and every used in @sources { used.at < source.at }
+}
+
+pub spec fn Trail.has_added(self, before: Trail, source: Source) -> Bool {
+  @samples == before.samples and @sources == before.sources + [source]
 }
 
 pub fn Trail.new() -> Trail { Trail {} }
 
+// Takes a sample whose step isn't known yet. This only matters to proofs.
+pub fn Trail.hold(edit self, state: State, time: Duration) {
+  claim identical(self, Trail { ..old self, samples: @samples })
+  claim @samples == old @samples + [Seen { state, time }]
+
+  @samples = proof_only(@samples + [Seen { state, time }])
+}
+
+// Takes a sample as a step of its own.
 pub fn Trail.visit(edit self, state: State, time: Duration) {
+  claim @samples == old @samples + [Seen { state, time }]
+  claim @visits.size == (old @visits).size + 1
+
+  @hold(state, time)
+  @visit_held(state, time, proof_only(Source { at: @samples.size - 1 }))
+}
+
+pub fn Trail.visit_held(edit self, state: State, time: Duration, source: ProofOnly<Source>) {
+  proved require @is_unused(source) and @samples[source.at] == Seen { state, time }
+  claim @has_added(old self, source)
+
   (shape_count, step_count) = (@shapes.size, @steps.size)
   shape = @shapes.position_or_insert(state.shape(), ())
   @visits.push(@steps.position_or_insert(Step { shape, marks: state.marks() }, ()))
   @times.push(time)
+  @sources = proof_only(@sources + [source])
 
   if @steps.size > step_count { @bytes += entry_bytes + 16 * state.files.size }
   if @shapes.size > shape_count {
@@ -53,15 +124,35 @@ pub fn Trail.has_visited(self, state: State) -> Bool {
 }
 
 // Each shape has one blur, which stays the same step as it widens.
-pub fn Trail.visit_blur(edit self, lowest: State, highest: [Int], time: Duration) {
+pub fn Trail.visit_blur(
+  edit self,
+  lowest: State,
+  highest: [Int],
+  time: Duration,
+  source: ProofOnly<Source>,
+) {
+  proved require @is_unused(source) and @samples[source.at].time == time
+  proved require lowest.is_like(@samples[source.at].state)
+  claim @has_added(old self, source)
+
   shape = @shapes.position_or_insert(lowest.shape(), ())
   number = @steps.position_or_insert(Step { shape, marks: [] }, ())
   @blurs[number] = (lowest.marks(), highest)
   @visits.push(number)
   @times.push(time)
+  @sources = proof_only(@sources + [source])
 }
 
-pub fn Trail.visit_sweep(edit self, first: State, sweep: Sweep, time: Duration) {
+pub fn Trail.visit_sweep(
+  edit self,
+  first: State,
+  sweep: Sweep,
+  time: Duration,
+  source: ProofOnly<Source>,
+) {
+  proved require @is_unused(source) and @samples[source.at] == Seen { state: first, time }
+  claim @has_added(old self, source)
+
   shape = @shapes.position_or_insert(first.shape(), ())
   step = Step { shape, marks: first.marks(), sweep }
 
@@ -78,9 +169,12 @@ pub fn Trail.visit_sweep(edit self, first: State, sweep: Sweep, time: Duration) 
 
   @visits.push(number)
   @times.push(time)
+  @sources = proof_only(@sources + [source])
 }
 
 fn Trail.add_sweep(edit self, step: Step, sweep: Sweep) -> Size {
+  proved require step.sweep == sweep
+
   number = @steps.position_or_insert(step, ())
   @sweeps.get_or_insert(step.shape, []).push(number)
   @drifts[number] = Drift { first: Trend.new(step.marks), last: Trend.new(sweep.last) }

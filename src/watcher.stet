@@ -9,7 +9,7 @@ import ./novelty { Familiar, News }
 import ./search { Repeats }
 import ./state { Sample, State }
 import ./sweeps { Sweeps }
-import ./trail { Trail }
+import ./trail { Seen, Trail }
 
 pub data Rules {
   naming: Naming = Naming {},
@@ -38,6 +38,8 @@ pub type Watcher {
   activity: Activity = Activity.new(),
   pub readonly news: (News, Duration)? = none,
 }
+  // The three trails are drawn from the same samples.
+  claim @sweeps.trail.samples == @trail.samples and @glimpses.trail.samples == @trail.samples
 
 pub fn Watcher.new(rules: Rules) -> Watcher { Watcher { rules } }
 
@@ -54,6 +56,15 @@ pub fn Watcher.observe(edit self, sample: Sample, now: Duration) {
   // Only a full history also wipes the slate, and a sample that shows no change adds nothing to it.
   claim if not has_grown(seen.files, old @greatest) and old (@trail.bytes <= @rules.history_bytes) {
     @trail.visits.size == (old @trail.visits).size + (if old @state == seen { 0 } else { 1 })
+  }
+
+  // Each sample that shows a change is taken once, as it was seen.
+  claim if not has_grown(seen.files, old @greatest) and old @state == seen {
+    @trail.samples == old @trail.samples
+  } else if has_grown(seen.files, old @greatest) or old (@trail.bytes > @rules.history_bytes) {
+    @trail.samples == [Seen { state: seen, time: now }]
+  } else {
+    @trail.samples == old @trail.samples + [Seen { state: seen, time: now }]
   }
 
   // Neither the first sample nor one that's the same as the last counts as a change.
