@@ -199,6 +199,12 @@ pub fn Trail.has_moving_steps(self) -> Bool { not @sweeps.is_empty() or not @blu
 pub fn Trail.step(self, number: Size) -> read Step { @steps.key_at(number) }
 
 pub fn Trail.state(self, number: Size) -> State {
+  claim every seen: State {
+    if @stands_for(number, seen) {
+      seen.is_like(result) and (@is_moving(number) or seen == result)
+    }
+  }
+
   step = @step(number)
   marks = if @blurs.get(number) is some((lowest, _)) { lowest } else { step.marks }
   @shapes.key_at(step.shape).with_marks(marks)
@@ -206,6 +212,8 @@ pub fn Trail.state(self, number: Size) -> State {
 
 // Returns the state that a sweep or a blur reaches, or none for any other step.
 pub fn Trail.last_state(self, number: Size) -> State? {
+  claim (result is not none) == @is_moving(number)
+
   step = @step(number)
   marks = if @blurs.get(number) is some((_, highest)) { highest } else { (try step.sweep).last }
   @shapes.key_at(step.shape).with_marks(marks)

@@ -2,6 +2,7 @@
 // start of the watch.
 import ./activity { Activity, Signs }
 import ./cycle { Cycle }
+import ./evidence { describe, laps_are_trips, turned, was_seen }
 import ./glimpses { Glimpses }
 import ./growth { Greatest, has_grown }
 import ./names { Naming }
@@ -113,6 +114,9 @@ pub fn Watcher.verdict(self) -> Verdict {
       <= max(@trail.visits.size, max(@sweeps.trail.visits.size, @glimpses.trail.visits.size))
   }
 
+  // The samples since the last growth went round the loop that's reported, as often as it says.
+  claim if result is :looping(reported) { was_seen(reported, @trail.samples) }
+
   claim if @changed_at is none { result is :unreadable }
   claim if @still_for() >= @rules.patience { result is not :changing }
 
@@ -129,6 +133,7 @@ fn Watcher.coarse_loop_in(self, trail: Trail) -> Loop? {
 
 fn Watcher.loop_in(self, trail: Trail) -> Loop? {
   claim if result is some(found) { @rules.repeats <= found.repeats <= trail.visits.size }
+  claim if result is some(found) { was_seen(found, trail.samples) }
   claim if result is some(found) {
     search.find_cycle(trail, @rules.repeats) is some(checked) and found.repeats == checked.laps.size
   }
@@ -140,12 +145,19 @@ fn Watcher.loop_in(self, trail: Trail) -> Loop? {
   overdue = @sampled_at - trail.times[cycle.laps[cycle.laps.size - 1].end()]
   if overdue >= max(lap_time * 3, @rules.patience) { return none }
 
-  Loop {
-    steps: loop_steps(cycle, trail),
+  // It begins with the step that was seen first, so that it reads the same whenever it's reported.
+  steps = loop_steps(cycle, trail)
+  first = cycle.steps.find_min_by(step => step) else panic("a loop has steps")
+  found = Loop {
+    steps: steps[first..] + steps[..first],
     repeats: cycle.laps.size,
     began: trail.times[cycle.laps[0].start()],
     lap_time,
   }
+
+  prove turned(found.steps, steps.size - first) == steps
+  proof laps_are_trips(found, steps.size - first, cycle, trail)
+  found
 }
 
 fn median_lap_time(cycle: Cycle, trail: Trail) -> Duration {
@@ -156,8 +168,9 @@ fn median_lap_time(cycle: Cycle, trail: Trail) -> Duration {
   gaps[gaps.size / 2]
 }
 
-// Begins with the step that was seen first, so that a loop reads the same whenever it's reported.
 fn loop_steps(cycle: Cycle, trail: Trail) -> List<LoopStep> {
+  claim describe(result, cycle.steps, trail)
+
   var steps = cycle.steps.map(step => LoopStep {
     state: trail.state(step),
     until: trail.last_state(step),
@@ -168,6 +181,5 @@ fn loop_steps(cycle: Cycle, trail: Trail) -> List<LoopStep> {
     for sighting in lap.sightings { steps[sighting.step].laps_seen += 1 }
   }
 
-  first = cycle.steps.find_min_by(step => step) else panic("a loop has steps")
-  steps[first..] + steps[..first]
+  steps
 }
