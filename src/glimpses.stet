@@ -11,6 +11,11 @@ data Blur { lowest: List<Int>, highest: List<Int>, trend: Trend }
 
 // Widens the blur to take in the marks, and returns true if it had to.
 fn Blur.widen(edit self, marks: [Int]) -> Bool {
+  claim @lowest.size == (old @lowest).size and @highest.size == (old @highest).size
+  claim every at in 0..marks.size {
+    at < @lowest.size and (at >= @highest.size or @lowest[at] <= marks[at] <= @highest[at])
+  }
+
   var has_widened = false
   for at, mark in marks {
     if @lowest[at] <= mark <= @highest[at] { continue }
@@ -33,6 +38,10 @@ pub type Glimpses {
   burst: Burst? = none,
   pending: Pending? = none,
 }
+  claim every shape, blur in @blurs {
+    blur.lowest.size == 2 * shape.files.size and blur.highest.size == 2 * shape.files.size
+  }
+
   // What's held back is the latest sample, which hasn't reached the trail.
   claim if @pending is some(held) {
     @trail.is_unused(Source { at: @trail.samples.size - 1 })

@@ -57,6 +57,15 @@ pub spec fn State.has_marks(self, marks: [Int]) -> Bool {
   }
 }
 
+pub spec fn State.is_between(self, lowest: State, highest: [Int]) -> Bool {
+  lowest.files.size == @files.size
+    and highest.size == 2 * @files.size
+    and every at in 0..@files.size {
+      lowest.files[at].offset <= @files[at].offset <= highest[2 * at]
+        and lowest.files[at].size <= @files[at].size <= highest[2 * at + 1]
+    }
+}
+
 // Returns the state with every offset and size set to 0.
 pub fn State.shape(self) -> State {
   claim result.is_like(self)

@@ -133,6 +133,7 @@ pub fn Trail.visit_blur(
 ) {
   proved require @is_unused(source) and @samples[source.at].time == time
   proved require lowest.is_like(@samples[source.at].state)
+  proved require @samples[source.at].state.is_between(lowest, highest)
   claim @has_added(old self, source)
 
   shape = @shapes.position_or_insert(lowest.shape(), ())
@@ -152,6 +153,12 @@ pub fn Trail.visit_sweep(
 ) {
   proved require @is_unused(source) and @samples[source.at] == Seen { state: first, time }
   claim @has_added(old self, source)
+
+  // It's only counted as an earlier sweep if it covers about the same stretch.
+  claim @visits.last() is some(number)
+    and number < @steps.size
+    and (@step(number).sweep == sweep and first.has_marks(@step(number).marks)
+      or covers_same_stretch(@step(number), Step { shape: 0, marks: first.marks(), sweep }))
 
   shape = @shapes.position_or_insert(first.shape(), ())
   step = Step { shape, marks: first.marks(), sweep }
@@ -181,9 +188,25 @@ fn Trail.add_sweep(edit self, step: Step, sweep: Sweep) -> Size {
   number
 }
 
+// For each mark, the starts and the ends are at most one and a half of the longer stride apart.
+pub spec fn covers_same_stretch(a: Step, b: Step) -> Bool {
+  a.sweep is some(a_sweep) and b.sweep is some(b_sweep) and every at in 0..a.marks.size {
+    any stride in [a_sweep.strides.get(at) else 0, b_sweep.strides.get(at) else 0] {
+      is_near(a.marks.get(at), b.marks.get(at), stride)
+        and is_near(a_sweep.last.get(at), b_sweep.last.get(at), stride)
+    }
+  }
+}
+
+spec fn is_near(a: Int?, b: Int?, stride: Int) -> Bool {
+  a is some(x) and b is some(y) and 2 * (x - y).abs() <= 3 * stride
+}
+
 // A sweep's true ends are within a stride of those that were seen. Half as much again allows for
 // uneven samples. So a mark that stood still in both has to match exactly.
 fn is_same_sweep(a: Step, b: Step) -> Bool {
+  claim result == covers_same_stretch(a, b)
+
   (some(a_sweep), some(b_sweep)) = (a.sweep, b.sweep) else panic("only sweeps are compared")
   for at in 0..a.marks.size {
     slack = max(a_sweep.strides[at], b_sweep.strides[at]) * 3 / 2
