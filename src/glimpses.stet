@@ -50,6 +50,12 @@ pub type Glimpses {
 
 pub fn Glimpses.new() -> Glimpses { Glimpses {} }
 
+pub fn Glimpses.of_one(state: State, time: Duration) -> Glimpses {
+  var fresh = Glimpses.new()
+  fresh.visit(state, time)
+  fresh
+}
+
 // Notes that a sample showed no change. A state that lasts isn't a glimpse.
 pub fn Glimpses.rest(edit self) {
   claim identical(@trail, old @trail)

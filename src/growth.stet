@@ -3,7 +3,11 @@ import ./state { File }
 
 pub type Greatest { sizes: Map<Text, Int> = Map() }
 
-pub fn Greatest.new() -> Greatest { Greatest {} }
+pub fn Greatest.new() -> Greatest {
+  claim every name: Text { result.size_of(name) == 0 }
+
+  Greatest {}
+}
 
 // An output that hasn't been seen yet counts as empty.
 pub fn Greatest.size_of(self, name: Str) -> Int { @sizes.get(name) else 0 }
@@ -15,6 +19,7 @@ pub spec fn has_grown(files: [File], greatest: Greatest) -> Bool {
 // Notes the outputs' sizes, and returns one that is larger than it has ever been.
 pub fn Greatest.note(edit self, files: [File]) -> File? {
   claim (result is not none) == has_grown(files, old self)
+  claim if result is some(file) { files.has(file) and has_grown([file], old self) }
 
   // The same sizes never count as growth again, even if the output shrinks in between.
   claim not has_grown(files, self)

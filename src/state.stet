@@ -18,7 +18,11 @@ pub data Sample {
 // logs, process ids and descriptor numbers.
 pub data State { files: List<File> = [], helpers: List<Text> = [] }
 
-pub fn File.is_output(self) -> Bool { @access is :writing | :closed }
+pub fn File.is_output(self) -> Bool {
+  claim result == (@access is not :reading | :listing)
+
+  @access is :writing | :closed
+}
 
 fn File.renamed(self, naming: Naming) -> File { File { ..self, name: naming.steady_name(@name) } }
 

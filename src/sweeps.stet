@@ -58,6 +58,12 @@ pub type Sweeps { pub readonly trail: Trail = Trail.new(), run: Run? = none }
 
 pub fn Sweeps.new() -> Sweeps { Sweeps {} }
 
+pub fn Sweeps.of_one(state: State, time: Duration) -> Sweeps {
+  var fresh = Sweeps.new()
+  fresh.visit(state, time)
+  fresh
+}
+
 // A state reaches the trail when its run is over.
 pub fn Sweeps.visit(edit self, state: State, time: Duration) {
   claim @trail.samples == old @trail.samples + [Seen { state, time }]

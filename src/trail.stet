@@ -84,6 +84,12 @@ pub spec fn Trail.has_added(self, before: Trail, source: Source) -> Bool {
 
 pub fn Trail.new() -> Trail { Trail {} }
 
+pub fn Trail.of_one(state: State, time: Duration) -> Trail {
+  var fresh = Trail.new()
+  fresh.visit(state, time)
+  fresh
+}
+
 // Takes a sample whose step isn't known yet. This only matters to proofs.
 pub fn Trail.hold(edit self, state: State, time: Duration) {
   claim identical(self, Trail { ..old self, samples: @samples })

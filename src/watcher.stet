@@ -54,6 +54,13 @@ pub fn Watcher.observe(edit self, sample: Sample, now: Duration) {
       and @glimpses.trail.visits.is_empty()
   }
 
+  // Nor is anything from before held back, such as a run, a burst or the range of a blur.
+  claim if has_grown(seen.files, old @greatest) {
+    identical(@trail, Trail.of_one(seen, now))
+      and identical(@sweeps, Sweeps.of_one(seen, now))
+      and identical(@glimpses, Glimpses.of_one(seen, now))
+  }
+
   // Only a full history also wipes the slate, and a sample that shows no change adds nothing to it.
   claim if not has_grown(seen.files, old @greatest) and old (@trail.bytes <= @rules.history_bytes) {
     @trail.visits.size == (old @trail.visits).size + (if old @state == seen { 0 } else { 1 })
@@ -91,14 +98,15 @@ pub fn Watcher.observe(edit self, sample: Sample, now: Duration) {
   }
 
   if grown is not none or @trail.bytes > @rules.history_bytes {
-    @trail = Trail.new()
-    @sweeps = Sweeps.new()
-    @glimpses = Glimpses.new()
+    @trail = Trail.of_one(state, now)
+    @sweeps = Sweeps.of_one(state, now)
+    @glimpses = Glimpses.of_one(state, now)
+  } else {
+    @trail.visit(state, now)
+    @sweeps.visit(state, now)
+    @glimpses.visit(state, now)
   }
 
-  @trail.visit(state, now)
-  @sweeps.visit(state, now)
-  @glimpses.visit(state, now)
   @state = state
 }
 

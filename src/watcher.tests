@@ -52,6 +52,40 @@ test "a new greatest size resets the suspicion" {
   expect watcher.repeats() == 4
 }
 
+type Kind = exact | swept | glimpsed
+
+// Goes once round a loop that only one of the three trails can show.
+fn Watcher.see_lap(edit self, kind: Kind, edit rng: random.Rng) {
+  match kind {
+    :exact => @see_laps(1)
+    :swept => @see_sweep(0, 8000, [], edit rng)
+    :glimpsed => @see_burst([rng.below(100_000)])
+  }
+}
+
+test "after growth, the verdicts are those of a watch that has just begun" {
+  kind = each(Kind.all)
+  var veteran = new_watcher(), newcomer = new_watcher(), rng = random.new(each(0..5))
+  for _ in 0..20 { veteran.see_lap(kind, edit rng) }
+  expect veteran.repeats() is not none
+
+  // The newcomer knows the same sizes, and nothing else. The veteran has a sweep or a glimpse
+  // pending.
+  newcomer.observe(Sample { files: [closed("/m/score.pdf", 100_000)] }, veteran.sampled_at - 1s)
+  newcomer.see([])
+  grown = [writes("/m/score.pdf", 100_001)]
+  veteran.see(grown)
+  newcomer.see(grown)
+  for _ in 0..20 {
+    expect veteran.verdict() == newcomer.verdict()
+    var same_rng = copy rng
+    newcomer.see_lap(kind, edit same_rng)
+    veteran.see_lap(kind, edit rng)
+  }
+
+  expect veteran.repeats() is not none
+}
+
 test "a growing file hides a loop unless it's marked as a log" {
   name = each("/m/run.log", "/m/run.txt")
   var watcher = new_watcher()
