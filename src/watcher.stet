@@ -42,7 +42,12 @@ pub type Watcher {
   // The three trails are drawn from the same samples.
   claim @sweeps.trail.samples == @trail.samples and @glimpses.trail.samples == @trail.samples
 
-pub fn Watcher.new(rules: Rules) -> Watcher { Watcher { rules } }
+pub fn Watcher.new(rules: Rules) -> Watcher {
+  claim identical(result.rules, rules) and result.state is none and result.changed_at is none
+  claim result.trail.samples.is_empty()
+
+  Watcher { rules }
+}
 
 pub fn Watcher.observe(edit self, sample: Sample, now: Duration) {
   spec seen = State.of(sample, (old @rules).naming)
@@ -75,11 +80,15 @@ pub fn Watcher.observe(edit self, sample: Sample, now: Duration) {
     @trail.samples == old @trail.samples + [Seen { state: seen, time: now }]
   }
 
-  // Neither the first sample nor one that's the same as the last counts as a change.
+  // Neither the first sample nor one that's the same as the last counts as a change, and every
+  // other one does.
   claim if old @state is none or (old @state == seen and not has_grown(seen.files, old @greatest)) {
     @changed_at == old @changed_at
+  } else {
+    @changed_at == now
   }
 
+  claim @sampled_at == now and identical(@rules, old @rules)
   claim @state == seen and not has_grown(seen.files, @greatest)
   claim every name: Text { @greatest.size_of(name) >= (old @greatest).size_of(name) }
 
@@ -126,7 +135,20 @@ pub fn Watcher.verdict(self) -> Verdict {
   claim if result is :looping(reported) { was_seen(reported, @trail.samples) }
 
   claim if @changed_at is none { result is :unreadable }
-  claim if @still_for() >= @rules.patience { result is not :changing }
+  claim if @changed_at is some(changed) {
+    if @sampled_at - changed >= @rules.patience {
+      result is not :changing
+    } else {
+      result is not :unreadable
+    }
+  }
+
+  // A loop is only reported while it's turning, so a process that has stopped becomes unreadable.
+  claim if result is :looping(reported) {
+    any seen in @trail.samples {
+      @sampled_at - seen.time < max(reported.lap_time * 3, @rules.patience)
+    }
+  }
 
   if @changed_at is none { return :unreadable }
   found = @loop_in(@trail) else @coarse_loop_in(@sweeps.trail) else @coarse_loop_in(@glimpses.trail)
@@ -142,6 +164,12 @@ fn Watcher.coarse_loop_in(self, trail: Trail) -> Loop? {
 fn Watcher.loop_in(self, trail: Trail) -> Loop? {
   claim if result is some(found) { @rules.repeats <= found.repeats <= trail.visits.size }
   claim if result is some(found) { was_seen(found, trail.samples) }
+  claim if result is some(found) {
+    any seen in trail.samples {
+      @sampled_at - seen.time < max(found.lap_time * 3, @rules.patience)
+    }
+  }
+
   claim if result is some(found) {
     search.find_cycle(trail, @rules.repeats) is some(checked) and found.repeats == checked.laps.size
   }

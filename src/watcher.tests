@@ -115,6 +115,38 @@ test "a process that never changes, or only logs, is unreadable" {
   }
 }
 
+test "any one change starts the patience again" {
+  files = [reads("/m/score.ly", 7), closed("/m/score.pdf", 900)]
+  changed = each(
+    Sample { files: [reads("/m/score.ly", 8), files[1]] },
+    Sample { files: [reads("/m/other.ly", 7), files[1]] },
+    Sample { files: [files[0], closed("/m/score.pdf", 899)] },
+    Sample { files: [files[0], closed("/m/score.pdf", 901)] },
+    Sample { files: [files[0]] },
+    Sample { files: files + [files[0]] },
+    Sample { files, helpers: ["gs"] },
+  )
+
+  var watcher = new_watcher()
+  for sample in [Sample { files }, changed, Sample { files }] {
+    is_first = watcher.state is none
+    for second in 0..40 {
+      watcher.see(sample.files, sample.helpers)
+      expect watcher.verdict() == if is_first or second >= 30 { :unreadable } else { :changing }
+    }
+  }
+}
+
+test "a slow loop is over after three of its trips, whichever trail showed it" {
+  kind = each(Kind.all)
+  var watcher = Watcher.new(Rules { repeats: 4, patience: 1s }), rng = random.new(1)
+  for _ in 0..20 { watcher.see_lap(kind, edit rng) }
+  :looping(found) = watcher.verdict() else panic("no loop was found")
+  watcher.see([])
+  for _ in 0..found.lap_time.seconds() * 3 { watcher.see([]) }
+  expect watcher.verdict() == :unreadable
+}
+
 test "a loop that stops turning becomes unreadable" {
   var watcher = new_watcher()
   watcher.see_laps(5)
@@ -128,6 +160,12 @@ test "a loop whose steps outlast the patience is still a loop" {
   var watcher = new_watcher()
   for second in 0..800 { watcher.see([reads("/m/score.ly", second / 100 % 2)]) }
   expect watcher.repeats() == 4
+
+  // Its last step began at 701s, and a trip takes 200s.
+  while watcher.sampled_at < 1300s { watcher.see([reads("/m/score.ly", 1)]) }
+  expect watcher.repeats() == 4
+  watcher.see([reads("/m/score.ly", 1)])
+  expect watcher.verdict() == :unreadable
 }
 
 // Streams through part of the score, and is caught at other offsets each time.
