@@ -24,7 +24,11 @@ pub fn File.is_output(self) -> Bool {
   @access is :writing | :closed
 }
 
-fn File.renamed(self, naming: Naming) -> File { File { ..self, name: naming.steady_name(@name) } }
+fn File.renamed(self, naming: Naming) -> File {
+  claim result.access == @access and result.offset == @offset and result.size == @size
+
+  File { ..self, name: naming.steady_name(@name) }
+}
 
 pub fn State.of(sample: Sample, naming: Naming) -> State {
   // The state has every file that isn't a log, and no other.
@@ -38,14 +42,31 @@ pub fn State.of(sample: Sample, naming: Naming) -> State {
     }
   }
 
-  var files = List<File>()
-  for file in sample.files {
-    if naming.is_log(file.name) { continue }
-    files.push(file.renamed(naming))
-  }
+  // A second copy of a file or of a helper is a change too, so none is merged or dropped.
+  claim result.files.size == sample.files.count(file => not naming.is_log(file.name))
+  claim is_permutation(
+    result.helpers,
+    sample.helpers.map(command => naming.steady_command(command)),
+  )
 
+  var files =
+    sample.files.filter(file => not naming.is_log(file.name)).map(file => file.renamed(naming))
   files.sort_by(file => (file.name[..], Int(file.access), file.offset, file.size))
   State { files, helpers: sample.helpers.map(command => naming.steady_command(command)).sorted() }
+}
+
+// A log may come, go or be of any size, and the state is the same.
+pub proof fn a_log_makes_no_difference(
+  plain: Sample,
+  logging: Sample,
+  at: Size,
+  log: File,
+  naming: Naming,
+) {
+  require naming.is_log(log.name), at <= plain.files.size
+  require logging.files == plain.files[..at] + [log] + plain.files[at..]
+  require logging.helpers == plain.helpers
+  claim State.of(logging, naming) == State.of(plain, naming)
 }
 
 // The two have the same helpers, and the same files open in the same ways.
