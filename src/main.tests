@@ -1,6 +1,7 @@
 // These tests run the real main on a simulated machine, whose /proc they write themselves.
 // test/run.sh watches real processes.
 import file_details
+import io
 import server/scenarios {
   CommandResult, HostProcess, main_host, run_command, start_command, wait, write_file,
 }
@@ -102,6 +103,68 @@ test "an output that's never seen open can show a loop, or progress" with scenar
 
     expect watcher.exit_code() == if is_growing { 0 } else { 3 }
     expect has_said(watcher, "2. /m/score.pdf has size 8") == not is_growing
+  })
+}
+
+// Each round takes two seconds, and writes a new file of the same size.
+fn write_pages(paths: [Path]) {
+  for path in paths {
+    main_host().run_function(() => {
+      io.save(path, "page")
+      fake_proc.open(70, 4, path, 4, is_output: true)
+    })
+
+    wait(1s)
+    main_host().run_function(() => {
+      io.remove("/proc/70/fd/4")
+      io.remove(path)
+    })
+
+    wait(1s)
+  }
+}
+
+test "--temp makes new names one, so that a loop is found" with scenarios {
+  with_engraver(() => {
+    plain = start_command("70 --repeats 3 --for 7s")
+    told = start_command("70 --repeats 3 --for 7s --temp other-* --temp page-*.ps")
+    write_pages(["/m/page-1.ps", "/m/page-2.ps", "/m/page-3.ps", "/m/page-4.ps"])
+    expect plain.exit_code() == 0 and has_said(plain, "/m/page-4.ps reached a new greatest size")
+    expect told.exit_code() == 3 and has_said(told, "writing page-*.ps, offset 4, size 4")
+  })
+}
+
+test "--keep tells names apart, so that real work isn't taken for a loop" with scenarios {
+  with_engraver(() => {
+    plain = start_command("70 --repeats 3 --for 7s")
+    told = start_command("70 --repeats 3 --for 7s --keep other-* --keep /tmp/page-*")
+    write_pages(["/tmp/page-1.ps", "/tmp/page-2.ps", "/tmp/page-3.ps", "/tmp/page-4.ps"])
+    expect plain.exit_code() == 3 and has_said(plain, "writing /tmp/page-*.ps, offset 4, size 4")
+    expect told.exit_code() == 0 and has_said(told, "/tmp/page-4.ps reached a new greatest size")
+  })
+}
+
+test "a loop is found even if a lap takes just as long as --every" with scenarios {
+  with_engraver(() => {
+    watcher = start_command("70 --every 2s --repeats 3")
+    wait(500ms)  // Evenly spaced samples would all fall in the middle of a step.
+    run_laps(200)
+    expect watcher.exit_code() == 3
+  })
+}
+
+test "--every and --patience set the pace" with scenarios {
+  with_engraver(() => {
+    impatient = start_command("70 --patience 5s")
+    seldom = start_command("70 --patience 5s --every 1m")
+    wait(4.9s)
+    expect impatient.stdout() == ""
+    wait(0.4s)
+    expect has_said(impatient, "is unreadable from outside")
+    wait(39s)
+    expect seldom.stdout() == ""
+    wait(31s)
+    expect has_said(seldom, "is unreadable from outside")
   })
 }
 

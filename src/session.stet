@@ -26,6 +26,16 @@ const search_share = 20
 // Watches until the process ends, the time is up, the task is canceled or there's a loop to stop
 // at.
 pub fn watch(edit family: Family, plan: Plan) -> Outcome {
+  // The watcher gets each sample as it was taken, and judges by the user's rules.
+  claim before Watcher.new(rules) { identical(rules, plan.rules) }
+  claim before Watcher.observe(_, sample, _) { last take_sample returned some(sample) }
+
+  // What's printed and returned is the watcher's latest verdict.
+  claim before report.describe(verdict, _, _) { last Watcher.verdict returned verdict }
+  claim if succeeds and result is :looping { last Watcher.verdict returned :looping(_) }
+  claim if succeeds and result is :unreadable { last Watcher.verdict returned :unreadable }
+  claim if succeeds and result is :changing { last Watcher.verdict returned :changing }
+
   began = Clock.monotonic()
   var watching = Watcher.new(plan.rules), next_search = began
   var known_outputs = Outputs.new(plan.outputs)
