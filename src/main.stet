@@ -2,6 +2,7 @@
 //
 // Watches a process, and prints the loop that it appears to be trapped in.
 import cli
+import file_details
 import io
 import sockets
 import system
@@ -17,6 +18,21 @@ import ./watcher { Rules }
 // It only looks.
 claim never uses files except [files.read]
 claim never uses programs
+
+// Even reading the process's files could move their access times, or drain a pipe. So they're only
+// named and measured, and the contents that are read are /proc's own entries and the time zone.
+claim never uses files except [
+  file_details.metadata,
+  io.exists,
+  io.list_names,
+  io.real_path,
+  io.stat_no_follow,
+  proc.command,
+  proc.descriptor_info,
+  proc.status,
+  system.time_zone,
+  zone.local,
+]
 
 type Span = Duration where it > 0s, "has to be more than 0s"
 

@@ -84,7 +84,7 @@ fn open_file(pid: Pid, descriptor: Str) -> File? {
   metadata = try file_details.metadata(link, follow: true)
   if metadata.kind is not :file | :folder { return none }
 
-  (offset, is_writable) = parse_descriptor(io.read("/proc/{pid}/fdinfo/{descriptor}"))
+  (offset, is_writable) = parse_descriptor(descriptor_info(pid, descriptor))
     else fail Malformed { path: "/proc/{pid}/fdinfo/{descriptor}" }
   name = if metadata.links == 0 {
     "(deleted)"
@@ -101,6 +101,10 @@ fn open_file(pid: Pid, descriptor: Str) -> File? {
   } else {
     File { name, access: :reading, offset }
   }
+}
+
+fn descriptor_info(pid: Pid, descriptor: Str) -> List<u8> {
+  io.read("/proc/{pid}/fdinfo/{descriptor}")
 }
 
 // Returns none for a file that has no path from here, as in a container or a private folder.

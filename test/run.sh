@@ -124,6 +124,25 @@ watch 4 --for 1s
 expect_text 'unreadable from outside'
 expect_text 'It is using the CPU'
 
+# Watching doesn't wake a process, move its offsets, touch its files or take from its pipe.
+mkfifo pipe
+start "
+score = open('score.ly', 'rb', 0); score.seek(123)
+pages = open('pages.pdf', 'wb', 0); pages.write(b'page')
+pipe = os.open('pipe', os.O_RDWR); os.write(pipe, b'bar')" "signal.pause()"
+touch -t 200101010000 score.ly pages.pdf pipe
+until grep -q '^State:.S' "/proc/$subject/status"; do sleep 0.05; done
+condition() {
+  grep -h -e '^voluntary_ctxt' -e '^pos:' "/proc/$subject/status" "/proc/$subject/fdinfo/"*
+  stat -c '%n %s %x %y %z' score.ly pages.pdf pipe
+}
+condition > before
+code=0
+"$PROGRAM" "$subject" --every 20ms --output pages.pdf --output pipe --for 500ms > out 2>&1 || code=$?
+condition | diff before -
+[ "$(timeout 10 head -c 3 pipe)" = bar ] || { echo "the pipe was drained"; exit 1; }
+finish 4
+
 # A file that has no name any more. Its offset stays put, so that only its size can be new.
 start "scratch = tempfile.TemporaryFile(dir='.', buffering=0)" "
   os.pwrite(scratch.fileno(), b'x', lap); time.sleep(0.01)"
