@@ -63,3 +63,18 @@ test "hidden files are an error for the process, but not for a helper" {
   Fs.denied = ["/proc/70/fd"]
   expect family.sample() fails io.Error { reason: :denied, .. }
 }
+
+test "a helper's time on the CPU counts as the process's" {
+  var family = engraver()
+  fake_proc.start(80, "gs", parent: 70)
+  io.save("/proc/70/stat", fake_proc.stat_line(70, "engrave", parent: 1, ticks: 5))
+  io.save("/proc/80/stat", fake_proc.stat_line(80, "gs", parent: 70, ticks: 30))
+  expect family.sample()?.cpu_ticks == 35
+}
+
+test "a running helper that can't be read isn't silently left out" {
+  var family = engraver()
+  fake_proc.start(80, "gs", parent: 70)
+  io.remove("/proc/80/cmdline")
+  expect family.sample() fails io.Error { reason: :missing, .. }
+}

@@ -59,3 +59,19 @@ test "logs don't take the other outputs' places, however many there are" {
   expect outputs.closed([], naming)
     == [closed("/m/score.pdf", 5)] + List.filled_by(256, run => closed("/m/{run + 44}.log", 1))
 }
+
+test "a temporary file is forgotten once it's removed, and so takes no other output's place" {
+  var outputs = Outputs.new([])
+  put("/m/score.pdf", 5)
+  _ = outputs.beside([writes("/m/score.pdf", 5)])
+  for draft in 0..300 { _ = outputs.beside([writes("/m/tmp{draft}", 1)]) }
+  expect outputs.beside([]) == [closed("/m/score.pdf", 5)]
+}
+
+test "only a regular file with a path is followed" {
+  var outputs = Outputs.new(["/m"])
+  put("/m/score.ly", 5)
+  put("(deleted)", 5)
+  _ = outputs.beside([writes("(deleted)", 5)])
+  expect outputs.beside([]) == []
+}

@@ -43,3 +43,28 @@ test "a file that's closed during the sample is left out" {
   io.remove("/proc/7/fdinfo/3")
   expect open_files(7) == []
 }
+
+test "a file that's open for both reading and writing is an output" {
+  Fs.files["/m/score.pdf"] = "pages".bytes
+  fake_proc.start(7, "engrave")
+  fake_proc.open(7, 3, "/m/score.pdf", 0)
+  io.save("/proc/7/fdinfo/3", "pos:\t2\nflags:\t0100002\n")
+  expect open_files(7) == [File { name: "/m/score.pdf", access: :writing, offset: 2, size: 5 }]
+
+  io.save("/proc/7/fdinfo/3", "pos:\t2\n")
+  expect open_files(7) fails Malformed { path: "/proc/7/fdinfo/3" }
+}
+
+test "a process with no command line goes by its name, and a zombie has no status" {
+  fake_proc.start(7, "gs page.ps")
+  io.save("/proc/7/cmdline", "")
+  expect command(7, status(7) else panic("it's running")) == "gs"
+
+  io.save("/proc/7/stat", "7 (gs) Z 3 1 1 0 -1 4227084 0 0 0 0 0 0 0 0 20 0 1 0 500 0")
+  expect status(7) is none
+}
+
+test "time on the CPU includes the kernel's, and that of children that have ended" {
+  expect parse_status("7 (gs) R 3 1 1 0 -1 4194304 0 0 0 0 1 20 300 4000 20 0 1 0 500 0")?.cpu_ticks
+    == 4321
+}

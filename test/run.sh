@@ -144,10 +144,16 @@ condition | diff before -
 finish 4
 
 # A file that has no name any more. Its offset stays put, so that only its size can be new.
-start "scratch = tempfile.TemporaryFile(dir='.', buffering=0)" "
-  os.pwrite(scratch.fileno(), b'x', lap); time.sleep(0.01)"
+scratch_setup="scratch = tempfile.TemporaryFile(dir='.', buffering=0)"
+scratch_lap="os.pwrite(scratch.fileno(), b'x', lap); time.sleep(0.01)"
+start "$scratch_setup" "$scratch_lap"
 watch 0 --for 1s
 expect_text '(deleted) reached a new greatest size'
+
+# Such a file can be marked as a log, and so can files that are named through a link.
+ln -s . link
+start "$scratch_setup; log = open('run.log', 'wb', 0)" "log.write(b'x'); $scratch_lap"
+watch 4 --for 500ms --log '(deleted)' --log 'link/*.log'
 
 # Helpers and files that come and go in the middle of samples, and then the process exits.
 start "end = time.time() + 4" "open('score.ly').close(); subprocess.run('true'); time.time() < end or exit()"
