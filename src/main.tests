@@ -5,6 +5,7 @@ import io
 import server/scenarios {
   CommandResult, HostProcess, main_host, run_command, start_command, wait, write_file,
 }
+import unix { SignalKind }
 import ./fake_proc
 
 // Process 70 is an engraver, with score.ly open as descriptor 3.
@@ -173,6 +174,8 @@ test "an unreadable process is described once, and the watch goes on" with scena
     watcher = start_command("70")
     wait(29s)
     expect watcher.stdout() == ""
+    wait(2s)
+    expect has_said(watcher, "is unreadable from outside")
     wait(1m)
     expect watcher.stdout().count("is unreadable from outside") == 1
     run_laps(10)
@@ -180,15 +183,16 @@ test "an unreadable process is described once, and the watch goes on" with scena
   })
 }
 
-test "the verdict so far is printed when the time is up, or at Ctrl-C" with scenarios {
+test "the verdict so far is printed when the time is up, or at a signal" with scenarios {
+  (signal, code) = each((SignalKind.int, 130), (SignalKind.term, 143), (SignalKind.hup, 129))
   with_engraver(() => {
     result = run_command("70 --for 2s")
     expect result.exit_code == 4 and result.stdout.contains("no change for 2s")
 
     watcher = start_command("70")
     run_laps(2)
-    watcher.signal(:int)
-    expect watcher.wait_for_exit(1s) == 130 and has_said(watcher, "no loop has repeated 10 times")
+    watcher.signal(signal)
+    expect watcher.wait_for_exit(1s) == code and has_said(watcher, "no loop has repeated 10 times")
   })
 }
 

@@ -10,6 +10,9 @@ test "the names that common tools make up are masked" {
   expect steady("/music/lilypond-tmp-8812345") == "/music/lilypond-tmp-*"
   expect steady("/music/score.pdf.4711.tmp") == "/music/score.pdf.*.tmp"
   expect steady("/music/score.x7Kq2p.part") == "/music/score.*.part"
+  expect steady("/music/temp_4711.ps") == "/music/temp_*.ps"
+  expect steady("/music/temp/4711.ps") == "/music/temp/*.ps"
+  expect steady("/music/.tmp/4711.ps") == "/music/.tmp/*.ps"
   expect steady("/proc/4711/stat") == "/proc/*/stat"
 }
 

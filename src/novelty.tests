@@ -1,4 +1,4 @@
-import ./examples { reads }
+import ./examples { closed, reads }
 
 test "a file, a helper or a further offset is new only once" {
   var familiar = Familiar.new()
@@ -7,4 +7,8 @@ test "a file, a helper or a further offset is new only once" {
   expect familiar.note(State { helpers: ["gs"] }) == :started("gs")
   expect familiar.note(State { files: [reads("a", 50)], helpers: ["gs"] }) is none
   expect familiar.note(State { files: [reads("a", 0)] }) == :reached(reads("a", 0))
+}
+
+test "closing an output isn't news" {
+  expect Familiar.new().note(State { files: [closed("a", 10)] }) is none
 }

@@ -42,6 +42,15 @@ test "a loop in which every step comes twice is found on time" {
   expect found(history[..history.size - 2], required) is none
 }
 
+test "a loop in which every step comes three times is found" {
+  steps = "a b a c a d b c b d c d"
+  expect found("{steps} ".repeat(10), 10) == (steps, 10)
+}
+
+test "a few strays at the very end don't hide a loop" {
+  expect found("a b c d e f ".repeat(12) + "x y z", 10) == ("a b c d e f", 12)
+}
+
 test "a history with no loop has none" {
   expect found(each("", "a", "a b", "a b a", "a b c d e f g h"), 2) is none
 }

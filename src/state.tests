@@ -24,3 +24,12 @@ test "order, temporary names and logs make no difference to a state" {
 test "a shape and its marks hold the whole state" (state: State) {
   expect state.shape().with_marks(state.marks()) == state
 }
+
+// Descriptor numbers decide the order, and they may differ from lap to lap.
+test "copies of one file are in the same order, whichever came first" {
+  file = File { name: "/m/score.pdf", access: :writing, offset: 1, size: 1 }
+  other =
+    each(File { ..file, offset: 2 }, File { ..file, size: 2 }, File { ..file, access: :reading })
+  expect State.of(Sample { files: [file, other] }, Naming {})
+    == State.of(Sample { files: [other, file] }, Naming {})
+}

@@ -30,3 +30,26 @@ test "a state has one number, which no other state has" (picks: List<(Bool, Bool
 
   expect trail.visits.map(number => trail.state(number)) == states
 }
+
+// Returns the step of each sweep through the score, all with a stride of 100.
+fn steps_for(ends: [Int]) -> List<Size> {
+  var trail = Trail.new()
+  first = State { files: [reads("/m/score.ly", 0)] }
+  for end in ends {
+    spec source = Source { at: trail.samples.size }
+    trail.hold(first, 0s)
+    trail.visit_sweep(first, Sweep { last: [end, 0], strides: [100, 0] }, 0s, proof_only(source))
+  }
+
+  trail.visits
+}
+
+test steps_for {
+  // The newest match is taken, and matches don't chain.
+  [1000, 1200, 1100]                               => [0, 1, 1]
+  [1000, 1100, 1200]                               => [0, 0, 1]
+
+  // From its fifth move the same way, a sweep is on its own, until it stops or turns back.
+  [1000, 1001, 1002, 1003, 1004, 1005, 1006, 1006] => [0, 0, 0, 0, 0, 1, 2, 0]
+  [1000, 999, 998, 997, 996, 995, 996]             => [0, 0, 0, 0, 0, 1, 0]
+}

@@ -39,6 +39,14 @@ test "a loop is reported with its steps, its repeats and its timing" {
   expect watcher.news == (:reached(writes("/m/score.pdf", 900)), 3s)
 }
 
+test "one slow lap doesn't change how often a loop is said to repeat" {
+  var watcher = new_watcher()
+  watcher.see_laps(3)
+  for _ in 0..20 { watcher.see([writes("/m/score.pdf", 900)]) }
+  watcher.see_laps(3)
+  expect watcher.verdict() is :looping(found) and found.lap_time == 3s
+}
+
 test "a new greatest size resets the suspicion" {
   var watcher = new_watcher()
   watcher.see_laps(50)
@@ -269,6 +277,17 @@ test "a loop that thinks and then writes briefly is found, however often the wri
   panic("no loop was found")
 }
 
+test "offsets that a process stays at are exact, so visiting them in no order isn't a loop" {
+  var watcher = Watcher.new(Rules { repeats: 10, patience: 30s }), rng = random.new(each(0..3))
+  for _ in 0..100 {
+    record = reads("/m/parts.db", rng.below(1_000_000))
+    watcher.see([record])
+    watcher.see([record])
+    watcher.see([], ["gs"])
+    expect watcher.repeats() is none
+  }
+}
+
 test "brief writes that creep along aren't a loop, even on a second pass" {
   var watcher = Watcher.new(Rules { repeats: 10, patience: 30s })
   direction = each(1, -1)
@@ -301,6 +320,14 @@ test "new states can't fill the memory, and a loop after them is still counted i
   expect watcher.repeats() == 1000
 }
 
+test "nor can new command lines fill the memory" {
+  var watcher = Watcher.new(Rules { repeats: 4, patience: 30s, history_bytes: 10_000 })
+  for page in 0..100 {
+    watcher.see([], ["gs {page} " + "x".repeat(1000)])
+    expect watcher.trail.visits.size <= 10
+  }
+}
+
 type Small = Int where 0 <= it <= 2
 data Glance { offset: Small, pdf_size: Small, log_size: u16 }
 
@@ -313,4 +340,45 @@ test "what a log does never changes the verdict" (glances: List<Glance>) {
   }
 
   expect with_log.verdict() == without_log.verdict()
+}
+
+type LoopSize = Int where 3 <= it <= 12
+
+// The steps are drawn at random. About half of the laps miss one of them. Trips are counted back
+// from the latest step, so the count is checked after a whole lap.
+test "any loop is found and counted, despite misses, fresh names and logs" (
+  size: LoopSize,
+  seed: u32,
+) {
+  var watcher = Watcher.new(Rules {
+    naming: Naming { logs: Patterns.new(["*.log"]) },
+    repeats: 10,
+    patience: 30s,
+  })
+
+  var rng = random.new(seed)
+  steps = List.filled_by(size, step => State {
+    files: [reads("/m/part{rng.below(3)}", 100 * rng.below(5) + step)],
+    helpers: if rng.below(2) == 0 { ["gs"] } else { [] },
+  })
+
+  var laps = 0, previous = size
+  for lap in 1..=13 {
+    missed = if lap is 1 | 13 { size } else { rng.below(2 * size) }
+
+    // To an observer, "a b" and then "b c" is a single lap.
+    if not (size == 3 and previous == 2 and missed == 0) { laps += 1 }
+    previous = missed
+    draft = "/tmp/draft-{rng.below(1_000_000)}.ps"
+    for at, step in steps {
+      if at == missed { continue }
+      log = writes("/m/run-{lap}.log", watcher.sampled_at.seconds())
+      watcher.see(step.files + [writes(draft, 50), log], step.helpers.map(name => "{name} {draft}"))
+      expect (watcher.repeats() else 0) <= lap
+    }
+  }
+
+  :looping(found) = watcher.verdict() else panic("no loop was found")
+  expect found.steps.map(step => step.state.files[0]) == steps.map(step => step.files[0])
+  expect found.repeats == laps
 }
