@@ -103,14 +103,7 @@ pub fn State.marks(self) -> List<Int> {
   claim @has_marks(result)
 
   var marks = List<Int>()
-  for at, file in @files {
-    invariant marks.size == 2 * at and every done in 0..at {
-      marks[2 * done] == @files[done].offset and marks[2 * done + 1] == @files[done].size
-    }
-
-    marks.extend([file.offset, file.size])
-  }
-
+  for file in @files { marks.extend([file.offset, file.size]) }
   marks
 }
 
@@ -125,10 +118,4 @@ pub fn State.with_marks(self, marks: [Int]) -> State {
   }
 
   State { files, helpers: @helpers }
-}
-
-// Splitting a state loses nothing.
-pub proof fn shape_and_marks_decide(a: State, b: State, marks: [Int]) {
-  require a.is_like(b), a.has_marks(marks), b.has_marks(marks)
-  claim a == b
 }

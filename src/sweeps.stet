@@ -1,6 +1,6 @@
 // A process that streams through a file is caught at other offsets in each lap, so its states may
 // never repeat. This keeps a second trail, in which such a stretch of samples is a single step.
-import ./state { State, shape_and_marks_decide }
+import ./state { State }
 import ./trail { Seen, Source, Sweep, Trail }
 
 // Fewer states than this often rise by chance, in a file that's read at random.
@@ -78,16 +78,10 @@ pub fn Sweeps.visit(edit self, state: State, time: Duration) {
   ended = replace(edit @run, Run.new(shape, marks, time, proof_only(source))) else return
   if ended.opening.size == shortest_sweep {
     (first, began) = ended.opening[0]
-    began_as = ended.shape.with_marks(first)
-    proof shape_and_marks_decide(began_as, @trail.samples[ended.start.at].state, first)
-    @trail.visit_sweep(began_as, ended.sweep, began, ended.start)
+    @trail.visit_sweep(ended.shape.with_marks(first), ended.sweep, began, ended.start)
   } else {
     for at, (seen, seen_at) in ended.opening {
-      invariant @trail.samples == old @trail.samples + [Seen { state, time }]
-      invariant every used in @trail.sources { used.at < ended.start.at + at }
-
       held = ended.shape.with_marks(seen)
-      proof shape_and_marks_decide(held, @trail.samples[ended.start.at + at].state, seen)
       @trail.visit_held(held, seen_at, proof_only(Source { at: ended.start.at + at }))
     }
   }

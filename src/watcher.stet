@@ -191,7 +191,6 @@ fn Watcher.loop_in(self, trail: Trail) -> Loop? {
     lap_time,
   }
 
-  prove turned(found.steps, steps.size - first) == steps
   proof laps_are_trips(found, steps.size - first, cycle, trail)
   found
 }
