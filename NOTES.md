@@ -5,6 +5,7 @@
 - **How is a file marked as a log?** Only by `--log`. A name that ends in .log isn't enough, and nor is being standard output.
 - **How many missed steps are tolerated?** A trip counts if more than half of the loop's steps were seen in it, in order.
 - **Which names are temporary?** It's a guess from the name, which README.md describes, and which `--temp` and `--keep` correct.
+- **Is work on one file's records, in no order, a loop?** It can be reported as one, if nothing grows and each record is only glimpsed, or is reached by a seek at the end of a forward read. The first looks just like a brief read that's caught at a random point. In the second, the seek counts as a long move between samples, and so widens what's taken for the same stretch. Records in rising or falling order are recognized as progress.
 
 ## Rules that must always hold
 1. I'm never told of a loop until it has really been seen the required number of times.
@@ -18,6 +19,7 @@
 - Helpers are all of the process's descendants, told apart by their command lines. Their files count as the process's. One that was seen stays a helper after its parent exits.
 - Only regular files and folders are in a state. An output is a regular file that's open for writing.
 - A file with no name left is called `(deleted)`, which `--log` can mark. One with no path from here is called `(inode N)`.
+- Links and `..` in a `--log` are resolved when the watch begins, as far along the path as it exists then.
 - Outputs that share a temporary name share one greatest size. So do all deleted files.
 - An output that's seen for the first time has grown, unless it's empty.
 - The 256 outputs that were most recently seen open are still measured after they're closed, and so is every `--output`. Logs have 256 places of their own.
