@@ -219,6 +219,21 @@ test "a job that reads an index, and then seeks to its next record, isn't a loop
   }
 }
 
+test "a job that seeks to its next record while it streams through a font isn't a loop" {
+  var watcher = Watcher.new(Rules { repeats: 10, patience: 30s }), rng = random.new(1)
+  for lap in 0..60 {
+    for block in 0..6 {
+      record = if block < 3 { 0 } else { 500_000 + 1000 * lap }
+      watcher.see([
+        reads("/m/font.otf", 1000 * block + rng.below(500)),
+        reads("/m/parts.db", record),
+      ])
+    }
+
+    expect watcher.repeats() is none
+  }
+}
+
 test "sweeps that start or end a little further on each time aren't a loop" {
   var watcher = Watcher.new(Rules { repeats: 10, patience: 30s }), rng = random.new(each(0..3))
   (start_gain, end_gain) = each((50, 0), (0, 50))
