@@ -313,6 +313,50 @@ test "brief writes that creep along aren't a loop, even on a second pass" {
   }
 }
 
+// One round of a job with these files open. Each is caught at random offsets, apart from the one
+// numbered `steady`, which gets to `record`.
+fn Watcher.see_round(
+  edit self,
+  kind: Kind,
+  file_count: Size,
+  steady: Size,
+  record: Int,
+  edit rng: random.Rng,
+) {
+  for _ in 0..2 { @see([]) }
+  blocks = if kind is :swept { 6 } else { 1 }
+  for block in 0..blocks {
+    @see(List.filled_by(file_count, file => {
+      if file != steady { return reads("/m/part{file}", 1000 * block + rng.below(500)) }
+      reads("/m/part{file}", if block == blocks - 1 { record } else { 0 })
+    }))
+  }
+}
+
+test "progress in any one file keeps a job from being a loop, until it stops" (seed: u32) {
+  (kind, direction) = (each(Kind.swept, Kind.glimpsed), each(1, -1))
+  file_count = each(1, 2, 3)
+  steady = each(0..file_count)
+  var watcher = Watcher.new(Rules { repeats: 10, patience: 30s }), rng = random.new(seed)
+
+  // An earlier pass has been to both ends, so no record is new ground.
+  for record in [0, 1_000_000] {
+    watcher.see_round(kind, file_count, steady, record, edit rng)
+  }
+
+  for lap in 0..30 {
+    watcher.see_round(kind, file_count, steady, 500_000 + direction * 1000 * lap, edit rng)
+    expect watcher.repeats() is none
+  }
+
+  for _ in 0..200 {
+    watcher.see_round(kind, file_count, steady, 500_000, edit rng)
+    if watcher.repeats() is not none { return }
+  }
+
+  panic("no loop was found")
+}
+
 test "offsets from one end of their range to the other are handled" {
   var watcher = new_watcher()
   for _ in 0..5 {
