@@ -24,7 +24,7 @@
 - An output that's seen for the first time has grown, unless it's empty.
 - The 256 outputs that were most recently seen open are still measured after they're closed, and so is every `--output`. Logs have 256 places of their own.
 - "Something new" is a new greatest size, a file or a helper that hasn't been seen, or an offset outside the range seen in that file. Only the first resets the suspicion. But a job that takes up something new in most of its rounds isn't reported as a loop. Offsets that creep take a few rounds to show, so that needs a `--repeats` of at least 7.
-- Moving forward through a file counts as one step, shown as "offset A to B", if it covers about the same stretch in each repeat: each end has to be within one and a half times the longest move between two samples. It stops counting as the same step while either end has moved the same way five times in a row.
+- Moving forward through a file counts as one step, shown as "offset A to B", if it covers about the same stretch in each repeat: each end has to be within one and a half times the longest move between two samples. It stops counting as the same step while either end, in any one file, has moved the same way five times in a row.
 - A loop is over once it has stopped turning for three of its trips and for the patience. Until then, a slow loop that stands still isn't called unreadable.
 - An unreadable process is described once for each still spell, and the watch goes on. If the watch stops before any change was seen, the process is unreadable however short the watch was.
 - With `--follow`, a loop is printed again each time that its count doubles, and a verdict is printed when it's over.

@@ -333,11 +333,11 @@ fn Watcher.see_round(
   }
 }
 
-test "progress in any one file keeps a job from being a loop, until it stops" (seed: u32) {
+test "progress in any one file keeps a job from being a loop, until it stops" {
   (kind, direction) = (each(Kind.swept, Kind.glimpsed), each(1, -1))
   file_count = each(1, 2, 3)
   steady = each(0..file_count)
-  var watcher = Watcher.new(Rules { repeats: 10, patience: 30s }), rng = random.new(seed)
+  var watcher = Watcher.new(Rules { repeats: 10, patience: 30s }), rng = random.new(each(0..10))
 
   // An earlier pass has been to both ends, so no record is new ground.
   for record in [0, 1_000_000] {
