@@ -75,3 +75,13 @@ test "only a regular file with a path is followed" {
   _ = outputs.beside([writes("(deleted)", 5)])
   expect outputs.beside([]) == []
 }
+
+test "a followed output is gone once a file has taken its folder's place" {
+  var outputs = Outputs.new([])
+  io.make_folders("/m/pages")
+  io.save("/m/pages/1.pdf", "page")
+  _ = outputs.beside([writes("/m/pages/1.pdf", 4)])
+  io.remove_tree("/m/pages")
+  io.save("/m/pages", "archive")
+  expect outputs.beside([]) == []
+}
