@@ -1,3 +1,4 @@
+import file_details
 import system { FakeDisk }
 import ./examples { closed, reads, writes }
 import ./names { Patterns }
@@ -84,4 +85,32 @@ test "a followed output is gone once a file has taken its folder's place" {
   io.remove_tree("/m/pages")
   io.save("/m/pages", "archive")
   expect outputs.beside([]) == []
+}
+
+type Replacement = nothing | file | folder | dangling_link | link_to_itself
+
+test "whatever takes the place of an output or its folder, it's gone until it's written again" {
+  place: Path = each("/m/pages", "/m/pages/1.pdf")
+  replacement = each(Replacement.all)
+  var outputs = Outputs.new(if each(false, true) { ["/m/pages/1.pdf"] } else { [] })
+  io.make_folders("/m/pages")
+  io.save("/m/pages/1.pdf", "page")
+  _ = outputs.beside([writes("/m/pages/1.pdf", 4)])
+
+  io.remove_tree(place)
+  match replacement {
+    :nothing => {}
+    :file => io.save(place, "x")
+    :folder => io.make_folders(place)
+    :dangling_link => file_details.make_symlink("/m/missing", place)
+    :link_to_itself => file_details.make_symlink(place, place)
+  }
+
+  is_rewritten = Fs.files.has("/m/pages/1.pdf")
+  expect outputs.beside([]) == if is_rewritten { [closed("/m/pages/1.pdf", 1)] } else { [] }
+
+  io.remove_tree(place)
+  io.make_folders("/m/pages")
+  io.save("/m/pages/1.pdf", "pages")
+  expect outputs.beside([]) == [closed("/m/pages/1.pdf", 5)]
 }
