@@ -21,7 +21,11 @@ pub fn Outputs.closed(edit self, open_files: [File], naming: Naming) -> List<Fil
   var accounted_for = Set.of(open_outputs.map(file => file.name))
   var closed = List<File>()
   for path in @named {
-    name = io.real_path(path) catch io.Error { reason: :missing, .. } { continue }
+    name = io.real_path(path) catch e {
+      if leads_nowhere(e) { continue }
+      fail e
+    }
+
     if accounted_for.add(name) and look_at(name) is some(file) { closed.push(file) }
   }
 
@@ -56,10 +60,17 @@ pub fn Outputs.closed(edit self, open_files: [File], naming: Naming) -> List<Fil
 
 // The name comes from the kernel or the user, and only the file's size is read.
 fn look_at(name: Str) -> File? {
-  found = io.stat_no_follow(system.any_path(name)) catch io.Error { reason: :denied, .. } { none }
+  found = io.stat_no_follow(system.any_path(name)) catch e {
+    if leads_nowhere(e) or e.reason is :denied { return none }
+    fail e
+  }
+
   if found is some(stat) and stat.kind is :file {
     File { name, access: :closed, size: stat.size }
   } else {
     none
   }
 }
+
+// A folder on the way may have been replaced, by a file or by links that go round in a circle.
+fn leads_nowhere(failure: io.Error) -> Bool { failure.reason is :missing | :not_folder | :invalid }
