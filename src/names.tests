@@ -51,6 +51,13 @@ test "a helper's temporary arguments are masked" {
     == "gs -sOutputFile=/tmp/gs_* page-2.ps"
 }
 
+test "--keep and --temp apply to a path that's joined to a helper's option" {
+  naming = Naming { temporary: Patterns.new(["draft-*"]), kept: Patterns.new(["/tmp/page-*"]) }
+  expect naming.steady_command("gs -sOutputFile=/tmp/page-2.pdf")
+    == "gs -sOutputFile=/tmp/page-2.pdf"
+  expect naming.steady_command("gs -sOutputFile=draft-17.ps") == "gs -sOutputFile=draft-*"
+}
+
 expect Patterns.new(["logs/"]) fails BadPattern { pattern: "logs/", .. }
 
 test "any name can be masked, and keeps its depth" (name: Text) {
