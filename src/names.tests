@@ -58,6 +58,26 @@ test "--keep and --temp apply to a path that's joined to a helper's option" {
   expect naming.steady_command("gs -sOutputFile=draft-17.ps") == "gs -sOutputFile=draft-*"
 }
 
+test "the user's patterns tell two commands apart just as they do the paths in them" {
+  naming = Naming {
+    temporary: Patterns.new(["draft-*", "/m/work/*.ps", "page-*"]),
+    kept: Patterns.new(["/tmp/page-*.pdf", "tmp-final-*"]),
+  }
+
+  (path, is_temporary) = each(
+    ("draft-#", true),
+    ("/m/draft-#.ps", true),
+    ("/m/work/#.ps", true),
+    ("/tmp/page-#.pdf", false),
+    ("tmp-final-#", false),
+    ("/m/score-#.pdf", false),
+  )
+
+  form = each("@", "--out=@", "-o@", "pdf:@", "--in=a.ps,@", "-c cat<@;true", `-c cat >"@"`, "'@'")
+  commands = ["1", "2"].map(number => "gs " + form.replace("@", path.replace("#", number)))
+  expect (naming.steady_command(commands[0]) == naming.steady_command(commands[1])) == is_temporary
+}
+
 expect Patterns.new(["logs/"]) fails BadPattern { pattern: "logs/", .. }
 
 test "any name can be masked, and keeps its depth" (name: Text) {
