@@ -41,17 +41,19 @@ fn Patterns.find(self, path: Str) -> Text? {
   none
 }
 
+fn Patterns.has(self, path: Str) -> Bool { @find(path) is not none }
+
 pub data Naming {
   logs: Patterns = Patterns.new([]),
   temporary: Patterns = Patterns.new([]),
   kept: Patterns = Patterns.new([]),  // These are never temporary, whatever they look like.
 }
 
-pub fn Naming.is_log(self, path: Str) -> Bool { @logs.find(path) is not none }
+pub fn Naming.is_log(self, path: Str) -> Bool { @logs.has(path) }
 
 // Returns the path, with a star in place of each part that seems to be made up afresh each time.
 pub fn Naming.steady_name(self, path: Str) -> Text {
-  if @kept.find(path) is not none { return path }
+  if @kept.has(path) { return path }
   if @temporary.find(path) is some(pattern) { return pattern }
 
   var parts = List<Text>(), parent = ""
@@ -66,7 +68,37 @@ pub fn Naming.steady_name(self, path: Str) -> Text {
 
 // Helpers are often handed temporary files, so each word of a command is treated as a path.
 pub fn Naming.steady_command(self, command: Str) -> Text {
-  command.words().map(word => @steady_name(word)).join(" ")
+  command.words().map(word => @steady_word(word)).join(" ")
+}
+
+// A path that the user's patterns name may be just a part of a word, as in --out=PATH or -oPATH.
+fn Naming.steady_word(self, word: Str) -> Text {
+  pieces = pieces_of(word)
+  if @kept.has(word) or pieces.any(piece => @kept.has(piece)) { return word }
+  if not @temporary.has(word) and pieces.any(piece => @temporary.has(piece)) {
+    pieces.map(piece => @steady_name(piece)).join("")
+  } else {
+    @steady_name(word)
+  }
+}
+
+const path_delimiters = ascii_set(`=:,;<>"'`)
+
+// Cuts a word after a one-letter option, and on both sides of each delimiter.
+fn pieces_of(word: Str) -> List<Str> {
+  var pieces = List<Str>(), rest = word
+  if word.bytes is ['-', letter, ..] and letter.is_letter() {
+    pieces.push(word[..2])
+    rest = word[2..]
+  }
+
+  while rest.bytes.find_in(path_delimiters) is some(at) {
+    pieces.extend([rest[..at], rest[at..=at]])
+    rest = rest[at + 1..]
+  }
+
+  pieces.push(rest)
+  pieces
 }
 
 // /proc is here because the names in it are process ids, which change with each helper.
