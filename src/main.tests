@@ -145,6 +145,15 @@ test "--keep tells names apart, so that real work isn't taken for a loop" with s
   })
 }
 
+test "--temp can name files through a link" with scenarios {
+  with_engraver(() => {
+    main_host().run_function(() => file_details.make_symlink("/m", "/music"))
+    told = start_command("70 --repeats 3 --for 7s --temp /music/page-*.ps")
+    write_pages(["/m/page-1.ps", "/m/page-2.ps", "/m/page-3.ps", "/m/page-4.ps"])
+    expect told.exit_code() == 3
+  })
+}
+
 test "a loop is found even if a lap takes just as long as --every" with scenarios {
   with_engraver(() => {
     watcher = start_command("70 --every 2s --repeats 3")
