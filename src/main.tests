@@ -154,6 +154,29 @@ test "--temp can name files through a link" with scenarios {
   })
 }
 
+test "every option that takes a pattern means the same, however the folder is spelled"
+    with scenarios {
+  // Left to the guess, the pages in /m would be progress, and those in /m/tmp a loop.
+  (option, is_scratch, code) = each(("--temp", false, 3), ("--keep", true, 0), ("--log", false, 4))
+  spelling = each("/m", "/music", "../m", "/m/../m")
+  with_engraver(() => {
+    main_host().run_function(() => {
+      file_details.make_symlink("/m", "/music")
+      io.make_folders("/m/tmp")
+    })
+
+    pattern = if is_scratch { "{spelling}/tmp/page-*" } else { "{spelling}/page-*" }
+    told = start_command("70 --repeats 3 --for 7s {option} {pattern}")
+    if is_scratch {
+      write_pages(["/m/tmp/page-1.ps", "/m/tmp/page-2.ps", "/m/tmp/page-3.ps", "/m/tmp/page-4.ps"])
+    } else {
+      write_pages(["/m/page-1.ps", "/m/page-2.ps", "/m/page-3.ps", "/m/page-4.ps"])
+    }
+
+    expect told.exit_code() == code
+  })
+}
+
 test "a loop is found even if a lap takes just as long as --every" with scenarios {
   with_engraver(() => {
     watcher = start_command("70 --every 2s --repeats 3")
