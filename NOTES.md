@@ -19,7 +19,7 @@
 - Helpers are all of the process's descendants, told apart by their command lines. Their files count as the process's. One that was seen stays a helper after its parent exits.
 - Only regular files and folders are in a state. An output is a regular file that's open for writing.
 - A file with no name left is called `(deleted)`, which `--log` can mark. One with no path from here is called `(inode N)`.
-- Links and `..` in a `--log` are resolved when the watch begins, as far along the path as it exists then.
+- Links and `..` in a pattern are resolved when the watch begins, as far along the path as it exists then.
 - In a helper's command, `--temp` and `--keep` apply to each word, and to a path inside one that follows a one-letter option or is set off by one of `= : , ; < > " '`. A path is taken as it's written there, and ends at a space.
 - Outputs that share a temporary name share one greatest size. So do all deleted files.
 - An output that's seen for the first time has grown, unless it's empty.

@@ -47,8 +47,8 @@ data Options {
   follow: Bool,            // keep watching after a loop is found
   output: List<cli.File>,  // an output that's never open for long enough to be noticed
   log: List<cli.File>,     // a log, whose growth isn't progress
-  temp: List<Text>,        // files whose names are made up afresh each time
-  keep: List<Text>,        // files whose names only look temporary
+  temp: List<cli.File>,    // files whose names are made up afresh each time
+  keep: List<cli.File>,    // files whose names only look temporary
 }
 
 Options is cli.Cli {
@@ -69,21 +69,22 @@ table exit_code(outcome: Outcome) -> u8 {
   :unreadable         => 4
 }
 
-// /proc gives real paths, so a log that's named through a link or by .. is also marked by that.
-fn log_patterns(logs: [cli.File]) -> Patterns {
+// /proc gives real paths, so files that are named through a link or by .. are also matched by
+// those.
+fn patterns(given: [cli.File]) -> Patterns {
   var texts = List<Text>()
-  for log in logs {
-    texts.push(log.text())
-    if real_pattern(log) is some(pattern) { texts.push(pattern) }
+  for pattern in given {
+    texts.push(pattern.text())
+    if real_pattern(pattern) is some(resolved) { texts.push(resolved) }
   }
 
   Patterns.new(texts)
 }
 
-// Resolves as much of the path as exists. The rest may be a pattern, or a log that's yet to be
+// Resolves as much of the path as exists. The rest may be a pattern, or a file that's yet to be
 // made.
-fn real_pattern(log: cli.File) -> Text? {
-  var start = log.setting(), rest = ""
+fn real_pattern(pattern: cli.File) -> Text? {
+  var start = pattern.setting(), rest = ""
   loop {
     if proc.path_of("{start}") is some(real_path) {
       return names.literal_pattern(real_path).trim_suffix("/") + rest
@@ -98,9 +99,9 @@ fn real_pattern(log: cli.File) -> Text? {
 
 fn run(options: Options) -> u8 {
   naming = Naming {
-    logs: log_patterns(options.log),
-    temporary: Patterns.new(options.temp),
-    kept: Patterns.new(options.keep),
+    logs: patterns(options.log),
+    temporary: patterns(options.temp),
+    kept: patterns(options.keep),
   }
 
   plan = Plan {
