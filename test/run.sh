@@ -155,6 +155,28 @@ ln -s . link
 start "$scratch_setup; log = open('run.log', 'wb', 0)" "log.write(b'x'); $scratch_lap"
 watch 4 --for 500ms --log '(deleted)' --log 'link/*.log'
 
+# The loop is in a second thread, and the main one has exited.
+worker_setup="
+import ctypes, threading
+score = open('score.ly', 'rb', 0)
+def work():
+  while True:
+    score.seek(4096); time.sleep(0.1); score.seek(8192); subprocess.run(['sleep', '0.1'])
+worker = threading.Thread(target=work); worker.start()
+with open('thread', 'w') as thread: thread.write(str(worker.native_id))"
+start "$worker_setup" "ctypes.CDLL(None).pthread_exit(0)"
+until grep -q '^State:.Z' "/proc/$subject/status"; do sleep 0.05; done
+watch 3 --repeats 3 --for 20s
+expect_text 'reading .*/score.ly, offset 4,096'
+
+# The user gives that thread's id, as htop lists it.
+start "$worker_setup" "signal.pause()"
+code=0
+"$PROGRAM" "$(cat thread)" --every 20ms --repeats 3 --for 20s > out 2>&1 || code=$?
+expect_text "^Process $subject "
+expect_text 'running sleep 0.1'
+finish 3
+
 # Helpers and files that come and go in the middle of samples, and then the process exits.
 start "end = time.time() + 4" "open('score.ly').close(); subprocess.run('true'); time.time() < end or exit()"
 watch 0 --repeats 1000000
