@@ -1,5 +1,5 @@
 import system { FakeDisk }
-import ./examples { writes }
+import ./examples { reads, writes }
 import ./fake_proc
 
 with Fs, Disk, FileInfo, FileControl = FakeDisk.new()
@@ -77,4 +77,19 @@ test "a running helper that can't be read isn't silently left out" {
   fake_proc.start(80, "gs", parent: 70)
   io.remove("/proc/80/cmdline")
   expect family.sample() fails io.Error { reason: :missing, .. }
+}
+
+test "a process's files are seen once, as long as any of its threads runs" {
+  (pid, parent) = each((70, 1), (80, 70))
+  (has_main_exited, has_second_exited) = (each(false, true), each(false, true))
+  var family = engraver()
+  Fs.files["/m/score.ly"] = "notes".bytes
+  fake_proc.write_thread("/proc/{pid}", parent, has_main_exited, "/m/score.ly")
+  fake_proc.write_thread("/proc/{pid}/task/{pid}", parent, has_main_exited, "/m/score.ly")
+  fake_proc.write_thread("/proc/{pid}/task/91", parent, has_second_exited, "/m/score.ly")
+  fake_proc.write_thread("/proc/{pid}/task/92", parent, false, "/m/score.ly")
+
+  // Linux gives an exiting thread's entries to root.
+  if has_main_exited and each(false, true) { Fs.denied = ["/proc/{pid}/fd"] }
+  expect family.sample()?.files == [reads("/m/score.ly", 2)]
 }
