@@ -17,6 +17,7 @@
 
 ## Other rules
 - Helpers are all of the process's descendants, told apart by their command lines. Their files count as the process's. One that was seen stays a helper after its parent exits.
+- A thread's id stands for its whole process.
 - Only regular files and folders are in a state. An output is a regular file that's open for writing.
 - A file with no name left is called `(deleted)`, which `--log` can mark. One with no path from here is called `(inode N)`.
 - Links and `..` in a pattern are resolved when the watch begins, as far along the path as it exists then.

@@ -16,7 +16,8 @@ pub type Family {
 }
 
 // `watcher` is this program's own id. It isn't a helper, even if the process started it.
-pub fn Family.new(root: Pid, watcher: Pid) -> Family {
+pub fn Family.new(id: Pid, watcher: Pid) -> Family {
+  root = proc.process_of(id) else fail NoSuchProcess {}
   status = proc.status(root) else fail NoSuchProcess {}
   Family {
     root,

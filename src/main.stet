@@ -29,7 +29,7 @@ claim never uses files except [
   io.stat_no_follow,
   proc.command,
   proc.descriptor_info,
-  proc.status,
+  proc.thread_status,
   system.time_zone,
   zone.local,
 ]

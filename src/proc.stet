@@ -12,6 +12,7 @@ pub data Status {
   start_time: Int,  // With the id, this tells a process from a later one that's given the same id.
   cpu_ticks: Int,   // This includes the children that it has waited for.
   is_running: Bool,
+  is_exiting: Bool = false,  // This is about one thread, and `is_running` is about them all.
 }
 
 pub data Malformed { path: Text }
@@ -39,6 +40,7 @@ fn parse_status(line: [u8]) -> Status? {
       + try number(fields, 16)
       + try number(fields, 17),
     is_running: not is_exiting or try number(fields, 20) > 1,
+    is_exiting,
   }
 }
 
@@ -48,16 +50,31 @@ pub fn all_ids() -> List<Pid> {
   io.list_names("/proc").filter_map(name => Pid.of(try name.parse_digits(10)))
 }
 
+fn threads(id: Pid) -> List<Pid> {
+  names = io.list_names("/proc/{id}/task") catch io.Error { reason: :missing, .. } { [] }
+  names.filter_map(name => Pid.of(try name.parse_digits(10)))
+}
+
+// A thread's id works in /proc too, though only its process's is listed there.
+pub fn process_of(id: Pid) -> Pid? {
+  listed = Set.of(all_ids())
+  threads(id).first_where(thread => listed.has(thread))
+}
+
 // Returns none if there's no such process, or it has exited.
 pub fn status(pid: Pid) -> Status? {
-  line = io.read("/proc/{pid}/stat") catch e {
+  found = try thread_status("/proc/{pid}")
+  if found.is_running { found } else { none }
+}
+
+fn thread_status(thread: Path) -> Status? {
+  line = io.read("{thread}/stat") catch e {
     // If it goes after the file is opened, the read fails with ESRCH, which has no case of its own.
-    if e.reason is :missing or not io.exists("/proc/{pid}") { return none }
+    if e.reason is :missing or not io.exists(thread) { return none }
     fail e
   }
 
-  found = parse_status(line) else fail Malformed { path: "/proc/{pid}/stat" }
-  if found.is_running { found } else { none }
+  parse_status(line) else fail Malformed { path: "{thread}/stat" }
 }
 
 // A process has no command line for a moment while it starts a program, and then its name is used.
@@ -69,23 +86,45 @@ pub fn command(pid: Pid, status: Status) -> Text {
 // Returns the regular files and folders that are open. Pipes, sockets and devices have no offset
 // or size to go by.
 pub fn open_files(pid: Pid) -> List<File> {
+  if thread_files("/proc/{pid}") is some(files) { return files }
+  for thread in threads(pid) {
+    if thread_files("/proc/{pid}/task/{thread}") is some(files) { return files }
+  }
+
+  []
+}
+
+// The threads share their files. Returns none for one that's exiting, since it no longer shows
+// them.
+fn thread_files(thread: Path) -> List<File>? {
+  files = listed_files(thread) catch e {
+    if is_alive(thread) { fail e }
+    return none
+  }
+
+  if is_alive(thread) { files } else { none }
+}
+
+fn is_alive(thread: Path) -> Bool { thread_status(thread)?.is_exiting == false }
+
+fn listed_files(thread: Path) -> List<File> {
   var files = List<File>()
-  for descriptor in io.list_names("/proc/{pid}/fd") {
-    file = open_file(pid, descriptor) catch io.Error { reason: :missing, .. } { continue }
+  for descriptor in io.list_names("{thread}/fd") {
+    file = open_file(thread, descriptor) catch io.Error { reason: :missing, .. } { continue }
     if file is some(found) { files.push(found) }
   }
 
   files
 }
 
-fn open_file(pid: Pid, descriptor: Str) -> File? {
-  entry: Path = "/proc/{pid}/fd/{descriptor}"
+fn open_file(thread: Path, descriptor: Str) -> File? {
+  entry: Path = "{thread}/fd/{descriptor}"
   link = entry.any_links()
   metadata = try file_details.metadata(link, follow: true)
   if metadata.kind is not :file | :folder { return none }
 
-  (offset, is_writable) = parse_descriptor(descriptor_info(pid, descriptor))
-    else fail Malformed { path: "/proc/{pid}/fdinfo/{descriptor}" }
+  (offset, is_writable) = parse_descriptor(descriptor_info(thread, descriptor))
+    else fail Malformed { path: "{thread}/fdinfo/{descriptor}" }
   name = if metadata.links == 0 {
     "(deleted)"
   } else {
@@ -103,8 +142,8 @@ fn open_file(pid: Pid, descriptor: Str) -> File? {
   }
 }
 
-fn descriptor_info(pid: Pid, descriptor: Str) -> List<u8> {
-  io.read("/proc/{pid}/fdinfo/{descriptor}")
+fn descriptor_info(thread: Path, descriptor: Str) -> List<u8> {
+  io.read("{thread}/fdinfo/{descriptor}")
 }
 
 // Returns none for a file that has no path from here, as in a container or a private folder.
