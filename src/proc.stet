@@ -125,11 +125,7 @@ fn open_file(thread: Path, descriptor: Str) -> File? {
 
   (offset, is_writable) = parse_descriptor(descriptor_info(thread, descriptor))
     else fail Malformed { path: "{thread}/fdinfo/{descriptor}" }
-  name = if metadata.links == 0 {
-    "(deleted)"
-  } else {
-    path_of(link) else "(inode {metadata.inode})"
-  }
+  name = try name_of(link, metadata.inode)
 
   // If the descriptor was closed or reused meanwhile, those facts may be about different files.
   if not (try file_details.metadata(link, follow: true)).is_same_file(metadata) { return none }
@@ -144,6 +140,20 @@ fn open_file(thread: Path, descriptor: Str) -> File? {
 
 fn descriptor_info(thread: Path, descriptor: Str) -> List<u8> {
   io.read("{thread}/fdinfo/{descriptor}")
+}
+
+// Resolving a path can be overtaken by a removal or a rename, and the next file may then get the
+// same descriptor and inode. So one failure doesn't show that a file has no path.
+const naming_tries = 5
+
+// Returns none if the descriptor has been closed.
+fn name_of(link: Path, inode: Int) -> Text? {
+  for _ in 0..naming_tries {
+    if (try file_details.metadata(link, follow: true)).links == 0 { return "(deleted)" }
+    if path_of(link) is some(path) { return path }
+  }
+
+  "(inode {inode})"
 }
 
 // Returns none for a file that has no path from here, as in a container or a private folder.

@@ -150,16 +150,12 @@ start "$scratch_setup" "$scratch_lap"
 watch 0 --for 1s
 expect_text '(deleted) reached a new greatest size'
 
-# Nor does a temporary file get a name of its own if it's removed in the middle of a sample, or if
-# another link to it is left.
-for keep_link in False True; do
+# Nor does a temporary file get a name of its own if it's removed or renamed in the middle of a sample.
+for change in "os.unlink(name)" "os.rename(name, 'tmp1')"; do
   start "" "
   scratch, name = tempfile.mkstemp(dir='.'); os.write(scratch, b'x')
-  if $keep_link: os.link(name, 'kept')
-  os.unlink(name); time.sleep(0.0002); os.close(scratch)
-  if $keep_link: os.unlink('kept')"
+  $change; time.sleep(0.0002); os.close(scratch)"
   watch 0 --every 2ms --repeats 1000000 --for 2s
-  rm -f kept
   tail -n 1 out | grep -q -e '(deleted)' -e '/tmp\*' -e '^Nothing new' || { cat out; exit 1; }
 done
 
