@@ -164,6 +164,26 @@ ln -s . link
 start "$scratch_setup; log = open('run.log', 'wb', 0)" "log.write(b'x'); $scratch_lap"
 watch 4 --for 500ms --log '(deleted)' --log 'link/*.log'
 
+# A marked log is rotated, and later removed, while the process goes on writing to it.
+rm -f go
+start "log = open('run.log', 'wb', 0)" "
+  log.write(b'x'); time.sleep(0.01)
+  if os.path.exists('go'): os.remove('go'); os.rename('run.log', 'run.log.1')"
+: > out
+"$PROGRAM" "$subject" --every 20ms --patience 200ms --log run.log >> out 2>&1 &
+watcher=$!
+await_text 'unreadable from outside'
+: > go
+until [ -e run.log.1 ]; do sleep 0.05; done
+sleep 0.5
+rm run.log.1
+sleep 0.5
+kill "$subject"
+code=0
+wait "$watcher" || code=$?
+finish 0
+tail -n 1 out | grep -q '^Nothing new' || { echo "the log was taken for news: $(cat out)"; exit 1; }
+
 # The loop is in a second thread, and the main one has exited.
 worker_setup="
 import ctypes, threading
