@@ -93,6 +93,40 @@ test "a log can be marked through a link or by .., before it exists" with scenar
   })
 }
 
+test "an open log stays marked through rotations, but passes the mark to no other output"
+    with scenarios {
+  cases: List<(Path, Bool, Int)> = [
+    ("/m/run.log.1", true, 3),
+    ("/m/run.log-20270107", true, 3),
+    ("/m/old/run.log", true, 3),
+    ("/m/run.log.pdf", false, 0),
+    // This is how a new output looks if it gets the inode of a log that has just been removed.
+    ("/m/run.pdf", true, 0),
+  ]
+
+  (name, is_same_file, code) = cases[each(0..cases.size)]
+  with_engraver(() => {
+    main_host().run_function(() => fake_proc.open(70, 1, "/m/run.log", 0, is_output: true))
+    watcher = start_command("70 --every 500ms --repeats 3 --for 12s --log /m/run.log")
+    wait(1s)
+    main_host().run_function(() => {
+      io.make_folders("/m/old", durable: false)
+      if is_same_file { file_details.make_hard_link("/m/run.log", name) } else { io.save(name, "") }
+      file_details.make_symlink(name, "/m/next")
+      io.rename("/m/next", "/proc/70/fd/1")
+      io.remove("/m/run.log")
+    })
+
+    for second in 0..12 {
+      seek(second % 2)
+      main_host().run_function(() => io.append_lines(name, "moved the break\n"))
+      wait(1s)
+    }
+
+    expect watcher.exit_code() == code
+  })
+}
+
 test "an output that's never seen open can show a loop, or progress" with scenarios {
   is_growing = each(false, true)
   with_engraver(() => {
