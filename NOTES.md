@@ -20,6 +20,7 @@
 - A thread's id stands for its whole process.
 - Only regular files and folders are in a state. An output is a regular file that's open for writing.
 - A file with no name left is called `(deleted)`, which `--log` can mark. One with no path from here is called `(inode N)`.
+- A log that's open stays marked if it's removed, or given a name that begins with its own, such as run.log.1. Under any other name it's an ordinary output, and so is a log that was moved before the watch saw it.
 - Links and `..` in a pattern are resolved when the watch begins, as far along the path as it exists then.
 - In a helper's command, `--temp` and `--keep` apply to each word, and to a path inside one that follows a one-letter option or is set off by one of `= : , ; < > " '`. A path is taken as it's written there, and ends at a space.
 - Outputs that share a temporary name share one greatest size. So do all deleted files.

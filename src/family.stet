@@ -1,6 +1,8 @@
 // Samples a process together with its helpers: its children, their children, and so on.
 import io
-import ./proc { Pid, Status }
+import ./logs { Logs }
+import ./names { Naming }
+import ./proc { OpenFile, Pid, Status }
 import ./state { Sample }
 
 pub data NoSuchProcess {}
@@ -13,6 +15,7 @@ pub type Family {
   helpers: Map<Pid, Int> = Map(),
   // No process can join a family later, so these are only read once.
   strangers: Set<Pid>,
+  logs: Logs = Logs.new(),
 }
 
 // `watcher` is this program's own id. It isn't a helper, even if the process started it.
@@ -28,8 +31,8 @@ pub fn Family.new(id: Pid, watcher: Pid) -> Family {
 }
 
 // Returns none once the process has ended.
-pub fn Family.sample(edit self) -> Sample? {
-  files = proc.open_files(@root) catch e {
+pub fn Family.sample(edit self, naming: Naming) -> Sample? {
+  var files = proc.open_files(@root) catch e {
     if is_running(@root, @start_time) { fail e }
     return none
   }
@@ -38,24 +41,25 @@ pub fn Family.sample(edit self) -> Sample? {
   status = try proc.status(@root)
   if status.start_time != @start_time { return none }
 
-  var sample = Sample { files, cpu_ticks: status.cpu_ticks }
+  var sample = Sample { cpu_ticks: status.cpu_ticks }
   for pid, helper in @find_helpers() {
-    add_helper(edit sample, pid, helper) catch e {
+    add_helper(edit sample, edit files, pid, helper) catch e {
       if is_running(pid, helper.start_time) { fail e }
     }
   }
 
+  sample.files = @logs.follow(files, naming)
   sample
 }
 
 fn is_running(pid: Pid, start_time: Int) -> Bool { proc.status(pid)?.start_time == start_time }
 
-fn add_helper(edit sample: Sample, pid: Pid, status: Status) {
+fn add_helper(edit sample: Sample, edit files: List<OpenFile>, pid: Pid, status: Status) {
   command = proc.command(pid, status)
 
   // A helper that runs as another user still counts as running, though its files are hidden.
-  files = proc.open_files(pid) catch io.Error { reason: :denied, .. } { [] }
-  sample.files.append(files)
+  own_files = proc.open_files(pid) catch io.Error { reason: :denied, .. } { [] }
+  files.append(own_files)
   sample.helpers.push(command)
   sample.cpu_ticks += status.cpu_ticks
 }

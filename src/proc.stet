@@ -15,6 +15,9 @@ pub data Status {
   is_exiting: Bool = false,  // This is about one thread, and `is_running` is about them all.
 }
 
+pub data FileId { device: Int, inode: Int }
+pub data OpenFile { file: File, id: FileId }
+
 pub data Malformed { path: Text }
 
 Malformed is Shown {
@@ -85,7 +88,7 @@ pub fn command(pid: Pid, status: Status) -> Text {
 
 // Returns the regular files and folders that are open. Pipes, sockets and devices have no offset
 // or size to go by.
-pub fn open_files(pid: Pid) -> List<File> {
+pub fn open_files(pid: Pid) -> List<OpenFile> {
   if thread_files("/proc/{pid}") is some(files) { return files }
   for thread in threads(pid) {
     if thread_files("/proc/{pid}/task/{thread}") is some(files) { return files }
@@ -96,7 +99,7 @@ pub fn open_files(pid: Pid) -> List<File> {
 
 // The threads share their files. Returns none for one that's exiting, since it no longer shows
 // them.
-fn thread_files(thread: Path) -> List<File>? {
+fn thread_files(thread: Path) -> List<OpenFile>? {
   files = listed_files(thread) catch e {
     if is_alive(thread) { fail e }
     return none
@@ -107,8 +110,8 @@ fn thread_files(thread: Path) -> List<File>? {
 
 fn is_alive(thread: Path) -> Bool { thread_status(thread)?.is_exiting == false }
 
-fn listed_files(thread: Path) -> List<File> {
-  var files = List<File>()
+fn listed_files(thread: Path) -> List<OpenFile> {
+  var files = List<OpenFile>()
   for descriptor in io.list_names("{thread}/fd") {
     file = open_file(thread, descriptor) catch io.Error { reason: :missing, .. } { continue }
     if file is some(found) { files.push(found) }
@@ -117,7 +120,7 @@ fn listed_files(thread: Path) -> List<File> {
   files
 }
 
-fn open_file(thread: Path, descriptor: Str) -> File? {
+fn open_file(thread: Path, descriptor: Str) -> OpenFile? {
   entry: Path = "{thread}/fd/{descriptor}"
   link = entry.any_links()
   metadata = try file_details.metadata(link, follow: true)
@@ -130,12 +133,15 @@ fn open_file(thread: Path, descriptor: Str) -> File? {
   // If the descriptor was closed or reused meanwhile, those facts may be about different files.
   if not (try file_details.metadata(link, follow: true)).is_same_file(metadata) { return none }
 
-  if metadata.kind is :folder { return File { name, access: :listing } }
-  if is_writable {
+  file = if metadata.kind is :folder {
+    File { name, access: :listing }
+  } else if is_writable {
     File { name, access: :writing, offset, size: metadata.size }
   } else {
     File { name, access: :reading, offset }
   }
+
+  OpenFile { file, id: FileId { device: metadata.device, inode: metadata.inode } }
 }
 
 fn descriptor_info(thread: Path, descriptor: Str) -> List<u8> {

@@ -32,7 +32,7 @@ test "open files come with their offsets, and outputs with their sizes" {
   fake_proc.open(7, 3, "/m/score.ly", 2)
   fake_proc.open(7, 4, "/m/score.pdf", 5, is_output: true)
   fake_proc.open(7, 5, "/m", 9999)
-  expect open_files(7)
+  expect open_files(7).map(found => found.file)
     == [reads("/m/score.ly", 2), writes("/m/score.pdf", 5), File { name: "/m", access: :listing }]
 }
 
@@ -49,7 +49,8 @@ test "a file that's open for both reading and writing is an output" {
   fake_proc.start(7, "engrave")
   fake_proc.open(7, 3, "/m/score.pdf", 0)
   io.save("/proc/7/fdinfo/3", "pos:\t2\nflags:\t0100002\n")
-  expect open_files(7) == [File { name: "/m/score.pdf", access: :writing, offset: 2, size: 5 }]
+  expect open_files(7).map(found => found.file)
+    == [File { name: "/m/score.pdf", access: :writing, offset: 2, size: 5 }]
 
   io.save("/proc/7/fdinfo/3", "pos:\t2\n")
   expect open_files(7) fails Malformed { path: "/proc/7/fdinfo/3" }

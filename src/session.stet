@@ -74,7 +74,7 @@ fn say(message: Str, edit has_spoken: Bool) {
 // Ctrl-C doesn't cut a sample short, since the last verdict rests on it.
 fn take_sample(edit family: Family, edit known_outputs: Outputs, plan: Plan) -> Sample? {
   tasks.uncanceled(forever, () => {
-    var sample = family.sample() else return none
+    var sample = family.sample(plan.rules.naming) else return none
     sample.files.append(known_outputs.closed(sample.files, plan.rules.naming))
     sample
   })
