@@ -163,6 +163,15 @@ done
 ln -s . link
 start "$scratch_setup; log = open('run.log', 'wb', 0)" "log.write(b'x'); $scratch_lap"
 watch 4 --for 500ms --log '(deleted)' --log 'link/*.log'
+expect_text 'only its logs are changing'
+
+# A process may start its own watcher, which isn't one of its helpers. The watcher's files and
+# command would be listed with the loop.
+: > out
+sh -c '"$PROGRAM" $$ --every 20ms --repeats 3 --for 20s > out 2>&1 &
+  until [ -s out ]; do sleep 0.1; sleep 0.11; done; wait' < /dev/null > /dev/null 2>&1
+expect_text 'running sleep 0.11'
+if grep -q -e '^ .*running .*--repeats' -e 'writing .*/out,' out; then cat out; exit 1; fi
 
 # A marked log is rotated, and later removed, while the process goes on writing to it.
 rm -f go
