@@ -4,8 +4,11 @@
 - **How many repeats are required?** SPEC.md gives no number. It's 10 trips round the loop, counting the first, unless `--repeats` says otherwise.
 - **How is a file marked as a log?** Only by `--log`. A name that ends in .log isn't enough, and nor is being standard output.
 - **How many missed steps are tolerated?** A trip counts if more than half of the loop's steps were seen in it, in order.
-- **Which names are temporary?** It's a guess from the name, which README.md describes, and which `--temp` and `--keep` correct.
-- **Is work on one file's records, in no order, a loop?** It can be reported as one, if nothing grows and each record is only glimpsed, or is reached by a seek at the end of a forward read. The first looks just like a brief read that's caught at a random point. In the second, the seek counts as a long move between samples, and so widens what's taken for the same stretch. Records in rising or falling order are recognized as progress.
+- **Which names are temporary?** It's a guess from the name, which README.md describes, and which `--temp` and `--keep` correct. It misses a random part that has only small letters, or an underscore before its first digit. So a Python job that made three files a lap with `NamedTemporaryFile(prefix='page-')` wasn't caught in 160 laps without `--temp '/tmp/page-*'`. The alternative is to mask all that follows a name's first word, which would take /tmp/score-violin.pdf and /tmp/score-cello.pdf for one file.
+- **Should a file that only looks temporary have its own greatest size?** It shares one with all the names that are masked alike, so that each lap's new scratch file isn't growth. But /tmp/Violin.pdf, which grew in every fourth lap, didn't reset the suspicion while it was smaller than /tmp/Score.pdf, and the job was reported as a loop. That's an exception to rule 2, unless `--keep` is given. The alternative is to count any file that grows after it was closed, which would hide a loop whose helpers add to a scratch file.
+- **Should `--output` and `--log` take a folder?** Today a folder is accepted and has no effect. So a job that writes page.tmp and renames it to out/page-N.pdf is reported as a loop if its pages are all of one size, even with `--output out`. A folder could be followed as a whole, or refused. For logs, `--log 'logs/*'` works.
+- **Is the watcher's own report growth?** It is if it goes to a file that the process also writes, such as nohup.out, and that isn't marked. With `--follow`, each report then ends the loop that it describes. Marking that file unasked would also ignore what the process writes there.
+- **Is work on one file's records, in no order, a loop?** It can be reported as one, if nothing grows and each record is only glimpsed, or is reached by a seek at the end of a forward read. The first looks just like a brief read that's caught at a random point. In the second, the seek counts as a long move between samples, and so widens what's taken for the same stretch. Records in rising or falling order are recognized as progress, but only with a `--repeats` of at least 7. At 5, such a job was reported as a loop. Should a lower number be refused, or not apply to loose steps?
 
 ## Rules that must always hold
 1. I'm never told of a loop until it has really been seen the required number of times.
