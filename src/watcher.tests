@@ -1,5 +1,6 @@
 import random
 import ./examples { closed, reads, writes }
+import ./jobs { Rest, Watch, turn }
 import ./names { Patterns }
 import ./state { File }
 
@@ -440,4 +441,32 @@ test "any loop is found and counted, despite misses, fresh names and logs" (
   :looping(found) = watcher.verdict() else panic("no loop was found")
   expect found.steps.map(step => step.state.files[0]) == steps.map(step => step.files[0])
   expect found.repeats == laps
+}
+
+// Passes briefly over an index, and then rests at a record.
+fn record_round(record: Int) -> List<Rest> {
+  index = List.filled_by(10, at => Rest { files: [reads("/m/parts.db", 1000 * at)], length: 50ms })
+  index + [Rest { files: [reads("/m/parts.db", record)], length: 200ms }]
+}
+
+test "a job that reaches a later record in every round isn't a loop, at any --repeats" {
+  var watch = Watch.new(each(2, 3, 5, 7, 10), seed: each(0..3))
+  for round in 1..=57 {
+    expect watch.run(record_round(100_000 + 5000 * round)) is none
+  }
+}
+
+test "that job is a loop once it stays at one record" {
+  var watch = Watch.new(each(3, 10), seed: each(0..3))
+  for round in 1..=20 {
+    expect watch.run(record_round(100_000 + 5000 * round)) is none
+  }
+
+  expect watch.run(List.filled(20, record_round(200_000)).join([])) is not none
+}
+
+test "the first trip's news doesn't hold a loop back" {
+  repeats = each(2, 3, 10)
+  var watch = Watch.new(repeats, seed: 1)
+  expect watch.run(List.filled(repeats, turn()).join([]))?.repeats == repeats
 }

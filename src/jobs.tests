@@ -1,0 +1,43 @@
+// Watches made-up jobs as --every 50ms would, so that brief steps are often missed.
+import random
+import ./examples { reads }
+import ./names { Naming }
+import ./search { Repeats }
+import ./state { File, Sample }
+import ./watcher { Loop, Rules, Watcher }
+
+// What a job shows for a while.
+pub data Rest { files: List<File>, helpers: List<Text> = [], length: Duration = 250ms }
+
+pub fn turn() -> List<Rest> {
+  [Rest { files: [reads("/m/score.ly", 4096)] }, Rest { files: [reads("/m/score.ly", 8192)] }]
+}
+
+pub type Watch {
+  pub readonly watcher: Watcher,
+  pub readonly job_time: Duration = 0s,
+  next_sample: Duration = 0s,
+  rng: random.Rng,
+}
+
+pub fn Watch.new(repeats: Repeats, seed: Int, naming: Naming = Naming {}) -> Watch {
+  Watch { watcher: Watcher.new(Rules { naming, repeats, patience: 30s }), rng: random.new(seed) }
+}
+
+// Returns the first loop that's reported while the job does these things.
+pub fn Watch.run(edit self, rests: [Rest]) -> Loop? {
+  var first: Loop? = none
+  for rest in rests {
+    @job_time += rest.length
+    while @next_sample < @job_time {
+      @watcher.observe(Sample { files: rest.files, helpers: rest.helpers }, @next_sample)
+      if first is none and @watcher.changed_at == @next_sample {
+        if @watcher.verdict() is :looping(found) { first = found }
+      }
+
+      @next_sample += 500us * (75 + @rng.below(51))
+    }
+  }
+
+  first
+}

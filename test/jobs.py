@@ -1,0 +1,72 @@
+#!/usr/bin/env python3
+# Has the built program, $PROGRAM, watch real jobs at a human pace. The cases run side by side, each
+# in a folder of its own.
+import concurrent.futures, contextlib, os, subprocess, sys, traceback
+
+JOB = """
+import itertools, os, random, shutil, signal, string, subprocess, time
+signal.alarm(90)
+score = open('score.ly', 'rb', 0)
+def rest(offset, seconds): score.seek(offset); time.sleep(seconds)
+def turn(): rest(4096, 0.25); rest(8192, 0.25)
+def add(path, size):
+  with open(path, 'ab', 0) as file: file.write(b'x' * size); time.sleep(0.25)
+open('ready', 'w').close()
+for n in itertools.count(1):
+"""
+
+cases = []
+def case(*variants):
+    return lambda check: cases.extend((check, variant) for variant in variants or [()])
+
+# Runs a job that does `each_round` with n = 1, 2 and so on, and gives its id.
+@contextlib.contextmanager
+def job(folder, each_round, stdout=subprocess.DEVNULL):
+    with open(f'{folder}/score.ly', 'wb') as score: score.truncate(1 << 20)
+    with open(f'{folder}/job.py', 'w') as source: source.write(JOB + '  ' + each_round)
+    process = subprocess.Popen([sys.executable, 'job.py'], cwd=folder,
+                               stdin=subprocess.DEVNULL, stdout=stdout, stderr=subprocess.DEVNULL)
+    try:
+        while not os.path.exists(f'{folder}/ready'):
+            with contextlib.suppress(subprocess.TimeoutExpired): sys.exit(process.wait(0.01) or 1)
+        yield process.pid
+    finally:
+        process.kill()
+        process.wait()
+
+def watch(folder, pid, options, stdout=subprocess.PIPE):
+    return subprocess.run([os.environ['PROGRAM'], str(pid), '--every', '50ms', *options.split()],
+                          cwd=folder, stdout=stdout, stderr=subprocess.PIPE, text=True)
+
+def expect(folder, each_round, options, code, *texts):
+    with job(folder, each_round) as pid: result = watch(folder, pid, options)
+    assert result.returncode == code and all(text in result.stdout for text in texts), result
+    return result.stdout
+
+INDEX = 'for block in range(10): rest(1000 * block, 0.05)\n  '
+
+@case([3], [5], [7], [10])
+def later_records_are_progress(folder, repeats):
+    expect(folder, INDEX + 'rest(100000 + 5000 * n, 0.2)', f'--repeats {repeats} --for 40s',
+           0, 'is changing')
+
+@case()
+def the_same_record_is_a_loop(folder):
+    expect(folder, INDEX + 'rest(100000 + 5000 * min(n, 20), 0.2)', '--for 80s', 3)
+
+@case()
+def a_low_count_is_exact(folder):
+    expect(folder, 'turn()', '--repeats 3 --for 40s', 3, 'It has repeated 3 times')
+
+def passes(number):
+    check, variant = cases[number]
+    os.makedirs(f'{number}/tmp')
+    try:
+        check(os.path.abspath(str(number)), *variant)
+        return True
+    except AssertionError:
+        print(f'{check.__name__}{variant}: {traceback.format_exc()}')
+        return False
+
+with concurrent.futures.ThreadPoolExecutor(len(cases)) as pool:
+    sys.exit(not all(list(pool.map(passes, range(len(cases))))))
