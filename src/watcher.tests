@@ -470,3 +470,38 @@ test "the first trip's news doesn't hold a loop back" {
   var watch = Watch.new(repeats, seed: 1)
   expect watch.run(List.filled(repeats, turn()).join([]))?.repeats == repeats
 }
+
+type Novelty = higher_offset | lower_offset | file | helper
+
+fn something_new(novelty: Novelty, round: Int) -> Rest {
+  match novelty {
+    :higher_offset => Rest { files: [reads("/m/parts.db", 600_000 + 10 * round)] }
+    :lower_offset => Rest { files: [reads("/m/parts.db", 400_000 - 10 * round)] }
+    :file => Rest { files: [reads("/m/part{round}.ly", 0)] }
+    :helper => Rest { files: [], helpers: ["gs page{round}.ps"] }
+  }
+}
+
+type FewRepeats = Int where 2 <= it <= 10
+
+// A round has steps that are sure to be seen and steps that may be missed, and the new thing comes
+// anywhere among them. As many rounds as a majority allows have nothing new.
+test "no job is a loop while most of its latest rounds show something new" (
+  repeats: FewRepeats,
+  size: LoopSize,
+  novelty: Novelty,
+  seed: u32,
+) {
+  var watch = Watch.new(repeats, seed), rng = random.new(seed)
+  usual = List.filled_by(size, at => Rest {
+    files: [reads("/m/parts.db", 500_000 + 1000 * at)],
+    length: if rng.below(3) == 0 { 150ms } else { 50ms },
+  })
+
+  (place, idle_rounds) = (rng.below(size + 1), rng.below((repeats + 1) / 2))
+  for round in 0..repeats + 8 {
+    is_idle = round % repeats >= repeats - idle_rounds
+    extra: List<Rest> = if is_idle { [] } else { [something_new(novelty, round)] }
+    expect watch.run(usual[..place] + extra + usual[place..]) is none
+  }
+}
