@@ -8,7 +8,6 @@
 - **Should a file that only looks temporary have its own greatest size?** It shares one with all the names that are masked alike, so that each lap's new scratch file isn't growth. But /tmp/Violin.pdf, which grew in every fourth lap, didn't reset the suspicion while it was smaller than /tmp/Score.pdf, and the job was reported as a loop. That's an exception to rule 2, unless `--keep` is given. The alternative is to count any file that grows after it was closed, which would hide a loop whose helpers add to a scratch file.
 - **Should `--output` and `--log` take a folder?** Today a folder is accepted and has no effect. So a job that writes page.tmp and renames it to out/page-N.pdf is reported as a loop if its pages are all of one size, even with `--output out`. A folder could be followed as a whole, or refused. For logs, `--log 'logs/*'` works.
 - **Is the watcher's own report growth?** It is if it goes to a file that the process also writes, such as nohup.out, and that isn't marked. With `--follow`, each report then ends the loop that it describes. Marking that file unasked would also ignore what the process writes there.
-- **Is work on one file's records, in no order, a loop?** It can be reported as one, if nothing grows and each record is only glimpsed, or is reached by a seek at the end of a forward read. The first looks just like a brief read that's caught at a random point. In the second, the seek counts as a long move between samples, and so widens what's taken for the same stretch. Records in rising or falling order are recognized as progress, but only with a `--repeats` of at least 7. At 5, such a job was reported as a loop. Should a lower number be refused, or not apply to loose steps?
 
 ## Rules that must always hold
 1. I'm never told of a loop until it has really been seen the required number of times.
@@ -17,6 +16,7 @@
 4. A process that shows no change is called unreadable from outside, and is never said to be looping.
 5. A loop is still found when some of its steps are missed, or its temporary files have new names each time.
 6. Watching does nothing to my process or its files.
+7. A job that's seen to reach something new in most of its rounds is never called trapped.
 
 ## Other rules
 - Helpers are all of the process's descendants, told apart by their command lines. Their files count as the process's. One that was seen stays a helper after its parent exits.
@@ -29,7 +29,9 @@
 - Outputs that share a temporary name share one greatest size. So do all deleted files.
 - An output that's seen for the first time has grown, unless it's empty.
 - The 256 outputs that were most recently seen open are still measured after they're closed, and so is every `--output`. Logs have 256 places of their own.
-- "Something new" is a new greatest size, a file or a helper that hasn't been seen, or an offset outside the range seen in that file. Only the first resets the suspicion. But a job that takes up something new in most of its rounds isn't reported as a loop. Offsets that creep take a few rounds to show, so that needs a `--repeats` of at least 7.
+- "Something new" is a new greatest size, a file or a helper that hasn't been seen, or an offset outside the range seen in that file. Only the first resets the suspicion.
+- For every `--repeats` N, no loop is reported while more than half of its latest N trips showed something new. What's new between two trips is counted with the earlier ones and then with the later ones, and either count holds the loop back.
+- Offsets that creep within the range already seen aren't new. They're recognized as progress after a few rounds, which needs a `--repeats` of at least 7. Records that are visited in no order may be called a loop.
 - Moving forward through a file counts as one step, shown as "offset A to B", if it covers about the same stretch in each repeat: each end has to be within one and a half times the longest move between two samples. It stops counting as the same step while either end, in any one file, has moved the same way five times in a row.
 - A loop is over once it has stopped turning for three of its trips and for the patience. Until then, a slow loop that stands still isn't called unreadable.
 - An unreadable process is described once for each still spell, and the watch goes on. If the watch stops before any change was seen, the process is unreadable however short the watch was.

@@ -48,7 +48,9 @@ test "a sweep shows the stretch that it covers" {
   var samples = List<Sample>()
   for lap in 0..4 {
     for block in 0..5 {
-      samples.push(Sample { files: [reads("/m/score.ly", 1000 * block + lap)] })
+      samples.push(Sample {
+        files: [reads("/m/score.ly", 1000 * block + if block < 4 { lap } else { -lap })],
+      })
     }
   }
 

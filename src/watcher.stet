@@ -7,6 +7,7 @@ import ./glimpses { Glimpses }
 import ./growth { Greatest, has_grown }
 import ./names { Naming }
 import ./novelty { Familiar, News }
+import ./progress
 import ./search { Repeats }
 import ./state { Sample, State }
 import ./sweeps { Sweeps }
@@ -33,6 +34,7 @@ pub type Watcher {
   trail: Trail = Trail.new(),           // what has happened since an output last grew
   sweeps: Sweeps = Sweeps.new(),        // the same, seen less finely
   glimpses: Glimpses = Glimpses.new(),  // and again
+  news_times: List<Duration> = [],      // when those samples showed something new
   pub readonly state: State? = none,
   pub readonly sampled_at: Duration = 0s,
   pub readonly changed_at: Duration? = none,
@@ -98,22 +100,26 @@ pub fn Watcher.observe(edit self, sample: Sample, now: Duration) {
   @activity.note(sample, @rules.naming, now)
   if grown is none and @state == state { return @glimpses.rest() }
 
+  if grown is not none or @trail.bytes > @rules.history_bytes {
+    @trail = Trail.of_one(state, now)
+    @sweeps = Sweeps.of_one(state, now)
+    @glimpses = Glimpses.of_one(state, now)
+    @news_times.clear()
+  } else {
+    @trail.visit(state, now)
+    @sweeps.visit(state, now)
+    @glimpses.visit(state, now)
+  }
+
   novelty = @familiar.note(state)
 
   // What the first sample shows may have been so for hours.
   if @state is not none {
     @changed_at = now
-    if (grown.map(file => News.grew(file)) else novelty) is some(news) { @news = (news, now) }
-  }
-
-  if grown is not none or @trail.bytes > @rules.history_bytes {
-    @trail = Trail.of_one(state, now)
-    @sweeps = Sweeps.of_one(state, now)
-    @glimpses = Glimpses.of_one(state, now)
-  } else {
-    @trail.visit(state, now)
-    @sweeps.visit(state, now)
-    @glimpses.visit(state, now)
+    if (grown.map(file => News.grew(file)) else novelty) is some(news) {
+      @news = (news, now)
+      @news_times.push(now)
+    }
   }
 
   @state = state
@@ -175,6 +181,7 @@ fn Watcher.loop_in(self, trail: Trail) -> Loop? {
   }
 
   cycle = try search.find_cycle(trail, @rules.repeats)
+  if progress.is_mostly_new(cycle.laps, @rules.repeats, trail.times, @news_times) { return none }
   lap_time = median_lap_time(cycle, trail)
 
   // A loop that has stopped turning is over. But a slow one may stand still for a long time.

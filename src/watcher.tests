@@ -78,10 +78,11 @@ test "after growth, the verdicts are those of a watch that has just begun" {
   for _ in 0..20 { veteran.see_lap(kind, edit rng) }
   expect veteran.repeats() is not none
 
-  // The newcomer knows the same sizes, and nothing else. The veteran has a sweep or a glimpse
-  // pending.
+  // The newcomer knows the same sizes and offsets, and nothing else. The veteran has a sweep or a
+  // glimpse pending.
   newcomer.observe(Sample { files: [closed("/m/score.pdf", 100_000)] }, veteran.sampled_at - 1s)
   newcomer.see([])
+  newcomer.familiar = veteran.familiar
   grown = [writes("/m/score.pdf", 100_001)]
   veteran.see(grown)
   newcomer.see(grown)
@@ -190,13 +191,24 @@ test "a loop that streams through a file is found, though no offset repeats" {
   var watcher = new_watcher(), rng = random.new(each(0..10))
   length = each(6000, 50_000)
   has_helper = each(false, true)
-  for lap in 0..8 {
+
+  // Until the ends of the file have been seen, a lap may be caught further out than any before.
+  knows_ends = each(true, false)
+  if knows_ends {
+    _ = watcher.familiar.note(State { files: [0, length].map(end => reads("/m/score.ly", end)) })
+  }
+
+  for lap in 0..if knows_ends { 8 } else { 16 } {
     expect (watcher.repeats() else 0) <= lap
     watcher.see_sweep(0, length, [], edit rng)
     if has_helper { watcher.see([], ["gs"]) }
+    if lap >= 7 and watcher.repeats() is some(repeats) {
+      expect repeats == lap
+      return
+    }
   }
 
-  expect watcher.repeats() == 7
+  panic("no loop was found")
 }
 
 test "sweeps that move along, or that go with progress in another file, aren't a loop" {

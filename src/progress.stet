@@ -1,0 +1,25 @@
+// A search can be fooled by steps that are compared loosely, or that it sets aside as strays. So a
+// loop's trips are also checked against the times at which the samples showed something new.
+import ./cycle { Lap }
+
+// Returns true if more than half of the latest `count` laps had something new. `times` are those of
+// the trail's visits, and `news` is in order.
+pub fn is_mostly_new(laps: [Lap], count: Size, times: [Duration], news: [Duration]) -> Bool {
+  // What's new between two laps may belong to either, so both ways of dividing the time are tried.
+  own_starts = laps.map(lap => times[lap.start()])
+  early_starts =
+    List.filled_by(laps.size, at => if at == 0 { 0s } else { times[laps[at - 1].end() + 1] })
+  2 * spells_with_news(own_starts.last_items(count), news) > count
+    or 2 * spells_with_news(early_starts.last_items(count), news) > count
+}
+
+// Each spell lasts until the next one starts, and the last is still going on.
+fn spells_with_news(starts: [Duration], news: [Duration]) -> Size {
+  var count: Size = 0
+  for at, start in starts {
+    first = news.get(news.partition_point(time => time < start)) else break
+    if first < (starts.get(at + 1) else forever) { count += 1 }
+  }
+
+  count
+}

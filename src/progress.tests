@@ -1,0 +1,27 @@
+import ./cycle { Sighting }
+
+// Four laps of two steps take seconds 10 and 11, 13 and 14, and so on, with a stray after each.
+fn holds_back(count: Size, seconds: [Int]) -> Bool {
+  laps = List.filled_by(4, lap => Lap {
+    sightings: List.filled_by(2, step => Sighting { at: 3 * lap + step, step }),
+  })
+
+  times = List.filled_by(12, at => 10s + 1s * at)
+  is_mostly_new(laps, count, times, seconds.map(second => 1s * second))
+}
+
+test holds_back {
+  // Half isn't enough, a lap counts once, and only the latest laps count.
+  4, [10, 13]         => false
+  4, [10, 13, 19]     => true
+  4, [13, 14, 19, 20] => false
+  3, [10, 13]         => false
+  3, [13, 20]         => true
+
+  // A stray goes with the lap before it or the one after it, but not with both.
+  2, [15, 18]         => true
+  2, [18, 20]         => true
+  2, [16, 18]         => true
+  2, [17, 99]         => true
+  2, [18]             => false
+}
