@@ -517,3 +517,17 @@ test "no job is a loop while most of its latest rounds show something new" (
     expect watch.run(usual[..place] + extra + usual[place..]) is none
   }
 }
+
+// The seek is so long a move that the two halves of the index would pass for the same stretch.
+test "nor is a job that seeks to its next record halfway through its index" {
+  var watch = Watch.new(each(2, 3, 10), seed: each(0..3))
+  novelty = each(Novelty.higher_offset, Novelty.lower_offset)
+  index = List.filled_by(12, at => Rest {
+    files: [reads("/m/parts.db", 500_000 + 1000 * at)],
+    length: 70ms,
+  })
+
+  for round in 0..20 {
+    expect watch.run(index[..6] + [something_new(novelty, round)] + index[6..]) is none
+  }
+}
