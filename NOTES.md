@@ -30,9 +30,9 @@
 - An output that's seen for the first time has grown, unless it's empty.
 - The 256 outputs that were most recently seen open are still measured after they're closed, and so is every `--output`. Logs have 256 places of their own.
 - "Something new" is a new greatest size, a file or a helper that hasn't been seen, or an offset outside the range seen in that file. Only the first resets the suspicion.
-- For every `--repeats` N, no loop is reported while more than half of its latest N trips showed something new. What's new between two trips is counted with the earlier ones and then with the later ones, and either count holds the loop back.
+- For every `--repeats` N, no loop is reported while more than half of its latest N trips showed something new. What's new between two trips is counted with the earlier ones and then with the later ones, and either count holds the loop back. So do the N trips before the latest, if that one lacks a step.
 - Offsets that creep within the range already seen aren't new. They're recognized as progress after a few rounds, which needs a `--repeats` of at least 7. Records that are visited in no order may be called a loop.
-- Moving forward through a file counts as one step, shown as "offset A to B", if it covers about the same stretch in each repeat: each end has to be within one and a half times the longest move between two samples. It stops counting as the same step while either end, in any one file, has moved the same way five times in a row.
+- Moving forward through a file counts as one step, shown as "offset A to B", if it covers about the same stretch in each repeat: each end has to be within one and a half times the longest move between two samples. It stops counting as the same step while either end, in any one file, has moved the same way five times in a row. A pass in which the process stayed at something new for two samples is never the same step as another.
 - A loop is over once it has stopped turning for three of its trips and for the patience. Until then, a slow loop that stands still isn't called unreadable.
 - An unreadable process is described once for each still spell, and the watch goes on. If the watch stops before any change was seen, the process is unreadable however short the watch was.
 - With `--follow`, a loop is printed again each time that its count doubles, and a verdict is printed when it's over.

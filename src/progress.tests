@@ -7,7 +7,7 @@ fn holds_back(count: Size, seconds: [Int]) -> Bool {
   })
 
   times = List.filled_by(12, at => 10s + 1s * at)
-  is_mostly_new(laps, count, times, seconds.map(second => 1s * second))
+  is_mostly_new(Cycle { steps: [0, 1], laps }, count, times, seconds.map(second => 1s * second))
 }
 
 test holds_back {
@@ -24,4 +24,17 @@ test holds_back {
   2, [16, 18]         => true
   2, [17, 99]         => true
   2, [18]             => false
+}
+
+test "a last lap that lacks a step may still be under way, so it doesn't tip the balance" {
+  last_size = each(2, 3)
+  laps = List.filled_by(3, lap => Lap {
+    sightings: List.filled_by(if lap == 2 { last_size } else { 3 }, step => Sighting {
+      at: 3 * lap + step,
+      step,
+    }),
+  })
+
+  times = List.filled_by(9, at => 1s * at)
+  expect is_mostly_new(Cycle { steps: [0, 1, 2], laps }, 2, times, [2s, 5s]) == (last_size == 2)
 }

@@ -64,6 +64,13 @@ pub fn Sweeps.of_one(state: State, time: Duration) -> Sweeps {
   fresh
 }
 
+// Notes that the process has stayed at the latest state, which showed something new.
+pub fn Sweeps.rest_at_news(edit self) {
+  claim identical(@trail, old @trail)
+
+  if edit @run is some(run) { run.sweep.is_progress = true }
+}
+
 // A state reaches the trail when its run is over.
 pub fn Sweeps.visit(edit self, state: State, time: Duration) {
   claim @trail.samples == old @trail.samples + [Seen { state, time }]

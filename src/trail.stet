@@ -6,7 +6,8 @@ import ./trend { Trend }
 pub data Step { shape: Size, marks: List<Int>, sweep: Sweep? = none }
 
 // Where each mark got to, and the furthest that it moved between two samples on the way.
-pub data Sweep { last: List<Int>, strides: List<i128> }
+// `is_progress` says that the process stayed at something new during it.
+pub data Sweep { last: List<Int>, strides: List<i128>, is_progress: Bool = false }
 
 // How the sweeps that were taken for one step have moved, at their start and at their end.
 data Drift { first: Trend, last: Trend }
@@ -172,6 +173,8 @@ pub fn Trail.visit_sweep(
   // The newest match is taken, so that a sweep that was only partly seen stops being used.
   known = @sweeps.get(shape)?.last_where(number => is_same_sweep(@steps.key_at(number), step))
   number = match known {
+    // A seek to a new record is so long a move that it would match any other part of the round.
+    _ if sweep.is_progress => @steps.position_or_insert(step, ())
     none => @add_sweep(step, sweep)
 
     // Real work may get on by less than a stride in each lap, so such a sweep matches no other.

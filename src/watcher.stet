@@ -98,7 +98,10 @@ pub fn Watcher.observe(edit self, sample: Sample, now: Duration) {
   grown = @greatest.note(state.files)
   @sampled_at = now
   @activity.note(sample, @rules.naming, now)
-  if grown is none and @state == state { return @glimpses.rest() }
+  if grown is none and @state == state {
+    if @news is some((_, time)) and @changed_at == time { @sweeps.rest_at_news() }
+    return @glimpses.rest()
+  }
 
   if grown is not none or @trail.bytes > @rules.history_bytes {
     @trail = Trail.of_one(state, now)
@@ -181,7 +184,7 @@ fn Watcher.loop_in(self, trail: Trail) -> Loop? {
   }
 
   cycle = try search.find_cycle(trail, @rules.repeats)
-  if progress.is_mostly_new(cycle.laps, @rules.repeats, trail.times, @news_times) { return none }
+  if progress.is_mostly_new(cycle, @rules.repeats, trail.times, @news_times) { return none }
   lap_time = median_lap_time(cycle, trail)
 
   // A loop that has stopped turning is over. But a slow one may stand still for a long time.

@@ -497,7 +497,7 @@ fn something_new(novelty: Novelty, round: Int) -> Rest {
 type FewRepeats = Int where 2 <= it <= 10
 
 // A round has steps that are sure to be seen and steps that may be missed, and the new thing comes
-// anywhere among them. As many rounds as a majority allows have nothing new.
+// anywhere among them. Any minority of the rounds may have nothing new.
 test "no job is a loop while most of its latest rounds show something new" (
   repeats: FewRepeats,
   size: LoopSize,
@@ -505,12 +505,15 @@ test "no job is a loop while most of its latest rounds show something new" (
   seed: u32,
 ) {
   var watch = Watch.new(repeats, seed), rng = random.new(seed)
+  (place, idle_rounds) = (rng.below(size + 1), rng.below((repeats + 1) / 2))
+
+  // A round that's mostly missed isn't a trip, which could leave the idle ones in the majority.
+  brief = if idle_rounds == 0 { 50ms } else { 65ms }
   usual = List.filled_by(size, at => Rest {
     files: [reads("/m/parts.db", 500_000 + 1000 * at)],
-    length: if rng.below(3) == 0 { 150ms } else { 50ms },
+    length: if rng.below(3) == 0 { 150ms } else { brief },
   })
 
-  (place, idle_rounds) = (rng.below(size + 1), rng.below((repeats + 1) / 2))
   for round in 0..repeats + 8 {
     is_idle = round % repeats >= repeats - idle_rounds
     extra: List<Rest> = if is_idle { [] } else { [something_new(novelty, round)] }
