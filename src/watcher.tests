@@ -534,3 +534,32 @@ test "nor is a job that seeks to its next record halfway through its index" {
     expect watch.run(index[..6] + [something_new(novelty, round)] + index[6..]) is none
   }
 }
+
+// Has an output open at this size, between two turns.
+fn writing(name: Str, size: Int) -> List<Rest> {
+  [Rest { files: [reads("/m/score.ly", 8192), writes(name, size)] }]
+}
+
+test "a growing output isn't hidden by a larger one whose name is masked alike" {
+  temporary = Patterns.new(if each(false, true) { ["tmp/*.pdf"] } else { [] })
+  var watch = Watch.new(10, seed: 1, Naming { temporary })
+  _ = watch.run(writing("/m/tmp/Score.pdf", 90_000))
+  for growth in 1..=12 {
+    expect watch.run(List.filled(4, turn()).join([])) is none
+    expect watch.run(writing("/m/tmp/Violin.pdf", 100 * growth)) is none
+  }
+
+  stopped_at = watch.job_time
+  expect watch.run(List.filled(9, turn()).join([])) is none
+  found = watch.run(turn() + turn()) else panic("no loop was found")
+  expect found.repeats == 10 and found.began >= stopped_at - 250ms
+}
+
+test "a scratch file that grows within its trip doesn't hide a loop" {
+  var watch = Watch.new(10, seed: each(0..3))
+  rounds = List.filled_by(
+    11,
+    n => writing("/m/tmp/S{n}x.ps", 100) + turn() + writing("/m/tmp/S{n}x.ps", 200),
+  )
+  expect watch.run(rounds.join([]))?.repeats == 10
+}

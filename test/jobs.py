@@ -1,7 +1,7 @@
 #!/usr/bin/env python3
 # Has the built program, $PROGRAM, watch real jobs at a human pace. The cases run side by side, each
 # in a folder of its own.
-import concurrent.futures, contextlib, os, subprocess, sys, traceback
+import concurrent.futures, contextlib, os, subprocess, sys, time, traceback
 
 JOB = """
 import itertools, os, random, shutil, signal, string, subprocess, time
@@ -57,6 +57,25 @@ def the_same_record_is_a_loop(folder):
 @case()
 def a_low_count_is_exact(folder):
     expect(folder, 'turn()', '--repeats 3 --for 40s', 3, 'It has repeated 3 times')
+
+VIOLIN = """if n == 1: add('tmp/Score.pdf', 90000)
+  turn()
+  if n % 4 == 0 and n <= {}: add('tmp/Violin.pdf', 100)"""
+
+@case([''], ['--temp tmp/*.pdf'])
+def a_masked_output_that_grows_is_progress(folder, option):
+    expect(folder, VIOLIN.format(1000), f'--for 25s {option}', 0, 'is changing')
+
+@case()
+def only_the_trips_since_its_growth_count(folder):
+    expect(folder, VIOLIN.format(12), '--for 60s', 3, 'It has repeated 10 times',
+           'tmp/Violin.pdf reached a new greatest size, 300')
+    assert time.time() - os.path.getmtime(f'{folder}/tmp/Violin.pdf') > 9 * 0.5
+
+@case()
+def a_scratch_file_that_grows_is_not(folder):
+    expect(folder, "name = f'tmp/S{n}x.ps'; add(name, 100); turn(); add(name, 100); os.remove(name)",
+           '--for 60s', 3)
 
 def passes(number):
     check, variant = cases[number]
