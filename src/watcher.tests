@@ -563,3 +563,63 @@ test "a scratch file that grows within its trip doesn't hide a loop" {
   )
   expect watch.run(rounds.join([]))?.repeats == 10
 }
+
+// Each has a larger neighbor that's masked alike, by the guess or by --temp.
+table Disguise | file: Str {
+  capitals     | "/m/tmp/#.pdf"
+  folder       | "/tmp/job-#/out.pdf"
+  unfinished   | "/m/score.#.part"
+  by_pattern   | "/m/draft-#.pdf"
+}
+
+type Period = Int where 1 <= it <= 6
+
+test "whatever an old output is called, no trip from before its last growth counts" (
+  disguise: Disguise,
+  repeats: FewRepeats,
+  period: Period,
+  is_seen_open: Bool,
+  seed: u32,
+) {
+  var watch = Watch.new(repeats, seed, Naming { temporary: Patterns.new(["draft-*"]) })
+  name = disguise.file.replace("#", "B")
+  _ = watch.run(
+    writing(disguise.file.replace("#", "A"), 90_000) + writing(name, 1) + turn() + turn()
+  )
+  for size in 2..6 {
+    grew_at = watch.job_time
+    file = if is_seen_open { writes(name, size) } else { closed(name, size) }
+    _ = watch.run([Rest { files: [reads("/m/score.ly", 8192), file] }])
+    for _ in 0..period {
+      if watch.watcher.verdict() is :looping(found) { expect found.began >= grew_at }
+      _ = watch.run(turn())
+    }
+  }
+
+  _ = watch.run(List.filled(repeats, turn()).join([]))
+  expect watch.watcher.repeats() is not none
+}
+
+// A file may last from the start of one round to the start of the next.
+test "files that last no more than a trip can't hide a loop, however uneven its trips are" (
+  disguise: Disguise,
+  seed: u32,
+) {
+  var watch = Watch.new(10, seed, Naming { temporary: Patterns.new(["draft-*"]) })
+  var rng = random.new(seed)
+  _ = watch.run(writing(disguise.file.replace("#", "A"), 900))
+  (size, has_overlap) = (2 + rng.below(4), rng.below(2) == 0)
+  for round in 0..12 {
+    pace = 100ms * (1 + rng.below(5))
+    for step in 0..size {
+      var files: List<File> = [writes(disguise.file.replace("#", "{round + 1}"), 100 * (step + 1))]
+      if has_overlap and step == 0 {
+        files.push(closed(disguise.file.replace("#", "{round}"), 900))
+      }
+
+      _ = watch.run([Rest { files, length: pace }])
+    }
+  }
+
+  expect watch.watcher.repeats() == 12
+}
