@@ -5,7 +5,6 @@
 - **How is a file marked as a log?** Only by `--log`. A name that ends in .log isn't enough, and nor is being standard output.
 - **How many missed steps are tolerated?** A trip counts if more than half of the loop's steps were seen in it, in order.
 - **Which names are temporary?** It's a guess from the name, which README.md describes, and which `--temp` and `--keep` correct. It misses a random part that has only small letters, or an underscore before its first digit. So a Python job that made three files a lap with `NamedTemporaryFile(prefix='page-')` wasn't caught in 160 laps without `--temp '/tmp/page-*'`. The alternative is to mask all that follows a name's first word, which would take /tmp/score-violin.pdf and /tmp/score-cello.pdf for one file.
-- **Should a file that only looks temporary have its own greatest size?** It shares one with all the names that are masked alike, so that each lap's new scratch file isn't growth. But /tmp/Violin.pdf, which grew in every fourth lap, didn't reset the suspicion while it was smaller than /tmp/Score.pdf, and the job was reported as a loop. That's an exception to rule 2, unless `--keep` is given. The alternative is to count any file that grows after it was closed, which would hide a loop whose helpers add to a scratch file.
 - **Should `--output` and `--log` take a folder?** Today a folder is accepted and has no effect. So a job that writes page.tmp and renames it to out/page-N.pdf is reported as a loop if its pages are all of one size, even with `--output out`. A folder could be followed as a whole, or refused. For logs, `--log 'logs/*'` works.
 - **Is the watcher's own report growth?** It is if it goes to a file that the process also writes, such as nohup.out, and that isn't marked. With `--follow`, each report then ends the loop that it describes. Marking that file unasked would also ignore what the process writes there.
 
@@ -17,6 +16,7 @@
 5. A loop is still found when some of its steps are missed, or its temporary files have new names each time.
 6. Watching does nothing to my process or its files.
 7. A job that's seen to reach something new in most of its rounds is never called trapped.
+8. An output that goes on growing resets the suspicion, whatever its name looks like, unless I marked it as a log.
 
 ## Other rules
 - Helpers are all of the process's descendants, told apart by their command lines. Their files count as the process's. One that was seen stays a helper after its parent exits.
@@ -26,7 +26,7 @@
 - A log that's open stays marked if it's removed, or given a name that begins with its own, such as run.log.1. Under any other name it's an ordinary output, and so is a log that was moved before the watch saw it.
 - Links and `..` in a pattern are resolved when the watch begins, as far along the path as it exists then.
 - In a helper's command, `--temp` and `--keep` apply to each word, and to a path inside one that follows a one-letter option or is set off by one of `= : , ; < > " '`. A path is taken as it's written there, and ends at a space.
-- Outputs that share a temporary name share one greatest size. So do all deleted files.
+- An output that passes its own greatest size, under its real name, more than a whole trip after it was first seen as an output is something new, and only the trips since then count. A whole trip has passed if the loop was seen to come round to the same step, or for a file that's older than the loop, if its usual time has passed. Otherwise outputs that share a temporary name share one greatest size, and so do all deleted files.
 - An output that's seen for the first time has grown, unless it's empty.
 - The 256 outputs that were most recently seen open are still measured after they're closed, and so is every `--output`. Logs have 256 places of their own.
 - "Something new" is a new greatest size, a file or a helper that hasn't been seen, or an offset outside the range seen in that file. Only the first resets the suspicion.

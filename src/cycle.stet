@@ -48,6 +48,15 @@ pub fn Lap.end(self) -> Size {
   @sightings[@sightings.size - 1].at
 }
 
+// `times` are those of the history's positions.
+pub fn Cycle.median_lap_time(self, times: [Duration]) -> Duration {
+  require @laps.size >= 2
+
+  ends = @laps.map(lap => times[lap.end()])
+  gaps = List.filled_by(ends.size - 1, at => ends[at + 1] - ends[at]).sorted()
+  gaps[gaps.size / 2]
+}
+
 fn Lap.is_borne_out(self, steps: [Size], history: [Size]) -> Bool {
   claim result == is_real_lap(self, steps, history)
 

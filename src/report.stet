@@ -99,7 +99,7 @@ fn stretch(from: Int, to: Int) -> Text {
 }
 
 fn news_line(watcher: Watcher, context: Context) -> Text {
-  (news, time) = watcher.news
+  (news, time) = watcher.last_news()
     else return "Nothing new has happened since the watch began, {when(0s, watcher, context)}."
   "Something new last happened {when(time, watcher, context)}: {news_fact(news)}."
 }

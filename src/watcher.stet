@@ -1,15 +1,16 @@
 // Takes in the samples of one process, and says what they add up to. Times are counted from the
 // start of the watch.
 import ./activity { Activity, Signs }
-import ./cycle { Cycle }
+import ./cycle { Cycle, really_happened }
 import ./evidence { describe, laps_are_trips, turned, was_seen }
 import ./glimpses { Glimpses }
 import ./growth { Greatest, has_grown }
+import ./lives { Life, Lives }
 import ./names { Naming }
 import ./novelty { Familiar, News }
 import ./progress
 import ./search { Repeats }
-import ./state { Sample, State }
+import ./state { File, Sample, State }
 import ./sweeps { Sweeps }
 import ./trail { Seen, Trail }
 
@@ -30,6 +31,7 @@ pub type Verdict = looping(Loop) | unreadable | changing
 pub type Watcher {
   pub readonly rules: Rules,
   greatest: Greatest = Greatest.new(),
+  lives: Lives = Lives.new(),
   familiar: Familiar = Familiar.new(),
   trail: Trail = Trail.new(),           // what has happened since an output last grew
   sweeps: Sweeps = Sweeps.new(),        // the same, seen less finely
@@ -39,7 +41,7 @@ pub type Watcher {
   pub readonly sampled_at: Duration = 0s,
   pub readonly changed_at: Duration? = none,
   activity: Activity = Activity.new(),
-  pub readonly news: (News, Duration)? = none,
+  news: (News, Duration)? = none,
 }
   // The three trails are drawn from the same samples.
   claim @sweeps.trail.samples == @trail.samples and @glimpses.trail.samples == @trail.samples
@@ -98,6 +100,7 @@ pub fn Watcher.observe(edit self, sample: Sample, now: Duration) {
   grown = @greatest.note(state.files)
   @sampled_at = now
   @activity.note(sample, @rules.naming, now)
+  @lives.note(sample.files, @rules.naming, now)
   if grown is none and @state == state {
     if @news is some((_, time)) and @changed_at == time { @sweeps.rest_at_news() }
     return @glimpses.rest()
@@ -132,6 +135,21 @@ pub fn Watcher.still_for(self) -> Duration { @sampled_at - (@changed_at else 0s)
 
 // Looks at just the later half of a still spell, since the work before it may have run over.
 pub fn Watcher.signs_of_life(self) -> Signs { @activity.since(@sampled_at - @still_for() / 2) }
+
+// Returns the last new thing, and its time. That may be growth that only counts by the trips of a
+// loop, for which the loop that goes furthest back is taken.
+pub fn Watcher.last_news(self) -> (News, Duration)? {
+  found = [@growth_by(@trail), @growth_by(@sweeps.trail), @growth_by(@glimpses.trail)]
+  some((_, some((name, life)))) = found.min_by(((began, _)) => began) else return @news
+  if @news is some((_, time)) and time >= life.grew_at { return @news }
+  (:grew(File { name, access: :closed, size: life.greatest }), life.grew_at)
+}
+
+// Returns when the trail's loop began, if it has one, and the last growth that counts by its trips.
+fn Watcher.growth_by(self, trail: Trail) -> (Duration, (Text, Life)?) {
+  cycle = search.find_cycle(trail, 2) else return (forever, none)
+  (trail.times[cycle.laps[0].start()], @lives.last_growth(cycle, trail.times))
+}
 
 pub fn Watcher.verdict(self) -> Verdict {
   claim if result is :looping(reported) {
@@ -180,12 +198,12 @@ fn Watcher.loop_in(self, trail: Trail) -> Loop? {
   }
 
   claim if result is some(found) {
-    search.find_cycle(trail, @rules.repeats) is some(checked) and found.repeats == checked.laps.size
+    @cycle_in(trail) is some(checked) and found.repeats == checked.laps.size
   }
 
-  cycle = try search.find_cycle(trail, @rules.repeats)
+  cycle = try @cycle_in(trail)
   if progress.is_mostly_new(cycle, @rules.repeats, trail.times, @news_times) { return none }
-  lap_time = median_lap_time(cycle, trail)
+  lap_time = cycle.median_lap_time(trail.times)
 
   // A loop that has stopped turning is over. But a slow one may stand still for a long time.
   overdue = @sampled_at - trail.times[cycle.laps[cycle.laps.size - 1].end()]
@@ -205,12 +223,17 @@ fn Watcher.loop_in(self, trail: Trail) -> Loop? {
   found
 }
 
-fn median_lap_time(cycle: Cycle, trail: Trail) -> Duration {
-  require cycle.laps.size >= 2
+// Returns the loop that the trail ends in, with just the laps since a lasting file last grew.
+fn Watcher.cycle_in(self, trail: Trail) -> Cycle? {
+  claim if result is some(found) {
+    really_happened(found, trail.visits) and @rules.repeats <= found.laps.size <= trail.visits.size
+  }
 
-  ends = cycle.laps.map(lap => trail.times[lap.end()])
-  gaps = List.filled_by(ends.size - 1, at => ends[at + 1] - ends[at]).sorted()
-  gaps[gaps.size / 2]
+  whole = try search.find_cycle(trail, @rules.repeats)
+  (_, life) = @lives.last_growth(whole, trail.times) else return whole
+  first = try whole.laps.find_where(lap => trail.times[lap.start()] >= life.grew_at)
+  if whole.laps.size - first < @rules.repeats { return none }
+  Cycle { ..whole, laps: whole.laps[first..] }
 }
 
 fn loop_steps(cycle: Cycle, trail: Trail) -> List<LoopStep> {

@@ -550,6 +550,7 @@ test "a growing output isn't hidden by a larger one whose name is masked alike" 
   }
 
   stopped_at = watch.job_time
+  expect watch.watcher.last_news()?.0 == :grew(closed("/m/tmp/Violin.pdf", 1200))
   expect watch.run(List.filled(9, turn()).join([])) is none
   found = watch.run(turn() + turn()) else panic("no loop was found")
   expect found.repeats == 10 and found.began >= stopped_at - 250ms
@@ -562,6 +563,7 @@ test "a scratch file that grows within its trip doesn't hide a loop" {
     n => writing("/m/tmp/S{n}x.ps", 100) + turn() + writing("/m/tmp/S{n}x.ps", 200),
   )
   expect watch.run(rounds.join([]))?.repeats == 10
+  expect watch.watcher.last_news() is some((_, time)) and time < 2s
 }
 
 // Each has a larger neighbor that's masked alike, by the guess or by --temp.
