@@ -1,7 +1,7 @@
 #!/usr/bin/env python3
 # Has the built program, $PROGRAM, watch real jobs at a human pace. The cases run side by side, each
 # in a folder of its own.
-import concurrent.futures, contextlib, os, subprocess, sys, time, traceback
+import concurrent.futures, contextlib, os, re, subprocess, sys, time, traceback
 
 JOB = """
 import itertools, os, random, shutil, signal, string, subprocess, time
@@ -76,6 +76,38 @@ def only_the_trips_since_its_growth_count(folder):
 def a_scratch_file_that_grows_is_not(folder):
     expect(folder, "name = f'tmp/S{n}x.ps'; add(name, 100); turn(); add(name, 100); os.remove(name)",
            '--for 60s', 3)
+
+# Opens nohup.out for the job and for the watcher, as these redirections would. With "same", the
+# watcher gets the job's, and so shares its offset. Returns the exit code and the file's text.
+def watch_beside(folder, each_round, options, job_mode='>>', watcher_mode='>>'):
+    path = f'{folder}/nohup.out'
+    with open(path, 'w') as earlier: earlier.write('an earlier night\n' * 10)
+    def redirect(mode):
+        flags = {'>>': os.O_WRONLY | os.O_APPEND, '>': os.O_WRONLY | os.O_TRUNC}[mode]
+        return os.open(path, flags)
+
+    job_output = redirect(job_mode) if job_mode else subprocess.DEVNULL
+    with job(folder, each_round, job_output) as pid:
+        time.sleep(1)  # The job has to get past its start.
+        output = job_output if watcher_mode == 'same' else redirect(watcher_mode)
+        code = watch(folder, pid, options, output).returncode
+    with open(path) as written: return code, written.read()
+
+@case(['>>', '>>'], ['>', 'same'])
+def its_own_report_is_no_change(folder, *modes):
+    code, text = watch_beside(folder, 'time.sleep(60)', '--patience 2s --for 7s', *modes)
+    assert code == 4 and text.count('is unreadable') == text.count('Nothing new has') == 2, text
+
+@case()
+def its_own_report_does_not_end_a_loop(folder):
+    code, text = watch_beside(folder, 'turn()', '--follow --for 14s')
+    counts = [int(count) for count in re.findall(r'It has repeated (\d+) times', text)]
+    assert code == 3 and counts[:2] == [10, 20] and len(counts) == 3 and 'changing' not in text, text
+
+@case()
+def what_the_job_writes_there_is_progress(folder):
+    code, text = watch_beside(folder, "turn(); os.write(1, b'a page\\n')", '--follow --for 14s')
+    assert code == 0 and 'is changing' in text and 'trapped' not in text, text
 
 def passes(number):
     check, variant = cases[number]
