@@ -93,10 +93,29 @@ def watch_beside(folder, each_round, options, job_mode='>>', watcher_mode='>>'):
         code = watch(folder, pid, options, output).returncode
     with open(path) as written: return code, written.read()
 
-@case(['>>', '>>'], ['>', 'same'])
-def its_own_report_is_no_change(folder, *modes):
-    code, text = watch_beside(folder, 'time.sleep(60)', '--patience 2s --for 7s', *modes)
+SHARINGS = [(job_mode, mode) for job_mode in ['>>', '>'] for mode in ['>>', '>', 'same']]
+SLEEP = 'time.sleep(60)'
+TAIL = "if n == 1: tail = open('nohup.out', 'rb', 0)\n  tail.read(); time.sleep(0.01)"
+
+@case(*[(SLEEP, '', *modes) for modes in SHARINGS],
+      (SLEEP, '--output nohup.out', None, '>>'), (TAIL, '', None, '>>'))
+def its_own_report_is_no_change(folder, each_round, option, *modes):
+    code, text = watch_beside(folder, each_round, f'--patience 2s --for 7s {option}', *modes)
     assert code == 4 and text.count('is unreadable') == text.count('Nothing new has') == 2, text
+
+@case()
+def nor_is_it_a_changing_log(folder):
+    code, text = watch_beside(folder, SLEEP, '--patience 2s --for 3s --log nohup.out')
+    assert code == 4 and 'logs are changing' not in text, text
+
+# The job writes one byte, which is less than the report that came before it.
+@case(*SHARINGS)
+def but_a_byte_after_it_is_growth(folder, *modes):
+    each_round = """while os.fstat(1).st_size < 200: time.sleep(0.1)
+  time.sleep(0.2); os.write(1, b'x'); time.sleep(60)"""
+    code, text = watch_beside(folder, each_round, '--patience 2s --for 7s', *modes)
+    size = 171 if modes in [('>>', '>>'), ('>>', 'same')] else 1
+    assert code == 4 and f'nohup.out reached a new greatest size, {size}.' in text, text
 
 @case()
 def its_own_report_does_not_end_a_loop(folder):
