@@ -6,7 +6,6 @@
 - **How many missed steps are tolerated?** A trip counts if more than half of the loop's steps were seen in it, in order.
 - **Which names are temporary?** It's a guess from the name, which README.md describes, and which `--temp` and `--keep` correct. It misses a random part that has only small letters, or an underscore before its first digit. So a Python job that made three files a lap with `NamedTemporaryFile(prefix='page-')` wasn't caught in 160 laps without `--temp '/tmp/page-*'`. The alternative is to mask all that follows a name's first word, which would take /tmp/score-violin.pdf and /tmp/score-cello.pdf for one file.
 - **Should `--output` and `--log` take a folder?** Today a folder is accepted and has no effect. So a job that writes page.tmp and renames it to out/page-N.pdf is reported as a loop if its pages are all of one size, even with `--output out`. A folder could be followed as a whole, or refused. For logs, `--log 'logs/*'` works.
-- **Is the watcher's own report growth?** It is if it goes to a file that the process also writes, such as nohup.out, and that isn't marked. With `--follow`, each report then ends the loop that it describes. Marking that file unasked would also ignore what the process writes there.
 
 ## Rules that must always hold
 1. I'm never told of a loop until it has really been seen the required number of times.
@@ -17,6 +16,7 @@
 6. Watching does nothing to my process or its files.
 7. A job that's seen to reach something new in most of its rounds is never called trapped.
 8. An output that goes on growing resets the suspicion, whatever its name looks like, unless I marked it as a log.
+9. The watcher's own writing never changes its verdict.
 
 ## Other rules
 - Helpers are all of the process's descendants, told apart by their command lines. Their files count as the process's. One that was seen stays a helper after its parent exits.
@@ -27,6 +27,7 @@
 - Links and `..` in a pattern are resolved when the watch begins, as far along the path as it exists then.
 - In a helper's command, `--temp` and `--keep` apply to each word, and to a path inside one that follows a one-letter option or is set off by one of `= : , ; < > " '`. A path is taken as it's written there, and ends at a space.
 - An output that passes its own greatest size, under its real name, more than a whole trip after it was first seen as an output is something new, and only the trips since then count. A whole trip has passed if the loop was seen to come round to the same step, or for a file that's older than the loop, if its usual time has passed. Otherwise outputs that share a temporary name share one greatest size, and so do all deleted files.
+- What the watcher writes to a file is never growth, a change or something new, even to a process that reads that file. Its sizes and offsets are shown without the reports. A process that doesn't append may write over a report, which is growth too, unless it stops exactly at that report's end.
 - An output that's seen for the first time has grown, unless it's empty.
 - The 256 outputs that were most recently seen open are still measured after they're closed, and so is every `--output`. Logs have 256 places of their own.
 - "Something new" is a new greatest size, a file or a helper that hasn't been seen, or an offset outside the range seen in that file. Only the first resets the suspicion.

@@ -2,6 +2,7 @@
 import io
 import ./logs { Logs }
 import ./names { Naming }
+import ./own_writing { OwnWriting }
 import ./proc { OpenFile, Pid, Status }
 import ./state { Sample }
 
@@ -31,7 +32,7 @@ pub fn Family.new(id: Pid, watcher: Pid) -> Family {
 }
 
 // Returns none once the process has ended.
-pub fn Family.sample(edit self, naming: Naming) -> Sample? {
+pub fn Family.sample(edit self, naming: Naming, edit own: OwnWriting) -> Sample? {
   var files = proc.open_files(@root) catch e {
     if is_running(@root, @start_time) { fail e }
     return none
@@ -48,6 +49,7 @@ pub fn Family.sample(edit self, naming: Naming) -> Sample? {
     }
   }
 
+  own.discount(edit files)
   sample.files = @logs.follow(files, naming)
   sample
 }

@@ -11,8 +11,13 @@ fn engraver() -> Family {
   Family.new(70, watcher: 99)
 }
 
+fn Family.look(edit self) -> Sample? {
+  var own = OwnWriting.new(none)
+  @sample(Naming {}, edit own)
+}
+
 fn Family.commands(edit self) -> List<Text> {
-  (@sample(Naming {}) else panic("it's running")).helpers.sorted()
+  (@look() else panic("it's running")).helpers.sorted()
 }
 
 test "helpers are the descendants, apart from the watcher, and their files count too" {
@@ -25,7 +30,7 @@ test "helpers are the descendants, apart from the watcher, and their files count
 
   expect family.command == "engrave score.ly"
   expect family.commands() == ["gs page.ps", "sh convert"]
-  expect family.sample(Naming {})?.files == [writes("/m/score.pdf", 5)]
+  expect family.look()?.files == [writes("/m/score.pdf", 5)]
 }
 
 test "an orphan stays a helper, but a process that gets its id doesn't become one" {
@@ -52,7 +57,7 @@ test "the watch ends with the process, even if its id is used again" {
   var family = engraver()
   fake_proc.end(70)
   if each(false, true) { fake_proc.start(70, "unrelated", start_time: 900) }
-  expect family.sample(Naming {}) is none
+  expect family.look() is none
 }
 
 test "hidden files are an error for the process, but not for a helper" {
@@ -61,7 +66,7 @@ test "hidden files are an error for the process, but not for a helper" {
   Fs.denied = ["/proc/80/fd"]
   expect family.commands() == ["sudo gs"]
   Fs.denied = ["/proc/70/fd"]
-  expect family.sample(Naming {}) fails io.Error { reason: :denied, .. }
+  expect family.look() fails io.Error { reason: :denied, .. }
 }
 
 test "a helper's time on the CPU counts as the process's" {
@@ -69,14 +74,14 @@ test "a helper's time on the CPU counts as the process's" {
   fake_proc.start(80, "gs", parent: 70)
   io.save("/proc/70/stat", fake_proc.stat_line(70, "engrave", parent: 1, ticks: 5))
   io.save("/proc/80/stat", fake_proc.stat_line(80, "gs", parent: 70, ticks: 30))
-  expect family.sample(Naming {})?.cpu_ticks == 35
+  expect family.look()?.cpu_ticks == 35
 }
 
 test "a running helper that can't be read isn't silently left out" {
   var family = engraver()
   fake_proc.start(80, "gs", parent: 70)
   io.remove("/proc/80/cmdline")
-  expect family.sample(Naming {}) fails io.Error { reason: :missing, .. }
+  expect family.look() fails io.Error { reason: :missing, .. }
 }
 
 test "a process's files are seen once, as long as any of its threads runs" {
@@ -91,5 +96,5 @@ test "a process's files are seen once, as long as any of its threads runs" {
 
   // Linux gives an exiting thread's entries to root.
   if has_main_exited and each(false, true) { Fs.denied = ["/proc/{pid}/fd"] }
-  expect family.sample(Naming {})?.files == [reads("/m/score.ly", 2)]
+  expect family.look()?.files == [reads("/m/score.ly", 2)]
 }

@@ -3,6 +3,8 @@
 import io
 import system
 import ./names { Naming }
+import ./own_writing { OwnWriting }
+import ./proc { FileId }
 import ./state { File }
 
 // Each costs a system call in every sample, and a batch job may write any number of files.
@@ -16,7 +18,12 @@ pub type Outputs {
 pub fn Outputs.new(named: [Path]) -> Outputs { Outputs { named } }
 
 // Notes the outputs among a sample's files, and returns the known outputs that aren't among them.
-pub fn Outputs.closed(edit self, open_files: [File], naming: Naming) -> List<File> {
+pub fn Outputs.closed(
+  edit self,
+  open_files: [File],
+  naming: Naming,
+  edit own: OwnWriting,
+) -> List<File> {
   open_outputs = open_files.filter(file => file.is_output())
   var accounted_for = Set.of(open_outputs.map(file => file.name))
   var closed = List<File>()
@@ -26,13 +33,13 @@ pub fn Outputs.closed(edit self, open_files: [File], naming: Naming) -> List<Fil
       fail e
     }
 
-    if accounted_for.add(name) and look_at(name) is some(file) { closed.push(file) }
+    if accounted_for.add(name) and look_at(name, edit own) is some(file) { closed.push(file) }
   }
 
   var followed = List<File>()
   for before in @followed {
     if accounted_for.has(before.name) { continue }
-    now = look_at(before.name)
+    now = look_at(before.name, edit own)
     is_temporary = naming.steady_name(before.name) != before.name
     if now is some(file) {
       // Leftover temporary files would pile up in the state, so only their growth is shown.
@@ -59,14 +66,15 @@ pub fn Outputs.closed(edit self, open_files: [File], naming: Naming) -> List<Fil
 }
 
 // The name comes from the kernel or the user, and only the file's size is read.
-fn look_at(name: Str) -> File? {
+fn look_at(name: Str, edit own: OwnWriting) -> File? {
   found = io.stat_no_follow(system.any_path(name)) catch e {
     if leads_nowhere(e) or e.reason is :denied { return none }
     fail e
   }
 
   if found is some(stat) and stat.kind is :file {
-    File { name, access: :closed, size: stat.size }
+    id = FileId { device: stat.device, inode: stat.inode }
+    File { name, access: :closed, size: own.size_of(id, stat.size) }
   } else {
     none
   }

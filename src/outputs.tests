@@ -6,7 +6,11 @@ import ./names { Patterns }
 with Fs, Disk, FileInfo, FileControl = FakeDisk.new()
 
 fn put(name: Str, size: Size) { Fs.files[name] = List.filled(size, u8(0)) }
-fn Outputs.beside(edit self, open_files: [File]) -> List<File> { @closed(open_files, Naming {}) }
+
+fn Outputs.beside(edit self, open_files: [File], naming: Naming = Naming {}) -> List<File> {
+  var own = OwnWriting.new(none)
+  @closed(open_files, naming, edit own)
+}
 
 test "an output is followed once it has been seen open, even if it's removed for a while" {
   var outputs = Outputs.new([])
@@ -54,10 +58,10 @@ test "logs don't take the other outputs' places, however many there are" {
   var outputs = Outputs.new([])
   naming = Naming { logs: Patterns.new(["*.log"]) }
   put("/m/score.pdf", 5)
-  _ = outputs.closed([writes("/m/score.pdf", 5)], naming)
+  _ = outputs.beside([writes("/m/score.pdf", 5)], naming)
   for run in 0..300 { put("/m/{run}.log", 1) }
-  _ = outputs.closed(List.filled_by(300, run => writes("/m/{run}.log", 1)), naming)
-  expect outputs.closed([], naming)
+  _ = outputs.beside(List.filled_by(300, run => writes("/m/{run}.log", 1)), naming)
+  expect outputs.beside([], naming)
     == [closed("/m/score.pdf", 5)] + List.filled_by(256, run => closed("/m/{run + 44}.log", 1))
 }
 

@@ -120,6 +120,11 @@ fn listed_files(thread: Path) -> List<OpenFile> {
   files
 }
 
+// Returns this program's standard output, if that's a file.
+pub fn own_output() -> OpenFile? {
+  open_file("/proc/self", "1") catch io.Error { reason: :missing, .. } { none }
+}
+
 fn open_file(thread: Path, descriptor: Str) -> OpenFile? {
   entry: Path = "{thread}/fd/{descriptor}"
   link = entry.any_links()

@@ -4,6 +4,8 @@ import zone { Zone }
 import ./announcer { Announcer }
 import ./family { Family }
 import ./outputs { Outputs }
+import ./own_writing { OwnWriting }
+import ./proc
 import ./report { Context }
 import ./state { Sample }
 import ./watcher { Rules, Verdict, Watcher }
@@ -36,13 +38,17 @@ pub fn watch(edit family: Family, plan: Plan) -> Outcome {
   claim if succeeds and result is :unreadable { last Watcher.verdict returned :unreadable }
   claim if succeeds and result is :changing { last Watcher.verdict returned :changing }
 
+  // Nothing is printed without being noted, or it could be taken for the process's output.
+  claim never uses Console except [say]
+
   began = Clock.monotonic()
   var watching = Watcher.new(plan.rules), next_search = began
   var known_outputs = Outputs.new(plan.outputs)
   var announcing = Announcer.new(), has_spoken = false
+  var own = OwnWriting.new(tasks.uncanceled(forever, () => proc.own_output())?.id)
   loop {
-    sample = take_sample(edit family, edit known_outputs, plan) else {
-      say(report.describe_end(watching, context(family, plan)), edit has_spoken)
+    sample = take_sample(edit family, edit known_outputs, edit own, plan) else {
+      say(report.describe_end(watching, context(family, plan)), edit has_spoken, edit own)
       return :ended
     }
 
@@ -55,7 +61,7 @@ pub fn watch(edit family: Family, plan: Plan) -> Outcome {
       next_search = now + (Clock.monotonic() - now) * search_share
 
       if is_last or announcing.should_print(verdict, watching) {
-        say(report.describe(verdict, watching, context(family, plan)), edit has_spoken)
+        say(report.describe(verdict, watching, context(family, plan)), edit has_spoken, edit own)
       }
 
       if is_last or verdict is :looping(_) and not plan.follows { return outcome(verdict) }
@@ -65,17 +71,30 @@ pub fn watch(edit family: Family, plan: Plan) -> Outcome {
   }
 }
 
-fn say(message: Str, edit has_spoken: Bool) {
-  if has_spoken { Console.print("") }
-  Console.print(message)
+fn say(message: Str, edit has_spoken: Bool, edit own: OwnWriting) {
+  text = if has_spoken { "\n{message}" } else { "{message}" }
   has_spoken = true
+  tasks.uncanceled(forever, () => {
+    before = proc.own_output()
+    Console.print(text)
+
+    // If the output is lost, the runtime says so at the end.
+    if Stdout.flush() is :done and (before, proc.own_output()) is (some(start), some(end)) {
+      own.note(start, end, text.size + 1)
+    }
+  })
 }
 
 // Ctrl-C doesn't cut a sample short, since the last verdict rests on it.
-fn take_sample(edit family: Family, edit known_outputs: Outputs, plan: Plan) -> Sample? {
+fn take_sample(
+  edit family: Family,
+  edit known_outputs: Outputs,
+  edit own: OwnWriting,
+  plan: Plan,
+) -> Sample? {
   tasks.uncanceled(forever, () => {
-    var sample = family.sample(plan.rules.naming) else return none
-    sample.files.append(known_outputs.closed(sample.files, plan.rules.naming))
+    var sample = family.sample(plan.rules.naming, edit own) else return none
+    sample.files.append(known_outputs.closed(sample.files, plan.rules.naming, edit own))
     sample
   })
 }
