@@ -297,3 +297,41 @@ test "mistakes are reported" with scenarios {
     }
   })
 }
+
+test "--temp and --keep apply to a folder, and the names below it stay" with scenarios {
+  folder: Path = each("/m/work", "/m/tmp")
+  (option, code) = each(("--temp", 3), ("--keep", 0))
+  with_engraver(() => {
+    told = start_command("70 --repeats 3 --for 7s {option} page-*")
+    pages: List<Path> = ["{folder}/page-1", "{folder}/page-2", "{folder}/page-3", "{folder}/page-4"]
+    for page in pages {
+      main_host().run_function(() => io.make_folders(page))
+      write_pages(["{page}/out.pdf"])
+    }
+
+    expect told.exit_code() == code and has_said(told, "/out.pdf")
+  })
+}
+
+test "--log and --output refuse a folder, or a link to one" with scenarios {
+  (given, suggested) =
+    each(("/m/logs", "/m/logs/*"), ("/m/logs/", "/m/logs/*"), ("/link", "/link/*"))
+  with_engraver(() => {
+    main_host().run_function(() => {
+      io.make_folders("/m/logs")
+      file_details.make_symlink("/m/logs", "/link")
+    })
+
+    expect run_command("70 --for 1s --log *.log --log {given}") == CommandResult {
+      exit_code: 2,
+      stderr: "nowhere: --log {given} is a folder (to mark the files in it, pass '{suggested}')\n",
+    }
+
+    expect run_command("70 --for 1s --output /m/run.log --output {given}") == CommandResult {
+      exit_code: 2,
+      stderr: "nowhere: --output {given} is a folder, and has to be a file\n",
+    }
+
+    expect run_command("70 --for 1s --log {suggested}").exit_code == 4
+  })
+}

@@ -128,6 +128,27 @@ def what_the_job_writes_there_is_progress(folder):
     code, text = watch_beside(folder, "turn(); os.write(1, b'a page\\n')", '--follow --for 14s')
     assert code == 0 and 'is changing' in text and 'trapped' not in text, text
 
+@case()
+def a_temporary_folder_keeps_its_files_apart(folder):
+    each_round = """work = os.path.abspath('work/lily-' + ''.join(random.choices(string.ascii_lowercase, k=8)))
+  os.makedirs(work); turn(); add(f'{work}/page.ps', 900)
+  subprocess.run(['sh', '-c', 'sleep 0.25; :', f'-sOutputFile={work}/p.pdf'])
+  shutil.rmtree(work)"""
+    expect(folder, each_round, '--temp work/lily-* --for 60s', 3, 'lily-*/page.ps', 'lily-*/p.pdf')
+
+@case()
+def a_kept_folder_is_progress(folder):
+    expect(folder, "turn(); os.mkdir(f'tmp/page-{n}'); add(f'tmp/page-{n}/out.pdf', 900)",
+           '--keep tmp/page-* --for 20s', 0, 'is changing')
+
+@case()
+def a_folder_is_not_a_log_or_an_output(folder):
+    for name in 'logs', 'out': os.mkdir(f'{folder}/{name}')
+    for option, text in ('--log logs', "'logs/*'"), ('--output out', ' out '):
+        result = watch(folder, os.getpid(), f'{option} --for 1s')
+        assert result.returncode == 2 and text in result.stderr, result
+    expect(folder, "turn(); add('logs/a.txt', 10)", '--log logs/* --for 60s', 3)
+
 def passes(number):
     check, variant = cases[number]
     os.makedirs(f'{number}/tmp')
