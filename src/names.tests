@@ -84,3 +84,34 @@ test "any name can be masked, and keeps its depth" (name: Text) {
   path = "/tmp/{name}"
   expect steady(path).count("/") == path.count("/")
 }
+
+type Mark = plain | temporary | kept | both
+
+// The path has two folders and a file, and each has its own patterns.
+test "a pattern decides for the name that it matches, at any depth of a file's or a helper's path" {
+  marks = [each(Mark.all), each(Mark.all), each(Mark.plain, Mark.temporary)]
+  spellings = each(
+    ["a-*", "b-*", "c-*"],
+    ["m/a-*", "a-*/b-*", "b-*/c-*"],
+    ["/m/a-*", "/m/*/b-*", "/m/**/c-*"],
+  )
+  var temporary = List<Text>(), kept = List<Text>()
+  for at, mark in marks {
+    if mark is :temporary | :both { temporary.push(spellings[at]) }
+    if mark is :kept | :both { kept.push(spellings[at]) }
+  }
+
+  naming = Naming { temporary: Patterns.new(temporary), kept: Patterns.new(kept) }
+  path = "/m/a-1/b-1/c-1"
+  for at, letter in ["a", "b", "c"] {
+    // Files that match are one name wherever they are, but only below the last folder that's kept.
+    is_merged = marks[2] is :temporary and not marks[at..].any(mark => mark is :kept | :both)
+    is_same = marks[at] is :temporary or is_merged
+    other = path.replace("{letter}-1", "{letter}-2")
+    expect (naming.steady_name(path) == naming.steady_name(other)) == is_same
+    for form in ["@", "--out=@", "-o@", "--in=x.ps,@", `-c cat >"@"`, "-I@:@"] {
+      commands = [path, other].map(name => naming.steady_command("gs " + form.replace("@", name)))
+      expect (commands[0] == commands[1]) == is_same
+    }
+  }
+}
