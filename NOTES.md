@@ -5,7 +5,6 @@
 - **How is a file marked as a log?** Only by `--log`. A name that ends in .log isn't enough, and nor is being standard output.
 - **How many missed steps are tolerated?** A trip counts if more than half of the loop's steps were seen in it, in order.
 - **Which names are temporary?** It's a guess from the name, which README.md describes, and which `--temp` and `--keep` correct. It misses a random part that has only small letters, or an underscore before its first digit. So a Python job that made three files a lap with `NamedTemporaryFile(prefix='page-')` wasn't caught in 160 laps without `--temp '/tmp/page-*'`. The alternative is to mask all that follows a name's first word, which would take /tmp/score-violin.pdf and /tmp/score-cello.pdf for one file.
-- **Should `--output` and `--log` take a folder?** Today a folder is accepted and has no effect. So a job that writes page.tmp and renames it to out/page-N.pdf is reported as a loop if its pages are all of one size, even with `--output out`. A folder could be followed as a whole, or refused. For logs, `--log 'logs/*'` works.
 
 ## Rules that must always hold
 1. I'm never told of a loop until it has really been seen the required number of times.
@@ -25,6 +24,8 @@
 - A file with no name left is called `(deleted)`, which `--log` can mark. One with no path from here is called `(inode N)`.
 - A log that's open stays marked if it's removed, or given a name that begins with its own, such as run.log.1. Under any other name it's an ordinary output, and so is a log that was moved before the watch saw it.
 - Links and `..` in a pattern are resolved when the watch begins, as far along the path as it exists then.
+- A `--temp` or `--keep` pattern that matches a folder on a path decides for that folder's name alone, and `--keep` wins if both match. The names above and below it are judged by themselves. A file that matches `--keep` keeps its whole path. Files that match one `--temp` pattern are one name, unless they're in different folders that are kept.
+- `--log` and `--output` refuse a folder that exists when the watch begins, or a link to one, with exit code 2.
 - In a helper's command, `--temp` and `--keep` apply to each word, and to a path inside one that follows a one-letter option or is set off by one of `= : , ; < > " '`. A path is taken as it's written there, and ends at a space.
 - An output that passes its own greatest size, under its real name, more than a whole trip after it was first seen as an output is something new, and only the trips since then count. A whole trip has passed if the loop was seen to come round to the same step, or for a file that's older than the loop, if its usual time has passed. Otherwise outputs that share a temporary name share one greatest size, and so do all deleted files.
 - What the watcher writes to a file is never growth, a change or something new, even to a process that reads that file. Its sizes and offsets are shown without the reports. A process that doesn't append may write over a report, which is growth too, unless it stops exactly at that report's end.

@@ -1,6 +1,6 @@
 // Keeps track of the logs that are open, since one may be rotated or removed during a night's
 // watch.
-import ./names { Naming }
+import ./names { Naming, last_part }
 import ./proc { FileId, OpenFile }
 import ./state { File }
 
@@ -28,5 +28,3 @@ fn is_moved_aside(log: File, now: File) -> Bool {
   if now.name == "(deleted)" { return not now.is_output() or now.size >= log.size }
   last_part(now.name).starts_with(last_part(log.name))
 }
-
-fn last_part(path: Str) -> Str { path.cut_last('/').1 else path }

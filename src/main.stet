@@ -97,7 +97,28 @@ fn real_pattern(pattern: cli.File) -> Text? {
   }
 }
 
+// A path that can't be looked at may still be a good pattern.
+fn is_folder(given: cli.File) -> Bool {
+  found = file_details.metadata(given.path(), follow: true) catch io.Error {
+    reason: :denied | :invalid,
+    ..,
+  } {
+    none
+  }
+
+  found?.kind is some(:folder)
+}
+
 fn run(options: Options) -> u8 {
+  if options.log.first_where(log => is_folder(log)) is some(folder) {
+    hint = "to mark the files in it, pass '{folder.text().trim_suffix("/")}/*'"
+    return complain(2, "--log {folder.text()} is a folder ({hint})")
+  }
+
+  if options.output.first_where(output => is_folder(output)) is some(folder) {
+    return complain(2, "--output {folder.text()} is a folder, and has to be a file")
+  }
+
   naming = Naming {
     logs: patterns(options.log),
     temporary: patterns(options.temp),

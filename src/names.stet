@@ -54,16 +54,51 @@ pub fn Naming.is_log(self, path: Str) -> Bool { @logs.has(path) }
 // Returns the path, with a star in place of each part that seems to be made up afresh each time.
 pub fn Naming.steady_name(self, path: Str) -> Text {
   if @kept.has(path) { return path }
-  if @temporary.find(path) is some(pattern) { return pattern }
+  pattern = @temporary.find(path) else return @steady_parts(path)
 
-  var parts = List<Text>(), parent = ""
+  // All the files that match are one name, unless they're in different folders that are kept.
+  kept_folder = folders_of(path).last_where(folder => @kept.has(folder)) else return pattern
+  "{@steady_parts(kept_folder)}/{last_part(pattern)}"
+}
+
+// Judges each name on the path by itself.
+fn Naming.steady_parts(self, path: Str) -> Text {
+  var parts = List<Text>(), parent = "", start = 0
   for part in path.split('/') {
-    is_temporary = scratch_folders.has(parent) or says_temporary(part)
-    parts.push(if is_temporary { masked(part) } else { part })
+    so_far = path[..start + part.size]
+    parts.push(
+      if part.is_empty() or @kept.has(so_far) {
+        part
+      } else if @temporary.find(so_far) is some(pattern) {
+        last_part(pattern)
+      } else if scratch_folders.has(parent) or says_temporary(part) {
+        masked(part)
+      } else {
+        part
+      }
+    )
+
     parent = part
+    start = so_far.size + 1
   }
 
   parts.join("/")
+}
+
+// Returns the path of each folder that's named on the way, from the top down.
+fn folders_of(path: Str) -> List<Str> {
+  var folders = List<Str>()
+  for at, byte in path.bytes {
+    if byte == '/' and at > 0 { folders.push(path[..at]) }
+  }
+
+  folders
+}
+
+pub fn last_part(path: Str) -> Str { path.cut_last('/').1 else path }
+
+fn Naming.names_folder_of(self, path: Str) -> Bool {
+  folders_of(path).any(folder => @kept.has(folder) or @temporary.has(folder))
 }
 
 // Helpers are often handed temporary files, so each word of a command is treated as a path.
@@ -75,11 +110,19 @@ pub fn Naming.steady_command(self, command: Str) -> Text {
 fn Naming.steady_word(self, word: Str) -> Text {
   pieces = pieces_of(word)
   if @kept.has(word) or pieces.any(piece => @kept.has(piece)) { return word }
-  if not @temporary.has(word) and pieces.any(piece => @temporary.has(piece)) {
+  if @has_path_inside(word, pieces) {
     pieces.map(piece => @steady_name(piece)).join("")
   } else {
     @steady_name(word)
   }
+}
+
+// The whole word is preferred if it explains the one match, since a name may have a delimiter in
+// it, as run-12:30/page.ps does.
+fn Naming.has_path_inside(self, word: Str, pieces: [Str]) -> Bool {
+  if pieces.any(piece => @names_folder_of(piece)) { return true }
+  matches = pieces.count(piece => @temporary.has(piece))
+  matches > 0 and not @temporary.has(word) and (matches > 1 or not @names_folder_of(word))
 }
 
 const path_delimiters = ascii_set(`=:,;<>"'`)

@@ -115,3 +115,23 @@ test "a pattern decides for the name that it matches, at any depth of a file's o
     }
   }
 }
+
+test "a folder's pattern changes just its own name, and the guess goes on below it" {
+  naming = Naming {
+    temporary: Patterns.new(["work/lily-*", "*.aux"]),
+    kept: Patterns.new(["tmp/page-*", "final.pdf"]),
+  }
+
+  (word, steady_word) = each(
+    ("/m/work/lily-078_9_ik/page-2.ps", "/m/work/lily-*/page-2.ps"),
+    ("/m/work/lily-abc/tmpxyz.ps", "/m/work/lily-*/tmp*.ps"),
+    ("/m/work/lily-abc/final.pdf", "/m/work/lily-abc/final.pdf"),
+    ("/m/work/lily-12:30/page.ps", "/m/work/lily-*/page.ps"),
+    ("--out=work/lily-abc/", "--out=work/lily-*/"),
+    ("-I/m/work/lily-a:work/lily-b", "-Iwork/lily-*:work/lily-*"),
+    ("/m/tmp/page-1/tmpxyz.ps", "/m/tmp/page-1/tmp*.ps"),
+    ("/m/tmp/page-1/x/7.aux", "/m/tmp/page-1/*.aux"),
+  )
+
+  expect naming.steady_command(word) == steady_word
+}
