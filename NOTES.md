@@ -1,10 +1,7 @@
 # Notes
 
 ## Open questions
-- **How many repeats are required?** SPEC.md gives no number. It's 10 trips round the loop, counting the first, unless `--repeats` says otherwise.
-- **How is a file marked as a log?** Only by `--log`. A name that ends in .log isn't enough, and nor is being standard output.
-- **How many missed steps are tolerated?** A trip counts if more than half of the loop's steps were seen in it, in order.
-- **Which names are temporary?** It's a guess from the name, which README.md describes, and which `--temp` and `--keep` correct. It misses a random part that has only small letters, or an underscore before its first digit. So a Python job that made three files a lap with `NamedTemporaryFile(prefix='page-')` wasn't caught in 160 laps without `--temp '/tmp/page-*'`. The alternative is to mask all that follows a name's first word, which would take /tmp/score-violin.pdf and /tmp/score-cello.pdf for one file.
+None.
 
 ## Rules that must always hold
 1. I'm never told of a loop until it has really been seen the required number of times.
@@ -18,6 +15,9 @@
 9. The watcher's own writing never changes its verdict.
 
 ## Other rules
+- A loop needs 10 trips, counting the first, unless `--repeats` says otherwise. A trip counts if more than half of the loop's steps were seen in it, in order.
+- Only `--log` marks a log. A name that ends in .log isn't enough, and nor is being standard output.
+- Which names are temporary is a guess, which README.md describes. It misses a random part that has only small letters, or an underscore before its first digit, and `--temp` is the remedy.
 - Helpers are all of the process's descendants, told apart by their command lines. Their files count as the process's. One that was seen stays a helper after its parent exits.
 - A thread's id stands for its whole process.
 - Only regular files and folders are in a state. An output is a regular file that's open for writing.
@@ -33,7 +33,7 @@
 - The 256 outputs that were most recently seen open are still measured after they're closed, and so is every `--output`. Logs have 256 places of their own.
 - "Something new" is a new greatest size, a file or a helper that hasn't been seen, or an offset outside the range seen in that file. Only the first resets the suspicion.
 - For every `--repeats` N, no loop is reported while more than half of its latest N trips showed something new. What's new between two trips is counted with the earlier ones and then with the later ones, and either count holds the loop back. So do the N trips before the latest, if that one lacks a step.
-- Offsets that creep within the range already seen aren't new. They're recognized as progress after a few rounds, which needs a `--repeats` of at least 7. Records that are visited in no order may be called a loop.
+- Offsets that creep within the range already seen aren't new. They're recognized as progress after a few rounds, which needs a `--repeats` of at least 7. Records that are visited in no order may be called a loop, and a loop that's only glimpsed in many files may be slow to be found.
 - Moving forward through a file counts as one step, shown as "offset A to B", if it covers about the same stretch in each repeat: each end has to be within one and a half times the longest move between two samples. It stops counting as the same step while either end, in any one file, has moved the same way five times in a row. A pass in which the process stayed at something new for two samples is never the same step as another.
 - A loop is over once it has stopped turning for three of its trips and for the patience. Until then, a slow loop that stands still isn't called unreadable.
 - An unreadable process is described once for each still spell, and the watch goes on. If the watch stops before any change was seen, the process is unreadable however short the watch was.
