@@ -13,6 +13,19 @@ pub fn Lives.new() -> Lives { Lives {} }
 
 // A file that's gone isn't forgotten, since many programs remove an output to write it again.
 pub fn Lives.note(edit self, files: [File], naming: Naming, now: Duration) {
+  // A file never gets younger, and passing its own greatest size is always noted.
+  claim every name, before in old @by_name {
+    @by_name.get(name) is some(after)
+      and after.first_seen == before.first_seen
+      and (after == before or after.greatest > before.greatest and after.grew_at == now)
+  }
+
+  claim every file in files {
+    if file.is_output() and not naming.is_log(file.name) {
+      @by_name.get(file.name) is some(life) and life.greatest >= file.size
+    }
+  }
+
   for file in files {
     if not file.is_output() or naming.is_log(file.name) { continue }
     edit life =
@@ -25,6 +38,11 @@ pub fn Lives.note(edit self, files: [File], naming: Naming, now: Duration) {
 // are those of the trail's visits.
 pub fn Lives.last_growth(self, cycle: Cycle, times: [Duration]) -> (Text, Life)? {
   require cycle.laps.size >= 2
+  claim every _, life in @by_name {
+    if life.outlasts_trip(cycle, times, cycle.median_lap_time(times)) {
+      result is some((_, last)) and last.grew_at >= life.grew_at
+    }
+  }
 
   lap_time = cycle.median_lap_time(times)
   var latest: (Text, Life)? = none
@@ -39,7 +57,7 @@ pub fn Lives.last_growth(self, cycle: Cycle, times: [Duration]) -> (Text, Life)?
 // Trips vary in length, and a scratch file may last for nearly all of one. So it has to have seen
 // the loop come round to the same step, with time to spare. The clock only decides for a file
 // that's older than the loop.
-fn Life.outlasts_trip(self, cycle: Cycle, times: [Duration], lap_time: Duration) -> Bool {
+pub fn Life.outlasts_trip(self, cycle: Cycle, times: [Duration], lap_time: Duration) -> Bool {
   age = @grew_at - @first_seen
   if @first_seen < times[cycle.laps[0].start()] and age > lap_time { return true }
 

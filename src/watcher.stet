@@ -229,6 +229,14 @@ fn Watcher.cycle_in(self, trail: Trail) -> Cycle? {
     really_happened(found, trail.visits) and @rules.repeats <= found.laps.size <= trail.visits.size
   }
 
+  claim if result is some(found) {
+    search.find_cycle(trail, @rules.repeats) is some(all) and every _, life in @lives.by_name {
+      if life.outlasts_trip(all, trail.times, all.median_lap_time(trail.times)) {
+        trail.times[found.laps[0].start()] >= life.grew_at
+      }
+    }
+  }
+
   whole = try search.find_cycle(trail, @rules.repeats)
   (_, life) = @lives.last_growth(whole, trail.times) else return whole
   first = try whole.laps.find_where(lap => trail.times[lap.start()] >= life.grew_at)
