@@ -1,7 +1,7 @@
 # Notes
 
 ## Open questions
-None.
+- **Should something new in every third or fourth trip hold a loop back?** It doesn't, since rule 7 is measured in trips. So a job that turns between two offsets three times for each new record is called trapped: from outside, that's a loop with something new in a third of its trips. With one or two turns for each record it's "changing". The alternative is to report no loop while any of its latest N trips showed something new, which would find streaming loops later.
 
 ## Rules that must always hold
 1. I'm never told of a loop until it has really been seen the required number of times.

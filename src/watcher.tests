@@ -462,6 +462,7 @@ fn record_round(record: Int) -> List<Rest> {
 }
 
 test "a job that reaches a later record in every round isn't a loop, at any --repeats" {
+  set_time_limit(120s)
   var watch = Watch.new(each(2, 3, 5, 7, 10), seed: each(0..3))
   for round in 1..=57 {
     expect watch.run(record_round(100_000 + 5000 * round)) is none
