@@ -1,7 +1,7 @@
 # Notes
 
 ## Open questions
-- **Should something new in every third or fourth trip hold a loop back?** It doesn't, since rule 7 is measured in trips. So a job that turns between two offsets three times for each new record is called trapped: from outside, that's a loop with something new in a third of its trips. With one or two turns for each record it's "changing". The alternative is to report no loop while any of its latest N trips showed something new, which would find streaming loops later.
+None.
 
 ## Rules that must always hold
 1. I'm never told of a loop until it has really been seen the required number of times.
@@ -13,6 +13,8 @@
 7. A job that's seen to reach something new in most of its rounds is never called trapped.
 8. An output that goes on growing resets the suspicion, whatever its name looks like, unless I marked it as a log.
 9. The watcher's own writing never changes its verdict.
+10. However large my output folder is, I'm never told of a loop while the folder holds a file that grew during that loop's counted trips.
+11. Files that just sit in an output folder never hide a loop, nor make a still process look busy.
 
 ## Other rules
 - A loop needs 10 trips, counting the first, unless `--repeats` says otherwise. A trip counts if more than half of the loop's steps were seen in it, in order.
@@ -25,14 +27,20 @@
 - A log that's open stays marked if it's removed, or given a name that begins with its own, such as run.log.1. Under any other name it's an ordinary output, and so is a log that was moved before the watch saw it.
 - Links and `..` in a pattern are resolved when the watch begins, as far along the path as it exists then.
 - A `--temp` or `--keep` pattern that matches a folder on a path decides for that folder's name alone, and `--keep` wins if both match. The names above and below it are judged by themselves. A file that matches `--keep` keeps its whole path. Files that match one `--temp` pattern are one name, unless they're in different folders that are kept.
-- `--log` and `--output` refuse a folder that exists when the watch begins, or a link to one, with exit code 2.
+- `--log` refuses a folder that exists when the watch begins, or a link to one, with exit code 2.
 - In a helper's command, `--temp` and `--keep` apply to each word, and to a path inside one that follows a one-letter option or is set off by one of `= : , ; < > " '`. A path is taken as it's written there, and ends at a space.
 - An output that passes its own greatest size, under its real name, more than a whole trip after it was first seen as an output is something new, and only the trips since then count. A whole trip has passed if the loop was seen to come round to the same step, or for a file that's older than the loop, if its usual time has passed. Otherwise outputs that share a temporary name share one greatest size, and so do all deleted files.
 - What the watcher writes to a file is never growth, a change or something new, even to a process that reads that file. Its sizes and offsets are shown without the reports. A process that doesn't append may write over a report, which is growth too, unless it stops exactly at that report's end.
-- An output that's seen for the first time has grown, unless it's empty.
-- The 256 outputs that were most recently seen open are still measured after they're closed, and so is every `--output`. Logs have 256 places of their own.
+- An output that's seen for the first time has grown, unless it's empty or was in an output folder when the watch began.
+- The 256 outputs that were most recently seen open are still measured after they're closed, and so is every `--output`. Logs have 256 places of their own. Files in an output folder take none of these places.
+- `--output` follows its path as whatever it is at the time, a file or a folder. Every regular file in a folder is an output, at any depth, whoever writes it. Links inside it aren't followed.
+- In an output folder, a file's size when the watch begins is its greatest so far. A new empty file is something new, but isn't growth. Shrinking a file, removing it, or making it again no larger than it has been is only a change.
+- Up to 256 of the files in output folders are measured in every sample. Others may be measured less often, and their growth dated from when it was found. All are measured before a verdict is printed.
+- A loop's steps show only those of a folder's closed files that change during the loop.
+- Every verdict has a line for each output folder that exists, once and in the order given. It counts the regular files now in it, apart from marked logs, and those whose paths weren't there when the watch began. It says so if some folders couldn't be listed.
 - "Something new" is a new greatest size, a file or a helper that hasn't been seen, or an offset outside the range seen in that file. Only the first resets the suspicion.
 - For every `--repeats` N, no loop is reported while more than half of its latest N trips showed something new. What's new between two trips is counted with the earlier ones and then with the later ones, and either count holds the loop back. So do the N trips before the latest, if that one lacks a step.
+- Something new in only a third of the trips doesn't hold a loop back. So a job that turns between two offsets three times for each new record is called trapped.
 - Offsets that creep within the range already seen aren't new. They're recognized as progress after a few rounds, which needs a `--repeats` of at least 7. Records that are visited in no order may be called a loop, and a loop that's only glimpsed in many files may be slow to be found.
 - Moving forward through a file counts as one step, shown as "offset A to B", if it covers about the same stretch in each repeat: each end has to be within one and a half times the longest move between two samples. It stops counting as the same step while either end, in any one file, has moved the same way five times in a row. A pass in which the process stayed at something new for two samples is never the same step as another.
 - A loop is over once it has stopped turning for three of its trips and for the patience. Until then, a slow loop that stands still isn't called unreadable.
