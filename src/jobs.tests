@@ -6,8 +6,13 @@ import ./search { Repeats }
 import ./state { File, Sample }
 import ./watcher { Loop, Rules, Watcher }
 
-// What a job shows for a while.
-pub data Rest { files: List<File>, helpers: List<Text> = [], length: Duration = 250ms }
+// What a job shows for a while. The first sample of it finds the files that it `puts` in a folder.
+pub data Rest {
+  files: List<File>,
+  helpers: List<Text> = [],
+  puts: List<File> = [],
+  length: Duration = 250ms,
+}
 
 pub fn turn() -> List<Rest> {
   [Rest { files: [reads("/m/score.ly", 4096)] }, Rest { files: [reads("/m/score.ly", 8192)] }]
@@ -17,6 +22,7 @@ pub type Watch {
   pub readonly watcher: Watcher,
   pub readonly job_time: Duration = 0s,
   next_sample: Duration = 0s,
+  unfound: List<File> = [],
   rng: random.Rng,
 }
 
@@ -29,10 +35,12 @@ pub fn Watch.run(edit self, rests: [Rest]) -> Loop? {
   var first: Loop? = none
   for rest in rests {
     @job_time += rest.length
+    @unfound.extend(rest.puts)
     while @next_sample < @job_time {
-      @watcher.observe(Sample { files: rest.files, helpers: rest.helpers }, @next_sample)
+      found = replace(edit @unfound, [])
+      @watcher.observe(Sample { files: rest.files, helpers: rest.helpers, found }, @next_sample)
       if first is none and @watcher.changed_at == @next_sample {
-        if @watcher.verdict() is :looping(found) { first = found }
+        if @watcher.verdict() is :looping(reported) { first = reported }
       }
 
       @next_sample += 500us * (75 + @rng.below(51))

@@ -1,11 +1,16 @@
 // Notices when a process does something that it has never been seen to do.
+import ./growth { Greatest }
 import ./state { Access, File, State }
 
-pub type News = grew(File) | opened(File) | reached(File) | started(command: Text)
+pub type News = grew(File) | opened(File) | reached(File) | made(File) | started(command: Text)
 
 data Offsets { lowest: Int, highest: Int }
 
-pub type Familiar { files: Map<(Text, Access), Offsets> = Map(), helpers: Set<Text> = Set() }
+pub type Familiar {
+  files: Map<(Text, Access), Offsets> = Map(),
+  helpers: Set<Text> = Set(),
+  empty_outputs: Set<Text> = Set(),
+}
 
 pub fn Familiar.new() -> Familiar { Familiar {} }
 
@@ -32,4 +37,10 @@ pub fn Familiar.note(edit self, state: State) -> News? {
   }
 
   news
+}
+
+// Notes a file that was found in an output folder, and returns true if it's a new empty one. A new
+// one with something in it has grown instead.
+pub fn Familiar.note_empty(edit self, file: File, greatest: Greatest) -> Bool {
+  greatest.size_of(file.name) == 0 and @empty_outputs.add(file.name)
 }

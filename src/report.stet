@@ -109,6 +109,7 @@ fn news_fact(news: News) -> Text {
     :grew(file) => "{file.name} reached a new greatest size, {file.size.with_commas()}"
     :opened(file) => "it began {file.access.name} {file.name}"
     :reached(file) => "it reached offset {file.offset.with_commas()} of {file.name}"
+    :made(file) => "{file.name} appeared, with nothing in it"
     :started(command) => "it started {command}"
   }
 }

@@ -12,6 +12,9 @@ pub data Sample {
   files: List<File> = [],
   helpers: List<Text> = [],  // each one's command line
   cpu_ticks: Int = 0,
+  // The files in output folders that have appeared or changed size since the last sample, with the
+  // latest first. They aren't part of the state, since a folder may hold any number of them.
+  found: List<File> = [],
 }
 
 // A sample without what may differ between two visits to the same point of a loop: temporary names,
@@ -28,6 +31,11 @@ fn File.renamed(self, naming: Naming) -> File {
   claim result.access == @access and result.offset == @offset and result.size == @size
 
   File { ..self, name: naming.steady_name(@name) }
+}
+
+// Returns what was found in the output folders, under the names that a state would give it.
+pub fn Sample.findings(self, naming: Naming) -> List<File> {
+  @found.filter(file => not naming.is_log(file.name)).map(file => file.renamed(naming))
 }
 
 pub fn State.of(sample: Sample, naming: Naming) -> State {

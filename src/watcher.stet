@@ -55,58 +55,64 @@ pub fn Watcher.new(rules: Rules) -> Watcher {
 
 pub fn Watcher.observe(edit self, sample: Sample, now: Duration) {
   spec seen = State.of(sample, (old @rules).naming)
+  spec seen_in_folders = sample.findings((old @rules).naming)
+  spec measured = seen_in_folders + seen.files
+  spec is_growth = has_grown(measured, old @greatest)
 
   // Growth leaves nothing but this sample to count against the process.
-  claim if has_grown(seen.files, old @greatest) {
+  claim if is_growth {
     @trail.visits.size == 1
       and @sweeps.trail.visits.is_empty()
       and @glimpses.trail.visits.is_empty()
   }
 
   // Nor is anything from before held back, such as a run, a burst or the range of a blur.
-  claim if has_grown(seen.files, old @greatest) {
+  claim if is_growth {
     identical(@trail, Trail.of_one(seen, now))
       and identical(@sweeps, Sweeps.of_one(seen, now))
       and identical(@glimpses, Glimpses.of_one(seen, now))
   }
 
   // Only a full history also wipes the slate, and a sample that shows no change adds nothing to it.
-  claim if not has_grown(seen.files, old @greatest) and old (@trail.bytes <= @rules.history_bytes) {
+  claim if not is_growth and old (@trail.bytes <= @rules.history_bytes) {
     @trail.visits.size == (old @trail.visits).size + (if old @state == seen { 0 } else { 1 })
   }
 
   // Each sample that shows a change is taken once, as it was seen.
-  claim if not has_grown(seen.files, old @greatest) and old @state == seen {
+  claim if not is_growth and old @state == seen {
     @trail.samples == old @trail.samples
-  } else if has_grown(seen.files, old @greatest) or old (@trail.bytes > @rules.history_bytes) {
+  } else if is_growth or old (@trail.bytes > @rules.history_bytes) {
     @trail.samples == [Seen { state: seen, time: now }]
   } else {
     @trail.samples == old @trail.samples + [Seen { state: seen, time: now }]
   }
 
-  // Neither the first sample nor one that's the same as the last counts as a change, and every
-  // other one does.
-  claim if old @state is none or (old @state == seen and not has_grown(seen.files, old @greatest)) {
+  // Neither the first sample nor one that's the same as the last, with nothing found in a folder,
+  // counts as a change, and every other one does.
+  claim if old @state is none
+      or (old @state == seen and seen_in_folders.is_empty() and not is_growth) {
     @changed_at == old @changed_at
   } else {
     @changed_at == now
   }
 
   claim @sampled_at == now and identical(@rules, old @rules)
-  claim @state == seen and not has_grown(seen.files, @greatest)
+  claim @state == seen and not has_grown(measured, @greatest)
   claim every name: Text { @greatest.size_of(name) >= (old @greatest).size_of(name) }
 
   state = State.of(sample, @rules.naming)
-  grown = @greatest.note(state.files)
+  findings = sample.findings(@rules.naming)
+  grown = @greatest.note(findings + state.files)
   @sampled_at = now
   @activity.note(sample, @rules.naming, now)
-  @lives.note(sample.files, @rules.naming, now)
-  if grown is none and @state == state {
+  @lives.note(sample.found + sample.files, @rules.naming, now)
+  made = findings.filter(file => @familiar.note_empty(file, @greatest))
+  is_same = grown is none and @state == state
+  if is_same {
     if @news is some((_, time)) and @changed_at == time { @sweeps.rest_at_news() }
-    return @glimpses.rest()
-  }
-
-  if grown is not none or @trail.bytes > @rules.history_bytes {
+    @glimpses.rest()
+    if findings.is_empty() { return }
+  } else if grown is not none or @trail.bytes > @rules.history_bytes {
     @trail = Trail.of_one(state, now)
     @sweeps = Sweeps.of_one(state, now)
     @glimpses = Glimpses.of_one(state, now)
@@ -117,7 +123,7 @@ pub fn Watcher.observe(edit self, sample: Sample, now: Duration) {
     @glimpses.visit(state, now)
   }
 
-  novelty = @familiar.note(state)
+  novelty = @familiar.note(state) else made.first().map(file => News.made(file))
 
   // What the first sample shows may have been so for hours.
   if @state is not none {

@@ -626,3 +626,74 @@ test "files that last no more than a trip can't hide a loop, however uneven its 
 
   expect watch.watcher.repeats() == 12
 }
+
+fn Watcher.find(edit self, found: [File]) {
+  @observe(Sample { files: @state?.files else [], found }, @sampled_at + 1s)
+}
+
+test "what's in a folder at first is neither growth, a change nor news, and sets the sizes to beat" {
+  var watcher = new_watcher()
+  watcher.find([closed("/m/out/a.pdf", 900), closed("/m/out/a.done", 0)])
+  watcher.find([])
+  expect watcher.verdict() == :unreadable and watcher.news is none
+
+  watcher.see_laps(4)
+  watcher.find([closed("/m/out/a.pdf", each(0, 900)), closed("/m/out/a.done", 0)])
+  expect watcher.repeats() == 4 and watcher.news is some((:reached(_), _))
+
+  grown = each(closed("/m/out/a.pdf", 901), closed("/m/out/a.done", 1), closed("/m/out/b.pdf", 1))
+  watcher.find([grown])
+  expect watcher.verdict() == :changing and watcher.news == (:grew(grown), watcher.sampled_at)
+}
+
+test "a new empty file is a change and something new, but isn't growth" {
+  var watcher = new_watcher()
+  watcher.see_laps(4)
+  watcher.find([closed("/m/out/a.done", 0)])
+  expect watcher.news == (:made(closed("/m/out/a.done", 0)), 13s)
+  expect watcher.changed_at == 13s and watcher.repeats() == 4
+}
+
+test "a log that's found in a folder is no change" {
+  var watcher = new_watcher()
+  for size in 0..5 { watcher.find([closed("/m/out/run.log", size)]) }
+  expect watcher.verdict() == :unreadable and watcher.news is none
+}
+
+fn put(name: Str, size: Int) -> List<Rest> {
+  [Rest { files: [], puts: [closed(name, size)], length: 0s }]
+}
+
+test "new empty files hold a loop back if they come in every trip, but not in a third of them" {
+  (repeats, period) = (each(2, 3, 10), each(1, 3))
+  var watch = Watch.new(repeats, seed: each(0..3))
+  rounds = List.filled_by(
+    24,
+    n => turn() + if n % period == 0 { put("/m/out/page-{n}.done", 0) } else { [] },
+  )
+
+  expect (watch.run(rounds.join([])) is none) == (period == 1)
+}
+
+test "temporary files that pile up don't hide a loop, whatever their pace and sizes" (seed: u32) {
+  var watch = Watch.new(10, seed), rng = random.new(seed)
+  _ = watch.run(put("/m/out/tmp0.ps", 900))
+  odds = 1 + rng.below(10)
+  for tick in 0..110 {
+    if rng.below(odds) == 0 {
+      _ = watch.run(put("/m/out/tmp{tick + 1}.ps", rng.below(901)))
+    }
+
+    _ = watch.run([Rest { ..turn()[tick / 5 % 2], length: 50ms }])
+  }
+
+  expect watch.watcher.repeats() == 11
+}
+
+test "an old file's growth counts, though a larger one in its folder is masked alike" {
+  var watch = Watch.new(10, seed: 1)
+  _ = watch.run(put("/m/tmp/Score.pdf", 90_000) + put("/m/tmp/Violin.pdf", 1))
+  for size in 2..8 {
+    expect watch.run(List.filled(4, turn()).join([]) + put("/m/tmp/Violin.pdf", size)) is none
+  }
+}
