@@ -19,7 +19,7 @@ pub fn Familiar.new() -> Familiar { Familiar {} }
 pub fn Familiar.note(edit self, state: State) -> News? {
   var news: News? = none
   for file in state.files {
-    if file.access is :closed { continue }
+    if file.access is :closed | :gone { continue }
     edit offsets = @files.get((file.name, file.access)) else {
       @files[(file.name, file.access)] = Offsets { lowest: file.offset, highest: file.offset }
       news = :opened(file)

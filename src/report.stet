@@ -30,11 +30,16 @@ fn printable(lines: [Text]) -> Text {
 
 fn looping_lines(subject: Str, found: Loop, watcher: Watcher, context: Context) -> List<Text> {
   var lines: List<Text> = ["{subject} appears to be trapped in this loop:", ""]
-  steps = found.steps.map(step => facts(step.state, step.until else step.state))
+  usual =
+    Set.of(found.steps.flat_map(step => step.state.files.filter(file => file.access is :gone)))
+  steps = found.steps.map(step => {
+    facts(with_usual(step.state, usual), with_usual(step.until else step.state, usual))
+  })
 
   // A file that's swept isn't constant, even if every step sweeps it.
-  first = found.steps[0].state
-  constant = Set.of(facts(first, first).filter(fact => steps.all(step => step.has(fact))))
+  first = with_usual(found.steps[0].state, usual)
+  var constant = Set.of(facts(first, first))
+  for step in steps { constant.retain_all(Set.of(step)) }
   for at, step in found.steps {
     var own = steps[at].filter(fact => not constant.has(fact))
     if own.is_empty() { own.push("nothing else open or running") }
@@ -59,6 +64,20 @@ fn looping_lines(subject: Str, found: Loop, watcher: Watcher, context: Context) 
   began = clock_time(found.began, watcher, context)
   lap_time = rough(found.lap_time)
   lines + ["", "It has repeated {found.repeats} times since {began}, about once every {lap_time}."]
+}
+
+// A state leaves out a folder's files while they have their usual sizes. This puts back those that
+// are gone from it at some point of the loop.
+fn with_usual(state: State, usual: Set<File>) -> State {
+  named = Set.of(
+    state.files.filter(file => file.is_output() or file.access is :gone).map(file => file.name)
+  )
+  var files = state.files.filter(file => file.access is not :gone)
+  for file in usual {
+    if not named.has(file.name) { files.push(File { ..file, access: :closed }) }
+  }
+
+  State { ..state, files: files.sorted_by(file => file.name[..]) }
 }
 
 fn unreadable_lines(subject: Str, watcher: Watcher) -> List<Text> {
@@ -91,6 +110,7 @@ fn file_fact(file: File, until: File) -> Text {
     :writing => "writing {file.name}, offset {offset}, size {stretch(file.size, until.size)}"
     :closed => "{file.name} has size {stretch(file.size, until.size)}"
     :listing => "listing {file.name}"
+    :gone => panic("what's gone isn't described")
   }
 }
 

@@ -1,4 +1,4 @@
-import ./examples { closed, reads, writes }
+import ./examples { closed, gone, reads, writes }
 import ./names { Naming, Patterns }
 import ./state { Sample }
 import ./watcher { Rules }
@@ -42,6 +42,29 @@ test "a loop shows what changes in each step, and the rest once" {
     It has repeated 3 times since 1970-01-01 00:59:53, about once every 3s.
     Something new last happened 6s ago, at 1970-01-01 00:59:54: it started lp.
     """
+}
+
+test "a loop shows the files of a folder that change, at their usual sizes too" {
+  settled = [gone("/m/out/old.pdf", 5), gone("/m/out/cut.pdf", 7), closed("/m/out/cut.pdf", 6)]
+  lap: List<Sample> = [
+    Sample { files: settled + [writes("/m/out/a.pdf", 900)] },
+    Sample { files: settled + [reads("/m/out/a.pdf", 0), reads("/m/score.ly", 0)] },
+    Sample { files: settled + [gone("/m/out/a.pdf", 900), closed("/m/out/a.pdf", 800)] },
+    Sample { files: settled + [gone("/m/out/a.pdf", 900)] },
+  ]
+
+  expect report_on(lap + lap + lap).contains("""
+    loop:
+
+      1. writing /m/out/a.pdf, offset 900, size 900
+      2. reading /m/out/a.pdf, offset 0
+         /m/out/a.pdf has size 900
+         reading /m/score.ly, offset 0
+      3. /m/out/a.pdf has size 800
+      4. nothing else open or running
+
+    It has repeated 3 times
+    """)
 }
 
 test "a sweep shows the stretch that it covers" {

@@ -1,10 +1,11 @@
 // What one look at a process shows, and the state that it's reduced to.
 import ./names { Naming }
 
-// A closed file is an output that the process doesn't have open at the moment.
-pub type Access = reading | writing | listing | closed
+// A closed file is an output that the process doesn't have open at the moment. `gone` says that a
+// file in an output folder no longer has its usual size, which is the one that's given.
+pub type Access = reading | writing | listing | closed | gone
 
-// The size is 0 unless the file is an output, and the offset is 0 for a folder or a closed file.
+// The size is 0 for an input or a folder, and the offset is 0 unless a regular file is open.
 pub data File { name: Text, access: Access, offset: Int = 0, size: Int = 0 }
 
 // The files are those of the process and of its helpers, under their real names.
@@ -22,7 +23,7 @@ pub data Sample {
 pub data State { files: List<File> = [], helpers: List<Text> = [] }
 
 pub fn File.is_output(self) -> Bool {
-  claim result == (@access is not :reading | :listing)
+  claim result == (@access is not :reading | :listing | :gone)
 
   @access is :writing | :closed
 }

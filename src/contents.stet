@@ -1,0 +1,84 @@
+// Remembers the files in the output folders, and says how they differ from the usual.
+//
+// A state can't list them all, and those that just sit there have no part in a loop. So each file
+// has a usual size, and a state only has the files that aren't at theirs. The same contents then
+// give the same state, however they came about.
+import ./state { File }
+
+// A temporary file is never a difference, or those that are left over would pile up in the state.
+pub type Role = output | temporary | log
+
+// `size` is none while the file isn't there, and `usual` is none if it usually isn't.
+data Entry { role: Role, size: Int?, usual: Int?, greatest: Int }
+
+// Beyond this many differences, the oldest are settled: their sizes become the usual ones.
+const most_differences = 256
+
+// A file that has been settled this often since the last growth is taken to be part of a large
+// loop, whose states would never repeat if it were settled again.
+const most_settlings = 2
+
+pub type Contents {
+  entries: Map<Text, Entry> = Map(),
+  unusual: Set<Text> = Set(),  // roughly in the order in which they became so
+  settlings: Map<Text, Int> = Map(),
+}
+
+pub fn Contents.new() -> Contents { Contents {} }
+
+pub fn Contents.size_of(self, name: Str) -> Int? { try (try @entries.get(name)).size }
+
+// Notes a file that has appeared, or has changed size.
+pub fn Contents.note(edit self, name: Str, size: Int, role: Role) {
+  edit entry = @entries.get_or_insert(name, Entry { role, size, usual: size, greatest: size })
+  entry.role = role
+  entry.size = size
+  if size > entry.greatest {
+    entry.greatest = size
+    entry.usual = size
+    if role is :output { @settlings.clear() }
+  }
+
+  @compare(name)
+}
+
+pub fn Contents.note_removal(edit self, name: Str) {
+  edit entry = @entries.get(name) else return
+  entry.size = none
+  @compare(name)
+}
+
+fn Contents.compare(edit self, name: Str) {
+  entry = @entries[name]
+  if entry.role is :output and entry.size != entry.usual {
+    @unusual.add(name)
+  } else {
+    @unusual.swap_remove(name)
+  }
+}
+
+// Returns what a state needs to have of the folders, apart from the files that it `has` already.
+pub fn Contents.differences(edit self, has: Set<Text>) -> List<File> {
+  @settle_oldest()
+  var files = List<File>()
+  for name in @unusual {
+    if has.has(name) { continue }
+    entry = @entries[name]
+    if entry.usual is some(size) { files.push(File { name, access: :gone, size }) }
+    if entry.size is some(size) { files.push(File { name, access: :closed, size }) }
+  }
+
+  files
+}
+
+fn Contents.settle_oldest(edit self) {
+  if @unusual.size <= most_differences { return }
+  for name in @unusual.keys()[..@unusual.size - most_differences] {
+    if @settlings.get(name) == most_settlings { continue }
+    @settlings.increment(name)
+    edit entry = @entries[name]
+    entry.usual = entry.size
+  }
+
+  @unusual.retain(name => @entries[name].size != @entries[name].usual)
+}

@@ -1,0 +1,73 @@
+import ./examples { closed, gone }
+
+fn Contents.shown(edit self) -> Set<File> { Set.of(@differences(Set())) }
+
+test "a file only shows while it's smaller than it has been, or removed" {
+  var contents = Contents.new()
+  for size in [100, 900] {
+    contents.note("a", size, :output)
+    expect contents.shown().is_empty()
+  }
+
+  contents.note("a", 800, :output)
+  expect contents.shown() == Set.of([gone("a", 900), closed("a", 800)])
+  expect contents.differences(Set.of(["a"])) == []
+  contents.note_removal("a")
+  expect contents.shown() == Set.of([gone("a", 900)])
+  contents.note("a", 900, :output)
+  expect contents.shown().is_empty()
+}
+
+test "a temporary file or a log never shows" {
+  var contents = Contents.new()
+  role = each(Role.temporary, Role.log)
+  for size in [900, 800] { contents.note("a", size, role) }
+  expect contents.shown().is_empty()
+  contents.note_removal("a")
+  expect contents.shown().is_empty()
+}
+
+fn Contents.set(edit self, file: Int, size: Int?) {
+  if size is some(bytes) { @note("{file}", bytes, :output) } else { @note_removal("{file}") }
+}
+
+type Small = Int where 0 <= it <= 2
+
+test "without growth, two states are the same just when the contents are" (
+  changes: List<(Small, Small?)>,
+) {
+  var contents = Contents.new(), sizes = List.filled(3, Int.of(2))
+  for file in 0..3 { contents.set(file, 2) }
+  var earlier: List<(List<Int?>, Set<File>)> = [(sizes, contents.shown())]
+  for (file, size) in changes {
+    contents.set(file, size.map(bytes => Int(bytes)))
+    sizes[file] = size.map(bytes => Int(bytes))
+    shown = contents.shown()
+    expect earlier.all(((old_sizes, old_shown)) => (old_sizes == sizes) == (old_shown == shown))
+    earlier.push((sizes, shown))
+  }
+}
+
+// Gives a thousand files this size, and returns what then shows.
+fn Contents.set_all(edit self, size: Int?) -> Set<File> {
+  for file in 0..1000 { @set(file, size) }
+  @shown()
+}
+
+test "a folder that's emptied and filled again leaves a small state" {
+  var contents = Contents.new()
+  expect contents.set_all(900).size == 0
+  expect contents.set_all(none).size == 256
+  expect contents.set_all(900).size == 256
+}
+
+test "a loop over any number of files comes to repeat its states, which growth makes small again" {
+  var contents = Contents.new()
+  other_size: Int? = each(none, 800)
+  _ = contents.set_all(900)
+  trips = List.filled_by(6, _ => (contents.set_all(other_size), contents.set_all(900)))
+  expect trips[3] == trips[4] and trips[4] == trips[5] and trips[5].0 != trips[5].1
+
+  contents.set(0, 901)
+  expect contents.set_all(700).size == 2 * 256
+}
