@@ -1,0 +1,118 @@
+import file_details
+import io
+import system { FakeDisk }
+import ./examples { closed, gone, writes }
+import ./names { Patterns }
+
+with Fs, Disk, FileInfo, FileControl = FakeDisk.new()
+
+fn put(name: Str, size: Size) {
+  io.make_folders(system.any_path(name.cut_last('/').0), durable: false)
+  io.save(system.any_path(name), List.filled(size, u8(0)), durable: false)
+}
+
+data Scene { folders: Folders, tops: List<Text>, naming: Naming, own: OwnWriting }
+
+// Begins a watch, and takes its first sample.
+fn Scene.new(tops: [Text] = ["/out"]) -> Scene {
+  for top in tops { io.make_folders(system.any_path(top)) }
+  naming = Naming { logs: Patterns.new(["*.log"]) }
+  var own = OwnWriting.new(none)
+  var scene = Scene { folders: Folders.new(tops, naming, edit own), tops, naming, own }
+  _ = scene.sample()
+  scene
+}
+
+fn Scene.sample(edit self, open: [File] = []) -> Sample {
+  var sample = Sample { files: open }
+  @folders.add_to(edit sample, @tops, @naming, edit @own)
+  sample
+}
+
+test "the first sample has what was there at the start, at any depth, and the next has nothing" {
+  put("/out/a/b/c.pdf", 5)
+  put("/outer/c.pdf", 5)
+  var own = OwnWriting.new(none)
+  folders = Folders.new(["/out"], Naming {}, edit own)
+  var scene = Scene { folders, tops: ["/out"], naming: Naming {}, own }
+  expect scene.sample() == Sample { found: [closed("/out/a/b/c.pdf", 5)] }
+  expect scene.sample() == Sample {}
+}
+
+test "a file is found when it appears or changes size, once however many folders it's in" {
+  var scene = Scene.new(each<List<Text>>(["/out"], ["/out", "/out/a"], ["/"]))
+  put("/out/a/1.pdf", 9)
+  expect scene.sample() == Sample { found: [closed("/out/a/1.pdf", 9)] }
+  put("/out/a/1.pdf", 8)
+  smaller = [gone("/out/a/1.pdf", 9), closed("/out/a/1.pdf", 8)]
+  expect scene.sample() == Sample { files: smaller, found: [smaller[1]] }
+  expect scene.sample() == Sample { files: smaller }
+  io.remove("/out/a/1.pdf")
+  expect scene.sample() == Sample { files: [smaller[0]] }
+}
+
+test "a file that's open is taken at the size that the sample has" {
+  put("/out/1.pdf", 9)
+  var scene = Scene.new()
+  put("/out/1.pdf", 7)
+  open = [writes("/out/1.pdf", 6)]
+  expect scene.sample(open) == Sample { files: open, found: [closed("/out/1.pdf", 6)] }
+}
+
+test "links aren't followed, even one that takes a folder's place" {
+  put("/out/a/1.pdf", 9)
+  put("/elsewhere/1.pdf", 50)
+  var scene = Scene.new()
+  io.remove_tree("/out/a")
+  file_details.make_symlink("/elsewhere", "/out/a")
+  file_details.make_symlink("/elsewhere/1.pdf", "/out/2.pdf")
+  file_details.make_symlink("/out", "/out/self")
+  for _ in 0..2 {
+    expect scene.sample() == Sample { files: [gone("/out/a/1.pdf", 9)] }
+  }
+}
+
+test "a folder that's removed takes its files with it, and their usual sizes are kept" {
+  put("/out/1.pdf", 9)
+  var scene = Scene.new()
+  io.remove_tree("/out")
+  scene.tops = []
+  for _ in 0..2 {
+    expect scene.sample() == Sample { files: [gone("/out/1.pdf", 9)] }
+  }
+
+  put("/out/1.pdf", 9)
+  scene.tops = ["/out"]
+  expect scene.sample() == Sample { found: [closed("/out/1.pdf", 9)] }
+}
+
+test "files that can't be seen for a while haven't changed, and the rest are still followed" {
+  put("/out/a/1.pdf", 9)
+  var scene = Scene.new()
+  file_details.chmod("/out/a", each(0, 0o400, 0o100))
+  put("/out/2.pdf", 5)
+  expect scene.sample() == Sample { found: [closed("/out/2.pdf", 5)] }
+  expect scene.sample() == Sample {}
+  file_details.chmod("/out/a", 0o700)
+  expect scene.sample() == Sample {}
+}
+
+fn role(name: Str, top: Str) -> Role {
+  role_of(name, [top], Naming {
+    logs: Patterns.new(["*.log"]),
+    temporary: Patterns.new(["out/draft-*"]),
+    kept: Patterns.new(["out/tmpk*"]),
+  })
+}
+
+test role {
+  "/out/1.pdf", "/out"             => :output
+  "/out/1.pdf", "/"                => :output
+  "/out/run.log", "/out"           => :log
+  "/out/tmpx7.ps", "/out"          => :temporary
+  "/out/tmpx7/1.pdf", "/out"       => :temporary
+  "/out/draft-1.pdf", "/out"       => :temporary
+  "/out/tmpk7.ps", "/out"          => :output
+  "/tmp/job-7/1.pdf", "/tmp/job-7" => :output
+  "/tmp/job-7/1.pdf", "/tmp"       => :temporary
+}
