@@ -45,7 +45,7 @@ data Options {
   patience: Span = 30s,    // how long without a change makes a process unreadable
   limit: Span?,            // stop watching after this long
   follow: Bool,            // keep watching after a loop is found
-  output: List<cli.File>,  // an output that's never open for long enough to be noticed
+  output: List<cli.File>,  // an output that's seldom open, or a folder of outputs
   log: List<cli.File>,     // a log, whose growth isn't progress
   temp: List<cli.File>,    // files whose names are made up afresh each time
   keep: List<cli.File>,    // files whose names only look temporary
@@ -57,7 +57,7 @@ Options is cli.Cli {
   repeats as "--repeats N"
   patience as "--patience TIME"
   limit as "--for TIME"
-  output as "--output FILE"
+  output as "--output PATH"
   log as "--log PATTERN"
   temp as "--temp PATTERN"
   keep as "--keep PATTERN"
@@ -113,10 +113,6 @@ fn run(options: Options) -> u8 {
   if options.log.first_where(log => is_folder(log)) is some(folder) {
     hint = "to mark the files in it, pass '{folder.text().trim_suffix("/")}/*'"
     return complain(2, "--log {folder.text()} is a folder ({hint})")
-  }
-
-  if options.output.first_where(output => is_folder(output)) is some(folder) {
-    return complain(2, "--output {folder.text()} is a folder, and has to be a file")
   }
 
   naming = Naming {

@@ -313,7 +313,7 @@ test "--temp and --keep apply to a folder, and the names below it stay" with sce
   })
 }
 
-test "--log and --output refuse a folder, or a link to one" with scenarios {
+test "--log refuses a folder, or a link to one" with scenarios {
   (given, suggested) =
     each(("/m/logs", "/m/logs/*"), ("/m/logs/", "/m/logs/*"), ("/link", "/link/*"))
   with_engraver(() => {
@@ -327,11 +327,124 @@ test "--log and --output refuse a folder, or a link to one" with scenarios {
       stderr: "nowhere: --log {given} is a folder (to mark the files in it, pass '{suggested}')\n",
     }
 
-    expect run_command("70 --for 1s --output /m/run.log --output {given}") == CommandResult {
-      exit_code: 2,
-      stderr: "nowhere: --output {given} is a folder, and has to be a file\n",
+    expect run_command("70 --for 1s --log {suggested}").exit_code == 4
+  })
+}
+
+// Rests at two offsets, for half a second in all.
+fn turn() {
+  for offset in [4096, 8192] {
+    seek(offset)
+    wait(250ms)
+  }
+}
+
+fn put(path: Str, size: Size) { write_file(path, "x".repeat(size)) }
+
+fn make_folder(path: Path) { main_host().run_function(() => io.make_folders(path)) }
+
+// Returns a watcher of /m/out that has taken its first samples.
+fn watch_folder(options: Str) -> HostProcess {
+  watcher = start_command("70 --every 50ms --repeats 4 --output /m/out {options}")
+  wait(200ms)
+  watcher
+}
+
+type Layout = flat | nested | made_late | linked | was_a_file
+
+test "a job that puts a new page in its output folder in each round is changing" with scenarios {
+  layout = each(Layout.all)
+  with_engraver(() => {
+    match layout {
+      :flat | :nested => make_folder("/m/out")
+      :made_late => {}
+      :was_a_file => put("/m/out", 5)
+      :linked => {
+        make_folder("/m/real")
+        main_host().run_function(() => file_details.make_symlink("/m/real", "/m/out"))
+      }
     }
 
-    expect run_command("70 --for 1s --log {suggested}").exit_code == 4
+    watcher = watch_folder("--for 4s")
+    if layout is :was_a_file { main_host().run_function(() => io.remove("/m/out")) }
+    folder = if layout is :linked { "/m/real" } else { "/m/out" }
+    for n in 1..=8 {
+      turn()
+      put(
+        if layout is :nested { "{folder}/part-{n}/page-{n}.pdf" } else { "{folder}/page-{n}.pdf" },
+        900,
+      )
+    }
+
+    expect watcher.exit_code() == 0
+    expect has_said(watcher, "/page-7.pdf reached a new greatest size, 900.")
+  })
+}
+
+test "it's a loop once it only rewrites one page, and the steps show no other" with scenarios {
+  with_engraver(() => {
+    put("/m/out/cover.pdf", 50)
+    watcher = watch_folder("")
+    for n in 1..=14 {
+      turn()
+      expect n > 11 or watcher.exit_code() is none
+      put("/m/out/page-{min(n, 4)}.pdf", if n > 4 and n % 2 == 1 { 800 } else { 900 })
+    }
+
+    expect watcher.exit_code() == 3
+    expect has_said(watcher, "page-4.pdf has size 800")
+      and has_said(watcher, "page-4.pdf has size 900")
+    expect watcher.stdout().count(".pdf") == watcher.stdout().count("page-4.pdf")
+  })
+}
+
+test "new files in the folder hide a loop unless they're temporary or logs" with scenarios {
+  (stem, size, option, code) = each(
+    ("tmpx", 900, "", 3),
+    ("tmpx", 900, "--keep out/tmp*", 0),
+    ("page-", 900, "--temp out/page-*", 3),
+    ("page-", 900, "--log out/page-*", 3),
+    ("page-", 0, "", 0),
+  )
+
+  with_engraver(() => {
+    make_folder("/m/out")
+    watcher = watch_folder("--for 4s {option}")
+    for n in 1..=8 {
+      turn()
+      put("/m/out/{stem}{n}.ps", size)
+    }
+
+    expect watcher.exit_code() == code
+  })
+}
+
+test "a file that's removed and made again is a loop, unless it gets larger" with scenarios {
+  (gain, code) = each((0, 3), (10, 0))
+  removed: Path = each("/m/out/score.pdf", "/m/out")
+  with_engraver(() => {
+    make_folder("/m/out")
+    watcher = watch_folder("--for 6s")
+    for n in 1..=6 {
+      put("/m/out/score.pdf", 900 + gain * n)
+      turn()
+      main_host().run_function(() => io.remove_tree(removed))
+      turn()
+    }
+
+    expect watcher.exit_code() == code
+    expect has_said(watcher, "/m/out/score.pdf has size 900") == (gain == 0)
+  })
+}
+
+test "old files don't make a still process look busy, and losing one is only a change"
+    with scenarios {
+  is_removed = each(false, true)
+  with_engraver(() => {
+    for size in 0..3 { put("/m/out/{size}.pdf", size) }
+    watcher = watch_folder("--for 2s")
+    if is_removed { main_host().run_function(() => io.remove("/m/out/1.pdf")) }
+    expect watcher.wait_for_exit(3s) == if is_removed { 0 } else { 4 }
+    expect has_said(watcher, "Nothing new has happened")
   })
 }

@@ -6,6 +6,7 @@ import ./names { Naming }
 import ./own_writing { OwnWriting }
 import ./proc { FileId }
 import ./state { File }
+import ./walk { is_inside }
 
 // Each costs a system call in every sample, and a batch job may write any number of files.
 const most_followed = 256
@@ -17,10 +18,23 @@ pub type Outputs {
 
 pub fn Outputs.new(named: [Path]) -> Outputs { Outputs { named } }
 
+// Returns the real paths of the named outputs that are folders now, each once.
+pub fn Outputs.folders(self) -> List<Text> {
+  var folders = List<Text>()
+  for path in @named {
+    name = real_name(path) else continue
+    if stat_of(name)?.kind is some(:folder) { folders.push_unique(name) }
+  }
+
+  folders
+}
+
 // Notes the outputs among a sample's files, and returns the known outputs that aren't among them.
+// Those in the `folders` are only followed here if they're named.
 pub fn Outputs.closed(
   edit self,
   open_files: [File],
+  folders: [Text],
   naming: Naming,
   edit own: OwnWriting,
 ) -> List<File> {
@@ -28,11 +42,7 @@ pub fn Outputs.closed(
   var accounted_for = Set.of(open_outputs.map(file => file.name))
   var closed = List<File>()
   for path in @named {
-    name = io.real_path(path) catch e {
-      if leads_nowhere(e) { continue }
-      fail e
-    }
-
+    name = real_name(path) else continue
     if accounted_for.add(name) and look_at(name, edit own) is some(file) { closed.push(file) }
   }
 
@@ -52,6 +62,7 @@ pub fn Outputs.closed(
 
   var added = Set<Text>()
   for file in open_outputs {
+    if folders.any(folder => is_inside(file.name, folder)) { continue }
     if file.name.starts_with("/") and added.add(file.name) { followed.push(file) }
   }
 
@@ -65,14 +76,23 @@ pub fn Outputs.closed(
   closed
 }
 
-// The name comes from the kernel or the user, and only the file's size is read.
-fn look_at(name: Str, edit own: OwnWriting) -> File? {
-  found = io.stat_no_follow(system.any_path(name)) catch e {
+fn real_name(path: Path) -> Text? {
+  io.real_path(path) catch e {
+    if leads_nowhere(e) { return none }
+    fail e
+  }
+}
+
+// The name comes from the kernel or the user, and only the file's kind and size are read.
+fn stat_of(name: Str) -> io.Stat? {
+  io.stat_no_follow(system.any_path(name)) catch e {
     if leads_nowhere(e) or e.reason is :denied { return none }
     fail e
   }
+}
 
-  if found is some(stat) and stat.kind is :file {
+fn look_at(name: Str, edit own: OwnWriting) -> File? {
+  if stat_of(name) is some(stat) and stat.kind is :file {
     id = FileId { device: stat.device, inode: stat.inode }
     File { name, access: :closed, size: own.size_of(id, stat.size) }
   } else {

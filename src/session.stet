@@ -3,6 +3,7 @@ import tasks
 import zone { Zone }
 import ./announcer { Announcer }
 import ./family { Family }
+import ./folders { Folders }
 import ./outputs { Outputs }
 import ./own_writing { OwnWriting }
 import ./proc
@@ -41,13 +42,17 @@ pub fn watch(edit family: Family, plan: Plan) -> Outcome {
   // Nothing is printed without being noted, or it could be taken for the process's output.
   claim never uses Console except [say]
 
+  var known_outputs = Outputs.new(plan.outputs)
+  var own = OwnWriting.new(tasks.uncanceled(forever, () => proc.own_output())?.id)
+  var folders = tasks.uncanceled(
+    forever,
+    () => Folders.new(known_outputs.folders(), plan.rules.naming, edit own),
+  )
   began = Clock.monotonic()
   var watching = Watcher.new(plan.rules), next_search = began
-  var known_outputs = Outputs.new(plan.outputs)
   var announcing = Announcer.new(), has_spoken = false
-  var own = OwnWriting.new(tasks.uncanceled(forever, () => proc.own_output())?.id)
   loop {
-    sample = take_sample(edit family, edit known_outputs, edit own, plan) else {
+    sample = take_sample(edit family, edit known_outputs, edit folders, edit own, plan) else {
       say(report.describe_end(watching, context(family, plan)), edit has_spoken, edit own)
       return :ended
     }
@@ -89,12 +94,15 @@ fn say(message: Str, edit has_spoken: Bool, edit own: OwnWriting) {
 fn take_sample(
   edit family: Family,
   edit known_outputs: Outputs,
+  edit folders: Folders,
   edit own: OwnWriting,
   plan: Plan,
 ) -> Sample? {
   tasks.uncanceled(forever, () => {
     var sample = family.sample(plan.rules.naming, edit own) else return none
-    sample.files.append(known_outputs.closed(sample.files, plan.rules.naming, edit own))
+    tops = known_outputs.folders()
+    sample.files.append(known_outputs.closed(sample.files, tops, plan.rules.naming, edit own))
+    folders.add_to(edit sample, tops, plan.rules.naming, edit own)
     sample
   })
 }

@@ -142,11 +142,10 @@ def a_kept_folder_is_progress(folder):
            '--keep tmp/page-* --for 20s', 0, 'is changing')
 
 @case()
-def a_folder_is_not_a_log_or_an_output(folder):
-    for name in 'logs', 'out': os.mkdir(f'{folder}/{name}')
-    for option, text in ('--log logs', "'logs/*'"), ('--output out', ' out '):
-        result = watch(folder, os.getpid(), f'{option} --for 1s')
-        assert result.returncode == 2 and text in result.stderr, result
+def a_folder_is_not_a_log(folder):
+    os.mkdir(f'{folder}/logs')
+    result = watch(folder, os.getpid(), '--log logs --for 1s')
+    assert result.returncode == 2 and "'logs/*'" in result.stderr, result
     expect(folder, "turn(); add('logs/a.txt', 10)", '--log logs/* --for 60s', 3)
 
 def passes(number):
