@@ -19,7 +19,8 @@ const most_differences = 256
 const most_settlings = 2
 
 pub type Contents {
-  entries: Map<Text, Entry> = Map(),
+  entries: Map<Text, Entry> = Map(),  // None is ever removed, so the old ones come first.
+  old_count: Size = 0,
   unusual: Set<Text> = Set(),  // roughly in the order in which they became so
   settlings: Map<Text, Int> = Map(),
 }
@@ -27,6 +28,15 @@ pub type Contents {
 pub fn Contents.new() -> Contents { Contents {} }
 
 pub fn Contents.size_of(self, name: Str) -> Int? { try (try @entries.get(name)).size }
+
+pub fn Contents.is_log(self, name: Str) -> Bool { @entries.get(name)?.role is some(:log) }
+
+// Notes that the files so far are those that were there when the watch began.
+pub fn Contents.mark_as_old(edit self) { @old_count = @entries.size }
+
+pub fn Contents.is_old(self, name: Str) -> Bool {
+  @entries.position(name) is some(at) and at < @old_count
+}
 
 // Notes a file that has appeared, or has changed size.
 pub fn Contents.note(edit self, name: Str, size: Int, role: Role) {

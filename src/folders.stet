@@ -5,6 +5,8 @@ import ./own_writing { OwnWriting }
 import ./state { File, Sample }
 import ./walk { Stretch, Walk, is_inside }
 
+pub data Tally { folder: Text, files: Int, new_files: Int, has_gaps: Bool }
+
 pub type Folders {
   walks: List<Walk> = [],
   contents: Contents = Contents.new(),
@@ -16,6 +18,7 @@ pub type Folders {
 pub fn Folders.new(tops: [Text], naming: Naming, edit own: OwnWriting) -> Folders {
   var folders = Folders {}
   folders.measure(tops, Map(), naming, edit own)
+  folders.contents.mark_as_old()
   folders
 }
 
@@ -31,6 +34,15 @@ pub fn Folders.add_to(
   @measure(tops, sampled, naming, edit own)
   sample.found = replace(edit @found, [])
   sample.files.append(@contents.differences(Set.of(sampled.keys())))
+}
+
+pub fn Folders.tallies(self) -> List<Tally> {
+  @walks.map(walk => Tally {
+    folder: walk.top,
+    files: walk.found.count(name => not @contents.is_log(name)),
+    new_files: walk.found.count(name => not @contents.is_log(name) and not @contents.is_old(name)),
+    has_gaps: not walk.gaps.is_empty(),
+  })
 }
 
 // `sampled` has the sizes of the outputs that the sample has already, so that it gives no file two.

@@ -97,6 +97,30 @@ test "files that can't be seen for a while haven't changed, and the rest are sti
   expect scene.sample() == Sample {}
 }
 
+test "a tally counts the regular files that are there now, apart from logs" {
+  for name in ["kept", "remade", "removed", "old.log"] { put("/out/{name}", 1) }
+  var scene = Scene.new(["/out", "/out/a"])
+  for name in ["remade", "removed"] { io.remove("/out/{name}") }
+  put("/out/brief", 1)
+  _ = scene.sample()
+
+  io.remove("/out/brief")
+  for name in ["remade", "new.log", "tmp1", "a/empty"] { put("/out/{name}", 0) }
+  file_details.make_symlink("/out/kept", "/out/link")
+  _ = scene.sample()
+  expect scene.folders.tallies() == [
+    Tally { folder: "/out", files: 4, new_files: 2, has_gaps: false },
+    Tally { folder: "/out/a", files: 1, new_files: 1, has_gaps: false },
+  ]
+
+  file_details.chmod("/out/a", 0)
+  _ = scene.sample()
+  expect scene.folders.tallies() == [
+    Tally { folder: "/out", files: 3, new_files: 1, has_gaps: true },
+    Tally { folder: "/out/a", files: 0, new_files: 0, has_gaps: true },
+  ]
+}
+
 fn role(name: Str, top: Str) -> Role {
   role_of(name, [top], Naming {
     logs: Patterns.new(["*.log"]),

@@ -448,3 +448,42 @@ test "old files don't make a still process look busy, and losing one is only a c
     expect has_said(watcher, "Nothing new has happened")
   })
 }
+
+type Ending = looping | unreadable | changing | ended
+
+test "every verdict has a line for each output folder, just before the one on what's new"
+    with scenarios {
+  ending = each(Ending.all)
+  with_engraver(() => {
+    put("/m/out/old.pdf", 5)
+    make_folder("/m/also")
+    watcher = watch_folder("--for 3s --output /m/none --output /m/also --output ../m/out")
+    match ending {
+      :looping => for _ in 0..5 { turn() }
+      :unreadable => {}
+      :changing => turn()
+      :ended => main_host().run_function(() => fake_proc.end(70))
+    }
+
+    _ = watcher.wait_for_exit(3s)
+    printed = watcher.stdout()
+    expect printed.count("Outputs in") == 2
+      and printed.lines().last_items(3)[..2] == [
+        "Outputs in /m/out: 1 (0 new since the watch began).",
+        "Outputs in /m/also: 0 (0 new since the watch began).",
+      ]
+  })
+}
+
+test "an output that's written just before the process ends is counted, and is the last new thing"
+    with scenarios {
+  with_engraver(() => {
+    watcher = start_command("70 --every 10s --output /m/out")
+    wait(1s)
+    put("/m/out/last.pdf", 4)
+    main_host().run_function(() => fake_proc.end(70))
+    expect watcher.wait_for_exit(15s) == 0
+    expect has_said(watcher, "has ended.\nOutputs in /m/out: 1 (1 new since the watch began).\n")
+    expect has_said(watcher, "/m/out/last.pdf reached a new greatest size, 4.")
+  })
+}

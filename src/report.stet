@@ -1,12 +1,13 @@
 // Puts a verdict into words.
 import printf
 import zone { Zone }
+import ./folders { Tally }
 import ./novelty { News }
 import ./state { File, State }
 import ./watcher { Loop, Verdict, Watcher }
 
 // `now` is the time of the watcher's last sample.
-pub data Context { pid: Int, command: Text, now: Moment, zone: Zone }
+pub data Context { pid: Int, command: Text, now: Moment, zone: Zone, folders: List<Tally> = [] }
 
 pub fn describe(verdict: Verdict, watcher: Watcher, context: Context) -> Text {
   subject = "Process {context.pid} ({context.command})"
@@ -16,11 +17,12 @@ pub fn describe(verdict: Verdict, watcher: Watcher, context: Context) -> Text {
     :changing => ["{subject} is changing, and no loop has repeated {watcher.rules.repeats} times."]
   }
 
-  printable(lines + [news_line(watcher, context)])
+  printable(lines + closing_lines(watcher, context))
 }
 
 pub fn describe_end(watcher: Watcher, context: Context) -> Text {
-  printable(["Process {context.pid} ({context.command}) has ended.", news_line(watcher, context)])
+  ended = "Process {context.pid} ({context.command}) has ended."
+  printable([ended] + closing_lines(watcher, context))
 }
 
 // The watched process chooses its names, and mustn't be able to send escapes to the terminal.
@@ -116,6 +118,16 @@ fn file_fact(file: File, until: File) -> Text {
 
 fn stretch(from: Int, to: Int) -> Text {
   if from == to { from.with_commas() } else { "{from.with_commas()} to {to.with_commas()}" }
+}
+
+fn closing_lines(watcher: Watcher, context: Context) -> List<Text> {
+  context.folders.map(tally => folder_line(tally)) + [news_line(watcher, context)]
+}
+
+fn folder_line(tally: Tally) -> Text {
+  new_files = "{tally.new_files.with_commas()} new since the watch began"
+  gaps = if tally.has_gaps { " Some folders couldn't be listed." } else { "" }
+  "Outputs in {tally.folder}: {tally.files.with_commas()} ({new_files}).{gaps}"
 }
 
 fn news_line(watcher: Watcher, context: Context) -> Text {

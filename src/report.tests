@@ -108,3 +108,6 @@ test "a name can't send escapes or extra lines to the terminal" {
 
 expect [999ms, 1s, 59_990ms, 1m, 59m + 59s, 9h + 5m].map(time => rough(time))
   == ["999ms", "1s", "59.9s", "1m 0s", "59m 59s", "9h 5m"]
+
+expect folder_line(Tally { folder: "/m/out", files: 21_412, new_files: 1200, has_gaps: true })
+  == "Outputs in /m/out: 21,412 (1,200 new since the watch began). Some folders couldn't be listed."

@@ -31,7 +31,9 @@ const search_share = 20
 pub fn watch(edit family: Family, plan: Plan) -> Outcome {
   // The watcher gets each sample as it was taken, and judges by the user's rules.
   claim before Watcher.new(rules) { identical(rules, plan.rules) }
-  claim before Watcher.observe(_, sample, _) { last take_sample returned some(sample) }
+  claim before Watcher.observe(_, sample, _) {
+    last take_sample returned some(sample) or last sample_remains returned sample
+  }
 
   // What's printed and returned is the watcher's latest verdict.
   claim before report.describe(verdict, _, _) { last Watcher.verdict returned verdict }
@@ -53,7 +55,9 @@ pub fn watch(edit family: Family, plan: Plan) -> Outcome {
   var announcing = Announcer.new(), has_spoken = false
   loop {
     sample = take_sample(edit family, edit known_outputs, edit folders, edit own, plan) else {
-      say(report.describe_end(watching, context(family, plan)), edit has_spoken, edit own)
+      remains = sample_remains(known_outputs, edit folders, edit own, plan)
+      if not remains.found.is_empty() { watching.observe(remains, Clock.monotonic() - began) }
+      say(report.describe_end(watching, context(family, folders, plan)), edit has_spoken, edit own)
       return :ended
     }
 
@@ -66,7 +70,11 @@ pub fn watch(edit family: Family, plan: Plan) -> Outcome {
       next_search = now + (Clock.monotonic() - now) * search_share
 
       if is_last or announcing.should_print(verdict, watching) {
-        say(report.describe(verdict, watching, context(family, plan)), edit has_spoken, edit own)
+        say(
+          report.describe(verdict, watching, context(family, folders, plan)),
+          edit has_spoken,
+          edit own,
+        )
       }
 
       if is_last or verdict is :looping(_) and not plan.follows { return outcome(verdict) }
@@ -107,11 +115,31 @@ fn take_sample(
   })
 }
 
+// A job often writes its last output just before it ends.
+fn sample_remains(
+  known_outputs: Outputs,
+  edit folders: Folders,
+  edit own: OwnWriting,
+  plan: Plan,
+) -> Sample {
+  tasks.uncanceled(forever, () => {
+    var sample = Sample {}
+    folders.add_to(edit sample, known_outputs.folders(), plan.rules.naming, edit own)
+    sample
+  })
+}
+
 // At a fixed interval, a loop with the same period would always be caught at the same step.
 fn jittered(interval: Duration) -> Duration { interval * (75 + Random.below(51)) / 100 }
 
-fn context(family: Family, plan: Plan) -> Context {
-  Context { pid: family.root, command: family.command, now: Clock.now(), zone: plan.zone }
+fn context(family: Family, folders: Folders, plan: Plan) -> Context {
+  Context {
+    pid: family.root,
+    command: family.command,
+    now: Clock.now(),
+    zone: plan.zone,
+    folders: folders.tallies(),
+  }
 }
 
 table outcome(verdict: Verdict) -> Outcome {
