@@ -3,7 +3,7 @@ import ./contents { Contents, Role }
 import ./names { Naming }
 import ./own_writing { OwnWriting }
 import ./state { File, Sample }
-import ./walk { Stretch, Walk, is_inside }
+import ./walk { Reach, Stretch, Walk, is_inside }
 
 pub data Tally { folder: Text, files: Int, new_files: Int, has_gaps: Bool }
 
@@ -17,7 +17,7 @@ pub type Folders {
 // the folders' real paths.
 pub fn Folders.new(tops: [Text], naming: Naming, edit own: OwnWriting) -> Folders {
   var folders = Folders {}
-  folders.measure(tops, Map(), naming, edit own)
+  folders.measure(tops, :everything, Map(), naming, edit own)
   folders.contents.mark_as_old()
   folders
 }
@@ -27,14 +27,18 @@ pub fn Folders.add_to(
   edit self,
   edit sample: Sample,
   tops: [Text],
+  reach: Reach,
   naming: Naming,
   edit own: OwnWriting,
 ) {
   sampled = Map.of(sample.files.filter(file => file.is_output()), file => (file.name, file.size))
-  @measure(tops, sampled, naming, edit own)
+  @measure(tops, reach, sampled, naming, edit own)
   sample.found = replace(edit @found, [])
   sample.files.append(@contents.differences(Set.of(sampled.keys())))
 }
+
+// Returns true if the latest sample measured every file in every folder.
+pub fn Folders.is_complete(self) -> Bool { @walks.all(walk => walk.is_whole) }
 
 pub fn Folders.tallies(self) -> List<Tally> {
   @walks.map(walk => Tally {
@@ -49,11 +53,12 @@ pub fn Folders.tallies(self) -> List<Tally> {
 fn Folders.measure(
   edit self,
   tops: [Text],
+  reach: Reach,
   sampled: Map<Text, Int>,
   naming: Naming,
   edit own: OwnWriting,
 ) {
-  for stretch in @go_through(tops) {
+  for stretch in @go_through(tops, reach) {
     for name in stretch.removed { @contents.note_removal(name) }
     for file in stretch.files {
       size = sampled.get(file.name) else own.size_of(file.id, file.size)
@@ -64,7 +69,7 @@ fn Folders.measure(
   }
 }
 
-fn Folders.go_through(edit self, tops: [Text]) -> List<Stretch> {
+fn Folders.go_through(edit self, tops: [Text], reach: Reach) -> List<Stretch> {
   var stretches = List<Stretch>(), earlier = replace(edit @walks, [])
   for top in tops {
     known = earlier.find_where(walk => walk.top == top)
@@ -72,7 +77,7 @@ fn Folders.go_through(edit self, tops: [Text]) -> List<Stretch> {
   }
 
   for walk in earlier { stretches.push(Stretch { removed: walk.known() }) }
-  for edit walk in @walks { stretches.push(walk.go_round()) }
+  for edit walk in @walks { stretches.push(walk.advance(reach)) }
   stretches
 }
 

@@ -23,9 +23,9 @@ fn Scene.new(tops: [Text] = ["/out"]) -> Scene {
   scene
 }
 
-fn Scene.sample(edit self, open: [File] = []) -> Sample {
+fn Scene.sample(edit self, open: [File] = [], reach: Reach = :names(100)) -> Sample {
   var sample = Sample { files: open }
-  @folders.add_to(edit sample, @tops, @naming, edit @own)
+  @folders.add_to(edit sample, @tops, reach, @naming, edit @own)
   sample
 }
 
@@ -119,6 +119,37 @@ test "a tally counts the regular files that are there now, apart from logs" {
     Tally { folder: "/out", files: 3, new_files: 1, has_gaps: true },
     Tally { folder: "/out/a", files: 0, new_files: 0, has_gaps: true },
   ]
+}
+
+test "a large folder is gone through over several samples, unless one has to be complete" {
+  for page in 0..450 { put("/out/{page % 3}/{page}", 1) }
+  var scene = Scene.new()
+  for _ in 0..each(0..5) {
+    expect scene.sample() == Sample {} and not scene.folders.is_complete()
+  }
+
+  for page in [0, 1, 2] { put("/out/{page}/{page}", 2) }
+  io.remove("/out/0/3")
+
+  samples = if each(false, true) {
+    List.filled_by(1, _ => scene.sample(reach: :everything))
+  } else {
+    List.filled_by(10, _ => scene.sample())
+  }
+
+  expect scene.folders.is_complete() == (samples.size == 1)
+  expect samples.flat_map(sample => sample.found).sorted_by(file => file.name[..])
+    == List.filled_by(3, page => closed("/out/{page}/{page}", 2))
+  expect samples.last()?.files == [gone("/out/0/3", 1)]
+}
+
+test "a small folder is gone through in each sample, beside a large one" {
+  for page in 0..450 { put("/large/{page}", 1) }
+  var scene = Scene.new(["/large", "/out"])
+  for size in 1..=5 {
+    put("/out/{size}", size)
+    expect scene.sample().found == [closed("/out/{size}", size)]
+  }
 }
 
 fn role(name: Str, top: Str) -> Role {

@@ -131,8 +131,11 @@ fn run(options: Options) -> u8 {
   }
 
   var watched = Family.new(options.pid, watcher: Process.pid())
+
+  // The last verdict waits for every file in an output folder to be measured.
+  grace = if options.output.is_empty() { 5s } else { 1m }
   (outcome, received) =
-    sockets.until_signal([:int, :term, :hup], 5s, () => session.watch(edit watched, plan))
+    sockets.until_signal([:int, :term, :hup], grace, () => session.watch(edit watched, plan))
   if received is some(signal) { Signals.exit_with_signal(signal) }
   exit_code(outcome)
 }

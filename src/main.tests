@@ -487,3 +487,32 @@ test "an output that's written just before the process ends is counted, and is t
     expect has_said(watcher, "/m/out/last.pdf reached a new greatest size, 4.")
   })
 }
+
+// At --every 50ms, it takes four samples to go through them.
+fn put_old_files() {
+  main_host().edit_disk(disk => {
+    for page in 0..3500 { disk.files["/m/out/{page}.pdf"] = [0] }
+  })
+}
+
+test "no loop is reported in a large folder until every file has been measured" with scenarios {
+  set_time_limit(120s)
+  page = each(0, 2500, 999)
+  with_engraver(() => {
+    put_old_files()
+    watcher = watch_folder("")
+    for _ in 0..3 { turn() }
+    seek(4096)
+    wait(240ms)
+    put("/m/out/{page}.pdf", 2)
+    seek(8192)
+    wait(250ms)
+    for _ in 0..3 { turn() }
+    expect watcher.exit_code() is none
+
+    for _ in 0..2 { turn() }
+    expect watcher.exit_code() == 3
+    expect has_said(watcher, "Outputs in /m/out: 3,500 (0 new since the watch began).")
+    expect has_said(watcher, "/m/out/{page}.pdf reached a new greatest size, 2.")
+  })
+}

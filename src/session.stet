@@ -9,6 +9,7 @@ import ./own_writing { OwnWriting }
 import ./proc
 import ./report { Context }
 import ./state { Sample }
+import ./walk { Reach }
 import ./watcher { Rules, Verdict, Watcher }
 
 pub data Plan {
@@ -46,42 +47,62 @@ pub fn watch(edit family: Family, plan: Plan) -> Outcome {
 
   var known_outputs = Outputs.new(plan.outputs)
   var own = OwnWriting.new(tasks.uncanceled(forever, () => proc.own_output())?.id)
-  var folders = tasks.uncanceled(
-    forever,
-    () => Folders.new(known_outputs.folders(), plan.rules.naming, edit own),
-  )
+  var folders = first_look(known_outputs, edit own, plan)
   began = Clock.monotonic()
   var watching = Watcher.new(plan.rules), next_search = began
-  var announcing = Announcer.new(), has_spoken = false
+  var announcing = Announcer.new(), has_spoken = false, is_confirming = false
   loop {
-    sample = take_sample(edit family, edit known_outputs, edit folders, edit own, plan) else {
+    // A sample is dated from when the process is read, since its folders may take much longer.
+    (now, moment) = (Clock.monotonic(), Clock.now())
+    is_last = now - began >= (plan.limit else forever) or tasks.is_canceled()
+    reach = if is_last or is_confirming { :everything } else { usual_reach(plan.interval) }
+    sample = take_sample(
+      edit family,
+      edit known_outputs,
+      edit folders,
+      reach,
+      edit own,
+      plan,
+    ) else {
       remains = sample_remains(known_outputs, edit folders, edit own, plan)
-      if not remains.found.is_empty() { watching.observe(remains, Clock.monotonic() - began) }
-      say(report.describe_end(watching, context(family, folders, plan)), edit has_spoken, edit own)
+      if not remains.found.is_empty() { watching.observe(remains, now - began) }
+      ending = report.describe_end(watching, context(family, folders, moment, plan))
+      say(ending, edit has_spoken, edit own)
       return :ended
     }
 
-    now = Clock.monotonic()
     watching.observe(sample, now - began)
-    time_left = (plan.limit else forever) - (now - began)
-    is_last = time_left <= 0s or tasks.is_canceled()
-    if is_last or now >= next_search {
+    if is_last or is_confirming or now >= next_search {
+      searched_at = Clock.monotonic()
       verdict = watching.verdict()
-      next_search = now + (Clock.monotonic() - now) * search_share
+      next_search = searched_at + (Clock.monotonic() - searched_at) * search_share
+      is_final = is_last or verdict is :looping(_) and not plan.follows
+      var announced = copy announcing
+      is_due = is_final or announced.should_print(verdict, watching)
 
-      if is_last or announcing.should_print(verdict, watching) {
-        say(
-          report.describe(verdict, watching, context(family, folders, plan)),
-          edit has_spoken,
-          edit own,
-        )
+      // A file that this sample left out may have grown, so the verdict waits for one that has all.
+      is_confirming = is_due and not folders.is_complete()
+      if is_confirming { continue }
+      announcing = announced
+      if is_due {
+        message = report.describe(verdict, watching, context(family, folders, moment, plan))
+        say(message, edit has_spoken, edit own)
       }
 
-      if is_last or verdict is :looping(_) and not plan.follows { return outcome(verdict) }
+      if is_final { return outcome(verdict) }
     }
 
+    time_left = (plan.limit else forever) - (Clock.monotonic() - began)
     _ = tasks.sleep(min(jittered(plan.interval), time_left))
   }
+}
+
+// A name takes about 2us, so this spends a twentieth of the time on a large folder. A small one is
+// always gone through in one sample.
+fn usual_reach(interval: Duration) -> Reach { :names(max(interval.micros() / 50, 1000)) }
+
+fn first_look(known_outputs: Outputs, edit own: OwnWriting, plan: Plan) -> Folders {
+  tasks.uncanceled(forever, () => Folders.new(known_outputs.folders(), plan.rules.naming, edit own))
 }
 
 fn say(message: Str, edit has_spoken: Bool, edit own: OwnWriting) {
@@ -103,6 +124,7 @@ fn take_sample(
   edit family: Family,
   edit known_outputs: Outputs,
   edit folders: Folders,
+  reach: Reach,
   edit own: OwnWriting,
   plan: Plan,
 ) -> Sample? {
@@ -110,7 +132,7 @@ fn take_sample(
     var sample = family.sample(plan.rules.naming, edit own) else return none
     tops = known_outputs.folders()
     sample.files.append(known_outputs.closed(sample.files, tops, plan.rules.naming, edit own))
-    folders.add_to(edit sample, tops, plan.rules.naming, edit own)
+    folders.add_to(edit sample, tops, reach, plan.rules.naming, edit own)
     sample
   })
 }
@@ -124,7 +146,7 @@ fn sample_remains(
 ) -> Sample {
   tasks.uncanceled(forever, () => {
     var sample = Sample {}
-    folders.add_to(edit sample, known_outputs.folders(), plan.rules.naming, edit own)
+    folders.add_to(edit sample, known_outputs.folders(), :everything, plan.rules.naming, edit own)
     sample
   })
 }
@@ -132,11 +154,11 @@ fn sample_remains(
 // At a fixed interval, a loop with the same period would always be caught at the same step.
 fn jittered(interval: Duration) -> Duration { interval * (75 + Random.below(51)) / 100 }
 
-fn context(family: Family, folders: Folders, plan: Plan) -> Context {
+fn context(family: Family, folders: Folders, now: Moment, plan: Plan) -> Context {
   Context {
     pid: family.root,
     command: family.command,
-    now: Clock.now(),
+    now,
     zone: plan.zone,
     folders: folders.tallies(),
   }

@@ -1,4 +1,5 @@
-// Goes through the regular files in a folder, at any depth. It opens none, and follows no link.
+// Goes through the regular files in a folder, at any depth. It opens none, and follows no link. A
+// round of a large folder is spread over many samples.
 import file_details
 import io
 import system
@@ -9,10 +10,14 @@ pub data Measure { name: Text, id: FileId, size: Int }
 // What a walk has come across, and the files from its last round that are no longer there.
 pub data Stretch { files: List<Measure> = [], removed: List<Text> = [] }
 
+// How far to go: all the way round from the top, or on through at most so many names.
+pub type Reach = everything | names(Int)
+
 pub type Walk {
   pub readonly top: Text,                 // a real path
   pub readonly found: Set<Text> = Set(),  // the files in this round
   pub readonly gaps: List<Text> = [],     // what couldn't be listed or measured in this round
+  pub readonly is_whole: Bool = false,    // whether the latest stretch was a whole round
   expected: Set<Text> = Set(),            // the earlier rounds' files that this one hasn't found
   pending: List<Text> = [],
 }
@@ -23,21 +28,22 @@ pub fn is_inside(name: Str, folder: Str) -> Bool {
   name.strip_prefix(folder.trim_suffix("/"))?.starts_with("/") == true
 }
 
-pub fn Walk.go_round(edit self) -> Stretch {
-  @begin_round()
-  var stretch = Stretch {}
-  while @pending.pop() is some(name) {
+pub fn Walk.advance(edit self, reach: Reach) -> Stretch {
+  is_from_top = reach is :everything or @pending.is_empty()
+  if is_from_top { @begin_round() }
+  var stretch = Stretch {}, visits = 0
+  while not (reach is :names(most) and visits >= most) and @pending.pop() is some(name) {
+    visits += 1
     file = @visit(name) catch failure {
-      if failure.reason is not :missing | :not_folder { @gaps.push(name) }
+      if not is_missing(failure) { @gaps.push(name) }
       continue
     }
 
     if file is some(measure) { stretch.files.push(measure) }
   }
 
-  // A file that's out of sight may still be there.
-  stretch.removed = @expected.filter_map(name => if @is_hidden(name) { none } else { name })
-  for name in stretch.removed { @expected.swap_remove(name) }
+  @is_whole = is_from_top and @pending.is_empty()
+  if @pending.is_empty() { stretch.removed = @end_round() }
   stretch
 }
 
@@ -48,25 +54,46 @@ fn Walk.begin_round(edit self) {
   @pending = [@top]
 }
 
-// The names come from the user's folder, and are only listed and measured.
+// Returns the files that have been removed. One that's out of sight may still be there.
+fn Walk.end_round(edit self) -> List<Text> {
+  removed = @expected.filter(name => not @is_hidden(name)).into_list()
+  for name in removed { @expected.swap_remove(name) }
+  removed
+}
+
 fn Walk.visit(edit self, name: Str) -> Measure? {
-  path = system.any_path(name)
-  metadata = try file_details.metadata(path, follow: false)
-  if metadata.kind is :folder {
-    for entry in io.list_names(path) { @pending.push("{name.trim_suffix("/")}/{entry}") }
+  match look_at(name) {
+    :file(measure) => {
+      @expected.swap_remove(name)
+      @found.add(name)
+      return measure
+    }
+    :folder => for entry in io.list_names(system.any_path(name)) {
+      @pending.push("{name.trim_suffix("/")}/{entry}")
+    }
+    :other => {}
   }
 
-  if metadata.kind is not :file { return none }
-  @expected.swap_remove(name)
-  @found.add(name)
-  Measure {
-    name,
-    id: FileId { device: metadata.device, inode: metadata.inode },
-    size: metadata.size,
-  }
+  none
 }
 
 fn Walk.is_hidden(self, name: Str) -> Bool { @gaps.any(gap => name == gap or is_inside(name, gap)) }
 
 // Returns every file that's taken to be in the folder.
 pub fn Walk.known(self) -> List<Text> { @found.keys() + @expected.keys() }
+
+// `other` may be nothing at all.
+pub type Sight = file(Measure) | folder | other
+
+// The name comes from the user's folder, and only its kind and size are read.
+pub fn look_at(name: Str) -> Sight {
+  metadata = file_details.metadata(system.any_path(name), follow: false) else return :other
+  id = FileId { device: metadata.device, inode: metadata.inode }
+  match metadata.kind {
+    :file => :file(Measure { name, id, size: metadata.size })
+    :folder => :folder
+    else => :other
+  }
+}
+
+fn is_missing(failure: io.Error) -> Bool { failure.reason is :missing | :not_folder }
