@@ -3,13 +3,14 @@
 // A state can't list them all, and those that just sit there have no part in a loop. So each file
 // has a usual size, and a state only has the files that aren't at theirs. The same contents then
 // give the same state, however they came about.
+import system { FileTime }
 import ./state { File }
 
 // A temporary file is never a difference, or those that are left over would pile up in the state.
 pub type Role = output | temporary | log
 
 // `size` is none while the file isn't there, and `usual` is none if it usually isn't.
-data Entry { role: Role, size: Int?, usual: Int?, greatest: Int }
+data Entry { role: Role, size: Int?, usual: Int?, greatest: Int, changed: FileTime? = none }
 
 // Beyond this many differences, the oldest are settled: their sizes become the usual ones.
 const most_differences = 256
@@ -30,6 +31,18 @@ pub fn Contents.new() -> Contents { Contents {} }
 pub fn Contents.size_of(self, name: Str) -> Int? { try (try @entries.get(name)).size }
 
 pub fn Contents.is_log(self, name: Str) -> Bool { @entries.get(name)?.role is some(:log) }
+
+// A temporary file that has been removed won't be back.
+pub fn Contents.may_be_step(self, name: Str) -> Bool {
+  @entries.get(name) is some(entry)
+    and (entry.role is :output or entry.role is :temporary and entry.size is not none)
+}
+
+// Notes when a file was last changed in any way, and returns true if that's a new time.
+pub fn Contents.note_time(edit self, name: Str, changed: FileTime) -> Bool {
+  edit entry = @entries[name]
+  replace(edit entry.changed, changed) != changed
+}
 
 // Notes that the files so far are those that were there when the watch began.
 pub fn Contents.mark_as_old(edit self) { @old_count = @entries.size }

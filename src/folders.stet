@@ -3,14 +3,18 @@ import ./contents { Contents, Role }
 import ./names { Naming }
 import ./own_writing { OwnWriting }
 import ./state { File, Sample }
-import ./walk { Reach, Stretch, Walk, is_inside }
+import ./walk { Measure, Reach, Stretch, Walk, is_inside }
 
 pub data Tally { folder: Text, files: Int, new_files: Int, has_gaps: Bool }
+
+// However large the folders are, this many of their files are measured in every sample.
+const most_recent = 256
 
 pub type Folders {
   walks: List<Walk> = [],
   contents: Contents = Contents.new(),
-  found: List<File> = [],  // since the last sample
+  recent: List<Text> = [],  // those files, with the one that was last open or changed at the end
+  found: List<File> = [],   // since the last sample
 }
 
 // The first sample gets all that's in the folders now, and so sets the sizes to beat. `tops` are
@@ -58,18 +62,47 @@ fn Folders.measure(
   naming: Naming,
   edit own: OwnWriting,
 ) {
-  for stretch in @go_through(tops, reach) {
-    for name in stretch.removed { @contents.note_removal(name) }
-    for file in stretch.files {
-      size = sampled.get(file.name) else own.size_of(file.id, file.size)
-      if @contents.size_of(file.name) == size { continue }
-      @contents.note(file.name, size, role_of(file.name, tops, naming))
-      @found.push(File { name: file.name, access: :closed, size })
+  open = sampled.keys().filter(name => tops.any(top => is_inside(name, top)))
+  stretch = @go_through(tops, reach, open)
+  var touched = stretch.removed.filter(name => @contents.size_of(name) is not none)
+  for name in touched { @contents.note_removal(name) }
+
+  var changes = List<(Measure, File?)>()
+  for measure in stretch.files {
+    size = sampled.get(measure.name) else own.size_of(measure.id, measure.size)
+    var found: File? = none
+    if @contents.size_of(measure.name) != size {
+      @contents.note(measure.name, size, role_of(measure.name, tops, naming))
+      found = File { name: measure.name, access: :closed, size }
     }
+
+    is_written = @contents.note_time(measure.name, measure.changed)
+    if is_written or found is not none { changes.push((measure, found)) }
   }
+
+  changes.sort_by(((measure, _)) => measure.changed)
+  @found.append(changes.filter_map(((_, found)) => found).reversed())
+  touched.append(changes.map(((measure, _)) => measure.name))
+  @note_recent(touched + open)
 }
 
-fn Folders.go_through(edit self, tops: [Text], reach: Reach) -> List<Stretch> {
+fn Folders.note_recent(edit self, touched: [Text]) {
+  var recent = Set<Text>()
+  for name in reverse @recent + touched {
+    if recent.size == most_recent { break }
+    if @contents.may_be_step(name) { recent.add(name) }
+  }
+
+  @recent = recent.into_list().reversed()
+}
+
+// Measures the recent and the `open` files, and goes on with each folder's walk. Those files come
+// first, so that they're seen as they were beside the process, however long the walks take.
+fn Folders.go_through(edit self, tops: [Text], reach: Reach, open: [Text]) -> Stretch {
+  var whole = Stretch {}
+  first = Set.of(@recent.filter(name => tops.any(top => is_inside(name, top))) + open)
+  for name in first { whole.look_again(name, @contents.size_of(name)) }
+
   var stretches = List<Stretch>(), earlier = replace(edit @walks, [])
   for top in tops {
     known = earlier.find_where(walk => walk.top == top)
@@ -78,7 +111,12 @@ fn Folders.go_through(edit self, tops: [Text], reach: Reach) -> List<Stretch> {
 
   for walk in earlier { stretches.push(Stretch { removed: walk.known() }) }
   for edit walk in @walks { stretches.push(walk.advance(reach)) }
-  stretches
+  for stretch in stretches {
+    whole.files.append(stretch.files.filter(file => not first.has(file.name)))
+    whole.removed.append(stretch.removed.filter(name => not first.has(name)))
+  }
+
+  whole
 }
 
 // A name that's only masked above the output folder can't pile up in it.

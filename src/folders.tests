@@ -1,6 +1,7 @@
 import file_details
 import io
 import system { FakeDisk }
+import tasks
 import ./examples { closed, gone, writes }
 import ./names { Patterns }
 
@@ -141,6 +142,47 @@ test "a large folder is gone through over several samples, unless one has to be 
   expect samples.flat_map(sample => sample.found).sorted_by(file => file.name[..])
     == List.filled_by(3, page => closed("/out/{page}/{page}", 2))
   expect samples.last()?.files == [gone("/out/0/3", 1)]
+}
+
+test "256 files are measured in every sample, however much else is in their folder" {
+  for page in 0..256 { put("/out/{page}/page", 1) }
+  for run in 0..300 { put("/out/{run}.log", 1) }
+  var scene = Scene.new()
+  for page in 0..256 { put("/out/{page}/page", 2) }
+  expect scene.sample().found.size == 256
+}
+
+type Touch = resized | rewritten | removed | opened
+
+test "in a large folder, a file that has been touched is then measured in every sample" {
+  put("/out/page", 9)
+  _ = tasks.sleep(1s)
+  for page in 0..450 { put("/out/{page}", 1) }
+  var scene = Scene.new()
+  match each(Touch.all) {
+    :resized => put("/out/page", 8)
+    :rewritten => put("/out/page", 9)
+    :removed => io.remove("/out/page")
+    :opened => _ = scene.sample([writes("/out/page", 9)])
+  }
+
+  for _ in 0..10 { _ = scene.sample() }
+  for size in 1..6 {
+    put("/out/page", size)
+    expect scene.sample().found == [closed("/out/page", size)]
+    io.remove("/out/page")
+    expect scene.sample().files == [gone("/out/page", 9)]
+  }
+}
+
+test "of the files that are found together, the one that was written last comes first" {
+  var scene = Scene.new()
+  for name in ["/out/b", "/out/c", "/out/a"] {
+    put(name, 1)
+    _ = tasks.sleep(10ms)
+  }
+
+  expect scene.sample().found.map(file => file.name) == ["/out/a", "/out/c", "/out/b"]
 }
 
 test "a small folder is gone through in each sample, beside a large one" {

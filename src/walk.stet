@@ -2,10 +2,10 @@
 // round of a large folder is spread over many samples.
 import file_details
 import io
-import system
+import system { FileTime }
 import ./proc { FileId }
 
-pub data Measure { name: Text, id: FileId, size: Int }
+pub data Measure { name: Text, id: FileId, size: Int, changed: FileTime }
 
 // What a walk has come across, and the files from its last round that are no longer there.
 pub data Stretch { files: List<Measure> = [], removed: List<Text> = [] }
@@ -82,15 +82,28 @@ fn Walk.is_hidden(self, name: Str) -> Bool { @gaps.any(gap => name == gap or is_
 // Returns every file that's taken to be in the folder.
 pub fn Walk.known(self) -> List<Text> { @found.keys() + @expected.keys() }
 
+// Measures one file out of turn. `size` is the one that it last had.
+pub fn Stretch.look_again(edit self, name: Str, size: Int?) {
+  // A link may have taken the place of a folder on its path.
+  {
+    if look_at(name) is :file(measure)
+        and (measure.size == size or proc.path_of(system.any_path(name)) == name) {
+      @files.push(measure)
+    } else {
+      @removed.push(name)
+    }
+  } catch _ {}  // The walk will note it as a gap.
+}
+
 // `other` may be nothing at all.
-pub type Sight = file(Measure) | folder | other
+type Sight = file(Measure) | folder | other
 
 // The name comes from the user's folder, and only its kind and size are read.
-pub fn look_at(name: Str) -> Sight {
+fn look_at(name: Str) -> Sight {
   metadata = file_details.metadata(system.any_path(name), follow: false) else return :other
   id = FileId { device: metadata.device, inode: metadata.inode }
   match metadata.kind {
-    :file => :file(Measure { name, id, size: metadata.size })
+    :file => :file(Measure { name, id, size: metadata.size, changed: metadata.changed })
     :folder => :folder
     else => :other
   }
