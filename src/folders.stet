@@ -2,8 +2,8 @@
 import ./contents { Contents, Role }
 import ./names { Naming }
 import ./own_writing { OwnWriting }
-import ./state { File, Sample }
-import ./walk { Measure, Reach, Stretch, Walk, is_inside }
+import ./state { File, Finding, Sample }
+import ./walk { Look, Measure, Stretch, Walk, is_inside }
 
 pub data Tally { folder: Text, files: Int, new_files: Int, has_gaps: Bool }
 
@@ -13,15 +13,21 @@ const most_recent = 256
 pub type Folders {
   walks: List<Walk> = [],
   contents: Contents = Contents.new(),
-  recent: List<Text> = [],  // those files, with the one that was last open or changed at the end
-  found: List<File> = [],   // since the last sample
+  recent: List<Text> = [],    // those files, with the one that was last open or changed at the end
+  found: List<Finding> = [],  // since the last sample
 }
 
 // The first sample gets all that's in the folders now, and so sets the sizes to beat. `tops` are
 // the folders' real paths.
 pub fn Folders.new(tops: [Text], naming: Naming, edit own: OwnWriting) -> Folders {
   var folders = Folders {}
-  folders.measure(tops, :everything, Map(), naming, edit own)
+  folders.measure(
+    tops,
+    Look { reach: :everything, moment: Clock.now(), time: 0s },
+    Map(),
+    naming,
+    edit own,
+  )
   folders.contents.mark_as_old()
   folders
 }
@@ -31,12 +37,12 @@ pub fn Folders.add_to(
   edit self,
   edit sample: Sample,
   tops: [Text],
-  reach: Reach,
+  look: Look,
   naming: Naming,
   edit own: OwnWriting,
 ) {
   sampled = Map.of(sample.files.filter(file => file.is_output()), file => (file.name, file.size))
-  @measure(tops, reach, sampled, naming, edit own)
+  @measure(tops, look, sampled, naming, edit own)
   sample.found = replace(edit @found, [])
   sample.files.append(@contents.differences(Set.of(sampled.keys())))
 }
@@ -57,23 +63,26 @@ pub fn Folders.tallies(self) -> List<Tally> {
 fn Folders.measure(
   edit self,
   tops: [Text],
-  reach: Reach,
+  look: Look,
   sampled: Map<Text, Int>,
   naming: Naming,
   edit own: OwnWriting,
 ) {
   open = sampled.keys().filter(name => tops.any(top => is_inside(name, top)))
-  stretch = @go_through(tops, reach, open)
+  stretch = @go_through(tops, look, open)
   var touched = stretch.removed.filter(name => @contents.size_of(name) is not none)
   for name in touched { @contents.note_removal(name) }
 
-  var changes = List<(Measure, File?)>()
+  var changes = List<(Measure, Finding?)>()
   for measure in stretch.files {
     size = sampled.get(measure.name) else own.size_of(measure.id, measure.size)
-    var found: File? = none
+    var found: Finding? = none
     if @contents.size_of(measure.name) != size {
       @contents.note(measure.name, size, role_of(measure.name, tops, naming))
-      found = File { name: measure.name, access: :closed, size }
+      found = Finding {
+        file: File { name: measure.name, access: :closed, size },
+        delay: measure.delay,
+      }
     }
 
     is_written = @contents.note_time(measure.name, measure.changed)
@@ -98,7 +107,7 @@ fn Folders.note_recent(edit self, touched: [Text]) {
 
 // Measures the recent and the `open` files, and goes on with each folder's walk. Those files come
 // first, so that they're seen as they were beside the process, however long the walks take.
-fn Folders.go_through(edit self, tops: [Text], reach: Reach, open: [Text]) -> Stretch {
+fn Folders.go_through(edit self, tops: [Text], look: Look, open: [Text]) -> Stretch {
   var whole = Stretch {}
   first = Set.of(@recent.filter(name => tops.any(top => is_inside(name, top))) + open)
   for name in first { whole.look_again(name, @contents.size_of(name)) }
@@ -110,7 +119,7 @@ fn Folders.go_through(edit self, tops: [Text], reach: Reach, open: [Text]) -> St
   }
 
   for walk in earlier { stretches.push(Stretch { removed: walk.known() }) }
-  for edit walk in @walks { stretches.push(walk.advance(reach)) }
+  for edit walk in @walks { stretches.push(walk.advance(look)) }
   for stretch in stretches {
     whole.files.append(stretch.files.filter(file => not first.has(file.name)))
     whole.removed.append(stretch.removed.filter(name => not first.has(name)))

@@ -2,8 +2,9 @@ import file_details
 import io
 import system { FakeDisk }
 import tasks
-import ./examples { closed, gone, writes }
+import ./examples { closed, finding, gone, writes }
 import ./names { Patterns }
+import ./walk { Reach }
 
 with Fs, Disk, FileInfo, FileControl = FakeDisk.new()
 
@@ -26,7 +27,13 @@ fn Scene.new(tops: [Text] = ["/out"]) -> Scene {
 
 fn Scene.sample(edit self, open: [File] = [], reach: Reach = :names(100)) -> Sample {
   var sample = Sample { files: open }
-  @folders.add_to(edit sample, @tops, reach, @naming, edit @own)
+  @folders.add_to(
+    edit sample,
+    @tops,
+    Look { reach, moment: Clock.now(), time: Clock.now() - Moment.epoch() },
+    @naming,
+    edit @own,
+  )
   sample
 }
 
@@ -36,17 +43,17 @@ test "the first sample has what was there at the start, at any depth, and the ne
   var own = OwnWriting.new(none)
   folders = Folders.new(["/out"], Naming {}, edit own)
   var scene = Scene { folders, tops: ["/out"], naming: Naming {}, own }
-  expect scene.sample() == Sample { found: [closed("/out/a/b/c.pdf", 5)] }
+  expect scene.sample() == Sample { found: [finding("/out/a/b/c.pdf", 5)] }
   expect scene.sample() == Sample {}
 }
 
 test "a file is found when it appears or changes size, once however many folders it's in" {
   var scene = Scene.new(each<List<Text>>(["/out"], ["/out", "/out/a"], ["/"]))
   put("/out/a/1.pdf", 9)
-  expect scene.sample() == Sample { found: [closed("/out/a/1.pdf", 9)] }
+  expect scene.sample() == Sample { found: [finding("/out/a/1.pdf", 9)] }
   put("/out/a/1.pdf", 8)
   smaller = [gone("/out/a/1.pdf", 9), closed("/out/a/1.pdf", 8)]
-  expect scene.sample() == Sample { files: smaller, found: [smaller[1]] }
+  expect scene.sample() == Sample { files: smaller, found: [finding("/out/a/1.pdf", 8)] }
   expect scene.sample() == Sample { files: smaller }
   io.remove("/out/a/1.pdf")
   expect scene.sample() == Sample { files: [smaller[0]] }
@@ -57,7 +64,7 @@ test "a file that's open is taken at the size that the sample has" {
   var scene = Scene.new()
   put("/out/1.pdf", 7)
   open = [writes("/out/1.pdf", 6)]
-  expect scene.sample(open) == Sample { files: open, found: [closed("/out/1.pdf", 6)] }
+  expect scene.sample(open) == Sample { files: open, found: [finding("/out/1.pdf", 6)] }
 }
 
 test "links aren't followed, even one that takes a folder's place" {
@@ -84,7 +91,7 @@ test "a folder that's removed takes its files with it, and their usual sizes are
 
   put("/out/1.pdf", 9)
   scene.tops = ["/out"]
-  expect scene.sample() == Sample { found: [closed("/out/1.pdf", 9)] }
+  expect scene.sample() == Sample { found: [finding("/out/1.pdf", 9)] }
 }
 
 test "files that can't be seen for a while haven't changed, and the rest are still followed" {
@@ -92,7 +99,7 @@ test "files that can't be seen for a while haven't changed, and the rest are sti
   var scene = Scene.new()
   file_details.chmod("/out/a", each(0, 0o400, 0o100))
   put("/out/2.pdf", 5)
-  expect scene.sample() == Sample { found: [closed("/out/2.pdf", 5)] }
+  expect scene.sample() == Sample { found: [finding("/out/2.pdf", 5)] }
   expect scene.sample() == Sample {}
   file_details.chmod("/out/a", 0o700)
   expect scene.sample() == Sample {}
@@ -139,7 +146,10 @@ test "a large folder is gone through over several samples, unless one has to be 
   }
 
   expect scene.folders.is_complete() == (samples.size == 1)
-  expect samples.flat_map(sample => sample.found).sorted_by(file => file.name[..])
+  expect samples
+      .flat_map(sample => sample.found)
+      .map(found => found.file)
+      .sorted_by(file => file.name[..])
     == List.filled_by(3, page => closed("/out/{page}/{page}", 2))
   expect samples.last()?.files == [gone("/out/0/3", 1)]
 }
@@ -169,7 +179,7 @@ test "in a large folder, a file that has been touched is then measured in every 
   for _ in 0..10 { _ = scene.sample() }
   for size in 1..6 {
     put("/out/page", size)
-    expect scene.sample().found == [closed("/out/page", size)]
+    expect scene.sample().found == [finding("/out/page", size)]
     io.remove("/out/page")
     expect scene.sample().files == [gone("/out/page", 9)]
   }
@@ -182,7 +192,25 @@ test "of the files that are found together, the one that was written last comes 
     _ = tasks.sleep(10ms)
   }
 
-  expect scene.sample().found.map(file => file.name) == ["/out/a", "/out/c", "/out/b"]
+  expect scene.sample().found.map(found => found.file.name) == ["/out/a", "/out/c", "/out/b"]
+}
+
+test "a file that's found late is dated from the first sample after it came" {
+  for page in 0..450 { put("/out/{page}", 1) }
+  var scene = Scene.new()
+  for _ in 0..each(0..5) { _ = scene.sample() }
+  _ = tasks.sleep(1s)
+  put("/out/0.done", 0)
+  var first: Moment? = none
+  loop {
+    _ = tasks.sleep(50ms)
+    now = Clock.now()
+    first = first else now
+    if scene.sample().found is [found] {
+      expect found.delay > 0s and now - found.delay == first
+      return
+    }
+  }
 }
 
 test "a small folder is gone through in each sample, beside a large one" {
@@ -190,7 +218,7 @@ test "a small folder is gone through in each sample, beside a large one" {
   var scene = Scene.new(["/large", "/out"])
   for size in 1..=5 {
     put("/out/{size}", size)
-    expect scene.sample().found == [closed("/out/{size}", size)]
+    expect scene.sample().found == [finding("/out/{size}", size)]
   }
 }
 

@@ -3,7 +3,7 @@ import random
 import ./examples { reads }
 import ./names { Naming }
 import ./search { Repeats }
-import ./state { File, Sample }
+import ./state { File, Finding, Sample }
 import ./watcher { Loop, Rules, Watcher }
 
 // What a job shows for a while. The first sample of it finds the files that it `puts` in a folder.
@@ -37,7 +37,7 @@ pub fn Watch.run(edit self, rests: [Rest]) -> Loop? {
     @job_time += rest.length
     @unfound.extend(rest.puts)
     while @next_sample < @job_time {
-      found = replace(edit @unfound, [])
+      found = replace(edit @unfound, []).map(file => Finding { file })
       @watcher.observe(Sample { files: rest.files, helpers: rest.helpers, found }, @next_sample)
       if first is none and @watcher.changed_at == @next_sample {
         if @watcher.verdict() is :looping(reported) { first = reported }

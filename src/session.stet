@@ -9,7 +9,7 @@ import ./own_writing { OwnWriting }
 import ./proc
 import ./report { Context }
 import ./state { Sample }
-import ./walk { Reach }
+import ./walk { Look, Reach }
 import ./watcher { Rules, Verdict, Watcher }
 
 pub data Plan {
@@ -56,22 +56,16 @@ pub fn watch(edit family: Family, plan: Plan) -> Outcome {
     (now, moment) = (Clock.monotonic(), Clock.now())
     is_last = now - began >= (plan.limit else forever) or tasks.is_canceled()
     reach = if is_last or is_confirming { :everything } else { usual_reach(plan.interval) }
-    sample = take_sample(
-      edit family,
-      edit known_outputs,
-      edit folders,
-      reach,
-      edit own,
-      plan,
-    ) else {
-      remains = sample_remains(known_outputs, edit folders, edit own, plan)
-      if not remains.found.is_empty() { watching.observe(remains, now - began) }
+    look = Look { reach, moment, time: now - began }
+    sample = take_sample(edit family, edit known_outputs, edit folders, look, edit own, plan) else {
+      remains = sample_remains(known_outputs, edit folders, look, edit own, plan)
+      if not remains.found.is_empty() { watching.observe(remains, look.time) }
       ending = report.describe_end(watching, context(family, folders, moment, plan))
       say(ending, edit has_spoken, edit own)
       return :ended
     }
 
-    watching.observe(sample, now - began)
+    watching.observe(sample, look.time)
     if is_last or is_confirming or now >= next_search {
       searched_at = Clock.monotonic()
       verdict = watching.verdict()
@@ -124,7 +118,7 @@ fn take_sample(
   edit family: Family,
   edit known_outputs: Outputs,
   edit folders: Folders,
-  reach: Reach,
+  look: Look,
   edit own: OwnWriting,
   plan: Plan,
 ) -> Sample? {
@@ -132,7 +126,7 @@ fn take_sample(
     var sample = family.sample(plan.rules.naming, edit own) else return none
     tops = known_outputs.folders()
     sample.files.append(known_outputs.closed(sample.files, tops, plan.rules.naming, edit own))
-    folders.add_to(edit sample, tops, reach, plan.rules.naming, edit own)
+    folders.add_to(edit sample, tops, look, plan.rules.naming, edit own)
     sample
   })
 }
@@ -141,12 +135,14 @@ fn take_sample(
 fn sample_remains(
   known_outputs: Outputs,
   edit folders: Folders,
+  look: Look,
   edit own: OwnWriting,
   plan: Plan,
 ) -> Sample {
   tasks.uncanceled(forever, () => {
     var sample = Sample {}
-    folders.add_to(edit sample, known_outputs.folders(), :everything, plan.rules.naming, edit own)
+    last = Look { ..look, reach: :everything }
+    folders.add_to(edit sample, known_outputs.folders(), last, plan.rules.naming, edit own)
     sample
   })
 }

@@ -8,14 +8,17 @@ pub type Access = reading | writing | listing | closed | gone
 // The size is 0 for an input or a folder, and the offset is 0 unless a regular file is open.
 pub data File { name: Text, access: Access, offset: Int = 0, size: Int = 0 }
 
+// A file in an output folder that has appeared or changed size. In a large folder, a sample could
+// have found it `delay` earlier.
+pub data Finding { file: File, delay: Duration = 0s }
+
 // The files are those of the process and of its helpers, under their real names.
 pub data Sample {
   files: List<File> = [],
   helpers: List<Text> = [],  // each one's command line
   cpu_ticks: Int = 0,
-  // The files in output folders that have appeared or changed size since the last sample, with the
-  // latest first. They aren't part of the state, since a folder may hold any number of them.
-  found: List<File> = [],
+  // The latest is first. These aren't part of the state, since there may be any number of them.
+  found: List<Finding> = [],
 }
 
 // A sample without what may differ between two visits to the same point of a loop: temporary names,
@@ -35,8 +38,10 @@ fn File.renamed(self, naming: Naming) -> File {
 }
 
 // Returns what was found in the output folders, under the names that a state would give it.
-pub fn Sample.findings(self, naming: Naming) -> List<File> {
-  @found.filter(file => not naming.is_log(file.name)).map(file => file.renamed(naming))
+pub fn Sample.findings(self, naming: Naming) -> List<Finding> {
+  @found
+    .filter(found => not naming.is_log(found.file.name))
+    .map(found => Finding { ..found, file: found.file.renamed(naming) })
 }
 
 pub fn State.of(sample: Sample, naming: Naming) -> State {

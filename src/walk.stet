@@ -5,13 +5,19 @@ import io
 import system { FileTime }
 import ./proc { FileId }
 
-pub data Measure { name: Text, id: FileId, size: Int, changed: FileTime }
+pub data Measure { name: Text, id: FileId, size: Int, changed: FileTime, delay: Duration = 0s }
 
 // What a walk has come across, and the files from its last round that are no longer there.
 pub data Stretch { files: List<Measure> = [], removed: List<Text> = [] }
 
 // How far to go: all the way round from the top, or on through at most so many names.
 pub type Reach = everything | names(Int)
+
+// One sample's look at the folders, at a time by the clock and by the watch.
+pub data Look { reach: Reach, moment: Moment, time: Duration }
+
+// A file's times come from a clock that may be this far behind.
+const file_clock_tick = 10ms
 
 pub type Walk {
   pub readonly top: Text,                 // a real path
@@ -20,6 +26,8 @@ pub type Walk {
   pub readonly is_whole: Bool = false,    // whether the latest stretch was a whole round
   expected: Set<Text> = Set(),            // the earlier rounds' files that this one hasn't found
   pending: List<Text> = [],
+  looks: List<Look> = [],  // those after the one in which the last whole round began
+  round_start: Size = 0,   // how many of them there were when this round began
 }
 
 pub fn Walk.new(top: Str) -> Walk { Walk { top } }
@@ -28,18 +36,21 @@ pub fn is_inside(name: Str, folder: Str) -> Bool {
   name.strip_prefix(folder.trim_suffix("/"))?.starts_with("/") == true
 }
 
-pub fn Walk.advance(edit self, reach: Reach) -> Stretch {
-  is_from_top = reach is :everything or @pending.is_empty()
+pub fn Walk.advance(edit self, look: Look) -> Stretch {
+  @looks.push(look)
+  is_from_top = look.reach is :everything or @pending.is_empty()
   if is_from_top { @begin_round() }
   var stretch = Stretch {}, visits = 0
-  while not (reach is :names(most) and visits >= most) and @pending.pop() is some(name) {
+  while not (look.reach is :names(most) and visits >= most) and @pending.pop() is some(name) {
     visits += 1
     file = @visit(name) catch failure {
       if not is_missing(failure) { @gaps.push(name) }
       continue
     }
 
-    if file is some(measure) { stretch.files.push(measure) }
+    if file is some(measure) {
+      stretch.files.push(Measure { ..measure, delay: look.time - @first_chance(measure).time })
+    }
   }
 
   @is_whole = is_from_top and @pending.is_empty()
@@ -52,12 +63,14 @@ fn Walk.begin_round(edit self) {
   @expected.add_all(unfound)
   @gaps.clear()
   @pending = [@top]
+  @round_start = @looks.size
 }
 
 // Returns the files that have been removed. One that's out of sight may still be there.
 fn Walk.end_round(edit self) -> List<Text> {
   removed = @expected.filter(name => not @is_hidden(name)).into_list()
   for name in removed { @expected.swap_remove(name) }
+  @looks.remove_range(0, @round_start)
   removed
 }
 
@@ -75,6 +88,12 @@ fn Walk.visit(edit self, name: Str) -> Measure? {
   }
 
   none
+}
+
+// Returns the first look that could have found the file as it is now.
+fn Walk.first_chance(self, file: Measure) -> Look {
+  at = @looks.partition_point(look => FileTime.of(look.moment - file_clock_tick) < file.changed)
+  @looks[min(at, @looks.size - 1)]
 }
 
 fn Walk.is_hidden(self, name: Str) -> Bool { @gaps.any(gap => name == gap or is_inside(name, gap)) }

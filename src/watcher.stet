@@ -10,7 +10,7 @@ import ./names { Naming }
 import ./novelty { Familiar, News }
 import ./progress
 import ./search { Repeats }
-import ./state { File, Sample, State }
+import ./state { File, Finding, Sample, State }
 import ./sweeps { Sweeps }
 import ./trail { Seen, Trail }
 
@@ -56,7 +56,7 @@ pub fn Watcher.new(rules: Rules) -> Watcher {
 pub fn Watcher.observe(edit self, sample: Sample, now: Duration) {
   spec seen = State.of(sample, (old @rules).naming)
   spec seen_in_folders = sample.findings((old @rules).naming)
-  spec measured = seen_in_folders + seen.files
+  spec measured = seen_in_folders.map(found => found.file) + seen.files
   spec is_growth = has_grown(measured, old @greatest)
 
   // Growth leaves nothing but this sample to count against the process.
@@ -102,11 +102,11 @@ pub fn Watcher.observe(edit self, sample: Sample, now: Duration) {
 
   state = State.of(sample, @rules.naming)
   findings = sample.findings(@rules.naming)
-  grown = @greatest.note(findings + state.files)
+  grown = @greatest.note(findings.map(found => found.file) + state.files)
   @sampled_at = now
   @activity.note(sample, @rules.naming, now)
-  @lives.note(sample.found + sample.files, @rules.naming, now)
-  made = findings.filter(file => @familiar.note_empty(file, @greatest))
+  @lives.note(sample.found.map(found => found.file) + sample.files, @rules.naming, now)
+  made = findings.filter(found => @familiar.note_empty(found.file, @greatest))
   is_same = grown is none and @state == state
   if is_same {
     if @news is some((_, time)) and @changed_at == time { @sweeps.rest_at_news() }
@@ -123,11 +123,12 @@ pub fn Watcher.observe(edit self, sample: Sample, now: Duration) {
     @glimpses.visit(state, now)
   }
 
-  novelty = @familiar.note(state) else made.first().map(file => News.made(file))
+  novelty = @familiar.note(state)
 
   // What the first sample shows may have been so for hours.
   if @state is not none {
     @changed_at = now
+    @note_made(made, now)
     if (grown.map(file => News.grew(file)) else novelty) is some(news) {
       @news = (news, now)
       @news_times.push(now)
@@ -135,6 +136,16 @@ pub fn Watcher.observe(edit self, sample: Sample, now: Duration) {
   }
 
   @state = state
+}
+
+// New empty files count against a loop by the trips that they came in, and several may be found at
+// once. So they're dated from when they could have been found.
+fn Watcher.note_made(edit self, made: [Finding], now: Duration) {
+  latest = made.first() else return
+  @news = (:made(latest.file), now)
+  @news_times.extend(made.map(found => now - found.delay))
+  @news_times.sort()
+  @news_times.dedup()
 }
 
 pub fn Watcher.still_for(self) -> Duration { @sampled_at - (@changed_at else 0s) }

@@ -627,7 +627,8 @@ test "files that last no more than a trip can't hide a loop, however uneven its 
   expect watch.watcher.repeats() == 12
 }
 
-fn Watcher.find(edit self, found: [File]) {
+fn Watcher.find(edit self, files: [File]) {
+  found = files.map(file => Finding { file })
   @observe(Sample { files: @state?.files else [], found }, @sampled_at + 1s)
 }
 
@@ -696,4 +697,17 @@ test "an old file's growth counts, though a larger one in its folder is masked a
   for size in 2..8 {
     expect watch.run(List.filled(4, turn()).join([]) + put("/m/tmp/Violin.pdf", size)) is none
   }
+}
+
+test "empty files that are found together count by the trips that they came in" {
+  period = each(1, 3)
+  var watcher = new_watcher()
+  watcher.see_laps(8)
+  found = List.filled_by(3, n => Finding {
+    file: closed("/m/out/{n}.done", 0),
+    delay: 1s + 3s * period * n,
+  })
+
+  watcher.observe(Sample { files: [writes("/m/score.pdf", 900)], found }, watcher.sampled_at)
+  expect (watcher.repeats() is none) == (period == 1)
 }
