@@ -16,6 +16,10 @@ pub type Activity {
 pub fn Activity.new() -> Activity { Activity {} }
 
 pub fn Activity.note(edit self, sample: Sample, naming: Naming, now: Duration) {
+  if @last is not none and sample.found.any(found => naming.is_log(found.file.name)) {
+    @logged_at = now
+  }
+
   logs = sample.files.filter(file => file.is_output() and naming.is_log(file.name))
   reading = Reading { cpu_ticks: sample.cpu_ticks, log_sizes: logs.map(log => log.size).sorted() }
   before = replace(edit @last, reading) else return

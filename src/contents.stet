@@ -38,10 +38,9 @@ pub fn Contents.may_be_step(self, name: Str) -> Bool {
     and (entry.role is :output or entry.role is :temporary and entry.size is not none)
 }
 
-// Notes when a file was last changed in any way, and returns true if that's a new time.
-pub fn Contents.note_time(edit self, name: Str, changed: FileTime) -> Bool {
-  edit entry = @entries[name]
-  replace(edit entry.changed, changed) != changed
+// Returns true if the file is as it was last noted.
+pub fn Contents.has(self, name: Str, size: Int, changed: FileTime) -> Bool {
+  @entries.get(name) is some(entry) and entry.size == size and entry.changed == changed
 }
 
 // Notes that the files so far are those that were there when the watch began.
@@ -51,11 +50,10 @@ pub fn Contents.is_old(self, name: Str) -> Bool {
   @entries.position(name) is some(at) and at < @old_count
 }
 
-// Notes a file that has appeared, or has changed size.
-pub fn Contents.note(edit self, name: Str, size: Int, role: Role) {
+// Notes a file that has appeared, or has changed in any way.
+pub fn Contents.note(edit self, name: Str, size: Int, role: Role, changed: FileTime? = none) {
   edit entry = @entries.get_or_insert(name, Entry { role, size, usual: size, greatest: size })
-  entry.role = role
-  entry.size = size
+  entry = Entry { ..entry, role, size, changed }
   if size > entry.greatest {
     entry.greatest = size
     entry.usual = size

@@ -1,5 +1,6 @@
 // Adds to each sample what has happened in the output folders.
 import ./contents { Contents, Role }
+import ./logs { FolderLogs }
 import ./names { Naming }
 import ./own_writing { OwnWriting }
 import ./state { File, Finding, Sample }
@@ -13,7 +14,8 @@ const most_recent = 256
 pub type Folders {
   walks: List<Walk> = [],
   contents: Contents = Contents.new(),
-  recent: List<Text> = [],    // those files, with the one that was last open or changed at the end
+  logs: FolderLogs = FolderLogs.new(),
+  recent: List<Text> = [],    // the files that are measured in every sample, with the latest last
   found: List<Finding> = [],  // since the last sample
 }
 
@@ -21,13 +23,8 @@ pub type Folders {
 // the folders' real paths.
 pub fn Folders.new(tops: [Text], naming: Naming, edit own: OwnWriting) -> Folders {
   var folders = Folders {}
-  folders.measure(
-    tops,
-    Look { reach: :everything, moment: Clock.now(), time: 0s },
-    Map(),
-    naming,
-    edit own,
-  )
+  look = Look { reach: :everything, moment: Clock.now(), time: 0s }
+  folders.measure(tops, look, Map(), naming, edit own)
   folders.contents.mark_as_old()
   folders
 }
@@ -43,7 +40,7 @@ pub fn Folders.add_to(
 ) {
   sampled = Map.of(sample.files.filter(file => file.is_output()), file => (file.name, file.size))
   @measure(tops, look, sampled, naming, edit own)
-  sample.found = replace(edit @found, [])
+  sample.found = replace(edit @found, []).reversed()
   sample.files.append(@contents.differences(Set.of(sampled.keys())))
 }
 
@@ -68,31 +65,31 @@ fn Folders.measure(
   naming: Naming,
   edit own: OwnWriting,
 ) {
-  open = sampled.keys().filter(name => tops.any(top => is_inside(name, top)))
+  // A log that's elsewhere may be rotated into a folder.
+  open = sampled.keys().filter(name => tops.any(top => is_inside(name, top) or naming.is_log(name)))
   stretch = @go_through(tops, look, open)
-  var touched = stretch.removed.filter(name => @contents.size_of(name) is not none)
-  for name in touched { @contents.note_removal(name) }
+  removed = stretch.removed.filter(name => @contents.size_of(name) is not none)
+  for name in removed { @contents.note_removal(name) }
 
-  var changes = List<(Measure, Finding?)>()
-  for measure in stretch.files {
-    size = sampled.get(measure.name) else own.size_of(measure.id, measure.size)
-    var found: Finding? = none
-    if @contents.size_of(measure.name) != size {
-      @contents.note(measure.name, size, role_of(measure.name, tops, naming))
-      found = Finding {
-        file: File { name: measure.name, access: :closed, size },
-        delay: measure.delay,
-      }
-    }
-
-    is_written = @contents.note_time(measure.name, measure.changed)
-    if is_written or found is not none { changes.push((measure, found)) }
+  var changed = List<Measure>()
+  for file in stretch.files {
+    size = sampled.get(file.name) else own.size_of(file.id, file.size)
+    if not @contents.has(file.name, size, file.changed) { changed.push(Measure { ..file, size }) }
   }
 
-  changes.sort_by(((measure, _)) => measure.changed)
-  @found.append(changes.filter_map(((_, found)) => found).reversed())
-  touched.append(changes.map(((measure, _)) => measure.name))
-  @note_recent(touched + open)
+  changed.sort_by(file => file.changed)
+  for file in changed { @note(file, tops, naming) }
+  @note_recent(removed + changed.map(file => file.name) + open)
+}
+
+fn Folders.note(edit self, measure: Measure, tops: [Text], naming: Naming) {
+  name = @logs.follow(measure.id, measure.name, naming)
+  if @contents.size_of(measure.name) != measure.size {
+    file = File { name, access: :closed, size: measure.size }
+    @found.push(Finding { file, delay: measure.delay })
+  }
+
+  @contents.note(measure.name, measure.size, role_of(name, tops, naming), measure.changed)
 }
 
 fn Folders.note_recent(edit self, touched: [Text]) {

@@ -222,6 +222,22 @@ test "a small folder is gone through in each sample, beside a large one" {
   }
 }
 
+test "a log stays marked when it's rotated, whether it's open or closed" {
+  (log, is_open) = each(("/out/run.log", false), ("/out/run.log", true), ("/logs/run.log", true))
+  put(log, 5)
+  put("/out/run.log.1", 1)
+  var scene = Scene.new()
+  _ = scene.sample(if is_open { [writes(log, 5)] } else { [] })
+  io.rename(system.any_path(log), "/out/run.log.1")
+  expect scene.sample() == Sample { found: [finding(log, 5)] }
+  io.rename("/out/run.log.1", "/out/run.log.2")
+  expect scene.sample() == Sample { found: [finding(log, 5)] }
+  expect scene.folders.tallies()[0].files == 0
+
+  io.rename("/out/run.log.2", "/out/run.pdf")
+  expect scene.sample() == Sample { found: [finding("/out/run.pdf", 5)] }
+}
+
 fn role(name: Str, top: Str) -> Role {
   role_of(name, [top], Naming {
     logs: Patterns.new(["*.log"]),

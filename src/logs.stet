@@ -26,5 +26,24 @@ pub fn Logs.follow(edit self, open_files: [OpenFile], naming: Naming) -> List<Fi
 // The same inode isn't enough, since a new output often gets that of a log that was just removed.
 fn is_moved_aside(log: File, now: File) -> Bool {
   if now.name == "(deleted)" { return not now.is_output() or now.size >= log.size }
-  last_part(now.name).starts_with(last_part(log.name))
+  is_rotated(log.name, now.name)
+}
+
+fn is_rotated(log: Str, name: Str) -> Bool { last_part(name).starts_with(last_part(log)) }
+
+// The logs that have been seen in output folders. A rotated one stays there under its new name,
+// where it would pass for a new output.
+pub type FolderLogs { marked_as: Map<FileId, Text> = Map() }
+
+pub fn FolderLogs.new() -> FolderLogs { FolderLogs {} }
+
+// Returns the name that marks the file if it's a log, and otherwise its own.
+pub fn FolderLogs.follow(edit self, id: FileId, name: Str, naming: Naming) -> Text {
+  if naming.is_log(name) {
+    @marked_as[id] = name
+  } else if @marked_as.get(id) is some(log) and is_rotated(log, name) {
+    return log
+  }
+
+  name
 }

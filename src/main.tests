@@ -516,3 +516,19 @@ test "no loop is reported in a large folder until every file has been measured" 
     expect has_said(watcher, "/m/out/{page}.pdf reached a new greatest size, 2.")
   })
 }
+
+test "a closed log in an output folder is only a sign of life, and an old one isn't even that"
+    with scenarios {
+  is_logging = each(false, true)
+  with_engraver(() => {
+    put("/m/out/run.log", 1)
+    watcher = watch_folder("--for 2s --log *.log")
+    for size in 2..12 {
+      if is_logging { put("/m/out/run.log", size) }
+      wait(200ms)
+    }
+
+    expect watcher.exit_code() == 4
+      and has_said(watcher, "only its logs are changing") == is_logging
+  })
+}
