@@ -3,6 +3,7 @@ import ./contents { Contents, Role }
 import ./logs { FolderLogs }
 import ./names { Naming }
 import ./own_writing { OwnWriting }
+import ./pile { Pile }
 import ./state { File, Finding, Sample }
 import ./walk { Look, Measure, Stretch, Walk, is_inside }
 
@@ -15,6 +16,7 @@ pub type Folders {
   walks: List<Walk> = [],
   contents: Contents = Contents.new(),
   logs: FolderLogs = FolderLogs.new(),
+  pile: Pile = Pile.new(),
   recent: List<Text> = [],    // the files that are measured in every sample, with the latest last
   found: List<Finding> = [],  // since the last sample
 }
@@ -42,6 +44,7 @@ pub fn Folders.add_to(
   @measure(tops, look, sampled, naming, edit own)
   sample.found = replace(edit @found, []).reversed()
   sample.files.append(@contents.differences(Set.of(sampled.keys())))
+  if not tops.is_empty() { @pile.show(edit sample, naming) }
 }
 
 // Returns true if the latest sample measured every file in every folder.

@@ -532,3 +532,16 @@ test "a closed log in an output folder is only a sign of life, and an old one is
       and has_said(watcher, "only its logs are changing") == is_logging
   })
 }
+
+test "a job that does nothing but pile up temporary files is a loop" with scenarios {
+  with_engraver(() => {
+    make_folder("/m/out")
+    watcher = watch_folder("")
+    for n in 1..=16 {
+      put("/m/out/tmpx{n}.ps", 900)
+      wait(250ms)
+    }
+
+    expect watcher.exit_code() == 3 and has_said(watcher, "/m/out/tmp*.ps has size 900")
+  })
+}
