@@ -11,6 +11,9 @@ def rest(offset, seconds): score.seek(offset); time.sleep(seconds)
 def turn(): rest(4096, 0.25); rest(8192, 0.25)
 def add(path, size):
   with open(path, 'ab', 0) as file: file.write(b'x' * size); time.sleep(0.25)
+def put(path, size, mode='wb'):
+  with open(path, mode, 0) as file: file.write(b'x' * size)
+def fresh(): return 'tmp' + ''.join(random.choices(string.ascii_lowercase + string.digits, k=8))
 open('ready', 'w').close()
 for n in itertools.count(1):
 """
@@ -147,6 +150,102 @@ def a_folder_is_not_a_log(folder):
     result = watch(folder, os.getpid(), '--log logs --for 1s')
     assert result.returncode == 2 and "'logs/*'" in result.stderr, result
     expect(folder, "turn(); add('logs/a.txt', 10)", '--log logs/* --for 60s', 3)
+
+# The rest watch a folder of outputs, and their jobs wait a second before their first round.
+LATE = 'if n == 1: time.sleep(1)\n  '
+PAGES = "turn(); put(f'out/page-{n}.pdf', 900)"
+
+def expect_in_out(folder, each_round, options, code, *texts):
+    os.makedirs(f'{folder}/out', exist_ok=True)
+    return expect(folder, LATE + each_round, f'--output out {options}', code, *texts)
+
+def tally(folder, files, new):
+    path = os.path.realpath(f'{folder}/out')
+    return f'\nOutputs in {path}: {files:,} ({new:,} new since the watch began).\n'
+
+def fill(folder):
+    os.mkdir(f'{folder}/out')
+    subprocess.run([sys.executable, '-c', "for n in range(20000): open(f'{n}.pdf', 'wb').write(b'x' * 100)"],
+                   cwd=f'{folder}/out', check=True)
+
+@case([PAGES, os.mkdir],
+      ["turn(); put(name := fresh(), 900); os.rename(name, f'out/page-{n}.pdf')", os.mkdir],
+      ["turn(); put(name := f'out/{fresh()}', 900); os.rename(name, f'out/page-{n}.pdf')", os.mkdir],
+      ["turn(); os.mkdir(f'out/part-{n}'); put(f'out/part-{n}/page.pdf', 900)", os.mkdir],
+      ["os.makedirs('out', exist_ok=True); " + PAGES, lambda out: None],
+      [PAGES, lambda out: (os.mkdir(f'{out}side'), os.symlink('outside', out))])
+def new_pages_are_progress(folder, each_round, make_out):
+    make_out(f'{folder}/out')
+    text = expect(folder, LATE + each_round, '--output out --for 20s', 0, 'is changing')
+    pages = int(re.search(r'Outputs in .*: (\d+) ', text)[1])
+    news = re.search(r'-(\d+)(/page)?\.pdf reached a new greatest size, 900\.\n$', text)
+
+    # The last sample may have caught the next page before it had its bytes, or its name.
+    is_under_way = re.search(r'(nothing in it|began writing .*|/tmp[^/]* reached .*)\.\n$', text)
+    assert pages > 25 and (news and int(news[1]) in (pages, pages - 1) or is_under_way), text
+
+@case([lambda folder: None, 0], [fill, 20000])
+def rewriting_one_page_is_a_loop(folder, prepare, old):
+    prepare(folder)
+    each_round = """turn(); put(f'out/page-{min(n, 12)}.pdf', 800 if n > 12 and n % 2 else 900)
+  if n == 12: put('twelfth', 0)"""
+    text = expect_in_out(folder, each_round, '--for 60s', 3, 'page-12.pdf has size 800',
+                         'page-12.pdf has size 900', tally(folder, old + 12, 12))
+    began = time.mktime(time.strptime(re.search(r'times since (.*?),', text)[1], '%Y-%m-%d %H:%M:%S'))
+    assert text.count('.pdf') == text.count('page-12.pdf'), text
+    assert began >= int(os.path.getmtime(f'{folder}/twelfth') - 0.1), text
+
+@case()
+def old_files_do_not_hide_a_loop(folder):
+    fill(folder)
+    expect_in_out(folder, 'turn()', '--for 15s', 3, tally(folder, 20000, 0))
+
+@case(["if n % 8 == 0: put(f'out/{random.randrange(20000)}.pdf', 100, 'ab')"],
+      ["put(f'out/page-{n}.done', 0)"])
+def nor_do_they_hide_progress(folder, progress):
+    fill(folder)
+    expect_in_out(folder, f'turn()\n  {progress}', '--for 30s', 0, 'is changing')
+
+@case()
+def nor_make_a_still_process_look_busy(folder):
+    fill(folder)
+    names = [f'{folder}/out/{n}.pdf' for n in range(20000)]
+    for name in names: os.utime(name, (1000, 2000))
+    expect_in_out(folder, SLEEP, '--patience 2s --for 5s', 4, tally(folder, 20000, 0) + 'Nothing new')
+    assert {(stat.st_atime, stat.st_mtime) for stat in map(os.stat, names)} == {(1000, 2000)}
+
+PILE = "turn(); put(f'out/{fresh()}.ps', 900)"
+REMAKE = "put('out/score.pdf', 900 + {} * n); turn(); os.remove('out/score.pdf'); turn()"
+
+@case([PILE, '--for 60s', 3], [PILE, '--keep out/tmp* --for 20s', 0],
+      [PAGES, '--temp out/page-* --for 60s', 3],
+      [REMAKE.format(0), '--for 60s', 3], [REMAKE.format(10), '--for 20s', 0],
+      ["turn(); put(f'out/page-{n}.done', 0)", '--for 20s', 0])
+def only_growth_and_new_names_are_progress(folder, each_round, options, code):
+    expect_in_out(folder, each_round, options, code, 'trapped' if code else 'is changing')
+
+LOGGING = LATE + "turn(); put('engrave.log', 20, 'ab')"
+
+@case()
+def a_log_and_the_report_in_the_folder_are_not(folder):
+    code, text = watch_beside(folder, LOGGING, '--output . --log engrave.log --follow --for 14s')
+    counts = [int(count) for count in re.findall(r'It has repeated (\d+) times', text)]
+    assert code == 3 and counts[:2] == [10, 20] and len(counts) == 3 and 'changing' not in text, text
+
+@case()
+def but_an_unmarked_log_there_is(folder):
+    code, text = watch_beside(folder, LOGGING, '--output . --follow --for 14s')
+    assert code == 0 and 'is changing' in text and 'trapped' not in text, text
+
+@case([''], ['--output out'])
+def pipes_and_links_are_not_outputs(folder, option):
+    for name in 'out', 'other': os.mkdir(f'{folder}/{name}')
+    os.mkfifo(f'{folder}/out/pipe')
+    os.symlink('../out', f'{folder}/out/self')
+    os.symlink('../other/growing', f'{folder}/out/link')
+    with job(f'{folder}/other', "add('growing', 10)"):
+        text = expect_in_out(folder, 'turn()', f'--for 60s {option}', 3, tally(folder, 0, 0))
+    assert text.count('Outputs in') == 1, text
 
 def passes(number):
     check, variant = cases[number]
