@@ -10,7 +10,14 @@ import ./state { File }
 pub type Role = output | temporary | log
 
 // `size` is none while the file isn't there, and `usual` is none if it usually isn't.
-data Entry { role: Role, size: Int?, usual: Int?, greatest: Int, changed: FileTime? = none }
+data Entry {
+  role: Role,
+  size: Int?,
+  usual: Int?,
+  greatest: Int,
+  changed: FileTime? = none,
+  has_differed: Bool = false,
+}
 
 // Beyond this many differences, the oldest are settled: their sizes become the usual ones.
 const most_differences = 256
@@ -24,6 +31,10 @@ pub type Contents {
   old_count: Size = 0,
   unusual: Set<Text> = Set(),  // roughly in the order in which they became so
   settlings: Map<Text, Int> = Map(),
+  shown: List<File> = [],
+  is_in_burst: Bool = false,
+  resized: Int = 0,  // how many outputs have changed size or been removed since the last sample
+  has_first_difference: Bool = false,  // whether one of them had never differed before
 }
 
 pub fn Contents.new() -> Contents { Contents {} }
@@ -53,43 +64,51 @@ pub fn Contents.is_old(self, name: Str) -> Bool {
 // Notes a file that has appeared, or has changed in any way.
 pub fn Contents.note(edit self, name: Str, size: Int, role: Role, changed: FileTime? = none) {
   edit entry = @entries.get_or_insert(name, Entry { role, size, usual: size, greatest: size })
-  entry = Entry { ..entry, role, size, changed }
+  entry = Entry { ..entry, role, changed }
   if size > entry.greatest {
     entry.greatest = size
     entry.usual = size
     if role is :output { @settlings.clear() }
   }
 
-  @compare(name)
+  @resize(name, size)
 }
 
 pub fn Contents.note_removal(edit self, name: Str) {
-  edit entry = @entries.get(name) else return
-  entry.size = none
-  @compare(name)
+  if @entries.has(name) { @resize(name, none) }
 }
 
-fn Contents.compare(edit self, name: Str) {
-  entry = @entries[name]
-  if entry.role is :output and entry.size != entry.usual {
+fn Contents.resize(edit self, name: Str, size: Int?) {
+  edit entry = @entries[name]
+  if replace(edit entry.size, size) != size and entry.role is :output { @resized += 1 }
+  if entry.role is :output and size != entry.usual {
     @unusual.add(name)
+    if not replace(edit entry.has_differed, true) { @has_first_difference = true }
   } else {
     @unusual.swap_remove(name)
   }
 }
 
 // Returns what a state needs to have of the folders, apart from the files that it `has` already.
+// This is called once for each sample.
 pub fn Contents.differences(edit self, has: Set<Text>) -> List<File> {
-  @settle_oldest()
-  var files = List<File>()
-  for name in @unusual {
-    if has.has(name) { continue }
-    entry = @entries[name]
-    if entry.usual is some(size) { files.push(File { name, access: :gone, size }) }
-    if entry.size is some(size) { files.push(File { name, access: :closed, size }) }
-  }
+  // A loop that rewrites many files would be caught at another point of them in each trip, so they
+  // only show once that's over. But a job that works through them for the first time has to show.
+  @is_in_burst = not @has_first_difference and (@resized > 1 or @is_in_burst and @resized > 0)
+  if not @is_in_burst { @show_differences() }
+  @resized = 0
+  @has_first_difference = false
+  @shown.filter(file => not has.has(file.name))
+}
 
-  files
+fn Contents.show_differences(edit self) {
+  @settle_oldest()
+  @shown.clear()
+  for name in @unusual {
+    entry = @entries[name]
+    if entry.usual is some(size) { @shown.push(File { name, access: :gone, size }) }
+    if entry.size is some(size) { @shown.push(File { name, access: :closed, size }) }
+  }
 }
 
 fn Contents.settle_oldest(edit self) {

@@ -48,9 +48,10 @@ test "without growth, two states are the same just when the contents are" (
   }
 }
 
-// Gives a thousand files this size, and returns what then shows.
+// Gives a thousand files this size, and returns what shows once that's over.
 fn Contents.set_all(edit self, size: Int?) -> Set<File> {
   for file in 0..1000 { @set(file, size) }
+  _ = @shown()
   @shown()
 }
 
@@ -70,4 +71,20 @@ test "a loop over any number of files comes to repeat its states, which growth m
 
   contents.set(0, 901)
   expect contents.set_all(700).size == 2 * 256
+}
+
+test "files that change together show at once the first time, and after that when they've stopped" {
+  var contents = Contents.new()
+  _ = contents.set_all(900)
+  for pair in 0..5 {
+    for file in [2 * pair, 2 * pair + 1] { contents.set(file, none) }
+    expect contents.shown().size == 2 * pair + 2
+  }
+
+  for (first, count) in [(0, 2), (2, 1), (3, 6), (9, 1)] {
+    for file in first..first + count { contents.set(file, 900) }
+    expect contents.shown().size == 10
+  }
+
+  expect contents.shown().is_empty()
 }

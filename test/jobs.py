@@ -195,6 +195,14 @@ def rewriting_one_page_is_a_loop(folder, prepare, old):
     assert text.count('.pdf') == text.count('page-12.pdf'), text
     assert began >= int(os.path.getmtime(f'{folder}/twelfth') - 0.1), text
 
+@case([300, 0], [30, 0.025])
+def so_is_rewriting_many(folder, pages, pause):
+    each_round = f"""turn()
+  for page in range({pages}):
+    if n == 1: put(f'out/{{page}}.pdf', 900)
+    os.truncate(f'out/{{page}}.pdf', 800 + n % 2); time.sleep({pause})"""
+    expect_in_out(folder, each_round, '--repeats 5 --for 80s', 3, '/17.pdf has size 800')
+
 @case()
 def old_files_do_not_hide_a_loop(folder):
     fill(folder)
