@@ -36,6 +36,10 @@ pub type Contents {
   resized: Int = 0,  // how many outputs have changed size or been removed since the last sample
   has_first_difference: Bool = false,  // whether one of them had never differed before
 }
+  // A file that sits at its usual size is never a difference, and nor is a log or a temporary file.
+  claim every name in @unusual {
+    @entries.get(name) is some(entry) and entry.role is :output and entry.size != entry.usual
+  }
 
 pub fn Contents.new() -> Contents { Contents {} }
 
@@ -63,30 +67,35 @@ pub fn Contents.is_old(self, name: Str) -> Bool {
 
 // Notes a file that has appeared, or has changed in any way.
 pub fn Contents.note(edit self, name: Str, size: Int, role: Role, changed: FileTime? = none) {
-  edit entry = @entries.get_or_insert(name, Entry { role, size, usual: size, greatest: size })
-  entry = Entry { ..entry, role, changed }
+  // A file's first size is its usual one.
+  claim if not (old @entries).has(name) { not @unusual.has(name) }
+
+  before = @entries.get(name) else Entry { role, size, usual: size, greatest: size }
+  var entry = Entry { ..before, role, size, changed }
   if size > entry.greatest {
     entry.greatest = size
     entry.usual = size
     if role is :output { @settlings.clear() }
   }
 
-  @resize(name, size)
+  @update(name, entry, was: before.size)
 }
 
 pub fn Contents.note_removal(edit self, name: Str) {
-  if @entries.has(name) { @resize(name, none) }
+  before = @entries.get(name) else return
+  @update(name, Entry { ..before, size: none }, was: before.size)
 }
 
-fn Contents.resize(edit self, name: Str, size: Int?) {
-  edit entry = @entries[name]
-  if replace(edit entry.size, size) != size and entry.role is :output { @resized += 1 }
-  if entry.role is :output and size != entry.usual {
+fn Contents.update(edit self, name: Str, take entry: Entry, was: Int?) {
+  if entry.role is :output and entry.size != was { @resized += 1 }
+  if entry.role is :output and entry.size != entry.usual {
     @unusual.add(name)
     if not replace(edit entry.has_differed, true) { @has_first_difference = true }
   } else {
     @unusual.swap_remove(name)
   }
+
+  @entries[name] = entry
 }
 
 // Returns what a state needs to have of the folders, apart from the files that it `has` already.

@@ -42,6 +42,10 @@ pub fn watch(edit family: Family, plan: Plan) -> Outcome {
   claim if succeeds and result is :unreadable { last Watcher.verdict returned :unreadable }
   claim if succeeds and result is :changing { last Watcher.verdict returned :changing }
 
+  // No verdict is given on a sample that left out some of an output folder.
+  claim before report.describe(_, _, _) { last Folders.is_complete returned true }
+  claim if succeeds and result is not :ended { last Folders.is_complete returned true }
+
   // Nothing is printed without being noted, or it could be taken for the process's output.
   claim never uses Console except [say]
 

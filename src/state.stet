@@ -39,6 +39,13 @@ fn File.renamed(self, naming: Naming) -> File {
 
 // Returns what was found in the output folders, under the names that a state would give it.
 pub fn Sample.findings(self, naming: Naming) -> List<Finding> {
+  // It has every file that isn't a log, and no other.
+  claim every found in @found {
+    naming.is_log(found.file.name) or any kept in result { kept.file == found.file.renamed(naming) }
+  }
+
+  claim result.size == @found.count(found => not naming.is_log(found.file.name))
+
   @found
     .filter(found => not naming.is_log(found.file.name))
     .map(found => Finding { ..found, file: found.file.renamed(naming) })

@@ -37,6 +37,13 @@ pub fn is_inside(name: Str, folder: Str) -> Bool {
 }
 
 pub fn Walk.advance(edit self, look: Look) -> Stretch {
+  // A stretch is only whole if it began at the top and left nothing, and it is when it has to be.
+  claim if @is_whole {
+    @pending.is_empty() and (look.reach is :everything or (old @pending).is_empty())
+  }
+
+  claim if look.reach is :everything { @is_whole }
+
   @looks.push(look)
   is_from_top = look.reach is :everything or @pending.is_empty()
   if is_from_top { @begin_round() }
