@@ -545,3 +545,18 @@ test "a job that does nothing but pile up temporary files is a loop" with scenar
     expect watcher.exit_code() == 3 and has_said(watcher, "/m/out/tmp*.ps has size 900")
   })
 }
+
+test "the watch goes on if an output folder is shut off, and its line says so" with scenarios {
+  (shut, count): (Path, Int) = each(("/o/out/sub", 1), ("/o/out", 0), ("/o", 0))
+  with_engraver(() => {
+    for name in ["/o/out/1.pdf", "/o/out/sub/2.pdf"] { put(name, 5) }
+    watcher = start_command("70 --for 2s --output /o/out")
+    wait(1s)
+    main_host().run_function(() => file_details.chmod(shut, 0))
+    expect watcher.wait_for_exit(2s) == 4
+    expect has_said(
+      watcher,
+      ": {count} (0 new since the watch began). Some folders couldn't be listed.\n",
+    )
+  })
+}

@@ -12,36 +12,44 @@ import ./walk { is_inside }
 const most_followed = 256
 
 pub type Outputs {
-  named: List<Path>,          // The user gave these, and they needn't exist yet.
+  named: List<Path>,  // The user gave these, and they needn't exist yet.
+  folders: Map<Size, Text> = Map(),  // the real path of each that's a folder, by its place there
   followed: List<File> = [],  // as each was last seen, with the most recently open at the end
 }
 
 pub fn Outputs.new(named: [Path]) -> Outputs { Outputs { named } }
 
 // Returns the real paths of the named outputs that are folders now, each once.
-pub fn Outputs.folders(self) -> List<Text> {
-  var folders = List<Text>()
-  for path in @named {
-    name = real_name(path) else continue
-    if stat_of(name)?.kind is some(:folder) { folders.push_unique(name) }
+pub fn Outputs.find_folders(edit self) -> List<Text> {
+  var folders = Map<Size, Text>()
+  for at, path in @named {
+    found = real_name(path) catch e {
+      // A folder that has been shut off is one that can't be listed, and the watch goes on.
+      if e.reason is not :denied { fail e }
+      folders[at] = @folders.get(at) else fail e
+      continue
+    }
+
+    if found is some(name) and stat_of(name)?.kind is some(:folder) { folders[at] = name }
   }
 
-  folders
+  @folders = folders
+  Set.of(folders.values()).into_list()
 }
 
 // Notes the outputs among a sample's files, and returns the known outputs that aren't among them.
-// Those in the `folders` are only followed here if they're named.
+// Those in the folders that were last found are only followed here if they're named.
 pub fn Outputs.closed(
   edit self,
   open_files: [File],
-  folders: [Text],
   naming: Naming,
   edit own: OwnWriting,
 ) -> List<File> {
   open_outputs = open_files.filter(file => file.is_output())
   var accounted_for = Set.of(open_outputs.map(file => file.name))
   var closed = List<File>()
-  for path in @named {
+  for at, path in @named {
+    if @folders.has(at) { continue }
     name = real_name(path) else continue
     if accounted_for.add(name) and look_at(name, edit own) is some(file) { closed.push(file) }
   }
@@ -62,7 +70,7 @@ pub fn Outputs.closed(
 
   var added = Set<Text>()
   for file in open_outputs {
-    if folders.any(folder => is_inside(file.name, folder)) { continue }
+    if @folders.any((_, folder) => is_inside(file.name, folder)) { continue }
     if file.name.starts_with("/") and added.add(file.name) { followed.push(file) }
   }
 

@@ -9,7 +9,8 @@ fn put(name: Str, size: Size) { Fs.files[name] = List.filled(size, u8(0)) }
 
 fn Outputs.beside(edit self, open_files: [File], naming: Naming = Naming {}) -> List<File> {
   var own = OwnWriting.new(none)
-  @closed(open_files, @folders(), naming, edit own)
+  _ = @find_folders()
+  @closed(open_files, naming, edit own)
 }
 
 test "an output is followed once it has been seen open, even if it's removed for a while" {
@@ -92,13 +93,13 @@ test "a followed output is gone once a file has taken its folder's place" {
 }
 
 test "the named outputs that are folders now are listed by their real paths, each once" {
-  outputs = Outputs.new(["/m/late", "/link", "/m/out", "/m/out/", "/m/score.pdf"])
+  var outputs = Outputs.new(["/m/late", "/link", "/m/out", "/m/out/", "/m/score.pdf"])
   put("/m/out/1.pdf", 5)
   put("/m/score.pdf", 5)
   file_details.make_symlink("/m/out", "/link")
-  expect outputs.folders() == ["/m/out"]
+  expect outputs.find_folders() == ["/m/out"]
   io.make_folders("/m/late")
-  expect outputs.folders() == ["/m/late", "/m/out"]
+  expect outputs.find_folders() == ["/m/late", "/m/out"]
 }
 
 test "the files in an output folder take no other output's place" {

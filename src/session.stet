@@ -51,7 +51,7 @@ pub fn watch(edit family: Family, plan: Plan) -> Outcome {
 
   var known_outputs = Outputs.new(plan.outputs)
   var own = OwnWriting.new(tasks.uncanceled(forever, () => proc.own_output())?.id)
-  var folders = first_look(known_outputs, edit own, plan)
+  var folders = first_look(edit known_outputs, edit own, plan)
   began = Clock.monotonic()
   var watching = Watcher.new(plan.rules), next_search = began
   var announcing = Announcer.new(), has_spoken = false, is_confirming = false
@@ -62,7 +62,7 @@ pub fn watch(edit family: Family, plan: Plan) -> Outcome {
     reach = if is_last or is_confirming { :everything } else { usual_reach(plan.interval) }
     look = Look { reach, moment, time: now - began }
     sample = take_sample(edit family, edit known_outputs, edit folders, look, edit own, plan) else {
-      remains = sample_remains(known_outputs, edit folders, look, edit own, plan)
+      remains = sample_remains(edit known_outputs, edit folders, look, edit own, plan)
       if not remains.found.is_empty() { watching.observe(remains, look.time) }
       ending = report.describe_end(watching, context(family, folders, moment, plan))
       say(ending, edit has_spoken, edit own)
@@ -99,8 +99,11 @@ pub fn watch(edit family: Family, plan: Plan) -> Outcome {
 // always gone through in one sample.
 fn usual_reach(interval: Duration) -> Reach { :names(max(interval.micros() / 50, 1000)) }
 
-fn first_look(known_outputs: Outputs, edit own: OwnWriting, plan: Plan) -> Folders {
-  tasks.uncanceled(forever, () => Folders.new(known_outputs.folders(), plan.rules.naming, edit own))
+fn first_look(edit known_outputs: Outputs, edit own: OwnWriting, plan: Plan) -> Folders {
+  tasks.uncanceled(
+    forever,
+    () => Folders.new(known_outputs.find_folders(), plan.rules.naming, edit own),
+  )
 }
 
 fn say(message: Str, edit has_spoken: Bool, edit own: OwnWriting) {
@@ -128,8 +131,8 @@ fn take_sample(
 ) -> Sample? {
   tasks.uncanceled(forever, () => {
     var sample = family.sample(plan.rules.naming, edit own) else return none
-    tops = known_outputs.folders()
-    sample.files.append(known_outputs.closed(sample.files, tops, plan.rules.naming, edit own))
+    tops = known_outputs.find_folders()
+    sample.files.append(known_outputs.closed(sample.files, plan.rules.naming, edit own))
     folders.add_to(edit sample, tops, look, plan.rules.naming, edit own)
     sample
   })
@@ -137,7 +140,7 @@ fn take_sample(
 
 // A job often writes its last output just before it ends.
 fn sample_remains(
-  known_outputs: Outputs,
+  edit known_outputs: Outputs,
   edit folders: Folders,
   look: Look,
   edit own: OwnWriting,
@@ -146,7 +149,7 @@ fn sample_remains(
   tasks.uncanceled(forever, () => {
     var sample = Sample {}
     last = Look { ..look, reach: :everything }
-    folders.add_to(edit sample, known_outputs.folders(), last, plan.rules.naming, edit own)
+    folders.add_to(edit sample, known_outputs.find_folders(), last, plan.rules.naming, edit own)
     sample
   })
 }
