@@ -36,7 +36,12 @@ None.
 - `--output` follows its path as whatever it is at the time, a file or a folder. Every regular file in a folder is an output, at any depth, whoever writes it. Links inside it aren't followed.
 - In an output folder, a file's size when the watch begins is its greatest so far. A new empty file is something new, but isn't growth. Shrinking a file, removing it, or making it again no larger than it has been is only a change.
 - Up to 256 of the files in output folders are measured in every sample. Others may be measured less often, and their growth dated from when it was found. All are measured before a verdict is printed.
-- A loop's steps show only those of a folder's closed files that change during the loop.
+- A loop's steps show only those of a folder's closed files that change during the loop. When several change together, and not for the first time, the steps show it from the sample after they've stopped.
+- A folder's closed temporary files count as growth and as a change, but aren't steps of a loop. They become steps once ten samples have found one with no other change, or three times as many as in any earlier step. Removing one isn't a change. A name is only temporary in this sense if it's masked below the output folder.
+- A job that shrinks or removes another of a folder's files in each trip isn't in a loop, since its states differ.
+- A new empty file in a large folder counts for the trip that it came in, going by the file's change time, even if it's found later.
+- Files that can't be listed or measured for a while haven't changed, and aren't counted. If that was so when the watch began, they're new when they're first found.
+- A log that was seen in an output folder, or open, stays marked when it's rotated there to a name that begins with its own, even if it's closed.
 - Every verdict has a line for each output folder that exists, once and in the order given. It counts the regular files now in it, apart from marked logs, and those whose paths weren't there when the watch began. It says so if some folders couldn't be listed.
 - "Something new" is a new greatest size, a file or a helper that hasn't been seen, or an offset outside the range seen in that file. Only the first resets the suspicion.
 - For every `--repeats` N, no loop is reported while more than half of its latest N trips showed something new. What's new between two trips is counted with the earlier ones and then with the later ones, and either count holds the loop back. So do the N trips before the latest, if that one lacks a step.
@@ -47,4 +52,4 @@ None.
 - An unreadable process is described once for each still spell, and the watch goes on. If the watch stops before any change was seen, the process is unreadable however short the watch was.
 - With `--follow`, a loop is printed again each time that its count doubles, and a verdict is printed when it's over.
 - When the different states since the last growth take about 64 MB, the history starts afresh, and so does any count of repeats. Greatest sizes are kept.
-- After SIGINT, SIGTERM or SIGHUP it prints the verdict, and then ends by that signal.
+- After SIGINT, SIGTERM or SIGHUP it prints the verdict, and then ends by that signal. It has 5 seconds for that, or a minute with `--output`, since a folder has to be measured first.
