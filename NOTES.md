@@ -1,7 +1,7 @@
 # Notes
 
 ## Open questions
-None.
+- Should `--stall` also stop the watch of a process that shows no change at all? The ticket's words cover it, but rule 4 says that it's called unreadable, so rule 4 is kept. If it hangs for good, the watch then goes on, as it does without `--stall`.
 
 ## Rules that must always hold
 1. I'm never told of a loop until it has really been seen the required number of times.
@@ -15,6 +15,8 @@ None.
 9. The watcher's own writing never changes its verdict.
 10. However large my output folder is, I'm never told of a loop while the folder holds a file that grew during that loop's counted trips.
 11. Files that just sit in an output folder never hide a loop, nor make a still process look busy.
+12. With `--stall`, a job that wanders among the same files and offsets is reported once the time is up, even if no loop can be found.
+13. I'm never told that a job is going nowhere until that long has passed with nothing new.
 
 ## Other rules
 - A loop needs 10 trips, counting the first, unless `--repeats` says otherwise. A trip counts if more than half of the loop's steps were seen in it, in order.
@@ -51,5 +53,10 @@ None.
 - A loop is over once it has stopped turning for three of its trips and for the patience. Until then, a slow loop that stands still isn't called unreadable.
 - An unreadable process is described once for each still spell, and the watch goes on. If the watch stops before any change was seen, the process is unreadable however short the watch was.
 - With `--follow`, a loop is printed again each time that its count doubles, and a verdict is printed when it's over.
+- Once the `--stall` time has passed with nothing new, a job is going nowhere, unless it's in a loop or unreadable. So one that has never changed, or has been still for the patience, stays unreadable, and is going nowhere as soon as it changes in a way that isn't new. One that has been still for less than the patience is going nowhere.
+- A sample is taken and judged when the `--stall` time is up, however long `--every` is.
+- With `--follow`, "going nowhere" is printed once for each spell with nothing new, and "changing" when something new ends it, even if the job was unreadable in between. It's only printed again in the same spell as the verdict that a loop is over, or as the last verdict.
+- A job with no loop has no trips to tell its scratch files by. So with `--stall`, an output that shares a temporary name is also something new when it passes its own greatest size at least the `--stall` time after it was first seen. One that does so sooner may yet go on growing (rule 8), so "going nowhere" waits for twice as long as it has been growing, and at most the `--stall` time. It doesn't wait for files that are first seen after the time is up.
+- Growth that a verdict has named as the last new thing starts the `--stall` time afresh, even if the loop by whose trips it counted is then lost.
 - When the different states since the last growth take about 64 MB, the history starts afresh, and so does any count of repeats. Greatest sizes are kept.
 - After SIGINT, SIGTERM or SIGHUP it prints the verdict, and then ends by that signal. It has 5 seconds for that, or a minute with `--output`, since a folder has to be measured first.
