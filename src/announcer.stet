@@ -28,7 +28,7 @@ pub fn Announcer.should_print(edit self, verdict: Verdict, watcher: Watcher) -> 
       if @said is :unreadable and is_same_spell { return false }
       @said = :unreadable
     }
-    :changing => return replace(edit @said, :nothing) is :looping(_)
+    :stalled | :changing => return replace(edit @said, :nothing) is :looping(_)
   }
 
   @said_at = watcher.sampled_at

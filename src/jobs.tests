@@ -18,6 +18,11 @@ pub fn turn() -> List<Rest> {
   [Rest { files: [reads("/m/score.ly", 4096)] }, Rest { files: [reads("/m/score.ly", 8192)] }]
 }
 
+// Rests at offsets in no order, none of which is above 7,800.
+pub fn wander(rests: Size, edit rng: random.Rng) -> List<Rest> {
+  List.filled_by(rests, _ => Rest { files: [reads("/m/score.ly", 200 * rng.below(40))] })
+}
+
 pub type Watch {
   pub readonly watcher: Watcher,
   pub readonly job_time: Duration = 0s,
@@ -26,8 +31,16 @@ pub type Watch {
   rng: random.Rng,
 }
 
-pub fn Watch.new(repeats: Repeats, seed: Int, naming: Naming = Naming {}) -> Watch {
-  Watch { watcher: Watcher.new(Rules { naming, repeats, patience: 30s }), rng: random.new(seed) }
+pub fn Watch.new(
+  repeats: Repeats,
+  seed: Int,
+  naming: Naming = Naming {},
+  stall: Duration? = none,
+) -> Watch {
+  Watch {
+    watcher: Watcher.new(Rules { naming, repeats, patience: 30s, stall }),
+    rng: random.new(seed),
+  }
 }
 
 // Returns the first loop that's reported while the job does these things.

@@ -37,14 +37,16 @@ claim never uses files except [
 type Span = Duration where it > 0s, "has to be more than 0s"
 
 // Watches a process, and prints the loop that it appears to be trapped in. Exits with 3 for a loop,
-// 4 if the process is unreadable from outside, and 0 if it has ended or is still changing.
+// 4 if the process is unreadable from outside, 5 if it has stalled, and 0 if it has ended or is
+// still changing.
 data Options {
   pid: Pid,
   every: Span = 200ms,     // the average time between samples
   repeats: Repeats = 10,   // how many times a loop has to be seen
   patience: Span = 30s,    // how long without a change makes a process unreadable
+  stall: Span?,            // report a process that shows nothing new for this long
   limit: Span?,            // stop watching after this long
-  follow: Bool,            // keep watching after a loop is found
+  follow: Bool,            // keep watching after a loop or a stall is found
   output: List<cli.File>,  // an output that's seldom open, or a folder of outputs
   log: List<cli.File>,     // a log, whose growth isn't progress
   temp: List<cli.File>,    // files whose names are made up afresh each time
@@ -56,6 +58,7 @@ Options is cli.Cli {
   every as "--every TIME"
   repeats as "--repeats N"
   patience as "--patience TIME"
+  stall as "--stall TIME"
   limit as "--for TIME"
   output as "--output PATH"
   log as "--log PATTERN"
@@ -67,6 +70,7 @@ table exit_code(outcome: Outcome) -> u8 {
   :ended or :changing => 0
   :looping            => 3
   :unreadable         => 4
+  :stalled            => 5
 }
 
 // /proc gives real paths, so files that are named through a link or by .. are also matched by
@@ -122,7 +126,12 @@ fn run(options: Options) -> u8 {
   }
 
   plan = Plan {
-    rules: Rules { naming, repeats: options.repeats, patience: options.patience },
+    rules: Rules {
+      naming,
+      repeats: options.repeats,
+      patience: options.patience,
+      stall: options.stall,
+    },
     outputs: options.output.map(file => file.path()),
     interval: options.every,
     limit: options.limit,

@@ -2,6 +2,7 @@
 // test/run.sh watches real processes.
 import file_details
 import io
+import random
 import server/scenarios {
   CommandResult, HostProcess, main_host, run_command, start_command, wait, write_file,
 }
@@ -292,7 +293,10 @@ test "mistakes are reported" with scenarios {
   with_engraver(() => {
     expect run_command("71")
       == CommandResult { exit_code: 1, stderr: "nowhere: no process 71 is running\n" }
-    for arguments in ["", "0", "70 --repeats 1", "70 --every 0s", "70 --log logs/"] {
+    for arguments in [
+      "", "0", "70 --repeats 1", "70 --every 0s", "70 --log logs/", "70 --stall 0s",
+      "70 --stall soon",
+    ] {
       expect run_command(arguments).exit_code == 2
     }
   })
@@ -558,5 +562,134 @@ test "the watch goes on if an output folder is shut off, and its line says so" w
       watcher,
       ": {count} (0 new since the watch began). Some folders couldn't be listed.\n",
     )
+  })
+}
+
+// Returns a watcher that has seen the job wait for a second, and then rest at offset 7,800.
+fn watch_wanderer(options: Str) -> HostProcess {
+  watcher = start_command("70 --every 50ms {options}")
+  wait(1s)
+  seek(7800)
+  wait(250ms)
+  watcher
+}
+
+// Rests at offsets in no order, and calls `at_rest` with the number of each rest.
+fn wander_and(time: Duration, at_rest: fn(Int)) {
+  var rng = random.new(time.ms())
+  for rest in 1..=time.ms() / 250 {
+    seek(200 * rng.below(40))
+    at_rest(rest)
+    wait(250ms)
+  }
+}
+
+fn wander(time: Duration) {
+  wander_and(time, _ => {})
+}
+
+const going_nowhere =
+  "Process 70 (engrave score.ly) appears to be going nowhere, though no loop has repeated"
+
+test "a job that wanders is going nowhere once --stall is up, with exit code 5" with scenarios {
+  with_engraver(() => {
+    plain = start_command("70 --every 50ms --for 10s")
+    watcher = watch_wanderer("--stall 5s")
+    wander(4.75s)
+    expect watcher.stdout() == ""
+    wander(250ms)
+    expect watcher.exit_code() == 5
+    printed = watcher.stdout()
+    expect printed.starts_with("{going_nowhere} 10 times.\nSomething new last happened 5s ago, at ")
+    expect printed.ends_with(": it reached offset 7,800 of /m/score.ly.\n")
+      and printed.lines().size == 2
+
+    wander(4s)
+    expect plain.exit_code() == 0 and has_said(plain, "is changing")
+  })
+}
+
+test "a growing file hides a stall unless it's marked as a log" with scenarios {
+  (option, code) = each(("--log run.log", 5), ("", 0))
+  with_engraver(() => {
+    main_host().run_function(() => fake_proc.open(70, 1, "/m/run.log", 0, is_output: true))
+    watcher = watch_wanderer("--stall 5s --for 12s {option}")
+    wander_and(11s, rest => put("/m/run.log", rest))
+    expect watcher.exit_code() == code
+  })
+}
+
+test "each new page in an output folder starts the stall time afresh" with scenarios {
+  (pages, code) = each((100, 0), (3, 5))
+  with_engraver(() => {
+    make_folder("/m/out")
+    watcher = watch_wanderer("--output /m/out --stall 5s --for 20s")
+    wander_and(19s, rest => {
+      if rest % 12 == 0 and rest / 12 <= pages { put("/m/out/page-{rest / 12}.pdf", 900) }
+    })
+
+    expect watcher.exit_code() == code
+    if code == 0 { return }
+    printed = watcher.stdout()
+    expect printed.lines()[1] == "Outputs in /m/out: 3 (3 new since the watch began)."
+    expect printed.ends_with(": /m/out/page-3.pdf reached a new greatest size, 900.\n")
+  })
+}
+
+test "a job that turns is a loop or a stall, whichever comes first" with scenarios {
+  with_engraver(() => {
+    patient = start_command("70 --every 50ms --stall 20s")
+    hasty = start_command("70 --every 50ms --stall 2s")
+    wait(1s)
+    for _ in 0..11 { turn() }
+    expect patient.exit_code() == 3 and has_said(patient, "It has repeated 10 times")
+    expect hasty.exit_code() == 5 and hasty.stdout().lines().size == 2
+  })
+}
+
+test "with nothing new at all, the stall time runs from the start of the watch" with scenarios {
+  with_engraver(() => {
+    watcher = start_command("70 --every 50ms --stall 3s --repeats 100")
+    wait(1s)
+    for _ in 0..4 {
+      expect watcher.stdout() == ""
+      main_host().run_function(() => io.remove("/proc/70/fd/3"))
+      wait(250ms)
+      main_host().run_function(() => fake_proc.open(70, 3, "/m/score.ly", 0))
+      wait(240ms)
+    }
+
+    expect watcher.wait_for_exit(200ms) == 5
+    expect watcher.stdout()
+      .starts_with("{going_nowhere} 100 times.\nNothing new has happened since the watch began, 3s")
+  })
+}
+
+test "a job that exits before --stall is up has ended, and a still one is unreadable"
+    with scenarios {
+  with_engraver(() => {
+    still = run_command("70 --stall 1s --patience 2s --for 5s")
+    expect still.exit_code == 4 and not still.stdout.contains("going nowhere")
+
+    watcher = watch_wanderer("--stall 5s")
+    wander(1.75s)
+    main_host().run_function(() => fake_proc.end(70))
+    expect watcher.wait_for_exit(1s) == 0 and has_said(watcher, "has ended")
+  })
+}
+
+test "no stall is reported in a large folder until every file has been measured" with scenarios {
+  set_time_limit(120s)
+  page = each(0, 2500, 999)
+  with_engraver(() => {
+    put_old_files()
+    watcher = watch_wanderer("--output /m/out --stall 1s")
+    wait(740ms)
+    put("/m/out/{page}.pdf", 2)
+    wander(1s)
+    expect watcher.stdout() == ""
+    wander(500ms)
+    expect watcher.exit_code() == 5
+    expect has_said(watcher, "/m/out/{page}.pdf reached a new greatest size, 2.")
   })
 }

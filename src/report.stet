@@ -11,10 +11,12 @@ pub data Context { pid: Int, command: Text, now: Moment, zone: Zone, folders: Li
 
 pub fn describe(verdict: Verdict, watcher: Watcher, context: Context) -> Text {
   subject = "Process {context.pid} ({context.command})"
+  no_loop = "no loop has repeated {watcher.rules.repeats} times"
   lines = match verdict {
     :looping(found) => looping_lines(subject, found, watcher, context)
+    :stalled => ["{subject} appears to be going nowhere, though {no_loop}."]
     :unreadable => unreadable_lines(subject, watcher)
-    :changing => ["{subject} is changing, and no loop has repeated {watcher.rules.repeats} times."]
+    :changing => ["{subject} is changing, and {no_loop}."]
   }
 
   printable(lines + closing_lines(watcher, context))

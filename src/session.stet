@@ -17,18 +17,18 @@ pub data Plan {
   outputs: List<Path>,
   interval: Duration,
   limit: Duration?,
-  follows: Bool,  // whether to go on after a loop is found
+  follows: Bool,  // whether to go on after a loop or a stall is found
   zone: Zone,
 }
 
-pub type Outcome = ended | changing | looping | unreadable
+pub type Outcome = ended | changing | looping | stalled | unreadable
 
 // A search takes longer as the history grows, so it's held to about one part in this many of the
 // time.
 const search_share = 20
 
-// Watches until the process ends, the time is up, the task is canceled or there's a loop to stop
-// at.
+// Watches until the process ends, the time is up, the task is canceled or there's a loop or a
+// stall to stop at.
 pub fn watch(edit family: Family, plan: Plan) -> Outcome {
   // The watcher gets each sample as it was taken, and judges by the user's rules.
   claim before Watcher.new(rules) { identical(rules, plan.rules) }
@@ -39,6 +39,7 @@ pub fn watch(edit family: Family, plan: Plan) -> Outcome {
   // What's printed and returned is the watcher's latest verdict.
   claim before report.describe(verdict, _, _) { last Watcher.verdict returned verdict }
   claim if succeeds and result is :looping { last Watcher.verdict returned :looping(_) }
+  claim if succeeds and result is :stalled { last Watcher.verdict returned :stalled }
   claim if succeeds and result is :unreadable { last Watcher.verdict returned :unreadable }
   claim if succeeds and result is :changing { last Watcher.verdict returned :changing }
 
@@ -74,7 +75,7 @@ pub fn watch(edit family: Family, plan: Plan) -> Outcome {
       searched_at = Clock.monotonic()
       verdict = watching.verdict()
       next_search = searched_at + (Clock.monotonic() - searched_at) * search_share
-      is_final = is_last or verdict is :looping(_) and not plan.follows
+      is_final = is_last or verdict is :looping(_) | :stalled and not plan.follows
       var announced = copy announcing
       is_due = is_final or announced.should_print(verdict, watching)
 
@@ -169,6 +170,7 @@ fn context(family: Family, folders: Folders, now: Moment, plan: Plan) -> Context
 
 table outcome(verdict: Verdict) -> Outcome {
   :looping(_) => :looping
+  :stalled    => :stalled
   :unreadable => :unreadable
   :changing   => :changing
 }

@@ -17,7 +17,8 @@ import ./trail { Seen, Trail }
 pub data Rules {
   naming: Naming = Naming {},
   repeats: Repeats,
-  patience: Duration,  // how long a process may show no change before it's called unreadable
+  patience: Duration,       // how long a process may show no change before it's called unreadable
+  stall: Duration? = none,  // how long it may show nothing new before it's said to be going nowhere
   // A process that keeps reaching new states, with no output, would otherwise use up the memory.
   history_bytes: Int = 64 << 20,
 }
@@ -26,7 +27,7 @@ pub data Rules {
 pub data LoopStep { state: State, until: State? = none, laps_seen: Size }
 
 pub data Loop { steps: List<LoopStep>, repeats: Size, began: Duration, lap_time: Duration }
-pub type Verdict = looping(Loop) | unreadable | changing
+pub type Verdict = looping(Loop) | stalled | unreadable | changing
 
 pub type Watcher {
   pub readonly rules: Rules,
@@ -197,7 +198,12 @@ pub fn Watcher.verdict(self) -> Verdict {
   if @changed_at is none { return :unreadable }
   found = @loop_in(@trail) else @coarse_loop_in(@sweeps.trail) else @coarse_loop_in(@glimpses.trail)
   if found is some(current) { return :looping(current) }
-  if @still_for() >= @rules.patience { :unreadable } else { :changing }
+  if @still_for() >= @rules.patience { return :unreadable }
+  if @has_stalled() { :stalled } else { :changing }
+}
+
+fn Watcher.has_stalled(self) -> Bool {
+  @rules.stall is some(limit) and @sampled_at - (@last_news()?.1 else 0s) >= limit
 }
 
 // Without moving steps, a coarse trail is only an older copy of the exact one.

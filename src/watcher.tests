@@ -1,6 +1,6 @@
 import random
 import ./examples { closed, reads, writes }
-import ./jobs { Rest, Watch, turn }
+import ./jobs { Rest, Watch, turn, wander }
 import ./names { Patterns }
 import ./state { File }
 
@@ -710,4 +710,69 @@ test "empty files that are found together count by the trips that they came in" 
 
   watcher.observe(Sample { files: [writes("/m/score.pdf", 900)], found }, watcher.sampled_at)
   expect (watcher.repeats() is none) == (period == 1)
+}
+
+// Has seen both ends of the score, the second of them at `job_time` - 250ms or soon after.
+fn stall_watch(seed: Int, repeats: Repeats = 10, naming: Naming = Naming {}) -> Watch {
+  var watch = Watch.new(repeats, seed, naming, stall: 5s)
+  _ = watch.run([0, 7800].map(offset => Rest { files: [reads("/m/score.ly", offset)] }))
+  watch
+}
+
+test "each new thing starts the stall time afresh, and a mere change doesn't" (seed: u32) {
+  var watch = stall_watch(seed), rng = random.new(seed), quiet_rests = 0
+  for round in 1..=5 {
+    for rest in wander(rng.below(30), edit rng) {
+      _ = watch.run([rest])
+      quiet_rests += 1
+      expect watch.watcher.verdict() == if quiet_rests >= 20 { :stalled } else { :changing }
+    }
+
+    _ = watch.run(match rng.below(4) {
+      0 => put("/m/out/{round}.pdf", rng.below(2)) + wander(1, edit rng)
+      1 => [Rest { files: [writes("/m/score.pdf", round)] }]
+      else => [something_new(Novelty.all[rng.below(Novelty.all.size)], round)]
+    })
+
+    quiet_rests = 0
+    expect watch.watcher.verdict() == :changing
+  }
+}
+
+test "a process that shows no change is unreadable, however long nothing has been new" {
+  stall = each(5s, 30s, 50s)
+  var watcher = Watcher.new(Rules { repeats: 4, patience: 30s, stall })
+  for _ in 0..60 {
+    watcher.see([reads("/m/score.ly", 0)])
+    expect watcher.verdict() == :unreadable
+  }
+
+  for second in 0..60 {
+    watcher.see([])
+    expect watcher.verdict() == if second < 30 { :stalled } else { :unreadable }
+  }
+}
+
+test "the stall time is up exactly that long after the last new thing" {
+  var watcher = Watcher.new(Rules { repeats: 4, patience: 30s, stall: 5s })
+  for offset in [0, 1] { watcher.see([reads("/m/score.ly", offset)]) }
+  watcher.observe(Sample {}, 7s - 1us)
+  expect watcher.verdict() == :changing
+  watcher.observe(Sample {}, 7s)
+  expect watcher.verdict() == :stalled
+}
+
+test "a loop that can be reported comes before a stall" {
+  var watcher = Watcher.new(Rules { repeats: 4, patience: 30s, stall: 9s })
+  watcher.see_laps(3)
+  expect watcher.verdict() == :changing
+  watcher.see_laps(1)
+  expect watcher.sampled_at - 3s == 9s and watcher.repeats() == 4
+}
+
+test "a full history doesn't start the stall time afresh" {
+  var watcher = Watcher.new(Rules { repeats: 10, patience: 30s, stall: 99s, history_bytes: 1000 })
+  for offset in [0, 1000] { watcher.see([reads("/m/score.ly", offset)]) }
+  for offset in 1..=99 { watcher.see([reads("/m/score.ly", offset)]) }
+  expect watcher.trail.visits.size < 20 and watcher.verdict() == :stalled
 }
