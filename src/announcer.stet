@@ -3,12 +3,17 @@ import ./watcher { Verdict, Watcher }
 
 type Said = nothing | unreadable | looping(repeats: Size)
 
-pub type Announcer { said: Said = :nothing, said_at: Duration = 0s }
+pub type Announcer {
+  said: Said = :nothing,
+  said_at: Duration = 0s,
+  stalled_at: Duration? = none,  // A stall can outlast the loops and still spells that come in it.
+}
 
 pub fn Announcer.new() -> Announcer { Announcer {} }
 
 // A loop is announced when it's found, each time that its count has doubled, and when it's over.
-// A still spell is announced once, when it has outlasted the patience.
+// A still spell is announced once, when it has outlasted the patience. A stall is announced
+// when it begins and when it's over.
 //
 // A long history is searched seldom, so a spell or a loop may have ended, and another begun, since
 // the last verdict.
@@ -28,7 +33,16 @@ pub fn Announcer.should_print(edit self, verdict: Verdict, watcher: Watcher) -> 
       if @said is :unreadable and is_same_spell { return false }
       @said = :unreadable
     }
-    :stalled | :changing => return replace(edit @said, :nothing) is :looping(_)
+    :stalled => {
+      was_looping = replace(edit @said, :nothing) is :looping(_)
+      is_same_stall = @stalled_at is some(stalled_at) and watcher.quiet_since() <= stalled_at
+      @stalled_at = watcher.sampled_at
+      return was_looping or not is_same_stall
+    }
+    :changing => {
+      was_stalled = @stalled_at.take() is not none
+      return replace(edit @said, :nothing) is :looping(_) or was_stalled
+    }
   }
 
   @said_at = watcher.sampled_at

@@ -45,3 +45,55 @@ test "a loop that follows growth is announced, even with no verdict between the 
   watch.see_laps(3)
   expect watch.speaks() and not watch.speaks()
 }
+
+// The watcher has seen both ends of the score, and its last sample showed something new.
+fn stall_watch() -> Watch {
+  var watch = Watch { watcher: Watcher.new(Rules { repeats: 3, patience: 30s, stall: 5s }) }
+  for offset in [0, 100] { watch.see(reads("/m/score.ly", offset)) }
+  watch
+}
+
+fn Watch.announces(edit self, verdict: Verdict) -> Bool {
+  @watcher.verdict() == verdict and @speaks() and not @speaks()
+}
+
+test "each stall is announced once, even with no verdict between two of them" {
+  has_verdict_between = each(false, true)
+  var watch = stall_watch()
+  for offset in 101..104 {
+    watch.see(reads("/m/score.ly", 1), seconds: 4)
+    if has_verdict_between { expect not watch.speaks() }
+    watch.see(reads("/m/score.ly", 2))
+    expect watch.announces(:stalled)
+    watch.see(reads("/m/score.ly", 3), seconds: 20)
+    expect not watch.speaks()
+    watch.see(reads("/m/score.ly", offset))
+    if has_verdict_between { expect watch.announces(:changing) }
+  }
+}
+
+test "a still spell in a stall neither ends it nor begins another" {
+  has_mere_change = each(false, true)
+  var watch = stall_watch()
+  watch.see(reads("/m/score.ly", 1), seconds: 5)
+  expect watch.announces(:stalled)
+  watch.see(reads("/m/score.ly", 1), seconds: 30)
+  expect watch.announces(:unreadable)
+  if has_mere_change {
+    watch.see(reads("/m/score.ly", 2))
+    expect watch.watcher.verdict() == :stalled and not watch.speaks()
+  }
+
+  watch.see(reads("/m/score.ly", 101))
+  expect watch.announces(:changing)
+}
+
+test "a loop in a stall is announced, and so is its end" {
+  var watch = stall_watch()
+  watch.see(reads("/m/score.ly", 2), seconds: 5)
+  expect watch.announces(:stalled)
+  watch.see_laps(3)
+  expect watch.watcher.verdict() is :looping(_) and watch.speaks()
+  for offset in 10..50 { watch.see(reads("/m/score.ly", offset * 37 % 97)) }
+  expect watch.announces(:stalled)
+}

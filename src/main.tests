@@ -693,3 +693,37 @@ test "no stall is reported in a large folder until every file has been measured"
     expect has_said(watcher, "/m/out/{page}.pdf reached a new greatest size, 2.")
   })
 }
+
+// Returns the word that tells each verdict apart, such as "nowhere".
+fn verdicts(watcher: HostProcess) -> List<Text> {
+  words: List<Text> = ["nowhere", "trapped", "changing", "unreadable", "ended"]
+  printed = watcher.stdout()
+  printed.lines()
+    .filter(line => line.starts_with("Process "))
+    .flat_map(line => words.filter(word => line.contains(word)))
+}
+
+test "--follow goes on after a stall, and prints a loop that's found later" with scenarios {
+  with_engraver(() => {
+    watcher = start_command("70 --every 50ms --stall 2s --follow --for 8s")
+    wait(1s)
+    for _ in 0..15 { turn() }
+    expect watcher.exit_code() == 3 and verdicts(watcher) == ["nowhere", "trapped", "trapped"]
+    expect has_said(watcher, "It has repeated 10 times")
+  })
+}
+
+test "--follow says when each stall begins and ends, and the last verdict decides the exit code"
+    with scenarios {
+  with_engraver(() => {
+    short = start_command("70 --every 50ms --stall 4s --follow --for 10s")
+    long = watch_wanderer("--stall 4s --follow --for 16s")
+    wander(6.75s)
+    seek(9000)
+    wait(250ms)
+    wander(8s)
+    expect short.exit_code() == 0 and verdicts(short) == ["nowhere", "changing", "changing"]
+    expect long.exit_code() == 5 and verdicts(long) == ["nowhere", "changing", "nowhere", "nowhere"]
+    expect long.stdout().count("offset 9,000") == 3
+  })
+}

@@ -163,6 +163,8 @@ pub fn Watcher.last_news(self) -> (News, Duration)? {
   (:grew(File { name, access: :closed, size: life.greatest }), life.grew_at)
 }
 
+pub fn Watcher.quiet_since(self) -> Duration { @last_news()?.1 else 0s }
+
 // Returns when the trail's loop began, if it has one, and the last growth that counts by its trips.
 fn Watcher.growth_by(self, trail: Trail) -> (Duration, (Text, Life)?) {
   cycle = search.find_cycle(trail, 2) else return (forever, none)
@@ -203,7 +205,7 @@ pub fn Watcher.verdict(self) -> Verdict {
 }
 
 fn Watcher.has_stalled(self) -> Bool {
-  @rules.stall is some(limit) and @sampled_at - (@last_news()?.1 else 0s) >= limit
+  @rules.stall is some(limit) and @sampled_at - @quiet_since() >= limit
 }
 
 // Without moving steps, a coarse trail is only an older copy of the exact one.
