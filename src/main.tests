@@ -727,3 +727,22 @@ test "--follow says when each stall begins and ends, and the last verdict decide
     expect long.stdout().count("offset 9,000") == 3
   })
 }
+
+test "a stall is reported on time, however long --every is" with scenarios {
+  with_engraver(() => {
+    watcher = start_command("70 --every 1m --patience 10m --stall 100s")
+    wait(1s)
+    main_host().run_function(() => io.remove("/proc/70/fd/3"))
+    wait(98.9s)
+    expect watcher.stdout() == ""
+    expect watcher.wait_for_exit(200ms) == 5
+  })
+}
+
+test "a --stall that's as good as forever is never up" with scenarios {
+  with_engraver(() => {
+    watcher = watch_wanderer("--stall 9223372036s --for 2s")
+    wander(1s)
+    expect watcher.exit_code() == 0
+  })
+}

@@ -70,7 +70,10 @@ pub fn watch(edit family: Family, plan: Plan) -> Outcome {
       return :ended
     }
 
+    // The start or the end of a stall doesn't wait for the next search.
+    was_overdue = watching.is_overdue()
     watching.observe(sample, look.time)
+    if watching.is_overdue() != was_overdue { next_search = now }
     if is_last or is_confirming or now >= next_search {
       searched_at = Clock.monotonic()
       verdict = watching.verdict()
@@ -91,7 +94,8 @@ pub fn watch(edit family: Family, plan: Plan) -> Outcome {
       if is_final { return outcome(verdict) }
     }
 
-    time_left = (plan.limit else forever) - (Clock.monotonic() - began)
+    deadline = if watching.is_overdue() { forever } else { watching.stall_deadline() }
+    time_left = min(plan.limit else forever, deadline) - (Clock.monotonic() - began)
     _ = tasks.sleep(min(jittered(plan.interval), time_left))
   }
 }

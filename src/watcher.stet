@@ -205,8 +205,16 @@ pub fn Watcher.verdict(self) -> Verdict {
 }
 
 fn Watcher.has_stalled(self) -> Bool {
-  @rules.stall is some(limit) and @sampled_at - @quiet_since() >= limit
+  @rules.stall is some(limit) and @is_overdue() and @sampled_at - @quiet_since() >= limit
 }
+
+// Returns the earliest time at which the process can have stalled. This takes no search.
+pub fn Watcher.stall_deadline(self) -> Duration {
+  limit = @rules.stall else return forever
+  (@news?.1 else 0s) + limit
+}
+
+pub fn Watcher.is_overdue(self) -> Bool { @sampled_at >= @stall_deadline() }
 
 // Without moving steps, a coarse trail is only an older copy of the exact one.
 fn Watcher.coarse_loop_in(self, trail: Trail) -> Loop? {
