@@ -56,7 +56,7 @@
 - Once the `--stall` time has passed with nothing new, a job is going nowhere, unless it's in a loop or unreadable. So one that has never changed, or has been still for the patience, stays unreadable, and is going nowhere as soon as it changes in a way that isn't new. One that has been still for less than the patience is going nowhere.
 - A sample is taken and judged when the `--stall` time is up, however long `--every` is.
 - With `--follow`, "going nowhere" is printed once for each spell with nothing new, and "changing" when something new ends it, even if the job was unreadable in between. It's only printed again in the same spell as the verdict that a loop is over, or as the last verdict.
-- A job with no loop has no trips to tell its scratch files by. So with `--stall`, an output that shares a temporary name is also something new when it passes its own greatest size at least the `--stall` time after it was first seen. One that does so sooner may yet go on growing (rule 8), so "going nowhere" waits for twice as long as it has been growing, and at most the `--stall` time. It doesn't wait for files that are first seen after the time is up.
+- A job with no loop has no trips to tell its scratch files by. So with `--stall`, an output that shares a temporary name is also something new when it passes its own greatest size at least the `--stall` time after it was first seen. One that does so sooner may yet go on growing (rule 8), so "going nowhere" is put off by its age at that growth, but not beyond the `--stall` time after it. Only the longest such delay counts, and growth that comes after the time is up causes none.
 - Growth that a verdict has named as the last new thing starts the `--stall` time afresh, even if the loop by whose trips it counted is then lost.
 - When the different states since the last growth take about 64 MB, the history starts afresh, and so does any count of repeats. Greatest sizes are kept.
 - After SIGINT, SIGTERM or SIGHUP it prints the verdict, and then ends by that signal. It has 5 seconds for that, or a minute with `--output`, since a folder has to be measured first.

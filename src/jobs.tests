@@ -24,7 +24,7 @@ pub fn wander(rests: Size, edit rng: random.Rng) -> List<Rest> {
 }
 
 pub type Watch {
-  pub readonly watcher: Watcher,
+  pub watcher: Watcher,
   pub readonly job_time: Duration = 0s,
   next_sample: Duration = 0s,
   unfound: List<File> = [],

@@ -746,3 +746,22 @@ test "a --stall that's as good as forever is never up" with scenarios {
     expect watcher.exit_code() == 0
   })
 }
+
+test "growth that a verdict has called new isn't forgotten when the job stops turning"
+    with scenarios {
+  with_engraver(() => {
+    put("/m/out/tmpx1.pdf", 900)
+    watcher = watch_wanderer("--output /m/out --stall 4s --repeats 100 --follow")
+    for round in 1..=14 {
+      if round is 11 | 14 { put("/m/out/tmpx2.pdf", round) }
+      turn()
+    }
+
+    expect verdicts(watcher) == ["nowhere", "changing"]
+    wander(3.5s)
+    expect verdicts(watcher) == ["nowhere", "changing"]
+    wander(250ms)
+    expect verdicts(watcher) == ["nowhere", "changing", "nowhere"]
+    expect watcher.stdout().count("/m/out/tmpx2.pdf reached a new greatest size, 14.") == 2
+  })
+}

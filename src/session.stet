@@ -89,6 +89,7 @@ pub fn watch(edit family: Family, plan: Plan) -> Outcome {
       if is_due {
         message = report.describe(verdict, watching, context(family, folders, moment, plan))
         say(message, edit has_spoken, edit own)
+        watching.keep_last_news()
       }
 
       if is_final { return outcome(verdict) }

@@ -43,6 +43,9 @@ pub type Watcher {
   pub readonly changed_at: Duration? = none,
   activity: Activity = Activity.new(),
   news: (News, Duration)? = none,
+  // These are only set under --stall, and have no part in finding loops.
+  kept_news: (News, Duration)? = none,  // growth that only shows under a file's real name
+  stall_held_until: Duration = 0s,
 }
   // The three trails are drawn from the same samples.
   claim @sweeps.trail.samples == @trail.samples and @glimpses.trail.samples == @trail.samples
@@ -104,9 +107,11 @@ pub fn Watcher.observe(edit self, sample: Sample, now: Duration) {
   state = State.of(sample, @rules.naming)
   findings = sample.findings(@rules.naming)
   grown = @greatest.note(findings.map(found => found.file) + state.files)
+  real_files = sample.found.map(found => found.file) + sample.files
+  @lives.note(real_files, @rules.naming, now)
+  @put_off_stall(real_files, now)
   @sampled_at = now
   @activity.note(sample, @rules.naming, now)
-  @lives.note(sample.found.map(found => found.file) + sample.files, @rules.naming, now)
   made = findings.filter(found => @familiar.note_empty(found.file, @greatest))
   is_same = grown is none and @state == state
   if is_same {
@@ -149,6 +154,27 @@ fn Watcher.note_made(edit self, made: [Finding], now: Duration) {
   @news_times.dedup()
 }
 
+// An output may grow unnoticed behind a larger one that's masked alike, and without a loop there
+// are no trips to tell it from a scratch file by. So its age decides. Until that reaches the stall
+// time, it only puts the verdict off by as much, which can't add up over many scratch files.
+fn Watcher.put_off_stall(edit self, files: [File], now: Duration) {
+  limit = @rules.stall else return
+  for file in files {
+    life = @lives.by_name.get(file.name) else continue
+    if life.grew_at != now { continue }
+    age = now - life.first_seen
+    if age >= limit {
+      @kept_news = (own_growth(file.name, life), now)
+    } else if not @is_overdue() {
+      @stall_held_until = max(@stall_held_until, min(@known_news_time() + age, now) + limit)
+    }
+  }
+}
+
+fn own_growth(name: Str, life: Life) -> News {
+  :grew(File { name, access: :closed, size: life.greatest })
+}
+
 pub fn Watcher.still_for(self) -> Duration { @sampled_at - (@changed_at else 0s) }
 
 // Looks at just the later half of a still spell, since the work before it may have run over.
@@ -158,10 +184,24 @@ pub fn Watcher.signs_of_life(self) -> Signs { @activity.since(@sampled_at - @sti
 // loop, for which the loop that goes furthest back is taken.
 pub fn Watcher.last_news(self) -> (News, Duration)? {
   found = [@growth_by(@trail), @growth_by(@sweeps.trail), @growth_by(@glimpses.trail)]
-  some((_, some((name, life)))) = found.min_by(((began, _)) => began) else return @news
-  if @news is some((_, time)) and time >= life.grew_at { return @news }
-  (:grew(File { name, access: :closed, size: life.greatest }), life.grew_at)
+  known = later(@news, @kept_news)
+  some((_, some((name, life)))) = found.min_by(((began, _)) => began) else return known
+  later(known, (own_growth(name, life), life.grew_at))
 }
+
+// A tie goes to the first.
+fn later(first: (News, Duration)?, second: (News, Duration)?) -> (News, Duration)? {
+  (_, time) = second else return first
+  if first is some((_, first_time)) and first_time >= time { first } else { second }
+}
+
+// Once the user has been told of the last new thing, the stall time has to run from it, even if the
+// loop by whose trips it counted is lost.
+pub fn Watcher.keep_last_news(edit self) {
+  if @rules.stall is not none { @kept_news = @last_news() }
+}
+
+fn Watcher.known_news_time(self) -> Duration { max(@news?.1 else 0s, @kept_news?.1 else 0s) }
 
 pub fn Watcher.quiet_since(self) -> Duration { @last_news()?.1 else 0s }
 
@@ -211,7 +251,7 @@ fn Watcher.has_stalled(self) -> Bool {
 // Returns the earliest time at which the process can have stalled. This takes no search.
 pub fn Watcher.stall_deadline(self) -> Duration {
   limit = @rules.stall else return forever
-  (@news?.1 else 0s) + limit
+  max(@known_news_time() + limit, @stall_held_until)
 }
 
 pub fn Watcher.is_overdue(self) -> Bool { @sampled_at >= @stall_deadline() }

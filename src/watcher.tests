@@ -776,3 +776,82 @@ test "a full history doesn't start the stall time afresh" {
   for offset in 1..=99 { watcher.see([reads("/m/score.ly", offset)]) }
   expect watcher.trail.visits.size < 20 and watcher.verdict() == :stalled
 }
+
+// Has also seen a large output that's masked as the disguise is, which was the last new thing.
+fn masked_stall_watch(disguise: Disguise, seed: Int, repeats: Repeats = 10) -> Watch {
+  var watch = stall_watch(seed, repeats, Naming { temporary: Patterns.new(["draft-*"]) })
+  _ = watch.run(put(disguise.file.replace("#", "A"), 90_000) + turn()[..1])
+  watch
+}
+
+type Rests = Int where 1 <= it <= 18
+
+// It's first seen after `delay` rests, and grows at least once before the time is up.
+test "whatever an output is called, a job hasn't stalled until that long after its last growth" (
+  disguise: Disguise,
+  period: Rests,
+  seed: u32,
+) {
+  var watch = masked_stall_watch(disguise, seed), rng = random.new(seed)
+  (name, delay) = (disguise.file.replace("#", "B"), rng.below(19 - period))
+  _ = watch.run(wander(delay, edit rng))
+  last_size = 2 + 24 / period
+  for size in 1..=last_size {
+    _ = watch.run(put(name, size))
+    for rest in wander(if size < last_size { period } else { 20 }, edit rng) {
+      _ = watch.run([rest])
+      expect watch.watcher.verdict() == :changing
+    }
+  }
+
+  _ = watch.run(wander(1, edit rng))
+  expect watch.watcher.verdict() == :stalled
+  expect watch.watcher.last_news()?.0 == :grew(closed(name, last_size))
+}
+
+test "scratch files that grow only put a stall off by the life of one, and don't end it" (
+  disguise: Disguise,
+  life: Rests,
+  seed: u32,
+) {
+  var watch = masked_stall_watch(disguise, seed), rng = random.new(seed), has_stalled = false
+  for at, rest in wander(60, edit rng) {
+    scratch = put(disguise.file.replace("#", "{at / life}"), 1 + at % life)
+    _ = watch.run(scratch + [rest])
+
+    // A loop can turn up by chance, and then its trips may make a scratch file's growth new.
+    if watch.watcher.last_news() != watch.watcher.news { return }
+    is_stalled = watch.watcher.verdict() == :stalled
+    expect is_stalled or not has_stalled and at < 19 + life
+    has_stalled = is_stalled
+  }
+}
+
+test "an output that begins to grow in a stall ends it, once it's as old as the stall time" {
+  var watch = masked_stall_watch(:capitals, seed: 1), rng = random.new(1)
+  _ = watch.run(wander(20, edit rng))
+  for size in 1..=40 {
+    _ = watch.run(put("/m/tmp/B.pdf", size) + wander(1, edit rng))
+    if size != 21 {
+      expect watch.watcher.verdict() == if size < 21 { :stalled } else { :changing }
+    }
+  }
+}
+
+test "growth that counts by a loop's trips starts the stall time afresh, and can be kept so" {
+  is_turning = each(true, false)
+  var watch = masked_stall_watch(:capitals, seed: 1, repeats: 100), rng = random.new(1)
+  turns = List.filled(12, [0, 200].map(offset => Rest { files: [reads("/m/score.ly", offset)] }))
+  _ = watch.run(turns.join([]) + put("/m/tmp/B.pdf", 1) + turns[..3].join([]))
+  expect watch.watcher.verdict() == :stalled
+
+  _ = watch.run(put("/m/tmp/B.pdf", 2))
+  for at, rest in if is_turning { turns[..10].join([]) } else { wander(20, edit rng) } {
+    _ = watch.run([rest])
+    if at == 0 and not is_turning { watch.watcher.keep_last_news() }
+    expect watch.watcher.verdict() == :changing
+  }
+
+  _ = watch.run(turns[0])
+  expect watch.watcher.verdict() == :stalled
+}
