@@ -255,6 +255,83 @@ def pipes_and_links_are_not_outputs(folder, option):
         text = expect_in_out(folder, 'turn()', f'--for 60s {option}', 3, tally(folder, 0, 0))
     assert text.count('Outputs in') == 1, text
 
+# The rest are for --stall. Their jobs wait a second once the watcher has been started.
+BEGIN = """if n == 1:
+    while not os.path.exists('go'): time.sleep(0.01)
+    time.sleep(1)
+  """
+WANDER = BEGIN + """if n == 1: os.mkdir('reached'); rest(7800, 0.25)
+  rest(200 * random.randrange(40), 0.25)
+  """
+
+# Checks the exit code and a word from each verdict. Returns the text, and how long the watch took.
+def expect_verdicts(folder, each_round, options, code, *words, stdout=subprocess.DEVNULL):
+    with job(folder, each_round, stdout) as pid:
+        began = time.time()
+        watcher = subprocess.Popen([os.environ['PROGRAM'], str(pid), '--every', '50ms', *options.split()],
+                                   cwd=folder, stdout=subprocess.PIPE, text=True)
+        os.mkdir(f'{folder}/go')
+        text = watcher.communicate()[0]
+        took = time.time() - began
+    said = re.findall(rf'^Process {pid} \(.* job.py\) .*(nowhere|trapped|changing|unreadable|ended)', text, re.M)
+    assert watcher.returncode == code and said == list(words), (watcher.returncode, text)
+    return text, took
+
+@case()
+def wandering_is_going_nowhere(folder):
+    text, _ = expect_verdicts(folder, WANDER, '--stall 5s', 5, 'nowhere')
+    assert 5 <= time.time() - os.path.getmtime(f'{folder}/reached') <= 7
+    assert re.fullmatch(r'.* appears to be going nowhere, though no loop has repeated 10 times\.\n'
+                        r'Something new last happened [56](\.\d)?s ago, at [-\d]{10} [:\d]{8}: '
+                        r'it reached offset 7,800 of /.*/score\.ly\.\n', text), text
+
+@case([WANDER, '--for 10s', 0, 'changing'],
+      [WANDER + 'if n == 7: os._exit(0)', '--stall 5s', 0, 'ended'],
+      [SLEEP, '--stall 1s --patience 2s --for 4s', 4, 'unreadable', 'unreadable'])
+def but_only_once_the_time_is_up_and_it_is_changing(folder, *arguments):
+    expect_verdicts(folder, *arguments)
+
+@case(['--log engrave.log', 5, 'nowhere'], ['', 0, 'changing'])
+def only_an_unmarked_log_hides_a_stall(folder, option, *expected):
+    with open(f'{folder}/engrave.log', 'wb') as log:
+        expect_verdicts(folder, WANDER + "os.write(1, b'a break\\n')", f'--stall 5s --for 12s {option}',
+                        *expected, stdout=log)
+
+@case([1000, 0, 'changing'], [3, 5, 'nowhere'])
+def each_page_starts_the_time_afresh(folder, pages, code, word):
+    os.mkdir(f'{folder}/out')
+    each_round = WANDER + f"if n % 12 == 0 and n <= 12 * {pages}: put(f'out/page-{{n // 12}}.pdf', 900)"
+    text, _ = expect_verdicts(folder, each_round, '--output out --stall 5s --for 20s', code, word)
+    if code == 0: return
+
+    # A sample may have caught the page while it was open, and its offset a moment after its size.
+    assert tally(folder, 3, 3) in text and re.search(
+        r'(page-3.pdf reached a new greatest size, 900|offset 900 of .*page-3.pdf)\.\n$', text), text
+
+@case(['--stall 20s', 3, 'trapped'], ['--stall 2s', 5, 'nowhere'],
+      ['--stall 2s --follow --for 8s', 3, 'nowhere', 'trapped', 'trapped'])
+def turning_is_a_loop_or_a_stall(folder, options, code, *words):
+    text, _ = expect_verdicts(folder, BEGIN + 'turn()', options, code, *words)
+    assert 'It has repeated 10 times' in text if code == 3 else text.count('\n') == 2, text
+
+@case(['16s', 5, 'nowhere', 'changing', 'nowhere', 'nowhere'], ['10s', 0, 'nowhere', 'changing', 'changing'])
+def something_new_ends_a_stall(folder, limit, code, *words):
+    text, _ = expect_verdicts(folder, WANDER + 'if n == 27: rest(9000, 0.25)',
+                              f'--stall 4s --follow --for {limit}', code, *words)
+    assert text.count('offset 9,000') == len(words) - 1, text
+
+@case()
+def a_stall_may_run_from_the_start(folder):
+    each_round = BEGIN + "score.close(); time.sleep(0.25); score = open('score.ly', 'rb', 0); time.sleep(0.25)"
+    text, took = expect_verdicts(folder, each_round, '--stall 3s --repeats 100', 5, 'nowhere')
+    assert 3 <= took <= 5 and '100 times.\nNothing new has happened since the watch began' in text, (took, text)
+
+@case(["if n % 8 == 1: add('tmp/Violin.pdf', 100)", 0, 'changing'],
+      ["add(name := f'tmp/S{n}x.pdf', 100); add(name, 100); os.remove(name)", 5, 'nowhere'])
+def a_masked_output_hides_a_stall_unless_it_is_scratch(folder, writing, *expected):
+    expect_verdicts(folder, WANDER + f"if n == 1: add('tmp/Score.pdf', 90000)\n  {writing}",
+                    '--stall 5s --repeats 100 --for 20s', *expected)
+
 def passes(number):
     check, variant = cases[number]
     os.makedirs(f'{number}/tmp')
