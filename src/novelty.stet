@@ -14,11 +14,29 @@ pub type Familiar {
 
 pub fn Familiar.new() -> Familiar { Familiar {} }
 
+// The file isn't open, or it has been open in that way at offsets on both sides of this one.
+pub spec fn Familiar.knows_file(self, file: File) -> Bool {
+  file.access is :closed | :gone
+    or @files.get((file.name, file.access)) is some(seen)
+      and seen.lowest <= file.offset <= seen.highest
+}
+
+pub spec fn Familiar.knows(self, state: State) -> Bool {
+  (every file in state.files { @knows_file(file) })
+    and every command in state.helpers { @helpers.has(command) }
+}
+
 // Notes all that's in the state, and returns one thing in it that's new. An offset between two that
 // were seen isn't new, since the process will have passed it between samples.
 pub fn Familiar.note(edit self, state: State) -> News? {
+  claim (result is none) == (old self).knows(state)
+
   var news: News? = none
-  for file in state.files {
+  for at, file in state.files {
+    invariant (news is none)
+      == every earlier in state.files[..at] { (old self).knows_file(earlier) }
+    invariant if news is none { @files == old @files }
+
     if file.access is :closed | :gone { continue }
     edit offsets = @files.get((file.name, file.access)) else {
       @files[(file.name, file.access)] = Offsets { lowest: file.offset, highest: file.offset }
@@ -32,7 +50,12 @@ pub fn Familiar.note(edit self, state: State) -> News? {
     news = :reached(file)
   }
 
-  for command in state.helpers {
+  spec knows_files = news is none
+  for at, command in state.helpers {
+    invariant (news is none)
+      == (knows_files and every earlier in state.helpers[..at] { (old @helpers).has(earlier) })
+    invariant if news is none { @helpers == old @helpers }
+
     if @helpers.add(command) { news = :started(command) }
   }
 

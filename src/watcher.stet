@@ -100,6 +100,17 @@ pub fn Watcher.observe(edit self, sample: Sample, now: Duration) {
     @changed_at == now
   }
 
+  // After the first sample, growth or an unfamiliar file, offset or helper is news of this moment.
+  claim if old @state is some(before)
+      and (is_growth or before != seen and not (old @familiar).knows(seen)) {
+    @news is some((_, time)) and time == now
+  }
+
+  // Moving among familiar ones isn't.
+  claim if not is_growth and seen_in_folders.is_empty() and (old @familiar).knows(seen) {
+    @news == old @news
+  }
+
   claim @sampled_at == now and identical(@rules, old @rules)
   claim @state == seen and not has_grown(measured, @greatest)
   claim every name: Text { @greatest.size_of(name) >= (old @greatest).size_of(name) }
@@ -224,7 +235,7 @@ pub fn Watcher.verdict(self) -> Verdict {
   claim if @changed_at is none { result is :unreadable }
   claim if @changed_at is some(changed) {
     if @sampled_at - changed >= @rules.patience {
-      result is not :changing
+      result is :unreadable | :looping(_)
     } else {
       result is not :unreadable
     }
@@ -234,6 +245,24 @@ pub fn Watcher.verdict(self) -> Verdict {
   claim if result is :looping(reported) {
     any seen in @trail.samples {
       @sampled_at - seen.time < max(reported.lap_time * 3, @rules.patience)
+    }
+  }
+
+  // A stall takes the whole time, from the last thing that a sample showed to be new and from the
+  // one that the report names. It's never given in place of a loop.
+  claim if result is :stalled {
+    @rules.stall is some(limit)
+      and @sampled_at - (@news?.1 else 0s) >= limit
+      and @sampled_at - (@last_news()?.1 else 0s) >= limit
+      and @loop_in(@trail) is none
+      and @coarse_loop_in(@sweeps.trail) is none
+      and @coarse_loop_in(@glimpses.trail) is none
+  }
+
+  // Once the time is up, the process isn't let off as changing.
+  claim if @last_news() returns named {
+    if @rules.stall is some(limit) and limit > 0s and @sampled_at >= @stall_held_until {
+      result is not :changing or @sampled_at - max(named?.1 else 0s, 0s) < limit
     }
   }
 
