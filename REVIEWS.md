@@ -44,3 +44,85 @@ Each was tried, and behaves as README.md or NOTES.md allows.
 - **A helper that's orphaned at once is never seen.** A job ran `system("worker > out/score.pdf &")`, and turned while it waited. It was called trapped while the file grew. NOTES.md implies this, but README.md doesn't warn of it.
 - **`--log 'logs/*'` doesn't reach into subfolders,** though it's what README.md and the error message suggest for a folder of logs. logs/2027/run.txt hid a loop.
 - **Wandering among very few offsets is taken for a loop that comes and goes.** With three offsets, rests of 100 ms and `--stall 2s --follow`, 50 seconds gave four "going nowhere" and eight "trapped" verdicts in one spell.
+
+## 2027-01-07, at 7756c60, a second look
+The code is as it was above, so those four bugs are still open. This review watched about 90 jobs, and looked mostly at shell scripts, long and nested loops, several output folders, and the end of a watch. Unless it says otherwise, each case uses `--every 50ms`, and its job has score.ly open and waits a second. A rest takes 250 ms, and to "turn" is to rest at offset 4,096 and then at 8,192.
+
+Nothing was wrong with:
+- output folders inside one another, reached through a link or /proc/PID/cwd, or with names that aren't UTF-8
+- logs rotated by Python's RotatingFileHandler, or in folders with `!`, `+(`, brackets or spaces in their names
+- a loop that stops after nine trips, two helpers that loop at different speeds, and `xz` run over and over
+- a helper with a command line of 38 KB, and a wanderer watched for 150 seconds at `--every 1ms`
+- SIGHUP under `nohup`, a huge `--every` or `--repeats`, and empty paths
+
+Not tried, as before: another user's process, a folder that can't be read, and a container.
+
+### Bugs, worst first
+
+**5. Old files in one output folder hide the new pages in another, and the job is called trapped.**
+- Input: tmp/Violin holds page-1.pdf to page-50.pdf, of 1,000 bytes each, and tmp/Viola is empty. In round n a job writes 900 bytes to tmp/Viola/page-n.pdf with no pause, and turns. Watch it with `--output tmp/Violin --output tmp/Viola --for 15s`.
+- Right answer: "changing", with exit code 0, as it is with `--output tmp/Viola` alone. A file grew in every trip (rule 10), and by NOTES.md a folder's file is only temporary if it's masked below that folder.
+- What it did: "trapped", with exit code 3, after 5.4 seconds, in 4 runs of 4. The same report says that tmp/Viola has 10 new files, and that the last new thing was an offset.
+
+**6. A loop over 300 output pages isn't found.**
+- Input: a job rewrites out/page-0.pdf to out/page-299.pdf in order, for ever. It writes 900 bytes to each, and holds it open for 100 ms, so a trip takes 30 seconds. Watch it with `--every 25ms --repeats 3 --for 330s`.
+- Right answer: the loop, after about two minutes. Each step lasts for four samples, and nothing grows after the first trip. With 3% of the steps too brief to see, a loop over 100 pages is found in its fifth trip, and one over 300 offsets by its fourth.
+- What it did: "changing, and no loop has repeated 3 times", with exit code 0, after 11 trips and up to five minutes with nothing new. That was so in 4 runs of 4, with and without brief steps. In faster runs with brief steps, `--output out` didn't help, and a loop over 250 pages was found once, after 12 trips, and missed once.
+
+**7. A shell script's marked log hides its loop, if the script redirects a builtin.**
+- Input: make a.ly and b.ly, and run this in bash. Watch it with `--log run.log --follow --for 100s`, at the default `--every`.
+
+      exec >run.log 2>&1
+      while :; do for f in a b; do
+        exec 3<$f.ly
+        for i in {1..50000}; do echo $i >/dev/null; done
+        echo trying; sleep .5
+      done; done
+
+- Right answer: the loop after about 15 seconds, with a count that goes on rising, and exit code 3. The only file that grows is marked (rule 3), and /dev/null isn't a regular file.
+- What it did: it said "/dev/null reached a new greatest size, 630", and the like, and started the count afresh, in 4 runs of 4. One first reported the loop after 83 seconds. The others called it over, and one of them ended on "changing", with exit code 0.
+- Also: begin with `exec >run.log 2>/dev/null` instead, and run `mv run.log run.log.1` two seconds into the watch. NOTES.md says that the log stays marked. But run.log.1 was taken for a growing output, and no loop was reported in a minute, in 3 runs of 3.
+
+**8. A healthy job is called trapped if its pages go to a folder named `proc`.**
+- Input: in round n a job writes 900 bytes to data/proc/page-n.pdf, holds it open for 250 ms, and then rests with it closed. Watch it with `--for 15s`, with or without `--output data/proc`.
+- Right answer: "changing", with exit code 0, as it is in data/done. `proc` is a common name for processed data, and nothing in README.md's account of temporary names would warn a user of it.
+- What it did: "trapped", with exit code 3, writing `data/proc/page-*.pdf`. `--keep 'data/proc/*'` gets round it.
+
+**9. A loop that has been reported, and never stops, turns into "changing".**
+- Input: a job turns eight times and rests once at offset 6,000, over and over. Watch it with `--follow --for 35s`.
+- Right answer: "trapped" to the end, with exit code 3. NOTES.md says that a loop is over once it has stopped turning for three trips and for the patience, and this job goes on exactly as before.
+- What it did: it reported the loop at 10, 20 and 40 repeats. Then at 25 seconds it said "is changing, and no loop has repeated 10 times", with nothing new since the first second, and it ended with exit code 0. That was so in 4 runs of 4.
+
+**10. A loop that replaces its output by way of `O_TMPFILE` isn't found.**
+- Input: in each round a job opens a nameless file with `O_TMPFILE`, writes 900 bytes, links it in as `new`, and renames that to score.pdf. It holds it open for 250 ms more, closes it, and turns. Watch it with `--for 60s`.
+- Right answer: the loop, with exit code 3. Its one output is always 900 bytes (rule 5).
+- What it did: "changing", with exit code 0, in 3 runs of 3. It named growth within the last trip, as in "…/#9987610 (deleted) reached a new greatest size, 900". That's neither the file's path nor one of the names in NOTES.md, `(deleted)` and `(inode N)`.
+
+**11. A loop over many outputs is printed at a length that nobody could read.**
+- Input: the job of bug 6, with 40 pages that are held for 50 ms each. Watch it with `--every 10ms`.
+- Right answer: about 50 lines, since each step writes one page, and no page is seen at another size.
+- What it did: 1,608 lines. Each step also lists the other 39 pages as "has size 900", which buries the one that's being written. 100 pages took about 10,000 lines, and 250 took 62,530.
+
+**12. After an interruption, a loop is printed twice over, with half its count.**
+- Input: a job turns 20 times, rests for 100 ms at each offset 5,000 + 10 × (7i mod 16) for i from 0 to 15, and then turns for ever. Watch it with `--follow --for 25s`.
+- Right answer: two steps, about once every 500ms, with about 26 repeats, or 46 if the earlier ones count.
+- What it did: four steps (4,096, 8,192, 4,096, 8,192), "repeated 22 times", "about once every 1s", in 4 runs of 4.
+
+**13. "Has ended" gives the wrong last new thing, or the wrong time for it.**
+- Input: a job sleeps for three seconds, writes score.pdf and exits at once, under `--output score.pdf` and the default `--every`. Another moves to offset 500 after two seconds, and exits 14 seconds later, under `--every 10s`.
+- Right answer: the first names score.pdf's growth, as it does under `--output .`. The second dates the offset from the sample that saw it, at least 7.5 seconds before the report.
+- What it did: the first said "Nothing new has happened since the watch began". The second said "0ms ago", with the time of the report, in 2 runs of 2. Likewise a watch of 15 seconds, under `--every 20s`, said that it began "0ms ago".
+
+**14. A familiar helper is named as something new.**
+- Input: a bash script turns between two open files, and runs `sleep .01` twenty times with each. Watch it with `--follow --for 60s`.
+- Right answer: `sleep` is never new after the first trip, since every one has the same command line.
+- What it did: "it started sleep", with no argument, dated 4 seconds into one watch and 15 into another, out of three. By then it had seen `sleep .01` many times.
+
+### Known gaps, for the owner to decide
+Each was tried, and behaves as README.md or NOTES.md allows.
+- **Five real trips can be reported as ten.** A job went round five offsets in the order ABACADAEBCBDBECDCEDE, 100 ms each, under `--every 20ms`. After five trips it was said to have repeated a loop of 15 steps 10 times. Each half of a real trip showed more than half of those steps, which is all that the claim behind rule 1 asks.
+- **The first pass through a zip file is "going nowhere".** A reader goes to the index at the end first, so no later offset is new. `--stall 5s` reported a job that was reading each member in order. README.md only warns of a second pass.
+- **A job that fills a SQLite database is called trapped.** It committed a small row every 500 ms, so the file grew less often than once in ten trips.
+- **So is a script that runs the same command in one folder after another,** and writes each result in an instant. A helper's working folder isn't part of a state.
+- **`--output 'out/*.pdf'` is accepted, and follows nothing.** The other three options take patterns, and this one gives no warning. A job that wrote a new page in each trip was called trapped.
+- **A log that's rotated by copying and truncating hides a loop** under `--output . --log run.log`, since each copy is a new output.
