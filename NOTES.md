@@ -1,7 +1,7 @@
 # Notes
 
 ## Open questions
-- Should `--stall` also stop the watch of a process that shows no change at all? The ticket's words cover it, but rule 4 says that it's called unreadable, so rule 4 is kept. If it hangs for good, the watch then goes on, as it does without `--stall`.
+None.
 
 ## Rules that must always hold
 1. I'm never told of a loop until it has really been seen the required number of times.
@@ -53,7 +53,7 @@
 - A loop is over once it has stopped turning for three of its trips and for the patience. Until then, a slow loop that stands still isn't called unreadable.
 - An unreadable process is described once for each still spell, and the watch goes on. If the watch stops before any change was seen, the process is unreadable however short the watch was.
 - With `--follow`, a loop is printed again each time that its count doubles, and a verdict is printed when it's over.
-- Once the `--stall` time has passed with nothing new, a job is going nowhere, unless it's in a loop or unreadable. So one that has never changed, or has been still for the patience, stays unreadable, and is going nowhere as soon as it changes in a way that isn't new. One that has been still for less than the patience is going nowhere.
+- Once the `--stall` time has passed with nothing new, a job is going nowhere, unless it's in a loop or unreadable. So one that has never changed, or has been still for the patience, stays unreadable, and the watch goes on. It's going nowhere as soon as it changes in a way that isn't new. One that has been still for less than the patience is going nowhere.
 - A sample is taken and judged when the `--stall` time is up, however long `--every` is.
 - With `--follow`, "going nowhere" is printed once for each spell with nothing new, and "changing" when something new ends it, even if the job was unreadable in between. It's only printed again in the same spell as the verdict that a loop is over, or as the last verdict.
 - A job with no loop has no trips to tell its scratch files by. So with `--stall`, an output that shares a temporary name is also something new when it passes its own greatest size at least the `--stall` time after it was first seen. One that does so sooner may yet go on growing (rule 8), so "going nowhere" is put off by its age at that growth, but not beyond the `--stall` time after it. Only the longest such delay counts, and growth that comes after the time is up causes none.
