@@ -6,6 +6,7 @@ import random
 import server/scenarios {
   CommandResult, HostProcess, main_host, run_command, start_command, wait, write_file,
 }
+import system
 import unix { SignalKind }
 import ./fake_proc
 
@@ -763,5 +764,45 @@ test "growth that a verdict has called new isn't forgotten when the job stops tu
     wander(250ms)
     expect verdicts(watcher) == ["nowhere", "changing", "nowhere"]
     expect watcher.stdout().count("/m/out/tmpx2.pdf reached a new greatest size, 14.") == 2
+  })
+}
+
+// Writes the file, and holds it open for a while.
+fn hold(path: Str, size: Size, time: Duration = 250ms) {
+  put(path, size)
+  main_host()
+    .run_function(() => fake_proc.open(70, 4, system.any_path(path), size, is_output: true))
+  wait(time)
+  remove("/proc/70/fd/4")
+}
+
+fn remove(path: Str) {
+  main_host().run_function(() => io.remove(system.any_path(path)))
+}
+
+// Turns once. The file is gone for the first half, and is never seen open.
+fn remake(path: Str, size: Size) {
+  remove(path)
+  seek(4096)
+  wait(250ms)
+  put(path, size)
+  seek(8192)
+  wait(250ms)
+}
+
+test "an output that's made again larger is progress until it stops, though its path looks temporary"
+    with scenarios {
+  path = each("/m/tmp/job42/score.pdf", "/m/tmp/Violin.pdf")
+  with_engraver(() => {
+    watcher = start_command("70 --every 50ms")
+    impatient = start_command("70 --every 50ms --stall 2s --for 8s")
+    wait(1s)
+    hold(path, 1000, 500ms)
+    for n in 1..=22 { remake(path, 1000 + 1000 * min(n, 14)) }
+    expect watcher.exit_code() is none and impatient.exit_code() == 0
+
+    for _ in 0..2 { remake(path, 15_000) }
+    expect watcher.exit_code() == 3 and has_said(watcher, "It has repeated 10 times")
+    expect has_said(watcher, ".pdf reached a new greatest size, 15,000.")
   })
 }

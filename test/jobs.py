@@ -151,7 +151,7 @@ def a_folder_is_not_a_log(folder):
     assert result.returncode == 2 and "'logs/*'" in result.stderr, result
     expect(folder, "turn(); add('logs/a.txt', 10)", '--log logs/* --for 60s', 3)
 
-# The rest watch a folder of outputs, and their jobs wait a second before their first round.
+# The next cases watch a folder of outputs, and their jobs wait a second before their first round.
 LATE = 'if n == 1: time.sleep(1)\n  '
 PAGES = "turn(); put(f'out/page-{n}.pdf', 900)"
 
@@ -255,7 +255,7 @@ def pipes_and_links_are_not_outputs(folder, option):
         text = expect_in_out(folder, 'turn()', f'--for 60s {option}', 3, tally(folder, 0, 0))
     assert text.count('Outputs in') == 1, text
 
-# The rest are for --stall. Their jobs wait a second once the watcher has been started.
+# The next cases are for --stall. Their jobs wait a second once the watcher has been started.
 BEGIN = """if n == 1:
     while not os.path.exists('go'): time.sleep(0.01)
     time.sleep(1)
@@ -331,6 +331,33 @@ def a_stall_may_run_from_the_start(folder):
 def a_masked_output_hides_a_stall_unless_it_is_scratch(folder, writing, *expected):
     expect_verdicts(folder, WANDER + f"if n == 1: add('tmp/Score.pdf', 90000)\n  {writing}",
                     '--stall 5s --repeats 100 --for 20s', *expected)
+
+REMADE = LATE + """name = '{}'
+  if n == 1: os.makedirs('tmp/job42'); add(name, 1000); add(name, 0); {}
+  os.remove(name); rest({}, 0.25); put(name, 1000 + 1000 * min(n, {})); rest({}, 0.25)"""
+
+@case(['tmp/job42/score.pdf'], ['tmp/Violin.pdf'])
+def an_output_that_is_remade_larger_is_progress(folder, name):
+    expect(folder, REMADE.format(name, 'pass', 4096, 1000, 8192), '--for 20s', 0, 'is changing')
+
+@case()
+def and_is_no_stall(folder):
+    drawn = '200 * random.randrange(40)'
+    each_round = REMADE.format('tmp/job42/score.pdf', 'rest(7800, 0.25)', drawn, 1000, drawn)
+    expect(folder, each_round, '--stall 5s --for 20s', 0, 'is changing')
+
+@case()
+def until_it_stops_growing(folder):
+    each_round = REMADE.format('tmp/job42/score.pdf', 'pass', 4096, 14, 8192) + "; os.mkdir(f'done-{n}')"
+    text = expect(folder, each_round, '--for 30s', 3, 'It has repeated 10 times')
+
+    # A sample may have caught the file open, at an offset that's new.
+    assert os.path.exists(f'{folder}/done-22') and re.search(
+        r'(score.pdf reached a new greatest size, 15,000|offset (0|15,000) of .*score.pdf)\.\n$', text), text
+
+@case()
+def a_new_scratch_file_in_each_round_is_a_loop(folder):
+    expect(folder, LATE + "add(name := f'tmp/S{n}x.ps', 1000); os.remove(name); turn()", '--for 30s', 3)
 
 def passes(number):
     check, variant = cases[number]
