@@ -138,3 +138,51 @@ test "whatever takes the place of an output or its folder, it's gone until it's 
   io.save("/m/pages/1.pdf", "pages")
   expect outputs.beside([]) == [closed("/m/pages/1.pdf", 5)]
 }
+
+table Place  | path: Str {
+  plain      | "/m/work/job42/score.pdf"
+  in_folder  | "/m/tmp/job42/score.pdf"
+  capitals   | "/m/tmp/Violin.pdf"
+  unfinished | "/m/score.7.part"
+  by_pattern | "/m/draft-1.pdf"
+}
+
+type FileSize = Int where 0 <= it <= 9
+type Deed = write(Place, FileSize) | remove(Place) | use_scratch_file
+
+test "wherever an output is kept, and whatever became of it, a sample shows each new greatest size" (
+  deeds: List<Deed>,
+) {
+  naming = Naming { temporary: Patterns.new(["draft-*"]) }
+  var outputs = Outputs.new([]), greatest = List.filled(Place.all.size, 0)
+  for place in Place.all { put(place.path, 0) }
+  _ = outputs.beside(Place.all.map(place => writes(place.path, 0)), naming)
+  for at, deed in deeds {
+    var open = List<File>()
+    match deed {
+      :write(place, size) => put(place.path, size)
+      :remove(place) => io.remove(system.any_path(place.path))
+      :use_scratch_file => open.push(writes("/m/tmp/S{at}x.ps", 1))
+    }
+
+    shown = outputs.beside(open, naming)
+    if deed is :write(place, size) and size > greatest[Int(place)] {
+      expect shown.has(closed(place.path, size))
+      greatest[Int(place)] = size
+    }
+  }
+}
+
+test "an output that's remade in every round outlasts any number of scratch files" {
+  path = each(Place.all).path
+  naming = Naming { temporary: Patterns.new(["draft-*"]) }
+  var outputs = Outputs.new([])
+  _ = outputs.beside([writes(path, 0)], naming)
+  for round in 1..=4 {
+    io.remove(system.any_path(path))
+    _ = outputs.beside(List.filled_by(200, n => writes("/m/tmp/S{round}x{n}.ps", 1)), naming)
+    expect outputs.beside([], naming) == []
+    put(path, round)
+    expect outputs.beside([], naming) == [closed(path, round)]
+  }
+}
