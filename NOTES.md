@@ -17,6 +17,7 @@ None.
 11. Files that just sit in an output folder never hide a loop, nor make a still process look busy.
 12. With `--stall`, a job that wanders among the same files and offsets is reported once the time is up, even if no loop can be found.
 13. I'm never told that a job is going nowhere until that long has passed with nothing new.
+14. An output that's made again larger in every round keeps my job from being called trapped, wherever it's kept.
 
 ## Other rules
 - A loop needs 10 trips, counting the first, unless `--repeats` says otherwise. A trip counts if more than half of the loop's steps were seen in it, in order.
@@ -34,7 +35,7 @@ None.
 - An output that passes its own greatest size, under its real name, more than a whole trip after it was first seen as an output is something new, and only the trips since then count. A whole trip has passed if the loop was seen to come round to the same step, or for a file that's older than the loop, if its usual time has passed. Otherwise outputs that share a temporary name share one greatest size, and so do all deleted files.
 - What the watcher writes to a file is never growth, a change or something new, even to a process that reads that file. Its sizes and offsets are shown without the reports. A process that doesn't append may write over a report, which is growth too, unless it stops exactly at that report's end.
 - An output that's seen for the first time has grown, unless it's empty or was in an output folder when the watch began.
-- The 256 outputs that were most recently seen open are still measured after they're closed, and so is every `--output`. Logs have 256 places of their own. Files in an output folder take none of these places.
+- The 256 outputs that were most recently seen open are still measured after they're closed, and so is every `--output`. Logs have 256 places of their own, and so do the outputs with temporary names that were most recently removed, which count again if they come back. Files in an output folder take none of these places.
 - `--output` follows its path as whatever it is at the time, a file or a folder. Every regular file in a folder is an output, at any depth, whoever writes it. Links inside it aren't followed.
 - In an output folder, a file's size when the watch begins is its greatest so far. A new empty file is something new, but isn't growth. Shrinking a file, removing it, or making it again no larger than it has been is only a change.
 - Up to 256 of the files in output folders are measured in every sample. Others may be measured less often, and their growth dated from when it was found. All are measured before a verdict is printed.

@@ -15,6 +15,9 @@ pub type Outputs {
   named: List<Path>,  // The user gave these, and they needn't exist yet.
   folders: Map<Size, Text> = Map(),  // the real path of each that's a folder, by its place there
   followed: List<File> = [],  // as each was last seen, with the most recently open at the end
+  // Temporary files that have gone, with the latest at the end. Most won't be back, so they have
+  // places of their own. But one that only looks temporary may be.
+  removed: List<File> = [],
 }
 
 pub fn Outputs.new(named: [Path]) -> Outputs { Outputs { named } }
@@ -54,8 +57,8 @@ pub fn Outputs.closed(
     if accounted_for.add(name) and look_at(name, edit own) is some(file) { closed.push(file) }
   }
 
-  var followed = List<File>()
-  for before in @followed {
+  var followed = List<File>(), removed = List<File>()
+  for before in @removed + @followed {
     if accounted_for.has(before.name) { continue }
     now = look_at(before.name, edit own)
     is_temporary = naming.steady_name(before.name) != before.name
@@ -65,8 +68,15 @@ pub fn Outputs.closed(
       followed.push(file)
     } else if not is_temporary {
       followed.push(before)  // It may be written again.
+    } else if not naming.is_log(before.name) {
+      removed.push(before)
     }
   }
+
+  // One that's back is among the most recent.
+  was_removed = Set.of(@removed.map(file => file.name))
+  followed.sort_by(file => was_removed.has(file.name))
+  @removed = removed.last_items(most_followed)
 
   var added = Set<Text>()
   for file in open_outputs {

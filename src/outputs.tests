@@ -66,7 +66,7 @@ test "logs don't take the other outputs' places, however many there are" {
     == [closed("/m/score.pdf", 5)] + List.filled_by(256, run => closed("/m/{run + 44}.log", 1))
 }
 
-test "a temporary file is forgotten once it's removed, and so takes no other output's place" {
+test "a temporary file that has been removed takes no other output's place" {
   var outputs = Outputs.new([])
   put("/m/score.pdf", 5)
   _ = outputs.beside([writes("/m/score.pdf", 5)])
