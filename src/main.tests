@@ -806,3 +806,23 @@ test "an output that's made again larger is progress until it stops, though its 
     expect has_said(watcher, ".pdf reached a new greatest size, 15,000.")
   })
 }
+
+test "old pages in one output folder don't hide the new ones in another" with scenarios {
+  (first, second) = each(("Violin", "Viola"), ("Viola", "Violin"))
+  with_engraver(() => {
+    for n in 1..=50 { put("/m/tmp/Violin/page-{n}.pdf", 1000) }
+    make_folder("/m/tmp/Viola")
+    watcher = start_command("70 --every 50ms --output /m/tmp/{first} --output /m/tmp/{second}")
+    wait(1s)
+    for n in 1..=25 {
+      if n <= 14 { put("/m/tmp/Viola/page-{n}.pdf", 900) }
+      turn()
+      expect n > 22 or watcher.exit_code() is none
+    }
+
+    expect watcher.exit_code() == 3
+    expect has_said(watcher, "Outputs in /m/tmp/Violin: 50 (0 new since the watch began).")
+    expect has_said(watcher, "Outputs in /m/tmp/Viola: 14 (14 new since the watch began).")
+    expect has_said(watcher, "/m/tmp/Viola/page-14.pdf reached a new greatest size, 900.")
+  })
+}

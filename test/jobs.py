@@ -359,6 +359,17 @@ def until_it_stops_growing(folder):
 def a_new_scratch_file_in_each_round_is_a_loop(folder):
     expect(folder, LATE + "add(name := f'tmp/S{n}x.ps', 1000); os.remove(name); turn()", '--for 30s', 3)
 
+@case(['Violin', 'Viola', 1000], ['Viola', 'Violin', 1000], ['Violin', 'Viola', 14])
+def old_pages_do_not_hide_those_in_another_folder(folder, first, second, pages):
+    for part in first, second: os.mkdir(f'{folder}/tmp/{part}')
+    for n in range(1, 51):
+        with open(f'{folder}/tmp/Violin/page-{n}.pdf', 'wb') as page: page.truncate(1000)
+    each_round = LATE + f"if n <= {pages}: put(f'tmp/Viola/page-{{n}}.pdf', 900)\n  turn()"
+    options = f'--output tmp/{first} --output tmp/{second}'
+    if pages > 14: return expect(folder, each_round, f'{options} --for 15s', 0, 'is changing')
+    expect(folder, each_round, f'{options} --for 30s', 3, '/tmp/Violin: 50 (0 new since the watch began).',
+           '/tmp/Viola: 14 (14 new since the watch began).')
+
 def passes(number):
     check, variant = cases[number]
     os.makedirs(f'{number}/tmp')
