@@ -1,10 +1,12 @@
 import file_details
 import io
+import random
 import system { FakeDisk }
 import tasks
 import ./examples { closed, finding, gone, writes }
 import ./names { Patterns }
 import ./walk { Reach }
+import ./watcher { Rules, Watcher }
 
 with Fs, Disk, FileInfo, FileControl = FakeDisk.new()
 
@@ -256,4 +258,73 @@ test role {
   "/out/tmpk7.ps", "/out"          => :output
   "/tmp/job-7/1.pdf", "/tmp/job-7" => :output
   "/tmp/job-7/1.pdf", "/tmp"       => :temporary
+}
+
+table Top         | path: Str {
+  violin          | "/m/tmp/Violin"
+  viola           | "/m/tmp/Viola"
+  by_pattern      | "/m/lily-1"
+  by_same_pattern | "/m/lily-2"
+  plain           | "/m/out"
+  above_all       | "/m"
+}
+
+table Leaf     | path: Str {
+  page         | "page-1.pdf"
+  next_page    | "page-2.pdf"
+  scratch      | "tmp1.ps"
+  next_scratch | "tmp2.ps"
+  draft        | "draft-1"
+  next_draft   | "draft-2"
+}
+
+data Watch { scene: Scene, watcher: Watcher }
+
+fn Watch.new(tops: [Top]) -> Watch {
+  naming = Naming { temporary: Patterns.new(["lily-*", "draft-*"]) }
+  paths = Set.of(tops.map(top => "{top.path}")).into_list()
+  var own = OwnWriting.new(none)
+  var watch = Watch {
+    scene: Scene { folders: Folders.new(paths, naming, edit own), tops: paths, naming, own },
+    watcher: Watcher.new(Rules { naming, repeats: 10, patience: 30s }),
+  }
+
+  _ = watch.look()
+  watch
+}
+
+// These are in order of how much they count for.
+type Seen = nothing_new | empty_file | growth
+
+fn Watch.look(edit self) -> Seen {
+  now = @watcher.sampled_at + 1s
+  @watcher.observe(@scene.sample(), now)
+  match @watcher.last_news() {
+    some((:grew(_), time)) if time == now => :growth
+    some((:made(_), time)) if time == now => :empty_file
+    else => :nothing_new
+  }
+}
+
+test "naming a second output folder never hides what's new in the first" {
+  (first, second) = (each(Top.all), each(Top.all))
+  for top in Top.all { io.make_folders(system.any_path(top.path)) }
+  for leaf in Leaf.all { put("{second.path}/{leaf.path}", 2) }
+  var alone = Watch.new([first]), both = Watch.new(each([first, second], [second, first]))
+  var rng = random.new(each(0..3))
+  for _ in 0..12 {
+    (top, leaf) = ([first, second][rng.below(2)], Leaf.all[rng.below(Leaf.all.size)])
+    put("{top.path}/{leaf.path}", rng.below(4))
+    expect Int(both.look()) >= Int(alone.look())
+  }
+}
+
+test "a new page in an output folder is growth, whatever the job has written elsewhere" {
+  (top, other) = (each(Top.all), each(Top.all))
+  if top == other { return }
+  io.make_folders(system.any_path(top.path))
+  var watch = Watch.new([top])
+  watch.watcher.observe(Sample { files: [writes("{other.path}/page-1.pdf", 2)] }, 2s)
+  put("{top.path}/page-1.pdf", 1)
+  expect watch.look() == :growth
 }
