@@ -18,6 +18,7 @@ None.
 12. With `--stall`, a job that wanders among the same files and offsets is reported once the time is up, even if no loop can be found.
 13. I'm never told that a job is going nowhere until that long has passed with nothing new.
 14. An output that's made again larger in every round keeps my job from being called trapped, wherever it's kept.
+15. Naming a second output folder never hides growth in the first.
 
 ## Other rules
 - A loop needs 10 trips, counting the first, unless `--repeats` says otherwise. A trip counts if more than half of the loop's steps were seen in it, in order.
@@ -38,6 +39,7 @@ None.
 - The 256 outputs that were most recently seen open are still measured after they're closed, and so is every `--output`. Logs have 256 places of their own, and so do the outputs with temporary names that were most recently removed, which count again if they come back. Files in an output folder take none of these places.
 - `--output` follows its path as whatever it is at the time, a file or a folder. Every regular file in a folder is an output, at any depth, whoever writes it. Links inside it aren't followed.
 - In an output folder, a file's size when the watch begins is its greatest so far. A new empty file is something new, but isn't growth. Shrinking a file, removing it, or making it again no larger than it has been is only a change.
+- No file outside an output folder can hide growth or a new empty file in it, even if their paths are masked alike. Where output folders are inside one another, a file belongs to the innermost.
 - Up to 256 of the files in output folders are measured in every sample. Others may be measured less often, and their growth dated from when it was found. All are measured before a verdict is printed.
 - A loop's steps show only those of a folder's closed files that change during the loop. When several change together, and not for the first time, the steps show it from the sample after they've stopped.
 - A folder's closed temporary files count as growth and as a change, but aren't steps of a loop. They become steps once ten samples have found one with no other change, or three times as many as in any earlier step. Removing one isn't a change. A name is only temporary in this sense if it's masked below the output folder.

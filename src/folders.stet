@@ -89,7 +89,7 @@ fn Folders.note(edit self, measure: Measure, tops: [Text], naming: Naming) {
   name = @logs.follow(measure.id, measure.name, naming)
   if @contents.size_of(measure.name) != measure.size {
     file = File { name, access: :closed, size: measure.size }
-    @found.push(Finding { file, delay: measure.delay })
+    @found.push(Finding { file, delay: measure.delay, local_name: local_name(name, tops, naming) })
   }
 
   @contents.note(measure.name, measure.size, role_of(name, tops, naming), measure.changed)
@@ -134,4 +134,13 @@ fn role_of(name: Str, tops: [Text], naming: Naming) -> Role {
   steady = naming.steady_name(name)
   is_steady = tops.any(top => is_inside(name, top) and steady.ends_with(name[top.size..]))
   if is_steady { :output } else { :temporary }
+}
+
+// The innermost folder decides, so naming one around it takes nothing away.
+fn local_name(name: Str, tops: [Text], naming: Naming) -> Text? {
+  steady = naming.steady_name(name)
+  if steady == name { return none }
+  fixed = try tops.filter(top => is_inside(name, top)).map(top => top.size).max()
+  local = naming.steady_name(name, fixed)
+  if local == steady { none } else { local }
 }

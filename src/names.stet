@@ -52,22 +52,24 @@ pub data Naming {
 pub fn Naming.is_log(self, path: Str) -> Bool { @logs.has(path) }
 
 // Returns the path, with a star in place of each part that seems to be made up afresh each time.
-pub fn Naming.steady_name(self, path: Str) -> Text {
+// The names in its first `fixed` bytes are known not to be.
+pub fn Naming.steady_name(self, path: Str, fixed: Size = 0) -> Text {
   if @kept.has(path) { return path }
-  pattern = @temporary.find(path) else return @steady_parts(path)
+  pattern = @temporary.find(path) else return @steady_parts(path, fixed)
 
   // All the files that match are one name, unless they're in different folders that are kept.
-  kept_folder = folders_of(path).last_where(folder => @kept.has(folder)) else return pattern
-  "{@steady_parts(kept_folder)}/{last_part(pattern)}"
+  kept_folder = folders_of(path).last_where(folder => folder.size <= fixed or @kept.has(folder))
+    else return pattern
+  "{@steady_parts(kept_folder, fixed)}/{last_part(pattern)}"
 }
 
 // Judges each name on the path by itself.
-fn Naming.steady_parts(self, path: Str) -> Text {
+fn Naming.steady_parts(self, path: Str, fixed: Size) -> Text {
   var parts = List<Text>(), parent = "", start = 0
   for part in path.split('/') {
     so_far = path[..start + part.size]
     parts.push(
-      if part.is_empty() or @kept.has(so_far) {
+      if part.is_empty() or so_far.size <= fixed or @kept.has(so_far) {
         part
       } else if @temporary.find(so_far) is some(pattern) {
         last_part(pattern)

@@ -10,7 +10,13 @@ pub data File { name: Text, access: Access, offset: Int = 0, size: Int = 0 }
 
 // A file in an output folder that has appeared or changed size. In a large folder, a sample could
 // have found it `delay` earlier.
-pub data Finding { file: File, delay: Duration = 0s }
+pub data Finding {
+  file: File,
+  delay: Duration = 0s,
+  // Its name when that's only masked below the folder, if it differs from the one in a state. No
+  // file elsewhere shares this one, and so none can hide its growth.
+  local_name: Text? = none,
+}
 
 // The files are those of the process and of its helpers, under their real names.
 pub data Sample {
@@ -48,7 +54,27 @@ pub fn Sample.findings(self, naming: Naming) -> List<Finding> {
 
   @found
     .filter(found => not naming.is_log(found.file.name))
-    .map(found => Finding { ..found, file: found.file.renamed(naming) })
+    .map(found => Finding { file: found.file.renamed(naming), delay: found.delay })
+}
+
+// Returns those of the findings that have local names, under those.
+pub fn Sample.local_findings(self, naming: Naming) -> List<Finding> {
+  claim every found in @found {
+    if found.local_name is some(name) and not naming.is_log(found.file.name) {
+      any kept in result { kept.file == File { ..found.file, name } }
+    }
+  }
+
+  claim result.is_empty() or any found in @found { not naming.is_log(found.file.name) }
+
+  var local = List<Finding>()
+  for found in @found {
+    if found.local_name is some(name) and not naming.is_log(found.file.name) {
+      local.push(Finding { file: File { ..found.file, name }, delay: found.delay })
+    }
+  }
+
+  local
 }
 
 pub fn State.of(sample: Sample, naming: Naming) -> State {

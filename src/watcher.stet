@@ -59,7 +59,8 @@ pub fn Watcher.new(rules: Rules) -> Watcher {
 
 pub fn Watcher.observe(edit self, sample: Sample, now: Duration) {
   spec seen = State.of(sample, (old @rules).naming)
-  spec seen_in_folders = sample.findings((old @rules).naming)
+  spec seen_in_folders =
+    sample.findings((old @rules).naming) + sample.local_findings((old @rules).naming)
   spec measured = seen_in_folders.map(found => found.file) + seen.files
   spec is_growth = has_grown(measured, old @greatest)
 
@@ -116,7 +117,7 @@ pub fn Watcher.observe(edit self, sample: Sample, now: Duration) {
   claim every name: Text { @greatest.size_of(name) >= (old @greatest).size_of(name) }
 
   state = State.of(sample, @rules.naming)
-  findings = sample.findings(@rules.naming)
+  findings = sample.findings(@rules.naming) + sample.local_findings(@rules.naming)
   grown = @greatest.note(findings.map(found => found.file) + state.files)
   real_files = sample.found.map(found => found.file) + sample.files
   @lives.note(real_files, @rules.naming, now)
