@@ -18,7 +18,11 @@ pub fn end(pid: Int) { io.remove_tree("/proc/{pid}") }
 
 pub fn open(pid: Int, descriptor: Int, path: Path, offset: Int, is_output: Bool = false) {
   flags = if is_output { "0102001" } else { "0100000" }
-  io.save("/proc/{pid}/fdinfo/{descriptor}", "pos:\t{offset}\nflags:\t{flags}\nmnt_id:\t32\n")
+  inode = io.stat(path)?.inode else panic("it has to exist")
+  io.save(
+    "/proc/{pid}/fdinfo/{descriptor}",
+    "pos:\t{offset}\nflags:\t{flags}\nmnt_id:\t32\nino:\t{inode}\n",
+  )
   io.remove("/proc/{pid}/fd/{descriptor}")
   file_details.make_symlink(path, "/proc/{pid}/fd/{descriptor}")
 }

@@ -30,3 +30,10 @@ test "an output that isn't a log goes by its present name" {
     expect logs.see([writes(name, 5)]) == [writes(name, 5)]
   }
 }
+
+test "a rotated log stays marked after a sample has missed it" {
+  var logs = Logs.new()
+  _ = logs.see([writes("/m/run.log", 5)])
+  _ = logs.see([])
+  expect logs.see([writes("/m/run.log.1", 6)]) == [writes("/m/run.log", 6)]
+}

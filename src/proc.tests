@@ -69,3 +69,11 @@ test "time on the CPU includes the kernel's, and that of children that have ende
   expect parse_status("7 (gs) R 3 1 1 0 -1 4194304 0 0 0 0 1 20 300 4000 20 0 1 0 500 0")?.cpu_ticks
     == 4321
 }
+
+test "a log isn't named /dev/null if its descriptor leads there for a moment" {
+  Fs.files["/m/run.log"] = "trying".bytes
+  fake_proc.start(7, "bash")
+  fake_proc.open(7, 1, "/m/run.log", 6, is_output: true)
+  Disk.real_path.answer_next(:ok("/dev/null"))
+  expect open_files(7).map(found => found.file) == [writes("/m/run.log", 6)]
+}

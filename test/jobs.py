@@ -370,6 +370,47 @@ def old_pages_do_not_hide_those_in_another_folder(folder, first, second, pages):
     expect(folder, each_round, f'{options} --for 30s', 3, '/tmp/Violin: 50 (0 new since the watch began).',
            '/tmp/Viola: 14 (14 new since the watch began).')
 
+SCRIPT = """exec >run.log {}
+while ((SECONDS < 90)); do for f in a b; do
+  exec 3<$f.ly
+  for i in {{1..50000}}; do echo $i >/dev/null; done
+  echo trying; sleep .5
+done; done"""
+
+# Calls `meddle` with the log's path two seconds into the watch. Returns the exit code and the text.
+def watch_script(folder, redirection, options, meddle=lambda log: None):
+    for name, text in ('a.ly', ''), ('b.ly', ''), ('job.sh', SCRIPT.format(redirection)):
+        with open(f'{folder}/{name}', 'w') as file: file.write(text)
+    script = subprocess.Popen(['bash', 'job.sh'], cwd=folder, stdin=subprocess.DEVNULL,
+                              stdout=subprocess.DEVNULL, stderr=subprocess.DEVNULL)
+    try:
+        watcher = subprocess.Popen([os.environ['PROGRAM'], str(script.pid), *options.split()],
+                                   cwd=folder, stdout=subprocess.PIPE, text=True)
+        time.sleep(2)
+        meddle(f'{folder}/run.log')
+        text = watcher.communicate()[0]
+        return watcher.returncode, text
+    finally:
+        script.kill()
+        script.wait()
+
+@case()
+def a_script_that_redirects_is_a_loop(folder):
+    code, text = watch_script(folder, '2>&1', '--every 50ms --log run.log --follow --for 40s')
+    counts = [int(count) for count in re.findall(r'It has repeated (\d+) times', text)]
+    assert code == 3 and counts == sorted(counts) and len(counts) == text.count('Process '), text
+    assert '/dev/null' not in text, text
+
+@case()
+def unless_its_log_is_unmarked(folder):
+    code, text = watch_script(folder, '2>&1', '--every 50ms --follow --for 40s')
+    assert code == 0 and 'trapped' not in text and '/dev/null' not in text, text
+
+@case([lambda log: os.rename(log, f'{log}.1')], [os.remove])
+def its_log_stays_marked_when_it_is_moved_aside(folder, meddle):
+    code, text = watch_script(folder, '2>/dev/null', '--every 200ms --log run.log --for 60s', meddle)
+    assert code == 3 and not re.search('run.log|deleted|/dev/null', text), text
+
 def passes(number):
     check, variant = cases[number]
     os.makedirs(f'{number}/tmp')
