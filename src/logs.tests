@@ -37,3 +37,18 @@ test "a rotated log stays marked after a sample has missed it" {
   _ = logs.see([])
   expect logs.see([writes("/m/run.log.1", 6)]) == [writes("/m/run.log", 6)]
 }
+
+type Fate = missed | written | rotated | removed
+
+test "a log that's open stays marked, whichever samples miss it" (fates: List<Fate>) {
+  var logs = Logs.new(), name = "/m/run.log"
+  _ = logs.see([writes(name, 0)])
+  for size, fate in fates {
+    if fate is :rotated and name != "(deleted)" { name = "/m/run.log.{size}" }
+    if fate is :removed { name = "(deleted)" }
+    if fate is :missed { _ = logs.see([]) }
+    if fate is :written {
+      expect logs.see([writes(name, size)]) == [writes("/m/run.log", size)]
+    }
+  }
+}

@@ -1,4 +1,6 @@
+import random
 import system { FakeDisk }
+import unix
 import ./examples { reads, writes }
 import ./fake_proc
 
@@ -76,4 +78,59 @@ test "a log isn't named /dev/null if its descriptor leads there for a moment" {
   fake_proc.open(7, 1, "/m/run.log", 6, is_output: true)
   Disk.real_path.answer_next(:ok("/dev/null"))
   expect open_files(7).map(found => found.file) == [writes("/m/run.log", 6)]
+}
+
+// Each is a file that descriptor 1 of process 7 may lead to, as a sample should show it.
+const targets: List<File> = [
+  writes("/m/run.log", 5),
+  writes("/m/score.pdf", 9),
+  reads("/m/score.ly", 2),
+  writes("/dev/null", 0),
+]
+
+// Redirects that descriptor at random between any two looks at it. Process 8 has each target open.
+shared type Shell { rng: random.Rng }
+
+fn redirect(target: Size) {
+  _ = Fs.rename(:path("/proc/7/fd/1"), :path("/proc/7/spare"))
+  file_details.make_symlink(system.any_path(targets[target].name), "/proc/7/fd/1") catch e {
+    panic("the fake disk failed")
+  }
+}
+
+Shell is FileInfo {
+  fn stat(edit self, at: system.At, follow: Bool) -> FileInfo.stat {
+    redirect(@pick())
+    answer = FileInfo.stat(at, follow)
+    redirect(@pick())
+    Fs.files["/proc/7/fdinfo/1"] = Fs.files["/proc/8/fdinfo/{@pick()}"]
+    answer
+  }
+
+  forward stat_of, id_of, open_parent, read_folder, read_names, read_link_in, disk_space
+  forward get_attribute, read_attributes, check_access, has_writer_in, real_path_of
+  forward take_cause, forget_causes, are_new_files_private
+}
+
+// It's the log for most of the time.
+fn Shell.pick(edit self) -> Size {
+  if @rng.below(2) == 0 { 0 } else { @rng.below(targets.size) }
+}
+
+test "however a descriptor is redirected, a name, an offset and a size are those of one file" (
+  seed: u32,
+) {
+  for pid in [7, 8] { fake_proc.start(pid, "bash") }
+  for at, target in targets {
+    if target.name != "/dev/null" { Fs.files[target.name] = List.filled(target.size, u8(0)) }
+    fake_proc.open(8, at, system.any_path(target.name), target.offset, target.is_output())
+  }
+
+  fake_proc.open(7, 1, "/m/run.log", 5, is_output: true)
+  var seen = List<File>()
+  with FileInfo = Shell { rng: random.new(seed) } {
+    for _ in 0..60 { seen.extend(open_files(7).map(found => found.file)) }
+  }
+
+  expect seen.filter(file => not targets[..3].has(file)) == [] and seen.has(targets[0])
 }
