@@ -2,6 +2,7 @@
 import file_details
 import io
 import system
+import unix { Metadata }
 import ./state { Access, File }
 
 pub type Pid = Int where it > 0, "has to be a process id"
@@ -125,46 +126,77 @@ pub fn own_output() -> OpenFile? {
   open_file("/proc/self", "1") catch io.Error { reason: :missing, .. } { none }
 }
 
+// A descriptor's name, size and offset take a look each. Between any two, a shell may point it at
+// another file and back, or the file may be renamed or removed. So the name and the offset have to
+// be confirmed as those of the file that was measured.
+type Reading = confirmed(OpenFile) | unconfirmed(OpenFile) | torn
+
+// Some files can't be confirmed, such as one with no path from here. They're told from a descriptor
+// that's on the move by reading the same way this many times in a row.
+const reading_tries = 12
+
 fn open_file(thread: Path, descriptor: Str) -> OpenFile? {
   entry: Path = "{thread}/fd/{descriptor}"
   link = entry.any_links()
-  metadata = try file_details.metadata(link, follow: true)
-  if metadata.kind is not :file | :folder { return none }
-
-  (offset, is_writable) = parse_descriptor(descriptor_info(thread, descriptor))
-    else fail Malformed { path: "{thread}/fdinfo/{descriptor}" }
-  name = try name_of(link, metadata.inode)
-
-  // If the descriptor was closed or reused meanwhile, those facts may be about different files.
-  if not (try file_details.metadata(link, follow: true)).is_same_file(metadata) { return none }
-
-  file = if metadata.kind is :folder {
-    File { name, access: :listing }
-  } else if is_writable {
-    File { name, access: :writing, offset, size: metadata.size }
-  } else {
-    File { name, access: :reading, offset }
+  var last: OpenFile? = none, is_steady = true
+  for _ in 0..reading_tries {
+    first = try file_details.metadata(link, follow: true)
+    if first.kind is not :file | :folder { return none }
+    match try read_descriptor(thread, descriptor, link, first) {
+      :confirmed(found) => return found
+      :torn => is_steady = false
+      :unconfirmed(found) => {
+        before = replace(edit last, found) else continue
+        if before.id != found.id or before.file.name != found.file.name { is_steady = false }
+      }
+    }
   }
 
-  OpenFile { file, id: FileId { device: metadata.device, inode: metadata.inode } }
+  if is_steady { last } else { none }
+}
+
+// `first` is what `link` has just led to. Returns none if the descriptor has been closed.
+fn read_descriptor(thread: Path, descriptor: Str, link: Path, first: Metadata) -> Reading? {
+  // The next file may get this one's inode. So the name is taken first, and is checked last.
+  is_deleted = first.links == 0
+  path = if is_deleted { none } else { path_of(link) }
+  measured = try file_details.metadata(link, follow: true)
+  info = parse_descriptor(descriptor_info(thread, descriptor))
+    else fail Malformed { path: "{thread}/fdinfo/{descriptor}" }
+  last = try file_details.metadata(link, follow: true)
+  if not [measured, last].all(
+    later => later.is_same_file(first) and (later.links == 0) == is_deleted
+  ) {
+    return :torn
+  }
+
+  name: Text = path else if is_deleted { "(deleted)" } else { "(inode {first.inode})" }
+  file = if first.kind is :folder {
+    File { name, access: :listing }
+  } else if info.is_writable {
+    File { name, access: :writing, offset: info.offset, size: measured.size }
+  } else {
+    File { name, access: :reading, offset: info.offset }
+  }
+
+  found = OpenFile { file, id: FileId { device: first.device, inode: first.inode } }
+  has_own_offset = info.inode is none or info.inode == first.inode
+  has_own_name = is_deleted or path is not none and is_name_of(name, first, thread)
+  if has_own_offset and has_own_name { :confirmed(found) } else { :unconfirmed(found) }
+}
+
+// In a container, a name only leads to its file from the process's own root.
+fn is_name_of(name: Str, file: Metadata, thread: Path) -> Bool {
+  roots: List<Path> = ["/", "{thread}/root"]
+  roots.any(root => {
+    path = if name == "/" { root } else { root.inside(name.trim_prefix("/")) else return false }
+    found = file_details.metadata(path.any_links(), follow: true) catch _ { none }
+    found is some(named) and named.is_same_file(file)
+  })
 }
 
 fn descriptor_info(thread: Path, descriptor: Str) -> List<u8> {
   io.read("{thread}/fdinfo/{descriptor}")
-}
-
-// Resolving a path can be overtaken by a removal or a rename, and the next file may then get the
-// same descriptor and inode. So one failure doesn't show that a file has no path.
-const naming_tries = 5
-
-// Returns none if the descriptor has been closed.
-fn name_of(link: Path, inode: Int) -> Text? {
-  for _ in 0..naming_tries {
-    if (try file_details.metadata(link, follow: true)).links == 0 { return "(deleted)" }
-    if path_of(link) is some(path) { return path }
-  }
-
-  "(inode {inode})"
 }
 
 // Returns none for a file that has no path from here, as in a container or a private folder.
@@ -176,8 +208,20 @@ pub fn path_of(link: Path) -> Text? {
 
 const access_mode_bits = 0o3
 
-// Returns the offset, and whether the file is open for writing.
-fn parse_descriptor(info: [u8]) -> (Int, Bool)? {
-  ["pos:", offset, "flags:", flags, ..] = info.utf8_lossy().words().list() else return none
-  (try offset.to_int(), (try flags.parse_digits(8) & access_mode_bits) != 0)
+// Linux gives the inode from 5.14 on.
+data DescriptorInfo { offset: Int, is_writable: Bool, inode: Int? }
+
+fn parse_descriptor(info: [u8]) -> DescriptorInfo? {
+  text = info.utf8_lossy()
+  words = text.words().list()
+  ["pos:", offset, "flags:", flags, ..] = words else return none
+  DescriptorInfo {
+    offset: try offset.to_int(),
+    is_writable: (try flags.parse_digits(8) & access_mode_bits) != 0,
+    inode: if words[4..] is ["mnt_id:", _, "ino:", inode, ..] {
+      Int.wrap(try inode.to_u64())
+    } else {
+      none
+    },
+  }
 }

@@ -134,3 +134,30 @@ test "however a descriptor is redirected, a name, an offset and a size are those
 
   expect seen.filter(file => not targets[..3].has(file)) == [] and seen.has(targets[0])
 }
+
+test "a file that can't be confirmed is still seen, if it keeps reading the same way" {
+  Fs.files["/m/score.pdf"] = "pages".bytes
+  fake_proc.start(7, "engrave")
+  fake_proc.open(7, 3, "/m/score.pdf", 5, is_output: true)
+  inode = io.stat("/m/score.pdf")?.inode else panic("it exists")
+  name = each<Text>("/m/score.pdf", "/private/score.pdf", "(inode {inode})")
+  if name == "/m/score.pdf" {
+    // On an overlay, the descriptor's inode may not be the one that's measured.
+    io.save("/proc/7/fdinfo/3", "pos:\t5\nflags:\t01\nmnt_id:\t32\nino:\t18446744073709551615\n")
+  } else {
+    for _ in 0..reading_tries {
+      Disk.real_path.answer_next(if name.starts_with("/") { :ok(name) } else { :failed(:missing) })
+    }
+  }
+
+  expect open_files(7).map(found => found.file) == [writes(name, 5)]
+}
+
+test "a container's file is confirmed at once, by the process's own root" {
+  Fs.files["/box/m/score.pdf"] = "pages".bytes
+  fake_proc.start(7, "engrave")
+  fake_proc.open(7, 3, "/box/m/score.pdf", 5, is_output: true)
+  file_details.make_symlink("/box", "/proc/7/root")
+  Disk.real_path.answer_next(:ok("/m/score.pdf"))
+  expect open_files(7).map(found => found.file) == [writes("/m/score.pdf", 5)]
+}
