@@ -19,6 +19,7 @@ None.
 13. I'm never told that a job is going nowhere until that long has passed with nothing new.
 14. An output that's made again larger in every round keeps my job from being called trapped, wherever it's kept.
 15. Naming a second output folder never hides growth in the first.
+16. A marked log can't hide a loop, however my job redirects its output.
 
 ## Other rules
 - A loop needs 10 trips, counting the first, unless `--repeats` says otherwise. A trip counts if more than half of the loop's steps were seen in it, in order.
@@ -28,7 +29,8 @@ None.
 - A thread's id stands for its whole process.
 - Only regular files and folders are in a state. An output is a regular file that's open for writing.
 - A file with no name left is called `(deleted)`, which `--log` can mark. One with no path from here is called `(inode N)`.
-- A log that's open stays marked if it's removed, or given a name that begins with its own, such as run.log.1. Under any other name it's an ordinary output, and so is a log that was moved before the watch saw it.
+- A log that's open stays marked if it's removed, or given a name that begins with its own, such as run.log.1. Under any other name it's an ordinary output, and so is a log that was moved before the watch saw it. It stays marked through samples that miss it, except that a removed one then has to be open for writing alone, as a shell's `>` and `>>` leave it. Otherwise it's taken for a scratch file that got the log's inode.
+- One file's size or offset is never given to another. A descriptor that's redirected too fast to be read is left out of that sample.
 - Links and `..` in a pattern are resolved when the watch begins, as far along the path as it exists then.
 - A `--temp` or `--keep` pattern that matches a folder on a path decides for that folder's name alone, and `--keep` wins if both match. The names above and below it are judged by themselves. A file that matches `--keep` keeps its whole path. Files that match one `--temp` pattern are one name, unless they're in different folders that are kept.
 - `--log` refuses a folder that exists when the watch begins, or a link to one, with exit code 2.

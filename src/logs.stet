@@ -4,29 +4,46 @@ import ./names { Naming, last_part }
 import ./proc { FileId, OpenFile }
 import ./state { File }
 
-// `open` has the logs in the last sample, under the names by which they were marked.
-pub type Logs { open: Map<FileId, File> = Map() }
+// A sample can miss a log that's open, while a shell moves it from one descriptor to another. So a
+// log is only forgotten once its inode has turned up as another output.
+pub type Logs {
+  known: Map<FileId, File> = Map(),  // as each was last written, under the name that marked it
+  open: Set<FileId> = Set(),         // those that the last sample had
+}
 
 pub fn Logs.new() -> Logs { Logs {} }
 
 // Returns a sample's files. A log that has been moved aside keeps the name that marks it.
 pub fn Logs.follow(edit self, open_files: [OpenFile], naming: Naming) -> List<File> {
-  var files = List<File>(), still_open = Map<FileId, File>()
-  for found in open_files {
-    var file = found.file
-    if @open.get(found.id) is some(log) and is_moved_aside(log, file) { file.name = log.name }
-    if file.is_output() and naming.is_log(file.name) { still_open[found.id] = file }
-    files.push(file)
+  files =
+    open_files.map(found => File { ..found.file, name: @marked_name(found) else found.file.name })
+  @open.clear()
+  for at, file in files {
+    id = open_files[at].id
+    if naming.is_log(file.name) {
+      @open.add(id)
+      if file.is_output() { @known[id] = file }
+    } else if file.is_output() and not @open.has(id) {
+      @known.swap_remove(id)
+    }
   }
 
-  @open = still_open
   files
 }
 
 // The same inode isn't enough, since a new output often gets that of a log that was just removed.
-fn is_moved_aside(log: File, now: File) -> Bool {
-  if now.name == "(deleted)" { return not now.is_output() or now.size >= log.size }
-  is_rotated(log.name, now.name)
+fn Logs.marked_name(self, found: OpenFile) -> Text? {
+  (log, now) = (try @known.get(found.id), found.file)
+  was_open = @open.has(found.id)
+  is_smaller = now.is_output() and now.size < log.size
+  is_moved_aside = if now.name == "(deleted)" {
+    // After a gap it could be a scratch file, but one of those is opened to be read back.
+    not is_smaller and (was_open or found.is_write_only)
+  } else {
+    is_rotated(log.name, now.name) and (was_open or not is_smaller)
+  }
+
+  if is_moved_aside { log.name } else { none }
 }
 
 fn is_rotated(log: Str, name: Str) -> Bool { last_part(name).starts_with(last_part(log)) }

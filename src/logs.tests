@@ -2,8 +2,9 @@ import ./examples { reads, writes }
 import ./names { Patterns }
 
 // Takes a sample of files that all have one inode.
-fn Logs.see(edit self, files: [File]) -> List<File> {
-  open_files = files.map(file => OpenFile { file, id: FileId { device: 1, inode: 7 } })
+fn Logs.see(edit self, files: [File], is_write_only: Bool = false) -> List<File> {
+  open_files =
+    files.map(file => OpenFile { file, id: FileId { device: 1, inode: 7 }, is_write_only })
   @follow(open_files, Naming { logs: Patterns.new(["*.log"]) })
 }
 
@@ -48,7 +49,17 @@ test "a log that's open stays marked, whichever samples miss it" (fates: List<Fa
     if fate is :removed { name = "(deleted)" }
     if fate is :missed { _ = logs.see([]) }
     if fate is :written {
-      expect logs.see([writes(name, size)]) == [writes("/m/run.log", size)]
+      expect logs.see([writes(name, size)], is_write_only: true) == [writes("/m/run.log", size)]
     }
+  }
+}
+
+test "a smaller output that later gets a log's inode isn't that log, even once it's larger" {
+  var logs = Logs.new()
+  name = each("(deleted)", "/m/run.log.pdf")
+  _ = logs.see([writes("/m/run.log", 50)])
+  _ = logs.see([])
+  for size in [49, 60] {
+    expect logs.see([writes(name, size)], is_write_only: true) == [writes(name, size)]
   }
 }

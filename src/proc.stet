@@ -17,7 +17,7 @@ pub data Status {
 }
 
 pub data FileId { device: Int, inode: Int }
-pub data OpenFile { file: File, id: FileId }
+pub data OpenFile { file: File, id: FileId, is_write_only: Bool = false }
 
 pub data Malformed { path: Text }
 
@@ -173,13 +173,14 @@ fn read_descriptor(thread: Path, descriptor: Str, link: Path, first: Metadata) -
   name: Text = path else if is_deleted { "(deleted)" } else { "(inode {first.inode})" }
   file = if first.kind is :folder {
     File { name, access: :listing }
-  } else if info.is_writable {
+  } else if info.access_mode != read_only {
     File { name, access: :writing, offset: info.offset, size: measured.size }
   } else {
     File { name, access: :reading, offset: info.offset }
   }
 
-  found = OpenFile { file, id: FileId { device: first.device, inode: first.inode } }
+  id = FileId { device: first.device, inode: first.inode }
+  found = OpenFile { file, id, is_write_only: info.access_mode == write_only }
   has_own_offset = info.inode is none or info.inode == first.inode
   has_own_name = is_deleted or path is not none and is_name_of(name, first, thread)
   if has_own_offset and has_own_name { :confirmed(found) } else { :unconfirmed(found) }
@@ -207,9 +208,11 @@ pub fn path_of(link: Path) -> Text? {
 }
 
 const access_mode_bits = 0o3
+const read_only = 0
+const write_only = 1
 
 // Linux gives the inode from 5.14 on.
-data DescriptorInfo { offset: Int, is_writable: Bool, inode: Int? }
+data DescriptorInfo { offset: Int, access_mode: Int, inode: Int? }
 
 fn parse_descriptor(info: [u8]) -> DescriptorInfo? {
   text = info.utf8_lossy()
@@ -217,7 +220,7 @@ fn parse_descriptor(info: [u8]) -> DescriptorInfo? {
   ["pos:", offset, "flags:", flags, ..] = words else return none
   DescriptorInfo {
     offset: try offset.to_int(),
-    is_writable: (try flags.parse_digits(8) & access_mode_bits) != 0,
+    access_mode: try flags.parse_digits(8) & access_mode_bits,
     inode: if words[4..] is ["mnt_id:", _, "ino:", inode, ..] {
       Int.wrap(try inode.to_u64())
     } else {

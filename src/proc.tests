@@ -161,3 +161,12 @@ test "a container's file is confirmed at once, by the process's own root" {
   Disk.real_path.answer_next(:ok("/m/score.pdf"))
   expect open_files(7).map(found => found.file) == [writes("/m/score.pdf", 5)]
 }
+
+test "a descriptor says whether it's only for writing" {
+  (flags, is_write_only) = each(("0100000", false), ("0102001", true), ("0100002", false))
+  Fs.files["/m/run.log"] = "trying".bytes
+  fake_proc.start(7, "engrave")
+  fake_proc.open(7, 3, "/m/run.log", 0)
+  io.save("/proc/7/fdinfo/3", "pos:\t0\nflags:\t{flags}\n")
+  expect open_files(7).map(found => found.is_write_only) == [is_write_only]
+}
