@@ -826,3 +826,17 @@ test "old pages in one output folder don't hide the new ones in another" with sc
     expect has_said(watcher, "/m/tmp/Viola/page-14.pdf reached a new greatest size, 900.")
   })
 }
+
+test "new pages in a folder named proc are progress" with scenarios {
+  option = each("", "--output /m/data/proc")
+  with_engraver(() => {
+    make_folder("/m/data/proc")
+    watcher = start_command("70 --every 50ms --for 7s {option}")
+    for n in 1..=15 {
+      hold("/m/data/proc/page-{n}.pdf", 900)
+      wait(250ms)
+    }
+
+    expect watcher.exit_code() == 0
+  })
+}

@@ -411,6 +411,17 @@ def its_log_stays_marked_when_it_is_moved_aside(folder, meddle):
     code, text = watch_script(folder, '2>/dev/null', '--every 200ms --log run.log --for 60s', meddle)
     assert code == 3 and not re.search('run.log|deleted|/dev/null', text), text
 
+@case([''], ['--output data/proc'])
+def pages_in_a_folder_named_proc_are_progress(folder, option):
+    os.makedirs(f'{folder}/data/proc')
+    expect(folder, LATE + "add(f'data/proc/page-{n}.pdf', 900); time.sleep(0.25)", f'--for 15s {option}',
+           0, 'is changing')
+
+@case()
+def process_numbers_are_not(folder):
+    each_round = LATE + "turn(); subprocess.run(['sh', '-c', 'exec sleep 0.25 < /proc/self/status'])"
+    expect(folder, each_round, '--for 60s', 3, '/proc/*/status')
+
 def passes(number):
     check, variant = cases[number]
     os.makedirs(f'{number}/tmp')
