@@ -135,3 +135,19 @@ test "a folder's pattern changes just its own name, and the guess goes on below 
 
   expect naming.steady_command(word) == steady_word
 }
+
+test "a name in proc is masked just when that's the system's /proc, in a path or in a command" {
+  above = each("", "/data", "data", ".", "/m/proc", "/m/a.b", "/proc/sys")
+  below = each("#", "#/status", "page-#.pdf")
+  paths = ["1", "2"].map(number => "{above}/proc/{below.replace("#", number)}")
+  expect (steady(paths[0]) == steady(paths[1])) == above.is_empty()
+  for form in ["@", "--in=@", "-f@", "file://@", "/m/a.ly:@", "-c cat<@;true", `"@"`, "true|@"] {
+    commands = paths.map(path => Naming {}.steady_command("gs " + form.replace("@", path)))
+    expect (commands[0] == commands[1]) == above.is_empty()
+  }
+}
+
+test "no folder above it makes a file's proc the system's" (folder: Text) {
+  paths = [1, 2].map(number => "/m/{folder}/proc/{number}")
+  expect steady(paths[0]) != steady(paths[1])
+}
