@@ -25,6 +25,7 @@ None.
 - A loop needs 10 trips, counting the first, unless `--repeats` says otherwise. A trip counts if more than half of the loop's steps were seen in it, in order.
 - Only `--log` marks a log. A name that ends in .log isn't enough, and nor is being standard output.
 - Which names are temporary is a guess, which README.md describes. It misses a random part that has only small letters, or an underscore before its first digit, and `--temp` is the remedy.
+- Process numbers in the system's own /proc are masked, in a helper's command too. Any other folder named proc is an ordinary one.
 - Helpers are all of the process's descendants, told apart by their command lines. Their files count as the process's. One that was seen stays a helper after its parent exits.
 - A thread's id stands for its whole process.
 - Only regular files and folders are in a state. An output is a regular file that's open for writing.

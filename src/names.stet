@@ -73,7 +73,9 @@ fn Naming.steady_parts(self, path: Str, fixed: Size) -> Text {
         part
       } else if @temporary.find(so_far) is some(pattern) {
         last_part(pattern)
-      } else if scratch_folders.has(parent) or says_temporary(part) {
+      } else if scratch_folders.has(parent)
+          or path[..start] == system_proc
+          or says_temporary(part) {
         masked(part)
       } else {
         part
@@ -112,11 +114,13 @@ pub fn Naming.steady_command(self, command: Str) -> Text {
 fn Naming.steady_word(self, word: Str) -> Text {
   pieces = pieces_of(word)
   if @kept.has(word) or pieces.any(piece => @kept.has(piece)) { return word }
-  if @has_path_inside(word, pieces) {
+  steady = if @has_path_inside(word, pieces) {
     pieces.map(piece => @steady_name(piece)).join("")
   } else {
     @steady_name(word)
   }
+
+  @without_process_ids(steady)
 }
 
 // The whole word is preferred if it explains the one match, since a name may have a delimiter in
@@ -146,8 +150,30 @@ fn pieces_of(word: Str) -> List<Str> {
   pieces
 }
 
-// /proc is here because the names in it are process ids, which change with each helper.
-const scratch_folders: List<Text> = ["tmp", ".tmp", "temp", "shm", "proc"]
+// The names in it are process ids, which change with each helper.
+const system_proc = "/proc/"
+
+// Masks those ids where a path in /proc is just a part of a word.
+fn Naming.without_process_ids(self, word: Str) -> Text {
+  var parts = List<Text>(), start = 0
+  for part in word.split('/') {
+    is_id = word[..start].strip_suffix(system_proc) is some(before) and may_precede_path(before)
+    parts.push(if is_id and not @kept.has("{system_proc}{part}") { masked(part) } else { part })
+    start += part.size + 1
+  }
+
+  parts.join("/")
+}
+
+// A path may begin with several slashes, as it does after file:.
+fn may_precede_path(text: Str) -> Bool {
+  last = text.bytes.last_where(byte => byte != '/') else return true
+  path_delimiters.has(last) or last is '|' | '&' | '(' | '`' | '@' or is_short_option(text)
+}
+
+fn is_short_option(text: Str) -> Bool { text.bytes is ['-', letter] and letter.is_letter() }
+
+const scratch_folders: List<Text> = ["tmp", ".tmp", "temp", "shm"]
 const separators = ascii_set("._-=")
 
 fn says_temporary(name: Str) -> Bool {

@@ -151,3 +151,9 @@ test "no folder above it makes a file's proc the system's" (folder: Text) {
   paths = [1, 2].map(number => "/m/{folder}/proc/{number}")
   expect steady(paths[0]) != steady(paths[1])
 }
+
+test "--keep applies to a process's folder in a helper's option" {
+  naming = Naming { kept: Patterns.new(["/proc/1"]) }
+  expect naming.steady_command("cat -f/proc/1/stat,/proc/2/stat")
+    == "cat -f/proc/1/stat,/proc/*/stat"
+}
