@@ -157,3 +157,9 @@ test "--keep applies to a process's folder in a helper's option" {
   expect naming.steady_command("cat -f/proc/1/stat,/proc/2/stat")
     == "cat -f/proc/1/stat,/proc/*/stat"
 }
+
+test "a helper's option is shown before an absolute path, unless the pattern names the option" {
+  naming = Naming { temporary: Patterns.new(["work/lily-*/*", "--pass=*"]) }
+  expect naming.steady_command("gs -sOutputFile=/music/work/lily-7/p.pdf --pass=7")
+    == "gs -sOutputFile=work/lily-*/* --pass=*"
+}

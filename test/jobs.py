@@ -422,6 +422,12 @@ def process_numbers_are_not(folder):
     each_round = LATE + "turn(); subprocess.run(['sh', '-c', 'exec sleep 0.25 < /proc/self/status'])"
     expect(folder, each_round, '--for 60s', 3, '/proc/*/status')
 
+@case(['-sOutputFile={os.getcwd()}/work/lily-{n}/p.pdf', 'work/lily-*/*', ' -sOutputFile=work/lily-*/*\n'],
+      ['--pass={n}', '--pass=*', ' --pass=*\n'])
+def a_helper_is_shown_with_its_option(folder, argument, pattern, shown):
+    each_round = LATE + f"turn(); subprocess.run(['sh', '-c', 'sleep 0.25; :', f'{argument}'])"
+    expect(folder, each_round, f'--temp={pattern} --for 60s', 3, shown)
+
 def passes(number):
     check, variant = cases[number]
     os.makedirs(f'{number}/tmp')
