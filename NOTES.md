@@ -35,7 +35,7 @@ None.
 - Links and `..` in a pattern are resolved when the watch begins, as far along the path as it exists then.
 - A `--temp` or `--keep` pattern that matches a folder on a path decides for that folder's name alone, and `--keep` wins if both match. The names above and below it are judged by themselves. A file that matches `--keep` keeps its whole path. Files that match one `--temp` pattern are one name, unless they're in different folders that are kept.
 - `--log` refuses a folder that exists when the watch begins, or a link to one, with exit code 2.
-- In a helper's command, `--temp` and `--keep` apply to each word, and to a path inside one that follows a one-letter option or is set off by one of `= : , ; < > " '`. A path is taken as it's written there, and ends at a space.
+- In a helper's command, `--temp` and `--keep` apply to each word, and to a path inside one that follows a one-letter option or is set off by one of `= : , ; < > " '`. A path is taken as it's written there, and ends at a space. An option before a `--temp` path is still shown, unless the pattern names the option too.
 - An output that passes its own greatest size, under its real name, more than a whole trip after it was first seen as an output is something new, and only the trips since then count. A whole trip has passed if the loop was seen to come round to the same step, or for a file that's older than the loop, if its usual time has passed. Otherwise outputs that share a temporary name share one greatest size, and so do all deleted files.
 - What the watcher writes to a file is never growth, a change or something new, even to a process that reads that file. Its sizes and offsets are shown without the reports. A process that doesn't append may write over a report, which is growth too, unless it stops exactly at that report's end.
 - An output that's seen for the first time has grown, unless it's empty or was in an output folder when the watch began.

@@ -116,6 +116,10 @@ fn Naming.steady_word(self, word: Str) -> Text {
   if @kept.has(word) or pieces.any(piece => @kept.has(piece)) { return word }
   steady = if @has_path_inside(word, pieces) {
     pieces.map(piece => @steady_name(piece)).join("")
+  } else if @path_start(word, pieces) is some(start) {
+    (before, path) = (word[..start], word[start..])
+    quote = [`"`, "'"].first_where(mark => before.ends_with(mark) and path.ends_with(mark)) else ""
+    (pieces_of(before) + [path]).map(piece => @steady_name(piece)).join("") + quote
   } else {
     @steady_name(word)
   }
@@ -128,7 +132,29 @@ fn Naming.steady_word(self, word: Str) -> Text {
 fn Naming.has_path_inside(self, word: Str, pieces: [Str]) -> Bool {
   if pieces.any(piece => @names_folder_of(piece)) { return true }
   matches = pieces.count(piece => @temporary.has(piece))
-  matches > 0 and not @temporary.has(word) and (matches > 1 or not @names_folder_of(word))
+  matches > 1 or matches == 1 and not @temporary.has(word) and not @names_folder_of(word)
+}
+
+// A pattern matches in any folder, so an option before a path passes for one. Returns where the
+// path begins, if the pattern that matches the word has no need of what's before it.
+fn Naming.path_start(self, word: Str, pieces: [Str]) -> Size? {
+  pattern = try @temporary.find(word)
+  var start = word.size
+  for piece in reverse pieces[1..] {
+    start -= piece.size
+    (before, path) = (word[..start], word[start..])
+    is_set_off = is_option(before) or ["/", "./", "../"].any(top => path.starts_with(top))
+    if is_set_off and @temporary.find(path) == pattern { return start }
+  }
+
+  none
+}
+
+// Accepts -o, --out= and pdf:, but not the start of a made-up name, such as run-12:.
+fn is_option(text: Str) -> Bool {
+  not text.has('/')
+    and may_precede_path(text)
+    and (text.cut('=').1 == "" or not text.bytes.any(byte => byte.is_digit()))
 }
 
 const path_delimiters = ascii_set(`=:,;<>"'`)

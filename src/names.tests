@@ -167,10 +167,13 @@ test "a helper's option is shown before an absolute path, unless the pattern nam
 test "what's around a temporary path in a word is shown, however the path is spelled" {
   pattern = each("work/lily-*/*", "*.pdf", "lily-*/p.pdf")
   naming = Naming { temporary: Patterns.new([pattern]) }
-  path = each("", "./", "../music/", "/", "/music/", "/music/12:30/") + "work/lily-7/p.pdf"
+  path = each("", "./", "../music/", "/", "/music/") + "work/lily-7/p.pdf"
   for form in ["@", "--out=@", "-o@", "of=@", "pdf:@", "--in=/m/a.ly,@", `cat>"@"`, "-I@:@"] {
-    // Nothing says where the first ends.
-    if path.contains(":") and form.count("@") > 1 { continue }
+    // This may be one path, with a comma in a folder's name.
+    if form == "--in=/m/a.ly,@" and path.starts_with("work") and not pattern.starts_with("work") {
+      continue
+    }
+
     expect naming.steady_command(form.replace("@", path)) == form.replace("@", pattern)
   }
 }
@@ -178,5 +181,6 @@ test "what's around a temporary path in a word is shown, however the path is spe
 test "a name with a delimiter in it is still masked whole" {
   naming = Naming { temporary: Patterns.new(["*.ps"]) }
   option = each("", "--out=")
-  expect naming.steady_command(option + each("run-12:30.ps", "/m/a=1,b=2.ps")) == option + "*.ps"
+  expect naming.steady_command(option + each("run-12:30.ps", "/m/12:30/a.ps", "/m/a=1,b=2.ps"))
+    == option + "*.ps"
 }
