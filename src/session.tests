@@ -57,3 +57,87 @@ test "a loop over 300 pages is found, though each trip is caught between two of 
 
   expect rig.is_looping()
 }
+
+// What the job does with each page. A buffered one is empty until it's closed.
+type Habit = plain | buffered | moved_away
+
+// Goes once through the pages, and moves through the score as it does. Some pages are missed, and
+// some are caught as they're opened, or just before. `first_size` is that of page 0.
+fn Rig.see_trip(edit self, pages: Int, habit: Habit, first_size: Size, edit rng: random.Rng) {
+  is_first = @watcher.state is none
+  for number in 0..pages {
+    (name, size) = (page(number), if number == 0 { first_size } else { 900 })
+    score = reads("/m/score.ly", number)
+    if rng.below(50) == 0 {
+      if rng.below(2) == 0 { put(name, 0) }
+      @see([score])
+    }
+
+    // The first trip shows all that's new.
+    if is_first or rng.below(100) == 0 { @see([score, writes(name, 0)]) }
+    if is_first or rng.below(100) >= 3 {
+      @see([score, writes(name, if habit is :buffered { 0 } else { size })])
+    }
+
+    if habit is :moved_away { io.remove(system.any_path(name)) } else { put(name, size) }
+  }
+}
+
+test "a loop over any number of pages is found by its fifth trip with nothing new" {
+  set_time_limit(120s)
+  (pages, habit) = (each(60, 256, 257, 265, 400), each(Habit.all))
+  var rig = Rig.new(is_folder_named: each(false, true)), rng = random.new(pages)
+  for trip in 1..=6 {
+    rig.see_trip(pages, habit, 900, edit rng)
+    if rig.is_looping() {
+      expect trip >= 3
+      return
+    }
+  }
+
+  panic("no loop was found")
+}
+
+test "but not while one of its pages grows" {
+  set_time_limit(120s)
+  habit = each(Habit.plain, Habit.buffered)
+  var rig = Rig.new(is_folder_named: each(false, true)), rng = random.new(1)
+  for trip in 1..=6 {
+    rig.see_trip(300, habit, 900 + trip, edit rng)
+    expect not rig.is_looping()
+  }
+}
+
+test "nor while another output grows, however long ago it was seen open" {
+  set_time_limit(120s)
+  name = each("/m/score.pdf", "/m/tmp/job42/score.pdf")
+  var rig = Rig.new(is_folder_named: false), rng = random.new(1)
+  rig.see_trip(300, :plain, 900, edit rng)
+  rig.see([writes(name, 1)])
+  for size in 2..=7 {
+    rig.see_trip(300, :plain, 900, edit rng)
+    expect not rig.is_looping()
+    put(name, size)
+  }
+}
+
+type Ending = resizes | remakes | leaves_scratch_files
+
+test "a short loop is found after any number of pages" {
+  (pages, ending) = (each(10, 255, 300), each(Ending.all))
+  var rig = Rig.new(is_folder_named: false)
+  for number in 1..=pages { rig.see([writes(page(number), 900)]) }
+  for trip in 1..=6 {
+    match ending {
+      :resizes => put(page(pages), 800)
+      :remakes => io.remove(system.any_path(page(pages)))
+      :leaves_scratch_files => rig.see([writes("/m/tmp{trip}", 1)])
+    }
+
+    rig.see([])
+    put(page(pages), 900)
+    rig.see([])
+  }
+
+  expect rig.is_looping()
+}
