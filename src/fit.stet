@@ -5,6 +5,7 @@
 // first step, and slot `size` is that step one lap earlier. Each visit fills a slot, or else is a
 // stray.
 import ./cycle { Cycle, Lap, Sighting }
+import ./state { File, State }
 import ./trail { Trail }
 import ./trend { Trend }
 
@@ -76,6 +77,39 @@ fn Strays.is_surprise(edit self, number: Size, trail: Trail) -> Bool {
   trend.creeps_to(step.marks)
 }
 
+// A state may lag behind in a folder's files, by as many steps as have just been missed.
+const nearby_steps = 12
+
+// Returns true if the stray only caught the process on its way between the steps around `slot`. A
+// long loop has such a stray in most laps, and each time at another of its steps.
+fn Ring.is_on_the_way(self, stray: Size, slot: Size, trail: Trail) -> Bool {
+  if trail.last_state(stray) is not none { return false }
+  var unexplained = trail.state(stray)
+  for turn in 0..min(nearby_steps, @steps.size) {
+    near = if turn % 2 == 0 { slot + turn / 2 } else { slot - 1 - turn / 2 }  // the nearest first
+    state = trail.state(@steps[near.floor_mod(@steps.size)])
+    files = state.files.group_by(file => file.name)
+    unexplained.files.retain(file => {
+      namesakes = files.get(file.name) else return true
+      not namesakes.any(known => file == known or is_stage_of(file, known))
+    })
+
+    unexplained.helpers.retain(command => not state.helpers.has(command))
+    if unexplained == State {} { return true }
+  }
+
+  false
+}
+
+// An output is empty before it's written, and closed afterwards.
+fn is_stage_of(file: File, output: File) -> Bool {
+  output.access is :writing and match file.access {
+    :writing | :closed => file.size == 0 or file.offset == 0 and file.size == output.size
+    :gone => true
+    :reading | :listing => false
+  }
+}
+
 // What was seen at one place of a ring, over all the laps that were looked at.
 data Place { times_filled: Int = 0, strays_before: Map<Size, Int> = Map() }
 
@@ -124,8 +158,12 @@ pub fn Fit.of(steps: [Size], trail: Trail) -> Fit? {
     } else {
       step = trail.visits[at]
       places[slot % steps.size].strays_before.increment(step)
-      if not ring.places.has(step) and strays.is_surprise(step, trail) {
-        surprising_laps.add(slot / steps.size)
+      lap = slot / steps.size
+      is_surprise = not ring.places.has(step) and strays.is_surprise(step, trail)
+      if is_surprise
+          and not surprising_laps.has(lap)
+          and not ring.is_on_the_way(step, slot, trail) {
+        surprising_laps.add(lap)
       }
 
       points -= 1

@@ -143,3 +143,14 @@ test "any history can be searched, and each lap takes two visits" (letters: List
     expect 2 * laps <= letters.size
   }
 }
+
+test "a job that gets further into one of its loop's own files in each round isn't a loop" {
+  var words = ""
+  for round in 0..12 {
+    for part in 0..12 {
+      words.add(if part == round { "p{part} p{part}:9 " } else { "p{part} " })
+    }
+
+    expect found(words, 10) is none
+  }
+}

@@ -76,7 +76,9 @@ fn Rig.see_trip(edit self, pages: Int, habit: Habit, first_size: Size, edit rng:
     // The first trip shows all that's new.
     if is_first or rng.below(100) == 0 { @see([score, writes(name, 0)]) }
     if is_first or rng.below(100) >= 3 {
-      @see([score, writes(name, if habit is :buffered { 0 } else { size })])
+      for _ in 0..2 {
+        @see([score, writes(name, if habit is :buffered { 0 } else { size })])
+      }
     }
 
     if habit is :moved_away { io.remove(system.any_path(name)) } else { put(name, size) }
