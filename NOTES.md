@@ -41,6 +41,8 @@ None.
 - What the watcher writes to a file is never growth, a change or something new, even to a process that reads that file. Its sizes and offsets are shown without the reports. A process that doesn't append may write over a report, which is growth too, unless it stops exactly at that report's end.
 - An output that's seen for the first time has grown, unless it's empty or was in an output folder when the watch began.
 - The 256 outputs that were most recently seen open are still measured after they're closed, and so is every `--output`. Logs have 256 places of their own, and so do the outputs with temporary names that were most recently removed, which count again if they come back. Files in an output folder take none of these places.
+- Outputs that have lost their places are measured in turn, 32 in each sample, and only their growth counts. A verdict doesn't wait for them.
+- Whenever an output that isn't temporary loses its place, the sizes of the rest become their usual ones. From then on, as in an output folder, a loop's steps show only those of them that change.
 - `--output` follows its path as whatever it is at the time, a file or a folder. Every regular file in a folder is an output, at any depth, whoever writes it. Links inside it aren't followed.
 - In an output folder, a file's size when the watch begins is its greatest so far. A new empty file is something new, but isn't growth. Shrinking a file, removing it, or making it again no larger than it has been is only a change.
 - No file outside an output folder can hide growth or a new empty file in it, even if their paths are masked alike. Where output folders are inside one another, a file belongs to the innermost.

@@ -2,6 +2,7 @@
 // few samples would catch.
 import io
 import system
+import ./crowd { Crowd }
 import ./names { Naming }
 import ./own_writing { OwnWriting }
 import ./proc { FileId }
@@ -11,6 +12,10 @@ import ./walk { is_inside }
 // Each costs a system call in every sample, and a batch job may write any number of files.
 const most_followed = 256
 
+// Those that have lost their places are looked at in turn, and only for growth. A loop takes a
+// sample for each output that it's seen to open, so this gets round them many times in each trip.
+const most_revisited = 32
+
 pub type Outputs {
   named: List<Path>,  // The user gave these, and they needn't exist yet.
   folders: Map<Size, Text> = Map(),  // the real path of each that's a folder, by its place there
@@ -18,6 +23,9 @@ pub type Outputs {
   // Temporary files that have gone, with the latest at the end. Most won't be back, so they have
   // places of their own. But one that only looks temporary may be.
   removed: List<File> = [],
+  pushed_out: Map<Text, ()> = Map(),  // all that have ever lost their places
+  last_revisited: Size = 0,           // a position in those
+  crowd: Crowd = Crowd.new(),
 }
 
 pub fn Outputs.new(named: [Path]) -> Outputs { Outputs { named } }
@@ -40,7 +48,7 @@ pub fn Outputs.find_folders(edit self) -> List<Text> {
   Set.of(folders.values()).into_list()
 }
 
-// Notes the outputs among a sample's files, and returns the known outputs that aren't among them.
+// Notes the outputs among a sample's files, and returns what it needs of the other known outputs.
 // Those in the folders that were last found are only followed here if they're named.
 pub fn Outputs.closed(
   edit self,
@@ -57,16 +65,75 @@ pub fn Outputs.closed(
     if accounted_for.add(name) and look_at(name, edit own) is some(file) { closed.push(file) }
   }
 
-  var followed = List<File>(), removed = List<File>()
+  var lasting = List<File>()
+  for (file, has_grown) in @measure_followed(accounted_for, naming, edit own) {
+    // Leftover temporary files would pile up in the state, so only their growth is shown.
+    if not is_temporary(file, naming) { lasting.push(file) } else if has_grown { closed.push(file) }
+  }
+
+  var added = Map<Text, File>()
+  for file in open_outputs {
+    if @folders.any((_, folder) => is_inside(file.name, folder)) { continue }
+    if file.name.starts_with("/") { added[file.name] = file }
+  }
+
+  leaving = @follow(added.values(), naming)
+  closed + @thin_out(lasting, leaving, accounted_for, naming, edit own)
+}
+
+// Returns what a sample needs of the `lasting` outputs, which are closed, and of those that have
+// lost their places. The ones that are `leaving` have just done so.
+fn Outputs.thin_out(
+  edit self,
+  take lasting: List<File>,
+  leaving: [File],
+  accounted_for: Set<Text>,
+  naming: Naming,
+  edit own: OwnWriting,
+) -> List<File> {
+  var grown = List<File>()
+  followed = Set.of(@followed.map(file => file.name))
+  if leaving.any(file => not is_temporary(file, naming)) {
+    grown = lasting.filter(file => not followed.has(file.name) and @crowd.note_growth(file))
+    lasting.retain(file => followed.has(file.name))
+    @crowd.settle(followed)
+  }
+
+  for file in leaving {
+    @pushed_out[file.name] = ()
+    _ = @crowd.note_growth(file)  // A sample has had this size.
+  }
+
+  for name in @next_to_revisit() {
+    if followed.has(name) or accounted_for.has(name) { continue }
+    if look_at(name, edit own) is some(file) and @crowd.note_growth(file) { grown.push(file) }
+  }
+
+  grown + @crowd.differences(lasting, accounted_for)
+}
+
+fn Outputs.next_to_revisit(edit self) -> List<Text> {
+  List.filled_by(min(@pushed_out.size, most_revisited), _ => {
+    @last_revisited = (@last_revisited + 1) % @pushed_out.size
+    copy @pushed_out.key_at(@last_revisited)
+  })
+}
+
+// Returns the followed outputs that exist, and whether each is larger than when it was last seen.
+// Those that are `accounted_for` give up their places.
+fn Outputs.measure_followed(
+  edit self,
+  accounted_for: Set<Text>,
+  naming: Naming,
+  edit own: OwnWriting,
+) -> List<(File, Bool)> {
+  var measured = List<(File, Bool)>(), followed = List<File>(), removed = List<File>()
   for before in @removed + @followed {
     if accounted_for.has(before.name) { continue }
-    now = look_at(before.name, edit own)
-    is_temporary = naming.steady_name(before.name) != before.name
-    if now is some(file) {
-      // Leftover temporary files would pile up in the state, so only their growth is shown.
-      if not is_temporary or file.size > before.size { closed.push(file) }
+    if look_at(before.name, edit own) is some(file) {
+      measured.push((file, file.size > before.size))
       followed.push(file)
-    } else if not is_temporary {
+    } else if not is_temporary(before, naming) {
       followed.push(before)  // It may be written again.
     } else if not naming.is_log(before.name) {
       removed.push(before)
@@ -75,24 +142,25 @@ pub fn Outputs.closed(
 
   // One that's back is among the most recent.
   was_removed = Set.of(@removed.map(file => file.name))
-  followed.sort_by(file => was_removed.has(file.name))
+  @followed = followed.sorted_by(file => was_removed.has(file.name))
   @removed = removed.last_items(most_followed)
+  measured
+}
 
-  var added = Set<Text>()
-  for file in open_outputs {
-    if @folders.any((_, folder) => is_inside(file.name, folder)) { continue }
-    if file.name.starts_with("/") and added.add(file.name) { followed.push(file) }
-  }
-
+// Makes these the most recent outputs, and returns those that lose their places, apart from logs.
+fn Outputs.follow(edit self, files: [File], naming: Naming) -> List<File> {
   // Logs are counted apart, or new ones would push out the other outputs and so change the state.
   var logs = List<File>(), others = List<File>()
-  for file in take followed {
+  for file in @followed + files {
     if naming.is_log(file.name) { logs.push(file) } else { others.push(file) }
   }
 
-  @followed = others.last_items(most_followed) + logs.last_items(most_followed)
-  closed
+  kept = others.split_off(max(others.size - most_followed, 0))
+  @followed = kept + logs.last_items(most_followed)
+  others
 }
+
+fn is_temporary(file: File, naming: Naming) -> Bool { naming.steady_name(file.name) != file.name }
 
 fn real_name(path: Path) -> Text? {
   io.real_path(path) catch e {

@@ -1,6 +1,6 @@
 import file_details
 import system { FakeDisk }
-import ./examples { closed, reads, writes }
+import ./examples { closed, gone, reads, writes }
 import ./names { Patterns }
 
 with Fs, Disk, FileInfo, FileControl = FakeDisk.new()
@@ -53,6 +53,27 @@ test "of many outputs, the most recent are followed" {
   for page in 0..300 { put("/m/page{page}", 1) }
   _ = outputs.beside(List.filled_by(300, page => writes("/m/page{page}", 1)))
   expect outputs.beside([]) == List.filled_by(256, page => closed("/m/page{page + 44}", 1))
+}
+
+test "once one has been pushed out, the rest only show when they grow, shrink or go" {
+  var outputs = Outputs.new([])
+  for page in 0..300 {
+    put("/m/page{page}", 5)
+    _ = outputs.beside([writes("/m/page{page}", 5)])
+  }
+
+  _ = outputs.beside([])
+  expect outputs.beside([]) == []
+  put("/m/page99", 6)
+  expect outputs.beside([]) == [closed("/m/page99", 6)]
+  expect outputs.beside([]) == []
+  put("/m/page99", 5)
+  expect outputs.beside([]) == [closed("/m/page99", 5), gone("/m/page99", 6)]
+  io.remove("/m/page99")
+  expect outputs.beside([]) == [gone("/m/page99", 6)]
+  put("/m/page99", 6)
+  expect outputs.beside([writes("/m/page99", 6)]) == []
+  expect outputs.beside([]) == []
 }
 
 test "logs don't take the other outputs' places, however many there are" {

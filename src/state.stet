@@ -2,7 +2,8 @@
 import ./names { Naming }
 
 // A closed file is an output that the process doesn't have open at the moment. `gone` says that a
-// file in an output folder no longer has its usual size, which is the one that's given.
+// file in an output folder, or one of a crowd of outputs, no longer has its usual size, which is
+// the one that's given.
 pub type Access = reading | writing | listing | closed | gone
 
 // The size is 0 for an input or a folder, and the offset is 0 unless a regular file is open.

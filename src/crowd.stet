@@ -1,0 +1,47 @@
+// Decides what a state has of the closed outputs that are followed. That's all of them, until there
+// are too many to follow. Which ones are followed then depends on which the samples happened to
+// catch open, and so differs from trip to trip. So whenever one is pushed out, the rest are
+// settled: their sizes become their usual ones, and a state only has those that aren't at theirs.
+import ./growth { Greatest }
+import ./state { File }
+
+pub type Crowd {
+  usual: Map<Text, Int> = Map(),
+  settling: Set<Text> = Set(),  // One that's open isn't settled until it has been closed.
+  greatest: Greatest = Greatest.new(),
+}
+
+pub fn Crowd.new() -> Crowd { Crowd {} }
+
+pub fn Crowd.settle(edit self, take names: Set<Text>) {
+  @usual.clear()
+  @settling = names
+}
+
+// Returns true if the output is larger than it has ever been while closed. That always has to show.
+pub fn Crowd.note_growth(edit self, file: File) -> Bool { @greatest.note([file]) is not none }
+
+// `closed` are the followed outputs that exist, apart from those that the sample `has` already.
+pub fn Crowd.differences(edit self, closed: [File], has: Set<Text>) -> List<File> {
+  var shown = List<File>(), unchanged = Set<Text>()
+  for file in closed {
+    has_grown = @note_growth(file)
+    if @settling.has(file.name) { @usual[file.name] = file.size }
+    if edit @usual.get(file.name) is some(usual) and file.size >= usual {
+      usual = file.size
+      unchanged.add(file.name)
+      if not has_grown { continue }
+    }
+
+    shown.push(file)
+  }
+
+  @settling.retain(name => has.has(name))
+  for name, size in @usual {
+    if not unchanged.has(name) and not has.has(name) {
+      shown.push(File { name, access: :gone, size })
+    }
+  }
+
+  shown
+}
