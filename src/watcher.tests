@@ -416,12 +416,41 @@ test "what a log does never changes the verdict" (glances: List<Glance>) {
 
 type LoopSize = Int where 3 <= it <= 12
 
-// The steps are drawn at random. About half of the laps miss one of them. Trips are counted back
-// from the latest step, so the count is checked after a whole lap.
-test "any loop is found and counted, despite misses, fresh names and logs" (
-  size: LoopSize,
-  seed: u32,
-) {
+// The least that has to be supposed for `seen` to be this loop: one for each of its steps, one for
+// each miss, and two for each stray.
+fn suppositions(ring: [Int], seen: [Int]) -> Int {
+  var totals = List.filled(ring.size, Int(ring.size))  // by the place in the ring that comes next
+  for step in seen {
+    var next = totals.map(total => total + 2)
+    for place, total in totals {
+      missed = (ring[place..] + ring[..place]).find(step) else break
+      after = (place + missed + 1) % ring.size
+      next[after] = min(next[after], total + missed)
+    }
+
+    totals = next
+  }
+
+  totals.min() else panic("a loop has steps")
+}
+
+// Misses can fall into a pattern: "a b c, b c, a b c, b c" is also two trips of a longer loop. This
+// returns true if one, two or three of the trips make a loop that fits as well as the first does.
+fn has_rival(trips: [List<Int>]) -> Bool {
+  var seen = trips.join([])
+  seen.dedup()
+  kinds = Set.of(trips).into_list()
+  pairs = kinds.flat_map(first => kinds.map(second => first + second))
+  triples = pairs.flat_map(pair => kinds.map(third => pair + third))
+  (kinds[1..] + pairs + triples).any(
+    rival => suppositions(rival, seen) <= suppositions(trips[0], seen)
+  )
+}
+
+// The steps are drawn at random. About half of the first 13 laps miss one of them. Trips are
+// counted back from the latest step, so the count is checked after a whole lap. Returns that lap's
+// number.
+fn laps_to_find(size: LoopSize, seed: u32) -> Int {
   var watcher = Watcher.new(Rules {
     naming: Naming { logs: Patterns.new(["*.log"]) },
     repeats: 10,
@@ -434,9 +463,11 @@ test "any loop is found and counted, despite misses, fresh names and logs" (
     helpers: if rng.below(2) == 0 { ["gs"] } else { [] },
   })
 
-  var laps = 0, previous = size
-  for lap in 1..=13 {
-    missed = if lap is 1 | 13 { size } else { rng.below(2 * size) }
+  var laps = 0, previous = size, trips = List<List<Int>>()
+  loop {
+    lap = trips.size + 1
+    missed = if lap == 1 or lap >= 13 { size } else { rng.below(2 * size) }
+    trips.push(List.filled_by(size, at => Int(at)).filter(at => at != missed))
 
     // To an observer, "a b" and then "b c" is a single lap.
     if not (size == 3 and previous == 2 and missed == 0) { laps += 1 }
@@ -448,11 +479,29 @@ test "any loop is found and counted, despite misses, fresh names and logs" (
       watcher.see(step.files + [writes(draft, 50), log], step.helpers.map(name => "{name} {draft}"))
       expect (watcher.repeats() else 0) <= lap
     }
-  }
 
-  :looping(found) = watcher.verdict() else panic("no loop was found")
-  expect found.steps.map(step => step.state.files[0]) == steps.map(step => step.files[0])
-  expect found.repeats == laps
+    if lap < 13 { continue }
+    if watcher.verdict() is :looping(found)
+        and found.steps.map(step => step.state.files[0]) == steps.map(step => step.files[0]) {
+      expect found.repeats == laps
+      return lap
+    }
+
+    // By rule 1, the samples have to show ten trips, whichever loop they came from.
+    expect laps < 10 or has_rival(trips)
+  }
+}
+
+test "any loop is found and counted, despite misses, fresh names and logs" (
+  size: LoopSize,
+  seed: u32,
+) {
+  _ = laps_to_find(size, seed)
+}
+
+// Its first 13 laps are "a b c" with seven steps missed, or under seven of "a b c b c" with four.
+test "a loop whose misses make it look like a longer one is found once they no longer do" {
+  expect laps_to_find(3, 468_539_967) == 14
 }
 
 // Passes briefly over an index, and then rests at a record.
