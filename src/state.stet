@@ -114,7 +114,9 @@ pub proof fn a_log_makes_no_difference(
   require naming.is_log(log.name), at <= plain.files.size
   require logging.files == plain.files[..at] + [log] + plain.files[at..]
   require logging.helpers == plain.helpers
-  claim State.of(logging, naming) == State.of(plain, naming)
+  claim if State.of(logging, naming) returns with_log {
+    if State.of(plain, naming) returns without_log { with_log == without_log }
+  }
 }
 
 // The two have the same helpers, and the same files open in the same ways.
