@@ -1,4 +1,5 @@
 # Reviews
+Bugs 1 and 5 to 8 have since been mended. The others are still open.
 
 ## 2027-01-07, at d346d71, after `--stall`
 The built program watched about 70 real jobs. Unless it says otherwise, each case below uses `--every 50ms`, and its job has score.ly open, waits a second and rests at offset 7,800. A rest takes 250 ms. To "turn" is to rest at two offsets, one after the other, and to "wander" is to rest at offsets drawn from 0, 200 and so on to 7,800.
