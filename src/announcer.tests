@@ -97,3 +97,31 @@ test "a loop in a stall is announced, and so is its end" {
   for offset in 10..50 { watch.see(reads("/m/score.ly", offset * 37 % 97)) }
   expect watch.announces(:stalled)
 }
+
+test "a loop that goes on isn't said to be over, whichever step is glimpsed out of its place" {
+  (place, glimpsed) = (each(12..20), each(0..4))
+  var watch = Watch {}
+  for step in 0..24 {
+    if step == place {
+      watch.see(reads("/m/part{glimpsed}.ly", 0))
+      expect not watch.speaks()
+    }
+
+    watch.see(reads("/m/part{step % 4}.ly", 0))
+    if watch.speaks() { expect watch.watcher.verdict() is :looping(_) }
+  }
+}
+
+test "a loop is over at once after growth, and otherwise when it has been lost for three trips" {
+  var watch = Watch {}
+  for offset in [100, 0] { watch.see(reads("/m/score.ly", offset)) }
+  watch.see_laps(6)
+  expect watch.speaks()
+  if each(false, true) {
+    watch.see(writes("/m/score.pdf", 1))
+  } else {
+    for offset in 10..50 { watch.see(reads("/m/score.ly", offset * 37 % 97)) }
+  }
+
+  expect watch.announces(:changing)
+}
