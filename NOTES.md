@@ -61,7 +61,7 @@ None.
 - Moving forward through a file counts as one step, shown as "offset A to B", if it covers about the same stretch in each repeat: each end has to be within one and a half times the longest move between two samples. It stops counting as the same step while either end, in any one file, has moved the same way five times in a row. A pass in which the process stayed at something new for two samples is never the same step as another.
 - A loop is over once it has stopped turning for three of its trips and for the patience. Until then, a slow loop that stands still isn't called unreadable.
 - An unreadable process is described once for each still spell, and the watch goes on. If the watch stops before any change was seen, the process is unreadable however short the watch was.
-- With `--follow`, a loop is printed again each time that its count doubles, and a verdict is printed when it's over.
+- With `--follow`, a loop is printed again each time that its count doubles, and a verdict is printed when it's over. Unless something new has ended it, "changing" waits until the loop hasn't been found for three of its trips.
 - Once the `--stall` time has passed with nothing new, a job is going nowhere, unless it's in a loop or unreadable. So one that has never changed, or has been still for the patience, stays unreadable, and the watch goes on. It's going nowhere as soon as it changes in a way that isn't new. One that has been still for less than the patience is going nowhere.
 - A sample is taken and judged when the `--stall` time is up, however long `--every` is.
 - With `--follow`, "going nowhere" is printed once for each spell with nothing new, and "changing" when something new ends it, even if the job was unreadable in between. It's only printed again in the same spell as the verdict that a loop is over, or as the last verdict.
