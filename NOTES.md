@@ -22,8 +22,8 @@ None.
 16. A marked log can't hide a loop, however my job redirects its output.
 
 ## Other rules
-- A loop needs 10 trips, counting the first, unless `--repeats` says otherwise. A trip counts if more than half of the loop's steps were seen in it, in order. If its misses fall into a pattern, so that another loop fits the samples as well, the report may wait until they no longer do.
-- A sample that catches a job between two steps of its loop, or with one of their outputs still empty, doesn't hide the loop. An offset that's new in it is still something new.
+- A loop needs 10 trips, counting the first, unless `--repeats` says otherwise. A trip counts if more than half of the loop's steps were seen in it, in order. If its misses or odd glimpses fall into a pattern, so that another loop fits the samples as well, the report may wait until they no longer do.
+- A sample that catches a job between two steps of its loop, with one of their outputs still empty or one of their helpers just starting, doesn't hide the loop. What's new in it is still something new.
 - Only `--log` marks a log. A name that ends in .log isn't enough, and nor is being standard output.
 - Which names are temporary is a guess, which README.md describes. It misses a random part that has only small letters, or an underscore before its first digit, and `--temp` is the remedy.
 - Process numbers in the system's own /proc are masked, in a helper's command too. Any other folder named proc is an ordinary one.

@@ -5,6 +5,7 @@
 // first step, and slot `size` is that step one lap earlier. Each visit fills a slot, or else is a
 // stray.
 import ./cycle { Cycle, Lap, Sighting }
+import ./names { last_part }
 import ./state { File, State }
 import ./trail { Trail }
 import ./trend { Trend }
@@ -63,7 +64,10 @@ fn Ring.slots_used(self, start: Size, visits: [Size]) -> Int {
 data Filled { slot: Size, at: Size }
 
 // Tells the strays that are just brief parts of a loop from those that suggest real work.
-type Strays { trends: Map<Size, Trend> = Map() }
+type Strays {
+  trends: Map<Size, Trend> = Map(),
+  oddities: Set<State> = Set(),  // what the surprises had that the loop doesn't explain
+}
 
 // Notes a stray, and returns true if it has a new set of files and helpers, or if its offsets keep
 // creeping the same way.
@@ -77,13 +81,19 @@ fn Strays.is_surprise(edit self, number: Size, trail: Trail) -> Bool {
   trend.creeps_to(step.marks)
 }
 
+// Returns true if the stray only caught the process on its way between the steps around `slot`, or
+// with nothing more than another stray had. A long loop has such a stray in most laps, and each
+// time at another of its steps.
+fn Strays.is_excused(edit self, stray: Size, ring: Ring, slot: Size, trail: Trail) -> Bool {
+  if trail.last_state(stray) is not none { return false }
+  oddity = ring.unexplained_part(stray, slot, trail)
+  oddity == State {} or not @oddities.add(oddity)
+}
+
 // A state may lag behind in a folder's files, by as many steps as have just been missed.
 const nearby_steps = 12
 
-// Returns true if the stray only caught the process on its way between the steps around `slot`. A
-// long loop has such a stray in most laps, and each time at another of its steps.
-fn Ring.is_on_the_way(self, stray: Size, slot: Size, trail: Trail) -> Bool {
-  if trail.last_state(stray) is not none { return false }
+fn Ring.unexplained_part(self, stray: Size, slot: Size, trail: Trail) -> State {
   var unexplained = trail.state(stray)
   for turn in 0..min(nearby_steps, @steps.size) {
     near = if turn % 2 == 0 { slot + turn / 2 } else { slot - 1 - turn / 2 }  // the nearest first
@@ -94,12 +104,18 @@ fn Ring.is_on_the_way(self, stray: Size, slot: Size, trail: Trail) -> Bool {
       not namesakes.any(known => file == known or is_stage_of(file, known))
     })
 
-    unexplained.helpers.retain(command => not state.helpers.has(command))
-    if unexplained == State {} { return true }
+    unexplained.helpers.retain(command => {
+      not state.helpers.any(known => command == known or command == program_name(known))
+    })
+
+    if unexplained == State {} { break }
   }
 
-  false
+  unexplained
 }
+
+// This is all that Linux shows of a helper at the moment that it starts or ends.
+fn program_name(command: Str) -> Str { last_part(command.cut(' ').0).first_bytes(15) }
 
 // An output is empty before it's written, and closed afterwards.
 fn is_stage_of(file: File, output: File) -> Bool {
@@ -162,7 +178,7 @@ pub fn Fit.of(steps: [Size], trail: Trail) -> Fit? {
       is_surprise = not ring.places.has(step) and strays.is_surprise(step, trail)
       if is_surprise
           and not surprising_laps.has(lap)
-          and not ring.is_on_the_way(step, slot, trail) {
+          and not strays.is_excused(step, ring, slot, trail) {
         surprising_laps.add(lap)
       }
 

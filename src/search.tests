@@ -157,16 +157,21 @@ test "a job that gets further into one of its loop's own files in each round isn
 
 // A shell's child has the shell's command line at first, and then for a moment only a name.
 test "helpers that are caught as they start take no laps off a loop" {
-  var trail = Trail.new(), rng = random.new(each(0..40))
+  var trail = Trail.new(), rng = random.new(each(0..200)), glimpses = Map<State, Int>()
   for half in 0..48 {
     files = [reads(if half % 2 == 0 { "a.ly" } else { "b.ly" }, 0)]
     trail.visit(State { files }, 0s)
     if half > 5 and rng.below(6) == 0 {
-      trail.visit(State { files, helpers: [["bash job.sh", "sleep"][rng.below(2)]] }, 0s)
+      glimpse = State { files, helpers: [["bash job.sh", "sleep"][rng.below(2)]] }
+      glimpses.increment(glimpse)
+      trail.visit(glimpse, 0s)
     }
 
     trail.visit(State { files, helpers: ["/bin/sleep .5"] }, 0s)
   }
 
-  expect find_cycle(trail, 10)?.laps.size == 24
+  // A glimpse that keeps coming at the same point is rightly taken for a step of a longer loop.
+  cycle = find_cycle(trail, 2) else panic("no loop was found")
+  has_regular_glimpse = cycle.steps.any(step => (glimpses.get(trail.state(step)) else 0) > 2)
+  expect cycle.laps.size == 24 or has_regular_glimpse
 }
