@@ -5,21 +5,17 @@ None.
 
 ## Rules that must always hold
 1. I'm never told of a loop until it has really been seen the required number of times.
-2. When an output grows larger than it has ever been, all that came before stops counting against my process.
-3. A file that I marked as a log can't hide a loop, however much it grows.
+2. When an output grows larger than it has ever been, all that came before stops counting against my process, unless I marked it as a log. One that goes on growing, or is made again larger in every round, does so whatever its name looks like and wherever it's kept.
+3. A file that I marked as a log can't hide a loop, however much it grows and however my job redirects its output.
 4. A process that shows no change is called unreadable from outside, and is never said to be looping.
 5. A loop is still found when some of its steps are missed, or its temporary files have new names each time.
 6. Watching does nothing to my process or its files.
 7. A job that's seen to reach something new in most of its rounds is never called trapped.
-8. An output that goes on growing resets the suspicion, whatever its name looks like, unless I marked it as a log.
-9. The watcher's own writing never changes its verdict.
-10. However large my output folder is, I'm never told of a loop while the folder holds a file that grew during that loop's counted trips.
-11. Files that just sit in an output folder never hide a loop, nor make a still process look busy.
-12. With `--stall`, a job that wanders among the same files and offsets is reported once the time is up, even if no loop can be found.
-13. I'm never told that a job is going nowhere until that long has passed with nothing new.
-14. An output that's made again larger in every round keeps my job from being called trapped, wherever it's kept.
-15. Naming a second output folder never hides growth in the first.
-16. A marked log can't hide a loop, however my job redirects its output.
+8. The watcher's own writing never changes its verdict.
+9. However large my output folder is, I'm never told of a loop while the folder holds a file that grew during that loop's counted trips. Naming a second output folder never hides growth in the first.
+10. Files that just sit in an output folder never hide a loop, nor make a still process look busy.
+11. With `--stall`, a job that wanders among the same files and offsets is reported once the time is up, even if no loop can be found.
+12. I'm never told that a job is going nowhere until the `--stall` time has passed with nothing new.
 
 ## Other rules
 - A loop needs 10 trips, counting the first, unless `--repeats` says otherwise. A trip counts if more than half of the loop's steps were seen in it, in order. If its misses or odd glimpses fall into a pattern, so that another loop fits the samples as well, the report may wait until they no longer do.
@@ -65,7 +61,7 @@ None.
 - Once the `--stall` time has passed with nothing new, a job is going nowhere, unless it's in a loop or unreadable. So one that has never changed, or has been still for the patience, stays unreadable, and the watch goes on. It's going nowhere as soon as it changes in a way that isn't new. One that has been still for less than the patience is going nowhere.
 - A sample is taken and judged when the `--stall` time is up, however long `--every` is.
 - With `--follow`, "going nowhere" is printed once for each spell with nothing new, and "changing" when something new ends it, even if the job was unreadable in between. It's only printed again in the same spell as the verdict that a loop is over, or as the last verdict.
-- A job with no loop has no trips to tell its scratch files by. So with `--stall`, an output that shares a temporary name is also something new when it passes its own greatest size at least the `--stall` time after it was first seen. One that does so sooner may yet go on growing (rule 8), so "going nowhere" is put off by its age at that growth, but not beyond the `--stall` time after it. Only the longest such delay counts, and growth that comes after the time is up causes none.
+- A job with no loop has no trips to tell its scratch files by. So with `--stall`, an output that shares a temporary name is also something new when it passes its own greatest size at least the `--stall` time after it was first seen. One that does so sooner may yet go on growing (rule 2), so "going nowhere" is put off by its age at that growth, but not beyond the `--stall` time after it. Only the longest such delay counts, and growth that comes after the time is up causes none.
 - Growth that a verdict has named as the last new thing starts the `--stall` time afresh, even if the loop by whose trips it counted is then lost.
 - When the different states since the last growth take about 64 MB, the history starts afresh, and so does any count of repeats. Greatest sizes are kept.
 - After SIGINT, SIGTERM or SIGHUP it prints the verdict, and then ends by that signal. It has 5 seconds for that, or a minute with `--output`, since a folder has to be measured first.
