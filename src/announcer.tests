@@ -125,3 +125,13 @@ test "a loop is over at once after growth, and otherwise when it has been lost f
 
   expect watch.announces(:changing)
 }
+
+test "a lost loop with nothing new after it is said to be over once, after exactly three trips" {
+  var watch = Watch {}
+  watch.see_laps(10)
+  expect watch.watcher.sampled_at == 20s and watch.speaks()
+  for second in 21..=28 {
+    watch.see(reads("/m/score.ly", 1))
+    expect watch.announcer.should_print(:changing, watch.watcher) == (second == 26)
+  }
+}

@@ -840,3 +840,186 @@ test "new pages in a folder named proc are progress" with scenarios {
     expect watcher.exit_code() == 0
   })
 }
+
+// Returns the lines of each step of the loop that was printed.
+fn steps(watcher: HostProcess) -> List<List<Text>> {
+  printed = watcher.stdout()
+  listing = printed.split_text("\n\n").get(1) else panic("no loop was printed")
+  var found = List<List<Text>>()
+  for line in listing.lines() {
+    if not line[..5].is_blank() { found.push([]) }
+    found[found.size - 1].push(line[5..])
+  }
+
+  found
+}
+
+// These are more than can be measured in every sample.
+fn write_300_pages() {
+  for page in 0..300 { hold("/m/pages/{page}.pdf", 900, 100ms) }
+}
+
+fn resize(path: Str, size: Size) {
+  put(path, size)
+  wait(250ms)
+}
+
+test "a loop after 300 pages shows only the page that it resizes, at both sizes" with scenarios {
+  set_time_limit(120s)
+  with_engraver(() => {
+    watcher = start_command("70 --every 50ms")
+    wait(1s)
+    write_300_pages()
+    for _ in 0..12 {
+      for size in [800, 900] { resize("/m/pages/299.pdf", size) }
+    }
+
+    expect watcher.exit_code() == 3
+    expect steps(watcher) == [["/m/pages/299.pdf has size 900"], ["/m/pages/299.pdf has size 800"]]
+    expect watcher.stdout().count(".pdf") == watcher.stdout().count("/299.pdf")
+  })
+}
+
+test "each step gives the sizes of a resized page and of a resized file in an output folder"
+    with scenarios {
+  set_time_limit(120s)
+  (index, page) = ("/m/out/index.pdf", "/m/pages/299.pdf")
+  with_engraver(() => {
+    for path in [index, "/m/out/cover.pdf"] { put(path, 500) }
+    watcher = start_command("70 --every 50ms --output /m/out")
+    wait(1s)
+    write_300_pages()
+    for _ in 0..12 {
+      for (path, size) in [(page, 800), (index, 400), (page, 900), (index, 500)] {
+        resize(path, size)
+      }
+    }
+
+    expect watcher.exit_code() == 3
+    expect steps(watcher) == [
+      ["{index} has size 500", "{page} has size 900"],
+      ["{index} has size 500", "{page} has size 800"],
+      ["{index} has size 400", "{page} has size 800"],
+      ["{index} has size 400", "{page} has size 900"],
+    ]
+
+    printed = watcher.stdout()
+    expect printed.count(".pdf") == printed.count(index) + printed.count(page)
+    expect printed.contains("Outputs in /m/out: 2 (0 new since the watch began).")
+  })
+}
+
+// Returns a watcher of /m/latest.pdf, which has 99 pages to link to.
+fn watch_latest_page() -> HostProcess {
+  for page in 1..=99 { put("/m/pages/{page}.pdf", 900) }
+  watcher = start_command("70 --every 50ms --output /m/latest.pdf --for 15s")
+  wait(1s)
+  watcher
+}
+
+fn link_latest_to(page: Int) {
+  main_host().run_function(() => {
+    file_details.make_symlink(system.any_path("/m/pages/{page}.pdf"), "/m/next")
+    io.rename("/m/next", "/m/latest.pdf")
+  })
+}
+
+test "a named output that's linked to a new page in each round is progress" with scenarios {
+  with_engraver(() => {
+    watcher = watch_latest_page()
+    for page in 1..=28 {
+      link_latest_to(page)
+      turn()
+    }
+
+    expect watcher.wait_for_exit(1s) == 0 and verdicts(watcher) == ["changing"]
+    expect watcher.stdout().ends_with(": /m/pages/28.pdf reached a new greatest size, 900.\n")
+  })
+}
+
+test "a named output that's linked to two pages by turns is a loop" with scenarios {
+  with_engraver(() => {
+    watcher = watch_latest_page()
+    for rest in 0..24 {
+      link_latest_to(1 + rest % 2)
+      wait(250ms)
+    }
+
+    expect watcher.exit_code() == 3
+    expect steps(watcher) == [["/m/pages/2.pdf has size 900"], ["/m/pages/1.pdf has size 900"]]
+  })
+}
+
+test "an open folder is a step of a loop, and is new the first time" with scenarios {
+  with_engraver(() => {
+    make_folder("/m/parts")
+    watcher = start_command("70 --every 50ms")
+    wait(1s)
+    for _ in 0..12 {
+      main_host().run_function(() => fake_proc.open(70, 4, "/m/parts", 0))
+      wait(250ms)
+      remove("/proc/70/fd/4")
+      wait(250ms)
+    }
+
+    expect watcher.exit_code() == 3
+    expect steps(watcher) == [["nothing else open or running"], ["listing /m/parts"]]
+    expect watcher.stdout().ends_with(": it began listing /m/parts.\n")
+  })
+}
+
+test "one empty line parts two verdicts, and each names the empty file that last appeared"
+    with scenarios {
+  with_engraver(() => {
+    make_folder("/m/out")
+    watcher = start_command("70 --every 50ms --output /m/out --patience 2s --for 6s")
+    wait(1s)
+    put("/m/out/all.done", 0)
+    expect watcher.wait_for_exit(6s) == 4
+
+    printed = watcher.stdout()
+    reports = printed.trim_suffix("\n").split_text("\n\n").list()
+    expect reports.size == 2
+    for report in reports {
+      expect report.starts_with("Process 70 (engrave score.ly) is unreadable from outside.")
+      expect report.contains("Outputs in /m/out: 1 (1 new since the watch began).")
+      expect report.ends_with(": /m/out/all.done appeared, with nothing in it.")
+    }
+  })
+}
+
+test "it takes two stars to mark the logs in a subfolder" with scenarios {
+  with_engraver(() => {
+    put("/m/logs/2027/run.txt", 0)
+    main_host()
+      .run_function(() => fake_proc.open(70, 1, "/m/logs/2027/run.txt", 0, is_output: true))
+    deep = start_command("70 --every 50ms --log logs/** --for 15s")
+    shallow = start_command("70 --every 50ms --log logs/* --for 15s")
+    wait(1s)
+    for size in 1..=29 {
+      put("/m/logs/2027/run.txt", size)
+      turn()
+    }
+
+    expect deep.exit_code() == 3 and not has_said(deep, "run.txt")
+    expect shallow.exit_code() == 0 and verdicts(shallow) == ["changing"]
+  })
+}
+
+test "a process number and a --temp path are both masked in one argument of a helper"
+    with scenarios {
+  with_engraver(() => {
+    watcher = start_command("70 --every 50ms --temp work/lily-*/*")
+    wait(1s)
+    for n in 1..=12 {
+      turn()
+      command = "gs --in=/proc/{n}/fd/3,/m/work/lily-{n}/p.ps"
+      main_host().run_function(() => fake_proc.start(700 + n, command, parent: 70))
+      wait(250ms)
+      main_host().run_function(() => fake_proc.end(700 + n))
+    }
+
+    expect watcher.exit_code() == 3
+    expect has_said(watcher, "running gs --in=/proc/*/fd/3,work/lily-*/*\n")
+  })
+}
