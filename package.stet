@@ -4,5 +4,5 @@ stet 55 sha384:26ddffcae810c9e652173bd82c143449b901fbec22662ef3d37be99e9c436ea6b
 limits src/main.stet
   // It reads /proc, whose links lead to whatever files the process has open.
   may read anything
-  only src/outputs, src/walk may use system.any_path
+  only src/disk may use system.any_path
   only src/proc may use system.Path.any_links

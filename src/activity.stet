@@ -5,10 +5,10 @@ import ./state { Sample }
 
 pub data Signs { uses_cpu: Bool, writes_logs: Bool }
 
-data Reading { cpu_ticks: Int, log_sizes: List<Int> }
+data Counters { cpu_ticks: Int, log_sizes: List<Int> }
 
 pub type Activity {
-  last: Reading? = none,
+  last: Counters? = none,
   used_cpu_at: Duration? = none,
   logged_at: Duration? = none,
 }
@@ -21,10 +21,10 @@ pub fn Activity.note(edit self, sample: Sample, naming: Naming, now: Duration) {
   }
 
   logs = sample.files.filter(file => file.is_output() and naming.is_log(file.name))
-  reading = Reading { cpu_ticks: sample.cpu_ticks, log_sizes: logs.map(log => log.size).sorted() }
-  before = replace(edit @last, reading) else return
-  if reading.cpu_ticks != before.cpu_ticks { @used_cpu_at = now }
-  if reading.log_sizes != before.log_sizes { @logged_at = now }
+  counters = Counters { cpu_ticks: sample.cpu_ticks, log_sizes: logs.map(log => log.size).sorted() }
+  before = replace(edit @last, counters) else return
+  if counters.cpu_ticks != before.cpu_ticks { @used_cpu_at = now }
+  if counters.log_sizes != before.log_sizes { @logged_at = now }
 }
 
 pub fn Activity.since(self, time: Duration) -> Signs {

@@ -1,11 +1,12 @@
 // Adds to each sample what has happened in the output folders.
 import ./contents { Contents, Role }
+import ./disk { Measure }
 import ./logs { FolderLogs }
 import ./names { Naming }
 import ./own_writing { OwnWriting }
 import ./pile { Pile }
 import ./state { File, Finding, Sample }
-import ./walk { Look, Measure, Stretch, Walk, is_inside }
+import ./walk { Look, Survey, Walk, is_inside }
 
 pub data Tally { folder: Text, files: Int, new_files: Int, has_gaps: Bool }
 
@@ -70,12 +71,12 @@ fn Folders.measure(
 ) {
   // A log that's elsewhere may be rotated into a folder.
   open = sampled.keys().filter(name => tops.any(top => is_inside(name, top) or naming.is_log(name)))
-  stretch = @go_through(tops, look, open)
-  removed = stretch.removed.filter(name => @contents.size_of(name) is not none)
+  survey = @go_through(tops, look, open)
+  removed = survey.removed.filter(name => @contents.size_of(name) is not none)
   for name in removed { @contents.note_removal(name) }
 
   var changed = List<Measure>()
-  for file in stretch.files {
+  for file in survey.files {
     size = sampled.get(file.name) else own.size_of(file.id, file.size)
     if not @contents.has(file.name, size, file.changed) { changed.push(Measure { ..file, size }) }
   }
@@ -107,28 +108,29 @@ fn Folders.note_recent(edit self, touched: [Text]) {
 
 // Measures the recent and the `open` files, and goes on with each folder's walk. Those files come
 // first, so that they're seen as they were beside the process, however long the walks take.
-fn Folders.go_through(edit self, tops: [Text], look: Look, open: [Text]) -> Stretch {
-  var whole = Stretch {}
+fn Folders.go_through(edit self, tops: [Text], look: Look, open: [Text]) -> Survey {
+  var whole = Survey {}
   first = Set.of(@recent.filter(name => tops.any(top => is_inside(name, top))) + open)
   for name in first { whole.look_again(name, @contents.size_of(name)) }
 
-  var stretches = List<Stretch>(), earlier = replace(edit @walks, [])
+  var surveys = List<Survey>(), earlier = replace(edit @walks, [])
   for top in tops {
     known = earlier.find_where(walk => walk.top == top)
     @walks.push(if known is some(at) { earlier.remove(at) } else { Walk.new(top) })
   }
 
-  for walk in earlier { stretches.push(Stretch { removed: walk.known() }) }
-  for edit walk in @walks { stretches.push(walk.advance(look)) }
-  for stretch in stretches {
-    whole.files.append(stretch.files.filter(file => not first.has(file.name)))
-    whole.removed.append(stretch.removed.filter(name => not first.has(name)))
+  for walk in earlier { surveys.push(Survey { removed: walk.known() }) }
+  for edit walk in @walks { surveys.push(walk.advance(look)) }
+  for survey in surveys {
+    whole.files.append(survey.files.filter(file => not first.has(file.name)))
+    whole.removed.append(survey.removed.filter(name => not first.has(name)))
   }
 
   whole
 }
 
-// A name that's only masked above the output folder can't pile up in it.
+// This asks more of a temporary file than `Naming.is_temporary` does. Its name has to be masked
+// below the output folder, since one that's only masked above it can't pile up there.
 fn role_of(name: Str, tops: [Text], naming: Naming) -> Role {
   if naming.is_log(name) { return :log }
   steady = naming.steady_name(name)

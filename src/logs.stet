@@ -1,7 +1,8 @@
 // Keeps track of the logs that are open, since one may be rotated or removed during a night's
 // watch.
+import ./disk { FileId }
 import ./names { Naming, last_part }
-import ./proc { FileId, OpenFile }
+import ./proc { OpenFile }
 import ./state { File }
 
 // A sample can miss a log that's open, while a shell moves it from one descriptor to another. So a

@@ -8,6 +8,7 @@ import sockets
 import system
 import unix
 import zone
+import ./disk
 import ./family { Family, NoSuchProcess }
 import ./names { BadPattern, Naming, Patterns }
 import ./proc { Pid }
@@ -90,7 +91,7 @@ fn patterns(given: [cli.File]) -> Patterns {
 fn real_pattern(pattern: cli.File) -> Text? {
   var start = pattern.setting(), rest = ""
   loop {
-    if proc.path_of("{start}") is some(real_path) {
+    if disk.visible_real_path("{start}") is some(real_path) {
       return names.literal_pattern(real_path).trim_suffix("/") + rest
     }
 

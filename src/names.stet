@@ -51,6 +51,9 @@ pub data Naming {
 
 pub fn Naming.is_log(self, path: Str) -> Bool { @logs.has(path) }
 
+// Returns true if any name on the path is masked, even that of a folder far above the file.
+pub fn Naming.is_temporary(self, path: Str) -> Bool { @steady_name(path) != path }
+
 // Returns the path, with a star in place of each part that seems to be made up afresh each time.
 // The names in its first `fixed` bytes are known not to be.
 pub fn Naming.steady_name(self, path: Str, fixed: Size = 0) -> Text {

@@ -1,11 +1,9 @@
 // Keeps an eye on outputs while they're closed. Many programs open one only for an instant, which
 // few samples would catch.
-import io
-import system
 import ./crowd { Crowd }
+import ./disk
 import ./names { Naming }
 import ./own_writing { OwnWriting }
-import ./proc { FileId }
 import ./state { File }
 import ./walk { is_inside }
 
@@ -34,14 +32,14 @@ pub fn Outputs.new(named: [Path]) -> Outputs { Outputs { named } }
 pub fn Outputs.find_folders(edit self) -> List<Text> {
   var folders = Map<Size, Text>()
   for at, path in @named {
-    found = real_name(path) catch e {
+    found = disk.real_path(path) catch e {
       // A folder that has been shut off is one that can't be listed, and the watch goes on.
       if e.reason is not :denied { fail e }
       folders[at] = @folders.get(at) else fail e
       continue
     }
 
-    if found is some(name) and stat_of(name)?.kind is some(:folder) { folders[at] = name }
+    if found is some(name) and disk.look_at_visible(name) is :folder { folders[at] = name }
   }
 
   @folders = folders
@@ -61,14 +59,20 @@ pub fn Outputs.closed(
   var closed = List<File>()
   for at, path in @named {
     if @folders.has(at) { continue }
-    name = real_name(path) else continue
-    if accounted_for.add(name) and look_at(name, edit own) is some(file) { closed.push(file) }
+    name = disk.real_path(path) else continue
+    if accounted_for.add(name) and measure_closed(name, edit own) is some(file) {
+      closed.push(file)
+    }
   }
 
   var lasting = List<File>()
   for (file, has_grown) in @measure_followed(accounted_for, naming, edit own) {
     // Leftover temporary files would pile up in the state, so only their growth is shown.
-    if not is_temporary(file, naming) { lasting.push(file) } else if has_grown { closed.push(file) }
+    if not naming.is_temporary(file.name) {
+      lasting.push(file)
+    } else if has_grown {
+      closed.push(file)
+    }
   }
 
   var added = Map<Text, File>()
@@ -93,7 +97,7 @@ fn Outputs.thin_out(
 ) -> List<File> {
   var grown = List<File>()
   followed = Set.of(@followed.map(file => file.name))
-  if leaving.any(file => not is_temporary(file, naming)) {
+  if leaving.any(file => not naming.is_temporary(file.name)) {
     grown = lasting.filter(file => not followed.has(file.name) and @crowd.note_growth(file))
     lasting.retain(file => followed.has(file.name))
     @crowd.settle(followed)
@@ -106,7 +110,9 @@ fn Outputs.thin_out(
 
   for name in @next_to_revisit() {
     if followed.has(name) or accounted_for.has(name) { continue }
-    if look_at(name, edit own) is some(file) and @crowd.note_growth(file) { grown.push(file) }
+    if measure_closed(name, edit own) is some(file) and @crowd.note_growth(file) {
+      grown.push(file)
+    }
   }
 
   grown + @crowd.differences(lasting, accounted_for)
@@ -130,10 +136,10 @@ fn Outputs.measure_followed(
   var measured = List<(File, Bool)>(), followed = List<File>(), removed = List<File>()
   for before in @removed + @followed {
     if accounted_for.has(before.name) { continue }
-    if look_at(before.name, edit own) is some(file) {
+    if measure_closed(before.name, edit own) is some(file) {
       measured.push((file, file.size > before.size))
       followed.push(file)
-    } else if not is_temporary(before, naming) {
+    } else if not naming.is_temporary(before.name) {
       followed.push(before)  // It may be written again.
     } else if not naming.is_log(before.name) {
       removed.push(before)
@@ -160,31 +166,7 @@ fn Outputs.follow(edit self, files: [File], naming: Naming) -> List<File> {
   others
 }
 
-fn is_temporary(file: File, naming: Naming) -> Bool { naming.steady_name(file.name) != file.name }
-
-fn real_name(path: Path) -> Text? {
-  io.real_path(path) catch e {
-    if leads_nowhere(e) { return none }
-    fail e
-  }
+fn measure_closed(name: Str, edit own: OwnWriting) -> File? {
+  :file(found) = disk.look_at_visible(name) else return none
+  File { name, access: :closed, size: own.size_of(found.id, found.size) }
 }
-
-// The name comes from the kernel or the user, and only the file's kind and size are read.
-fn stat_of(name: Str) -> io.Stat? {
-  io.stat_no_follow(system.any_path(name)) catch e {
-    if leads_nowhere(e) or e.reason is :denied { return none }
-    fail e
-  }
-}
-
-fn look_at(name: Str, edit own: OwnWriting) -> File? {
-  if stat_of(name) is some(stat) and stat.kind is :file {
-    id = FileId { device: stat.device, inode: stat.inode }
-    File { name, access: :closed, size: own.size_of(id, stat.size) }
-  } else {
-    none
-  }
-}
-
-// A folder on the way may have been replaced, by a file or by links that go round in a circle.
-fn leads_nowhere(failure: io.Error) -> Bool { failure.reason is :missing | :not_folder | :invalid }

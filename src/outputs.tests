@@ -1,4 +1,5 @@
 import file_details
+import io
 import system { FakeDisk }
 import ./examples { closed, gone, reads, writes }
 import ./names { Patterns }

@@ -1,13 +1,14 @@
 // The process may write or read the file that the reports go to, such as nohup.out. This gives that
 // file's size and offsets as they would be without the reports.
-import ./proc { FileId, OpenFile }
+import ./disk { FileId }
+import ./proc { OpenFile }
 import ./state { Access }
 
-data Stretch { start: Int, end: Int }
+data ByteRange { start: Int, end: Int }
 
 pub type OwnWriting {
   file: FileId?,
-  stretches: List<Stretch> = [],  // what the reports have added to the file, in order
+  reports: List<ByteRange> = [],  // what the reports have added to the file, in order
   // What the last sample's real size and offsets were given as. They stay so until the process
   // moves them, even if the file is cut short, or a report moves them across more than its own
   // bytes.
@@ -32,7 +33,7 @@ pub fn OwnWriting.note(edit self, before: OpenFile, after: OpenFile, length: Int
   // A write past the end leaves a gap, which the process's next one would only have left if shared.
   has_own_gap = is_only_write and shared is none
   first = if has_own_gap { before.file.size } else { max(start, before.file.size) }
-  @stretches.push(Stretch { start: first, end })
+  @reports.push(ByteRange { start: first, end })
   if is_only_write { @size = (end, size) }
 }
 
@@ -73,19 +74,17 @@ fn OwnWriting.note_writer(edit self, writer: OpenFile) {
   @forget_beyond(writer.file.size)
   offset = writer.file.offset
   if @offsets.has((:writing, offset)) { return }
-  for edit stretch in @stretches {
-    if stretch.start < offset < stretch.end {
-      stretch.start = offset
+  for edit report in @reports {
+    if report.start < offset < report.end {
+      report.start = offset
       @size = none
     }
   }
 }
 
 // A file that no longer reaches the end of a report has been cut short, or written afresh.
-fn OwnWriting.forget_beyond(edit self, size: Int) {
-  @stretches.retain(stretch => stretch.end <= size)
-}
+fn OwnWriting.forget_beyond(edit self, size: Int) { @reports.retain(report => report.end <= size) }
 
 fn OwnWriting.without_reports(self, position: Int) -> Int {
-  position - @stretches.sum(stretch => position.clamp(stretch.start, stretch.end) - stretch.start)
+  position - @reports.sum(report => position.clamp(report.start, report.end) - report.start)
 }

@@ -1,7 +1,7 @@
 // A folder's temporary files are kept out of the state, since their sizes and timing would blur a
 // loop's other steps. But a job may show nothing else, and then making them is its loop.
 import ./names { Naming }
-import ./state { Sample, State }
+import ./state { File, Sample, State }
 
 pub type Pile {
   state: State? = none,
@@ -21,11 +21,13 @@ pub fn Pile.show(edit self, edit sample: Sample, naming: Naming) {
     @finds = 0
   }
 
-  latest = sample.found.first_where(found => is_temporary(found.file.name, naming)) else return
+  latest = sample.found.first_where(found => is_piled(found.file, naming)) else return
   @finds += 1
   if @finds > @most_unshown { sample.files.push(latest.file) }
 }
 
-fn is_temporary(name: Str, naming: Naming) -> Bool {
-  not naming.is_log(name) and naming.steady_name(name) != name
+// A finding doesn't carry its role in the folder, so this goes by the whole path. In an output
+// folder whose own path looks temporary, every file but a log is therefore counted.
+fn is_piled(file: File, naming: Naming) -> Bool {
+  not naming.is_log(file.name) and naming.is_temporary(file.name)
 }

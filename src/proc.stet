@@ -3,7 +3,8 @@ import file_details
 import io
 import system
 import unix { Metadata }
-import ./state { Access, File }
+import ./disk { FileId }
+import ./state { File }
 
 pub type Pid = Int where it > 0, "has to be a process id"
 
@@ -16,7 +17,6 @@ pub data Status {
   is_exiting: Bool = false,  // This is about one thread, and `is_running` is about them all.
 }
 
-pub data FileId { device: Int, inode: Int }
 pub data OpenFile { file: File, id: FileId, is_write_only: Bool = false }
 
 pub data Malformed { path: Text }
@@ -159,7 +159,7 @@ fn open_file(thread: Path, descriptor: Str) -> OpenFile? {
 fn read_descriptor(thread: Path, descriptor: Str, link: Path, first: Metadata) -> Reading? {
   // The next file may get this one's inode. So the name is taken first, and is checked last.
   is_deleted = first.links == 0
-  path = if is_deleted { none } else { path_of(link) }
+  path = if is_deleted { none } else { disk.visible_real_path(link) }
   measured = try file_details.metadata(link, follow: true)
   info = parse_descriptor(descriptor_info(thread, descriptor))
     else fail Malformed { path: "{thread}/fdinfo/{descriptor}" }
@@ -198,13 +198,6 @@ fn is_name_of(name: Str, file: Metadata, thread: Path) -> Bool {
 
 fn descriptor_info(thread: Path, descriptor: Str) -> List<u8> {
   io.read("{thread}/fdinfo/{descriptor}")
-}
-
-// Returns none for a file that has no path from here, as in a container or a private folder.
-pub fn path_of(link: Path) -> Text? {
-  io.real_path(link) catch io.Error { reason: :missing | :denied | :not_folder | :invalid, .. } {
-    none
-  }
 }
 
 const access_mode_bits = 0o3

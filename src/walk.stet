@@ -1,14 +1,10 @@
 // Goes through the regular files in a folder, at any depth. It opens none, and follows no link. A
 // round of a large folder is spread over many samples.
-import file_details
-import io
 import system { FileTime }
-import ./proc { FileId }
-
-pub data Measure { name: Text, id: FileId, size: Int, changed: FileTime, delay: Duration = 0s }
+import ./disk { Measure }
 
 // What a walk has come across, and the files from its last round that are no longer there.
-pub data Stretch { files: List<Measure> = [], removed: List<Text> = [] }
+pub data Survey { files: List<Measure> = [], removed: List<Text> = [] }
 
 // How far to go: all the way round from the top, or on through at most so many names.
 pub type Reach = everything | names(Int)
@@ -23,7 +19,7 @@ pub type Walk {
   pub readonly top: Text,                 // a real path
   pub readonly found: Set<Text> = Set(),  // the files in this round
   pub readonly gaps: List<Text> = [],     // what couldn't be listed or measured in this round
-  pub readonly is_whole: Bool = false,    // whether the latest stretch was a whole round
+  pub readonly is_whole: Bool = false,    // whether the latest survey was a whole round
   expected: Set<Text> = Set(),            // the earlier rounds' files that this one hasn't found
   pending: List<Text> = [],
   looks: List<Look> = [],  // those after the one in which the last whole round began
@@ -36,8 +32,8 @@ pub fn is_inside(name: Str, folder: Str) -> Bool {
   name.strip_prefix(folder.trim_suffix("/"))?.starts_with("/") == true
 }
 
-pub fn Walk.advance(edit self, look: Look) -> Stretch {
-  // A stretch is only whole if it began at the top and left nothing, and it is when it has to be.
+pub fn Walk.advance(edit self, look: Look) -> Survey {
+  // A survey is only whole if it began at the top and left nothing, and it is when it has to be.
   claim if @is_whole {
     @pending.is_empty() and (look.reach is :everything or (old @pending).is_empty())
   }
@@ -47,22 +43,22 @@ pub fn Walk.advance(edit self, look: Look) -> Stretch {
   @looks.push(look)
   is_from_top = look.reach is :everything or @pending.is_empty()
   if is_from_top { @begin_round() }
-  var stretch = Stretch {}, visits = 0
+  var survey = Survey {}, visits = 0
   while not (look.reach is :names(most) and visits >= most) and @pending.pop() is some(name) {
     visits += 1
     file = @visit(name) catch failure {
-      if not is_missing(failure) { @gaps.push(name) }
+      if disk.obstacle(failure) is not :missing { @gaps.push(name) }
       continue
     }
 
     if file is some(measure) {
-      stretch.files.push(Measure { ..measure, delay: look.time - @first_chance(measure).time })
+      survey.files.push(Measure { ..measure, delay: look.time - @first_chance(measure).time })
     }
   }
 
   @is_whole = is_from_top and @pending.is_empty()
-  if @pending.is_empty() { stretch.removed = @end_round() }
-  stretch
+  if @pending.is_empty() { survey.removed = @end_round() }
+  survey
 }
 
 fn Walk.begin_round(edit self) {
@@ -82,15 +78,13 @@ fn Walk.end_round(edit self) -> List<Text> {
 }
 
 fn Walk.visit(edit self, name: Str) -> Measure? {
-  match look_at(name) {
+  match disk.look_at(name) {
     :file(measure) => {
       @expected.swap_remove(name)
       @found.add(name)
       return measure
     }
-    :folder => for entry in io.list_names(system.any_path(name)) {
-      @pending.push("{name.trim_suffix("/")}/{entry}")
-    }
+    :folder => for entry in disk.names_in(name) { @pending.push("{name.trim_suffix("/")}/{entry}") }
     :other => {}
   }
 
@@ -109,30 +103,13 @@ fn Walk.is_hidden(self, name: Str) -> Bool { @gaps.any(gap => name == gap or is_
 pub fn Walk.known(self) -> List<Text> { @found.keys() + @expected.keys() }
 
 // Measures one file out of turn. `size` is the one that it last had.
-pub fn Stretch.look_again(edit self, name: Str, size: Int?) {
+pub fn Survey.look_again(edit self, name: Str, size: Int?) {
   // A link may have taken the place of a folder on its path.
   {
-    if look_at(name) is :file(measure)
-        and (measure.size == size or proc.path_of(system.any_path(name)) == name) {
+    if disk.look_at(name) is :file(measure) and (measure.size == size or disk.is_real_path(name)) {
       @files.push(measure)
     } else {
       @removed.push(name)
     }
   } catch _ {}  // The walk will note it as a gap.
 }
-
-// `other` may be nothing at all.
-type Sight = file(Measure) | folder | other
-
-// The name comes from the user's folder, and only its kind and size are read.
-fn look_at(name: Str) -> Sight {
-  metadata = file_details.metadata(system.any_path(name), follow: false) else return :other
-  id = FileId { device: metadata.device, inode: metadata.inode }
-  match metadata.kind {
-    :file => :file(Measure { name, id, size: metadata.size, changed: metadata.changed })
-    :folder => :folder
-    else => :other
-  }
-}
-
-fn is_missing(failure: io.Error) -> Bool { failure.reason is :missing | :not_folder }
