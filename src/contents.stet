@@ -1,10 +1,8 @@
-// Remembers the files in the output folders, and says how they differ from the usual.
-//
-// A state can't list them all, and those that just sit there have no part in a loop. So each file
-// has a usual size, and a state only has the files that aren't at theirs. The same contents then
-// give the same state, however they came about.
+// Remembers the files in the output folders, and says which aren't at their usual sizes. The same
+// contents then give the same state, however they came about. usual.stet compares these rules with
+// those of a `Crowd`.
 import system { FileTime }
-import ./state { File }
+import ./usual { ClosedOutput }
 
 // A temporary file is never a difference, or those that are left over would pile up in the state.
 pub type Role = output | temporary | log
@@ -31,7 +29,7 @@ pub type Contents {
   old_count: Size = 0,
   unusual: Set<Text> = Set(),  // roughly in the order in which they became so
   settlings: Map<Text, Int> = Map(),
-  shown: List<File> = [],
+  shown: List<ClosedOutput> = [],
   is_in_burst: Bool = false,
   resized: Int = 0,  // how many outputs have changed size or been removed since the last sample
   has_first_difference: Bool = false,  // whether one of them had never differed before
@@ -100,14 +98,14 @@ fn Contents.update(edit self, name: Str, take entry: Entry, was: Int?) {
 
 // Returns what a state needs to have of the folders, apart from the files that it `has` already.
 // This is called once for each sample.
-pub fn Contents.differences(edit self, has: Set<Text>) -> List<File> {
+pub fn Contents.differences(edit self, has: Set<Text>) -> List<ClosedOutput> {
   // A loop that rewrites many files would be caught at another point of them in each trip, so they
   // only show once that's over. But a job that works through them for the first time has to show.
   @is_in_burst = not @has_first_difference and (@resized > 1 or @is_in_burst and @resized > 0)
   if not @is_in_burst { @show_differences() }
   @resized = 0
   @has_first_difference = false
-  @shown.filter(file => not has.has(file.name))
+  @shown.filter(output => not has.has(output.name))
 }
 
 fn Contents.show_differences(edit self) {
@@ -115,8 +113,7 @@ fn Contents.show_differences(edit self) {
   @shown.clear()
   for name in @unusual {
     entry = @entries[name]
-    if entry.usual is some(size) { @shown.push(File { name, access: :gone, size }) }
-    if entry.size is some(size) { @shown.push(File { name, access: :closed, size }) }
+    @shown.push(ClosedOutput { name, size: entry.size, usual: entry.usual })
   }
 }
 

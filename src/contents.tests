@@ -1,6 +1,4 @@
-import ./examples { closed, gone }
-
-fn Contents.shown(edit self) -> Set<File> { Set.of(@differences(Set())) }
+fn Contents.shown(edit self) -> Set<ClosedOutput> { Set.of(@differences(Set())) }
 
 test "a file only shows while it's smaller than it has been, or removed" {
   var contents = Contents.new()
@@ -10,10 +8,10 @@ test "a file only shows while it's smaller than it has been, or removed" {
   }
 
   contents.note("a", 800, :output)
-  expect contents.shown() == Set.of([gone("a", 900), closed("a", 800)])
+  expect contents.shown() == Set.of([ClosedOutput { name: "a", size: 800, usual: 900 }])
   expect contents.differences(Set.of(["a"])) == []
   contents.note_removal("a")
-  expect contents.shown() == Set.of([gone("a", 900)])
+  expect contents.shown() == Set.of([ClosedOutput { name: "a", size: none, usual: 900 }])
   contents.note("a", 900, :output)
   expect contents.shown().is_empty()
 }
@@ -38,7 +36,7 @@ test "without growth, two states are the same just when the contents are" (
 ) {
   var contents = Contents.new(), sizes = List.filled(3, Int.of(2))
   for file in 0..3 { contents.set(file, 2) }
-  var earlier: List<(List<Int?>, Set<File>)> = [(sizes, contents.shown())]
+  var earlier: List<(List<Int?>, Set<ClosedOutput>)> = [(sizes, contents.shown())]
   for (file, size) in changes {
     contents.set(file, size.map(bytes => Int(bytes)))
     sizes[file] = size.map(bytes => Int(bytes))
@@ -49,7 +47,7 @@ test "without growth, two states are the same just when the contents are" (
 }
 
 // Gives a thousand files this size, and returns what shows once that's over.
-fn Contents.set_all(edit self, size: Int?) -> Set<File> {
+fn Contents.set_all(edit self, size: Int?) -> Set<ClosedOutput> {
   for file in 0..1000 { @set(file, size) }
   _ = @shown()
   @shown()
@@ -70,7 +68,8 @@ test "a loop over any number of files comes to repeat its states, which growth m
   expect trips[3] == trips[4] and trips[4] == trips[5] and trips[5].0 != trips[5].1
 
   contents.set(0, 901)
-  expect contents.set_all(700).size == 2 * 256
+  shown = contents.set_all(700)
+  expect shown.size == 256 and shown.all(output => output.size == 700 and output.usual is not none)
 }
 
 test "files that change together show at once the first time, and after that when they've stopped" {

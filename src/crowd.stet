@@ -1,9 +1,10 @@
 // Decides what a state has of the closed outputs that are followed. That's all of them, until there
 // are too many to follow. Which ones are followed then depends on which the samples happened to
 // catch open, and so differs from trip to trip. So whenever one is pushed out, the rest are
-// settled: their sizes become their usual ones, and a state only has those that aren't at theirs.
+// settled. usual.stet compares these rules with those for an output folder's `Contents`.
 import ./growth { Greatest }
 import ./state { File }
+import ./usual { ClosedOutput }
 
 pub type Crowd {
   usual: Map<Text, Int> = Map(),
@@ -22,24 +23,25 @@ pub fn Crowd.settle(edit self, take names: Set<Text>) {
 pub fn Crowd.note_growth(edit self, file: File) -> Bool { @greatest.note([file]) is not none }
 
 // `closed` are the followed outputs that exist, apart from those that the sample `has` already.
-pub fn Crowd.differences(edit self, closed: [File], has: Set<Text>) -> List<File> {
-  var shown = List<File>(), unchanged = Set<Text>()
+pub fn Crowd.differences(edit self, closed: [File], has: Set<Text>) -> List<ClosedOutput> {
+  var shown = List<ClosedOutput>(), present = Set<Text>()
   for file in closed {
-    has_grown = @note_growth(file)
     if @settling.has(file.name) { @usual[file.name] = file.size }
-    if edit @usual.get(file.name) is some(usual) and file.size >= usual {
-      usual = file.size
-      unchanged.add(file.name)
-      if not has_grown { continue }
+    if edit @usual.get(file.name) is some(usual) {
+      usual = max(usual, file.size)
+      present.add(file.name)
     }
 
-    shown.push(file)
+    usual = @usual.get(file.name)
+    if @note_growth(file) or usual != file.size {
+      shown.push(ClosedOutput { name: file.name, size: file.size, usual })
+    }
   }
 
   @settling.retain(name => has.has(name))
-  for name, size in @usual {
-    if not unchanged.has(name) and not has.has(name) {
-      shown.push(File { name, access: :gone, size })
+  for name, usual in @usual {
+    if not present.has(name) and not has.has(name) {
+      shown.push(ClosedOutput { name, size: none, usual })
     }
   }
 

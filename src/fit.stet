@@ -104,6 +104,13 @@ fn Ring.unexplained_part(self, stray: Size, slot: Size, trail: Trail) -> State {
       not namesakes.any(known => file == known or is_stage_of(file, known))
     })
 
+    // An output that's being written may well be away from its usual size.
+    departures = Set.of(state.departures)
+    unexplained.departures.retain(away => {
+      is_written = files.get(away.name)?.any(known => known.access is :writing) == true
+      not is_written and not departures.has(away)
+    })
+
     unexplained.helpers.retain(command => {
       not state.helpers.any(known => command == known or command == program_name(known))
     })
@@ -121,7 +128,6 @@ fn program_name(command: Str) -> Str { last_part(command.cut(' ').0).first_bytes
 fn is_stage_of(file: File, output: File) -> Bool {
   output.access is :writing and match file.access {
     :writing | :closed => file.size == 0 or file.offset == 0 and file.size == output.size
-    :gone => true
     :reading | :listing => false
   }
 }

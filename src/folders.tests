@@ -3,7 +3,7 @@ import io
 import random
 import system { FakeDisk }
 import tasks
-import ./examples { closed, finding, gone, writes }
+import ./examples { closed, departed, finding, writes }
 import ./names { Patterns }
 import ./walk { Reach }
 import ./watcher { Rules, Watcher }
@@ -54,11 +54,11 @@ test "a file is found when it appears or changes size, once however many folders
   put("/out/a/1.pdf", 9)
   expect scene.sample() == Sample { found: [finding("/out/a/1.pdf", 9)] }
   put("/out/a/1.pdf", 8)
-  smaller = [gone("/out/a/1.pdf", 9), closed("/out/a/1.pdf", 8)]
-  expect scene.sample() == Sample { files: smaller, found: [finding("/out/a/1.pdf", 8)] }
-  expect scene.sample() == Sample { files: smaller }
+  smaller = Sample { files: [closed("/out/a/1.pdf", 8)], departures: [departed("/out/a/1.pdf", 9)] }
+  expect scene.sample() == Sample { ..smaller, found: [finding("/out/a/1.pdf", 8)] }
+  expect scene.sample() == smaller
   io.remove("/out/a/1.pdf")
-  expect scene.sample() == Sample { files: [smaller[0]] }
+  expect scene.sample() == Sample { departures: smaller.departures }
 }
 
 test "a file that's open is taken at the size that the sample has" {
@@ -78,7 +78,7 @@ test "links aren't followed, even one that takes a folder's place" {
   file_details.make_symlink("/elsewhere/1.pdf", "/out/2.pdf")
   file_details.make_symlink("/out", "/out/self")
   for _ in 0..2 {
-    expect scene.sample() == Sample { files: [gone("/out/a/1.pdf", 9)] }
+    expect scene.sample() == Sample { departures: [departed("/out/a/1.pdf", 9)] }
   }
 }
 
@@ -88,7 +88,7 @@ test "a folder that's removed takes its files with it, and their usual sizes are
   io.remove_tree("/out")
   scene.tops = []
   for _ in 0..2 {
-    expect scene.sample() == Sample { files: [gone("/out/1.pdf", 9)] }
+    expect scene.sample() == Sample { departures: [departed("/out/1.pdf", 9)] }
   }
 
   put("/out/1.pdf", 9)
@@ -153,7 +153,9 @@ test "a large folder is gone through over several samples, unless one has to be 
       .map(found => found.file)
       .sorted_by(file => file.name[..])
     == List.filled_by(3, page => closed("/out/{page}/{page}", 2))
-  expect samples.last()?.files == [gone("/out/0/3", 1)]
+  expect samples.last() is some(last)
+    and last.files == []
+    and last.departures == [departed("/out/0/3", 1)]
 }
 
 test "256 files are measured in every sample, however much else is in their folder" {
@@ -183,7 +185,7 @@ test "in a large folder, a file that has been touched is then measured in every 
     put("/out/page", size)
     expect scene.sample().found == [finding("/out/page", size)]
     io.remove("/out/page")
-    expect scene.sample().files == [gone("/out/page", 9)]
+    expect scene.sample() == Sample { departures: [departed("/out/page", 9)] }
   }
 }
 

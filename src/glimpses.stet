@@ -39,7 +39,7 @@ pub type Glimpses {
   pending: Pending? = none,
 }
   claim every shape, blur in @blurs {
-    blur.lowest.size == 2 * shape.files.size and blur.highest.size == 2 * shape.files.size
+    blur.lowest.size == shape.mark_count() and blur.highest.size == shape.mark_count()
   }
 
   // What's held back is the latest sample, which hasn't reached the trail.
@@ -99,7 +99,9 @@ fn Glimpses.add_glimpse(edit self, state: State, time: Duration, source: ProofOn
     // The burst already has its step, which stands for this too if it's still one short move
     // forward.
     burst.length += 1
-    is_covered = not is_new and burst.length < shortest_sweep and burst.last < marks
+    is_covered = not is_new
+      and burst.length < shortest_sweep
+      and state.is_ahead_of(shape.with_marks(burst.last))
     burst.last = marks
     if not is_covered { @trail.visit_held(state, time, source) }
     return

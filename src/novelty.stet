@@ -16,7 +16,7 @@ pub fn Familiar.new() -> Familiar { Familiar {} }
 
 // The file isn't open, or it has been open in that way at offsets on both sides of this one.
 pub spec fn Familiar.knows_file(self, file: File) -> Bool {
-  file.access is :closed | :gone
+  file.access is :closed
     or @files.get((file.name, file.access)) is some(seen)
       and seen.lowest <= file.offset <= seen.highest
 }
@@ -37,7 +37,7 @@ pub fn Familiar.note(edit self, state: State) -> News? {
       == every earlier in state.files[..at] { (old self).knows_file(earlier) }
     invariant if news is none { @files == old @files }
 
-    if file.access is :closed | :gone { continue }
+    if file.access is :closed { continue }
     edit offsets = @files.get((file.name, file.access)) else {
       @files[(file.name, file.access)] = Offsets { lowest: file.offset, highest: file.offset }
       news = :opened(file)

@@ -4,7 +4,7 @@ import ./crowd { Crowd }
 import ./disk
 import ./names { Naming }
 import ./own_writing { OwnWriting }
-import ./state { File }
+import ./state { File, Sample }
 import ./walk { is_inside }
 
 // Each costs a system call in every sample, and a batch job may write any number of files.
@@ -46,15 +46,10 @@ pub fn Outputs.find_folders(edit self) -> List<Text> {
   Set.of(folders.values()).into_list()
 }
 
-// Notes the outputs among a sample's files, and returns what it needs of the other known outputs.
+// Notes the outputs among a sample's files, and adds what it needs of the other known outputs.
 // Those in the folders that were last found are only followed here if they're named.
-pub fn Outputs.closed(
-  edit self,
-  open_files: [File],
-  naming: Naming,
-  edit own: OwnWriting,
-) -> List<File> {
-  open_outputs = open_files.filter(file => file.is_output())
+pub fn Outputs.add_to(edit self, edit sample: Sample, naming: Naming, edit own: OwnWriting) {
+  open_outputs = sample.files.filter(file => file.is_output())
   var accounted_for = Set.of(open_outputs.map(file => file.name))
   var closed = List<File>()
   for at, path in @named {
@@ -82,19 +77,21 @@ pub fn Outputs.closed(
   }
 
   leaving = @follow(added.values(), naming)
-  closed + @thin_out(lasting, leaving, accounted_for, naming, edit own)
+  sample.files.append(closed)
+  @thin_out(edit sample, lasting, leaving, accounted_for, naming, edit own)
 }
 
-// Returns what a sample needs of the `lasting` outputs, which are closed, and of those that have
+// Adds what a sample needs of the `lasting` outputs, which are closed, and of those that have
 // lost their places. The ones that are `leaving` have just done so.
 fn Outputs.thin_out(
   edit self,
+  edit sample: Sample,
   take lasting: List<File>,
   leaving: [File],
   accounted_for: Set<Text>,
   naming: Naming,
   edit own: OwnWriting,
-) -> List<File> {
+) {
   var grown = List<File>()
   followed = Set.of(@followed.map(file => file.name))
   if leaving.any(file => not naming.is_temporary(file.name)) {
@@ -115,7 +112,8 @@ fn Outputs.thin_out(
     }
   }
 
-  grown + @crowd.differences(lasting, accounted_for)
+  sample.files.append(grown)
+  for output in @crowd.differences(lasting, accounted_for) { output.add_to(edit sample) }
 }
 
 fn Outputs.next_to_revisit(edit self) -> List<Text> {

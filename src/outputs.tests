@@ -1,17 +1,26 @@
 import file_details
 import io
 import system { FakeDisk }
-import ./examples { closed, gone, reads, writes }
+import ./examples { closed, departed, reads, writes }
 import ./names { Patterns }
 
 with Fs, Disk, FileInfo, FileControl = FakeDisk.new()
 
 fn put(name: Str, size: Size) { Fs.files[name] = List.filled(size, u8(0)) }
 
-fn Outputs.beside(edit self, open_files: [File], naming: Naming = Naming {}) -> List<File> {
-  var own = OwnWriting.new(none)
+// Returns what's added to a sample that has these files open.
+fn Outputs.additions(edit self, open_files: [File], naming: Naming = Naming {}) -> Sample {
+  var sample = Sample { files: open_files }, own = OwnWriting.new(none)
   _ = @find_folders()
-  @closed(open_files, naming, edit own)
+  @add_to(edit sample, naming, edit own)
+  Sample { ..sample, files: sample.files[open_files.size..] }
+}
+
+// Returns just the files, where no output should have departed from its usual size.
+fn Outputs.beside(edit self, open_files: [File], naming: Naming = Naming {}) -> List<File> {
+  added = @additions(open_files, naming)
+  expect added.departures == []
+  added.files
 }
 
 test "an output is followed once it has been seen open, even if it's removed for a while" {
@@ -69,9 +78,10 @@ test "once one has been pushed out, the rest only show when they grow, shrink or
   expect outputs.beside([]) == [closed("/m/page99", 6)]
   expect outputs.beside([]) == []
   put("/m/page99", 5)
-  expect outputs.beside([]) == [closed("/m/page99", 5), gone("/m/page99", 6)]
+  departures = [departed("/m/page99", 6)]
+  expect outputs.additions([]) == Sample { files: [closed("/m/page99", 5)], departures }
   io.remove("/m/page99")
-  expect outputs.beside([]) == [gone("/m/page99", 6)]
+  expect outputs.additions([]) == Sample { departures }
   put("/m/page99", 6)
   expect outputs.beside([writes("/m/page99", 6)]) == []
   expect outputs.beside([]) == []

@@ -3,7 +3,7 @@ import printf
 import zone { Zone }
 import ./folders { Tally }
 import ./novelty { News }
-import ./state { File, State }
+import ./state { Departure, File, State }
 import ./watcher { Loop, Verdict, Watcher }
 
 // `now` is the time of the watcher's last sample.
@@ -34,14 +34,16 @@ fn printable(lines: [Text]) -> Text {
 
 fn looping_lines(subject: Str, found: Loop, watcher: Watcher, context: Context) -> List<Text> {
   var lines: List<Text> = ["{subject} appears to be trapped in this loop:", ""]
-  usual =
-    Set.of(found.steps.flat_map(step => step.state.files.filter(file => file.access is :gone)))
+  departed = Set.of(found.steps.flat_map(step => step.state.departures))
   steps = found.steps.map(step => {
-    facts(with_usual(step.state, usual), with_usual(step.until else step.state, usual))
+    facts(
+      with_usual_sizes(step.state, departed),
+      with_usual_sizes(step.until else step.state, departed),
+    )
   })
 
   // A file that's swept isn't constant, even if every step sweeps it.
-  first = with_usual(found.steps[0].state, usual)
+  first = with_usual_sizes(found.steps[0].state, departed)
   var constant = Set.of(facts(first, first))
   for step in steps { constant.retain_all(Set.of(step)) }
   for at, step in found.steps {
@@ -70,15 +72,15 @@ fn looping_lines(subject: Str, found: Loop, watcher: Watcher, context: Context) 
   lines + ["", "It has repeated {found.repeats} times since {began}, about once every {lap_time}."]
 }
 
-// A state leaves out a folder's files while they have their usual sizes. This puts back those that
-// are gone from it at some point of the loop.
-fn with_usual(state: State, usual: Set<File>) -> State {
-  named = Set.of(
-    state.files.filter(file => file.is_output() or file.access is :gone).map(file => file.name)
-  )
-  var files = state.files.filter(file => file.access is not :gone)
-  for file in usual {
-    if not named.has(file.name) { files.push(File { ..file, access: :closed }) }
+// A state says nothing of an output that has its usual size. This adds those that have `departed`
+// at some other step of the loop, so that the reader can see them change.
+fn with_usual_sizes(state: State, departed: Set<Departure>) -> State {
+  var mentioned = Set.of(state.files.filter(file => file.is_output()).map(file => file.name))
+  mentioned.extend(state.departures.map(away => away.name))
+  var files = copy state.files
+  for away in departed {
+    if mentioned.has(away.name) { continue }
+    files.push(File { name: away.name, access: :closed, size: away.usual })
   }
 
   State { ..state, files: files.sorted_by(file => file.name[..]) }
@@ -114,7 +116,6 @@ fn file_fact(file: File, until: File) -> Text {
     :writing => "writing {file.name}, offset {offset}, size {stretch(file.size, until.size)}"
     :closed => "{file.name} has size {stretch(file.size, until.size)}"
     :listing => "listing {file.name}"
-    :gone => panic("what's gone isn't described")
   }
 }
 

@@ -1,4 +1,4 @@
-import ./examples { closed, gone, reads, writes }
+import ./examples { closed, departed, reads, writes }
 import ./names { Naming, Patterns }
 import ./state { Sample }
 import ./watcher { Rules }
@@ -45,12 +45,15 @@ test "a loop shows what changes in each step, and the rest once" {
 }
 
 test "a loop shows the files of a folder that change, at their usual sizes too" {
-  settled = [gone("/m/out/old.pdf", 5), gone("/m/out/cut.pdf", 7), closed("/m/out/cut.pdf", 6)]
+  // These two departed before the loop, and stay so.
+  earlier = [departed("/m/out/old.pdf", 5), departed("/m/out/cut.pdf", 7)]
+  cut = closed("/m/out/cut.pdf", 6)
+  all = earlier[..] + [departed("/m/out/a.pdf", 900)]
   lap: List<Sample> = [
-    Sample { files: settled + [writes("/m/out/a.pdf", 900)] },
-    Sample { files: settled + [reads("/m/out/a.pdf", 0), reads("/m/score.ly", 0)] },
-    Sample { files: settled + [gone("/m/out/a.pdf", 900), closed("/m/out/a.pdf", 800)] },
-    Sample { files: settled + [gone("/m/out/a.pdf", 900)] },
+    Sample { files: [cut, writes("/m/out/a.pdf", 900)], departures: earlier },
+    Sample { files: [cut, reads("/m/out/a.pdf", 0), reads("/m/score.ly", 0)], departures: earlier },
+    Sample { files: [cut, closed("/m/out/a.pdf", 800)], departures: all },
+    Sample { files: [cut], departures: all },
   ]
 
   expect report_on(lap + lap + lap).contains("""

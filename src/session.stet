@@ -138,7 +138,7 @@ fn take_sample(
   tasks.uncanceled(forever, () => {
     var sample = family.sample(plan.rules.naming, edit own) else return none
     tops = known_outputs.find_folders()
-    sample.files.append(known_outputs.closed(sample.files, plan.rules.naming, edit own))
+    known_outputs.add_to(edit sample, plan.rules.naming, edit own)
     folders.add_to(edit sample, tops, look, plan.rules.naming, edit own)
     sample
   })

@@ -32,7 +32,7 @@ fn Rig.see(edit self, open: [File]) {
   look = Look { reach: :names(20), moment: Clock.now(), time: @watcher.sampled_at + 25ms }
   var sample = Sample { files: open }, own = OwnWriting.new(none)
   tops = @outputs.find_folders()
-  sample.files.append(@outputs.closed(open, Naming {}, edit own))
+  @outputs.add_to(edit sample, Naming {}, edit own)
   @folders.add_to(edit sample, tops, look, Naming {}, edit own)
   @watcher.observe(sample, look.time)
 }

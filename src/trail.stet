@@ -118,9 +118,13 @@ pub fn Trail.visit_held(edit self, state: State, time: Duration, source: ProofOn
   @times.push(time)
   @sources = proof_only(@sources + [source])
 
-  if @steps.size > step_count { @bytes += entry_bytes + 16 * state.files.size }
+  if @steps.size > step_count {
+    @bytes += entry_bytes + 16 * (state.files.size + state.departures.size)
+  }
+
   if @shapes.size > shape_count {
     @bytes += state.files.sum(file => entry_bytes + file.name.size)
+    @bytes += state.departures.sum(away => entry_bytes + away.name.size)
     @bytes += state.helpers.sum(command => entry_bytes + command.size)
   }
 }
