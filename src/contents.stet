@@ -96,16 +96,16 @@ fn Contents.update(edit self, name: Str, take entry: Entry, was: Int?) {
   @entries[name] = entry
 }
 
-// Returns what a state needs to have of the folders, apart from the files that it `has` already.
+// Returns what a state needs to have of the folders, apart from the files already `sampled`.
 // This is called once for each sample.
-pub fn Contents.differences(edit self, has: Set<Text>) -> List<ClosedOutput> {
+pub fn Contents.differences(edit self, sampled: Set<Text>) -> List<ClosedOutput> {
   // A loop that rewrites many files would be caught at another point of them in each trip, so they
   // only show once that's over. But a job that works through them for the first time has to show.
   @is_in_burst = not @has_first_difference and (@resized > 1 or @is_in_burst and @resized > 0)
   if not @is_in_burst { @show_differences() }
   @resized = 0
   @has_first_difference = false
-  @shown.filter(output => not has.has(output.name))
+  @shown.filter(output => not sampled.has(output.name))
 }
 
 fn Contents.show_differences(edit self) {

@@ -22,8 +22,8 @@ pub fn Crowd.settle(edit self, take names: Set<Text>) {
 // Returns true if the output is larger than it has ever been while closed. That always has to show.
 pub fn Crowd.note_growth(edit self, file: File) -> Bool { @greatest.note([file]) is not none }
 
-// `closed` are the followed outputs that exist, apart from those that the sample `has` already.
-pub fn Crowd.differences(edit self, closed: [File], has: Set<Text>) -> List<ClosedOutput> {
+// `closed` are the followed outputs that exist, apart from those that were `sampled` already.
+pub fn Crowd.differences(edit self, closed: [File], sampled: Set<Text>) -> List<ClosedOutput> {
   var shown = List<ClosedOutput>(), present = Set<Text>()
   for file in closed {
     if @settling.has(file.name) { @usual[file.name] = file.size }
@@ -38,9 +38,9 @@ pub fn Crowd.differences(edit self, closed: [File], has: Set<Text>) -> List<Clos
     }
   }
 
-  @settling.retain(name => has.has(name))
+  @settling.retain(name => sampled.has(name))
   for name, usual in @usual {
-    if not present.has(name) and not has.has(name) {
+    if not present.has(name) and not sampled.has(name) {
       shown.push(ClosedOutput { name, size: none, usual })
     }
   }

@@ -2,6 +2,7 @@ import file_details
 import io
 import system { FakeDisk }
 import ./examples { closed, departed, reads, writes }
+import ./named { NamedOutputs }
 import ./names { Patterns }
 
 with Fs, Disk, FileInfo, FileControl = FakeDisk.new()
@@ -9,22 +10,31 @@ with Fs, Disk, FileInfo, FileControl = FakeDisk.new()
 fn put(name: Str, size: Size) { Fs.files[name] = List.filled(size, u8(0)) }
 
 // Returns what's added to a sample that has these files open.
-fn Outputs.additions(edit self, open_files: [File], naming: Naming = Naming {}) -> Sample {
+fn Outputs.additions(
+  edit self,
+  open_files: [File],
+  naming: Naming = Naming {},
+  named: [Path] = [],
+) -> Sample {
   var sample = Sample { files: open_files }, own = OwnWriting.new(none)
-  _ = @find_folders()
-  @add_to(edit sample, naming, edit own)
+  @add_to(edit sample, NamedOutputs.new(named).resolve(), naming, edit own)
   Sample { ..sample, files: sample.files[open_files.size..] }
 }
 
 // Returns just the files, where no output should have departed from its usual size.
-fn Outputs.beside(edit self, open_files: [File], naming: Naming = Naming {}) -> List<File> {
-  added = @additions(open_files, naming)
+fn Outputs.beside(
+  edit self,
+  open_files: [File],
+  naming: Naming = Naming {},
+  named: [Path] = [],
+) -> List<File> {
+  added = @additions(open_files, naming, named)
   expect added.departures == []
   added.files
 }
 
 test "an output is followed once it has been seen open, even if it's removed for a while" {
-  var outputs = Outputs.new([])
+  var outputs = Outputs.new()
   put("/m/score.pdf", 5)
   put("/m/score.ly", 5)
   expect outputs.beside([
@@ -40,16 +50,17 @@ test "an output is followed once it has been seen open, even if it's removed for
 }
 
 test "a named output is followed from when it exists, and is never listed twice" {
-  var outputs = Outputs.new(["/m/score.pdf", "/m/../m/score.pdf"])
-  expect outputs.beside([]) == []
+  var outputs = Outputs.new()
+  named: List<Path> = ["/m/score.pdf", "/m/../m/score.pdf"]
+  expect outputs.beside([], named: named) == []
   put("/m/score.pdf", 5)
-  expect outputs.beside([]) == [closed("/m/score.pdf", 5)]
-  expect outputs.beside([writes("/m/score.pdf", 5)]) == []
-  expect outputs.beside([]) == [closed("/m/score.pdf", 5)]
+  expect outputs.beside([], named: named) == [closed("/m/score.pdf", 5)]
+  expect outputs.beside([writes("/m/score.pdf", 5)], named: named) == []
+  expect outputs.beside([], named: named) == [closed("/m/score.pdf", 5)]
 }
 
 test "a closed temporary file only shows when it grows" {
-  var outputs = Outputs.new([])
+  var outputs = Outputs.new()
   put("/m/tmp123", 5)
   expect outputs.beside([writes("/m/tmp123", 5)]) == []
   expect outputs.beside([]) == []
@@ -59,14 +70,14 @@ test "a closed temporary file only shows when it grows" {
 }
 
 test "of many outputs, the most recent are followed" {
-  var outputs = Outputs.new([])
+  var outputs = Outputs.new()
   for page in 0..300 { put("/m/page{page}", 1) }
   _ = outputs.beside(List.filled_by(300, page => writes("/m/page{page}", 1)))
   expect outputs.beside([]) == List.filled_by(256, page => closed("/m/page{page + 44}", 1))
 }
 
 test "once one has been pushed out, the rest only show when they grow, shrink or go" {
-  var outputs = Outputs.new([])
+  var outputs = Outputs.new()
   for page in 0..300 {
     put("/m/page{page}", 5)
     _ = outputs.beside([writes("/m/page{page}", 5)])
@@ -88,7 +99,7 @@ test "once one has been pushed out, the rest only show when they grow, shrink or
 }
 
 test "logs don't take the other outputs' places, however many there are" {
-  var outputs = Outputs.new([])
+  var outputs = Outputs.new()
   naming = Naming { logs: Patterns.new(["*.log"]) }
   put("/m/score.pdf", 5)
   _ = outputs.beside([writes("/m/score.pdf", 5)], naming)
@@ -99,7 +110,7 @@ test "logs don't take the other outputs' places, however many there are" {
 }
 
 test "a temporary file that has been removed takes no other output's place" {
-  var outputs = Outputs.new([])
+  var outputs = Outputs.new()
   put("/m/score.pdf", 5)
   _ = outputs.beside([writes("/m/score.pdf", 5)])
   for draft in 0..300 { _ = outputs.beside([writes("/m/tmp{draft}", 1)]) }
@@ -107,15 +118,16 @@ test "a temporary file that has been removed takes no other output's place" {
 }
 
 test "only a regular file with a path is followed" {
-  var outputs = Outputs.new(["/m"])
+  var outputs = Outputs.new()
+  named: List<Path> = ["/m"]
   put("/m/score.ly", 5)
   put("(deleted)", 5)
-  _ = outputs.beside([writes("(deleted)", 5)])
-  expect outputs.beside([]) == []
+  _ = outputs.beside([writes("(deleted)", 5)], named: named)
+  expect outputs.beside([], named: named) == []
 }
 
 test "a followed output is gone once a file has taken its folder's place" {
-  var outputs = Outputs.new([])
+  var outputs = Outputs.new()
   io.make_folders("/m/pages")
   io.save("/m/pages/1.pdf", "page")
   _ = outputs.beside([writes("/m/pages/1.pdf", 4)])
@@ -124,23 +136,14 @@ test "a followed output is gone once a file has taken its folder's place" {
   expect outputs.beside([]) == []
 }
 
-test "the named outputs that are folders now are listed by their real paths, each once" {
-  var outputs = Outputs.new(["/m/late", "/link", "/m/out", "/m/out/", "/m/score.pdf"])
-  put("/m/out/1.pdf", 5)
-  put("/m/score.pdf", 5)
-  file_details.make_symlink("/m/out", "/link")
-  expect outputs.find_folders() == ["/m/out"]
-  io.make_folders("/m/late")
-  expect outputs.find_folders() == ["/m/late", "/m/out"]
-}
-
 test "the files in an output folder take no other output's place" {
-  var outputs = Outputs.new(["/m/out"])
+  var outputs = Outputs.new()
+  named: List<Path> = ["/m/out"]
   put("/m/outline.pdf", 5)
-  _ = outputs.beside([writes("/m/outline.pdf", 5)])
+  _ = outputs.beside([writes("/m/outline.pdf", 5)], named: named)
   for page in 0..300 { put("/m/out/{page}", 1) }
-  _ = outputs.beside(List.filled_by(300, page => writes("/m/out/{page}", 1)))
-  expect outputs.beside([]) == [closed("/m/outline.pdf", 5)]
+  _ = outputs.beside(List.filled_by(300, page => writes("/m/out/{page}", 1)), named: named)
+  expect outputs.beside([], named: named) == [closed("/m/outline.pdf", 5)]
 }
 
 type Replacement = nothing | file | folder | dangling_link | link_to_itself
@@ -148,10 +151,11 @@ type Replacement = nothing | file | folder | dangling_link | link_to_itself
 test "whatever takes the place of an output or its folder, it's gone until it's written again" {
   place: Path = each("/m/pages", "/m/pages/1.pdf")
   replacement = each(Replacement.all)
-  var outputs = Outputs.new(if each(false, true) { ["/m/pages/1.pdf"] } else { [] })
+  var outputs = Outputs.new()
+  named: List<Path> = if each(false, true) { ["/m/pages/1.pdf"] } else { [] }
   io.make_folders("/m/pages")
   io.save("/m/pages/1.pdf", "page")
-  _ = outputs.beside([writes("/m/pages/1.pdf", 4)])
+  _ = outputs.beside([writes("/m/pages/1.pdf", 4)], named: named)
 
   io.remove_tree(place)
   match replacement {
@@ -163,12 +167,13 @@ test "whatever takes the place of an output or its folder, it's gone until it's 
   }
 
   is_rewritten = Fs.files.has("/m/pages/1.pdf")
-  expect outputs.beside([]) == if is_rewritten { [closed("/m/pages/1.pdf", 1)] } else { [] }
+  expect outputs.beside([], named: named)
+    == if is_rewritten { [closed("/m/pages/1.pdf", 1)] } else { [] }
 
   io.remove_tree(place)
   io.make_folders("/m/pages")
   io.save("/m/pages/1.pdf", "pages")
-  expect outputs.beside([]) == [closed("/m/pages/1.pdf", 5)]
+  expect outputs.beside([], named: named) == [closed("/m/pages/1.pdf", 5)]
 }
 
 table Place  | path: Str {
@@ -186,7 +191,7 @@ test "wherever an output is kept, and whatever became of it, a sample shows each
   deeds: List<Deed>,
 ) {
   naming = Naming { temporary: Patterns.new(["draft-*"]) }
-  var outputs = Outputs.new([]), greatest = List.filled(Place.all.size, 0)
+  var outputs = Outputs.new(), greatest = List.filled(Place.all.size, 0)
   for place in Place.all { put(place.path, 0) }
   _ = outputs.beside(Place.all.map(place => writes(place.path, 0)), naming)
   for at, deed in deeds {
@@ -208,7 +213,7 @@ test "wherever an output is kept, and whatever became of it, a sample shows each
 test "an output that's remade in every round outlasts any number of scratch files" {
   path = each(Place.all).path
   naming = Naming { temporary: Patterns.new(["draft-*"]) }
-  var outputs = Outputs.new([])
+  var outputs = Outputs.new()
   _ = outputs.beside([writes(path, 0)], naming)
   for round in 1..=4 {
     io.remove(system.any_path(path))

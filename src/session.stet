@@ -4,6 +4,7 @@ import zone { Zone }
 import ./announcer { Announcer }
 import ./family { Family }
 import ./folders { Folders }
+import ./named { NamedOutputs }
 import ./outputs { Outputs }
 import ./own_writing { OwnWriting }
 import ./proc
@@ -50,9 +51,9 @@ pub fn watch(edit family: Family, plan: Plan) -> Outcome {
   // Nothing is printed without being noted, or it could be taken for the process's output.
   claim never uses Console except [say]
 
-  var known_outputs = Outputs.new(plan.outputs)
+  var named = NamedOutputs.new(plan.outputs), known_outputs = Outputs.new()
   var own = OwnWriting.new(tasks.uncanceled(forever, () => proc.own_output())?.id)
-  var folders = first_look(edit known_outputs, edit own, plan)
+  var folders = first_look(edit named, edit own, plan)
   began = Clock.monotonic()
   var watching = Watcher.new(plan.rules), next_search = began
   var announcing = Announcer.new(), has_spoken = false, is_confirming = false
@@ -62,8 +63,16 @@ pub fn watch(edit family: Family, plan: Plan) -> Outcome {
     is_last = now - began >= (plan.limit else forever) or tasks.is_canceled()
     reach = if is_last or is_confirming { :everything } else { usual_reach(plan.interval) }
     look = Look { reach, moment, time: now - began }
-    sample = take_sample(edit family, edit known_outputs, edit folders, look, edit own, plan) else {
-      remains = sample_remains(edit known_outputs, edit folders, look, edit own, plan)
+    sample = take_sample(
+      edit family,
+      edit named,
+      edit known_outputs,
+      edit folders,
+      look,
+      edit own,
+      plan,
+    ) else {
+      remains = sample_remains(edit named, edit folders, look, edit own, plan)
       if not remains.found.is_empty() { watching.observe(remains, look.time) }
       ending = report.describe_end(watching, context(family, folders, moment, plan))
       say(ending, edit has_spoken, edit own)
@@ -105,11 +114,8 @@ pub fn watch(edit family: Family, plan: Plan) -> Outcome {
 // always gone through in one sample.
 fn usual_reach(interval: Duration) -> Reach { :names(max(interval.micros() / 50, 1000)) }
 
-fn first_look(edit known_outputs: Outputs, edit own: OwnWriting, plan: Plan) -> Folders {
-  tasks.uncanceled(
-    forever,
-    () => Folders.new(known_outputs.find_folders(), plan.rules.naming, edit own),
-  )
+fn first_look(edit named: NamedOutputs, edit own: OwnWriting, plan: Plan) -> Folders {
+  tasks.uncanceled(forever, () => Folders.new(named.resolve().folders, plan.rules.naming, edit own))
 }
 
 fn say(message: Str, edit has_spoken: Bool, edit own: OwnWriting) {
@@ -129,6 +135,7 @@ fn say(message: Str, edit has_spoken: Bool, edit own: OwnWriting) {
 // Ctrl-C doesn't cut a sample short, since the last verdict rests on it.
 fn take_sample(
   edit family: Family,
+  edit named: NamedOutputs,
   edit known_outputs: Outputs,
   edit folders: Folders,
   look: Look,
@@ -137,16 +144,16 @@ fn take_sample(
 ) -> Sample? {
   tasks.uncanceled(forever, () => {
     var sample = family.sample(plan.rules.naming, edit own) else return none
-    tops = known_outputs.find_folders()
-    known_outputs.add_to(edit sample, plan.rules.naming, edit own)
-    folders.add_to(edit sample, tops, look, plan.rules.naming, edit own)
+    targets = named.resolve()
+    known_outputs.add_to(edit sample, targets, plan.rules.naming, edit own)
+    folders.add_to(edit sample, targets.folders, look, plan.rules.naming, edit own)
     sample
   })
 }
 
 // A job often writes its last output just before it ends.
 fn sample_remains(
-  edit known_outputs: Outputs,
+  edit named: NamedOutputs,
   edit folders: Folders,
   look: Look,
   edit own: OwnWriting,
@@ -155,7 +162,7 @@ fn sample_remains(
   tasks.uncanceled(forever, () => {
     var sample = Sample {}
     last = Look { ..look, reach: :everything }
-    folders.add_to(edit sample, known_outputs.find_folders(), last, plan.rules.naming, edit own)
+    folders.add_to(edit sample, named.resolve().folders, last, plan.rules.naming, edit own)
     sample
   })
 }

@@ -14,14 +14,19 @@ test "the time between samples varies by a quarter either way, and averages the 
 }
 
 // A watch under --repeats 3 that's told what's open, and measures the rest on the disk.
-data Rig { outputs: Outputs, folders: Folders, watcher: Watcher }
+data Rig {
+  named: NamedOutputs,
+  outputs: Outputs = Outputs.new(),
+  folders: Folders,
+  watcher: Watcher,
+}
 
 fn Rig.new(is_folder_named: Bool) -> Rig {
   io.make_folders("/m/out")
-  var outputs = Outputs.new(if is_folder_named { ["/m/out"] } else { [] })
+  var named = NamedOutputs.new(if is_folder_named { ["/m/out"] } else { [] })
   var own = OwnWriting.new(none)
-  folders = Folders.new(outputs.find_folders(), Naming {}, edit own)
-  Rig { outputs, folders, watcher: Watcher.new(Rules { repeats: 3, patience: 30s }) }
+  folders = Folders.new(named.resolve().folders, Naming {}, edit own)
+  Rig { named, folders, watcher: Watcher.new(Rules { repeats: 3, patience: 30s }) }
 }
 
 fn Rig.see(edit self, open: [File]) {
@@ -31,9 +36,9 @@ fn Rig.see(edit self, open: [File]) {
 
   look = Look { reach: :names(20), moment: Clock.now(), time: @watcher.sampled_at + 25ms }
   var sample = Sample { files: open }, own = OwnWriting.new(none)
-  tops = @outputs.find_folders()
-  @outputs.add_to(edit sample, Naming {}, edit own)
-  @folders.add_to(edit sample, tops, look, Naming {}, edit own)
+  targets = @named.resolve()
+  @outputs.add_to(edit sample, targets, Naming {}, edit own)
+  @folders.add_to(edit sample, targets.folders, look, Naming {}, edit own)
   @watcher.observe(sample, look.time)
 }
 
