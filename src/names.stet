@@ -33,7 +33,7 @@ pub fn literal_pattern(path: Str) -> Text {
 }
 
 // Returns the first pattern that matches, as the user wrote it.
-fn Patterns.find(self, path: Str) -> Text? {
+pub fn Patterns.find(self, path: Str) -> Text? {
   for (text, pattern) in @patterns {
     if pattern.matches(path) { return text }
   }
@@ -41,7 +41,7 @@ fn Patterns.find(self, path: Str) -> Text? {
   none
 }
 
-fn Patterns.has(self, path: Str) -> Bool { @find(path) is not none }
+pub fn Patterns.has(self, path: Str) -> Bool { @find(path) is not none }
 
 pub data Naming {
   logs: Patterns = Patterns.new([]),
@@ -76,9 +76,9 @@ fn Naming.steady_parts(self, path: Str, fixed: Size) -> Text {
         part
       } else if @temporary.find(so_far) is some(pattern) {
         last_part(pattern)
-      } else if scratch_folders.has(parent)
-          or path[..start] == system_proc
-          or says_temporary(part) {
+      } else if path[..start] == system_proc {
+        @steady_proc_name(part)
+      } else if scratch_folders.has(parent) or says_temporary(part) {
         masked(part)
       } else {
         part
@@ -104,103 +104,17 @@ fn folders_of(path: Str) -> List<Str> {
 
 pub fn last_part(path: Str) -> Str { path.cut_last('/').1 else path }
 
-fn Naming.names_folder_of(self, path: Str) -> Bool {
+// Returns true if --temp or --keep matches a folder on the path.
+pub fn Naming.names_folder_of(self, path: Str) -> Bool {
   folders_of(path).any(folder => @kept.has(folder) or @temporary.has(folder))
 }
 
-// Helpers are often handed temporary files, so each word of a command is treated as a path.
-pub fn Naming.steady_command(self, command: Str) -> Text {
-  command.words().map(word => @steady_word(word)).join(" ")
+pub const system_proc = "/proc/"
+
+// Masks a name that's directly in /proc. Those are process ids, which change with each helper.
+pub fn Naming.steady_proc_name(self, name: Str) -> Text {
+  if @kept.has("{system_proc}{name}") { name } else { masked(name) }
 }
-
-// A path that the user's patterns name may be just a part of a word, as in --out=PATH or -oPATH.
-fn Naming.steady_word(self, word: Str) -> Text {
-  pieces = pieces_of(word)
-  if @kept.has(word) or pieces.any(piece => @kept.has(piece)) { return word }
-  steady = if @has_path_inside(word, pieces) {
-    pieces.map(piece => @steady_name(piece)).join("")
-  } else if @path_start(word, pieces) is some(start) {
-    (before, path) = (word[..start], word[start..])
-    quote = [`"`, "'"].first_where(mark => before.ends_with(mark) and path.ends_with(mark)) else ""
-    (pieces_of(before) + [path]).map(piece => @steady_name(piece)).join("") + quote
-  } else {
-    @steady_name(word)
-  }
-
-  @without_process_ids(steady)
-}
-
-// The whole word is preferred if it explains the one match, since a name may have a delimiter in
-// it, as run-12:30/page.ps does.
-fn Naming.has_path_inside(self, word: Str, pieces: [Str]) -> Bool {
-  if pieces.any(piece => @names_folder_of(piece)) { return true }
-  matches = pieces.count(piece => @temporary.has(piece))
-  matches > 1 or matches == 1 and not @temporary.has(word) and not @names_folder_of(word)
-}
-
-// A pattern matches in any folder, so an option before a path passes for one. Returns where the
-// path begins, if the pattern that matches the word has no need of what's before it.
-fn Naming.path_start(self, word: Str, pieces: [Str]) -> Size? {
-  pattern = try @temporary.find(word)
-  var start = word.size
-  for piece in reverse pieces[1..] {
-    start -= piece.size
-    (before, path) = (word[..start], word[start..])
-    is_set_off = is_option(before) or ["/", "./", "../"].any(top => path.starts_with(top))
-    if is_set_off and @temporary.find(path) == pattern { return start }
-  }
-
-  none
-}
-
-// Accepts -o, --out= and pdf:, but not the start of a made-up name, such as run-12:.
-fn is_option(text: Str) -> Bool {
-  not text.has('/')
-    and may_precede_path(text)
-    and (text.cut('=').1 == "" or not text.bytes.any(byte => byte.is_digit()))
-}
-
-const path_delimiters = ascii_set(`=:,;<>"'`)
-
-// Cuts a word after a one-letter option, and on both sides of each delimiter.
-fn pieces_of(word: Str) -> List<Str> {
-  var pieces = List<Str>(), rest = word
-  if word.bytes is ['-', letter, ..] and letter.is_letter() {
-    pieces.push(word[..2])
-    rest = word[2..]
-  }
-
-  while rest.bytes.find_in(path_delimiters) is some(at) {
-    pieces.extend([rest[..at], rest[at..=at]])
-    rest = rest[at + 1..]
-  }
-
-  pieces.push(rest)
-  pieces
-}
-
-// The names in it are process ids, which change with each helper.
-const system_proc = "/proc/"
-
-// Masks those ids where a path in /proc is just a part of a word.
-fn Naming.without_process_ids(self, word: Str) -> Text {
-  var parts = List<Text>(), start = 0
-  for part in word.split('/') {
-    is_id = word[..start].strip_suffix(system_proc) is some(before) and may_precede_path(before)
-    parts.push(if is_id and not @kept.has("{system_proc}{part}") { masked(part) } else { part })
-    start += part.size + 1
-  }
-
-  parts.join("/")
-}
-
-// A path may begin with several slashes, as it does after file:.
-fn may_precede_path(text: Str) -> Bool {
-  last = text.bytes.last_where(byte => byte != '/') else return true
-  path_delimiters.has(last) or last is '|' | '&' | '(' | '`' | '@' or is_short_option(text)
-}
-
-fn is_short_option(text: Str) -> Bool { text.bytes is ['-', letter] and letter.is_letter() }
 
 const scratch_folders: List<Text> = ["tmp", ".tmp", "temp", "shm"]
 const separators = ascii_set("._-=")

@@ -1,3 +1,5 @@
+import ./commands { steady_command }
+
 fn steady(path: Str) -> Text { Naming {}.steady_name(path) }
 
 test "the names that common tools make up are masked" {
@@ -46,38 +48,6 @@ test "a path with pattern characters in it can be marked" {
   expect naming.is_log(path) and not naming.is_log("/m/run1.log")
 }
 
-test "a helper's temporary arguments are masked" {
-  expect Naming {}.steady_command("gs -sOutputFile=/tmp/gs_x7Kq2p page-2.ps")
-    == "gs -sOutputFile=/tmp/gs_* page-2.ps"
-}
-
-test "--keep and --temp apply to a path that's joined to a helper's option" {
-  naming = Naming { temporary: Patterns.new(["draft-*"]), kept: Patterns.new(["/tmp/page-*"]) }
-  expect naming.steady_command("gs -sOutputFile=/tmp/page-2.pdf")
-    == "gs -sOutputFile=/tmp/page-2.pdf"
-  expect naming.steady_command("gs -sOutputFile=draft-17.ps") == "gs -sOutputFile=draft-*"
-}
-
-test "the user's patterns tell two commands apart just as they do the paths in them" {
-  naming = Naming {
-    temporary: Patterns.new(["draft-*", "/m/work/*.ps", "page-*"]),
-    kept: Patterns.new(["/tmp/page-*.pdf", "tmp-final-*"]),
-  }
-
-  (path, is_temporary) = each(
-    ("draft-#", true),
-    ("/m/draft-#.ps", true),
-    ("/m/work/#.ps", true),
-    ("/tmp/page-#.pdf", false),
-    ("tmp-final-#", false),
-    ("/m/score-#.pdf", false),
-  )
-
-  form = each("@", "--out=@", "-o@", "pdf:@", "--in=a.ps,@", "-c cat<@;true", `-c cat >"@"`, "'@'")
-  commands = ["1", "2"].map(number => "gs " + form.replace("@", path.replace("#", number)))
-  expect (naming.steady_command(commands[0]) == naming.steady_command(commands[1])) == is_temporary
-}
-
 expect Patterns.new(["logs/"]) fails BadPattern { pattern: "logs/", .. }
 
 test "any name can be masked, and keeps its depth" (name: Text) {
@@ -110,30 +80,11 @@ test "a pattern decides for the name that it matches, at any depth of a file's o
     other = path.replace("{letter}-1", "{letter}-2")
     expect (naming.steady_name(path) == naming.steady_name(other)) == is_same
     for form in ["@", "--out=@", "-o@", "--in=x.ps,@", `-c cat >"@"`, "-I@:@"] {
-      commands = [path, other].map(name => naming.steady_command("gs " + form.replace("@", name)))
-      expect (commands[0] == commands[1]) == is_same
+      masked_commands =
+        [path, other].map(name => steady_command("gs " + form.replace("@", name), naming))
+      expect (masked_commands[0] == masked_commands[1]) == is_same
     }
   }
-}
-
-test "a folder's pattern changes just its own name, and the guess goes on below it" {
-  naming = Naming {
-    temporary: Patterns.new(["work/lily-*", "*.aux"]),
-    kept: Patterns.new(["tmp/page-*", "final.pdf"]),
-  }
-
-  (word, steady_word) = each(
-    ("/m/work/lily-078_9_ik/page-2.ps", "/m/work/lily-*/page-2.ps"),
-    ("/m/work/lily-abc/tmpxyz.ps", "/m/work/lily-*/tmp*.ps"),
-    ("/m/work/lily-abc/final.pdf", "/m/work/lily-abc/final.pdf"),
-    ("/m/work/lily-12:30/page.ps", "/m/work/lily-*/page.ps"),
-    ("--out=work/lily-abc/", "--out=work/lily-*/"),
-    ("-I/m/work/lily-a:work/lily-b", "-Iwork/lily-*:work/lily-*"),
-    ("/m/tmp/page-1/tmpxyz.ps", "/m/tmp/page-1/tmp*.ps"),
-    ("/m/tmp/page-1/x/7.aux", "/m/tmp/page-1/*.aux"),
-  )
-
-  expect naming.steady_command(word) == steady_word
 }
 
 test "a name in proc is masked just when that's the system's /proc, in a path or in a command" {
@@ -142,45 +93,12 @@ test "a name in proc is masked just when that's the system's /proc, in a path or
   paths = ["1", "2"].map(number => "{above}/proc/{below.replace("#", number)}")
   expect (steady(paths[0]) == steady(paths[1])) == above.is_empty()
   for form in ["@", "--in=@", "-f@", "file://@", "/m/a.ly:@", "-c cat<@;true", `"@"`, "true|@"] {
-    commands = paths.map(path => Naming {}.steady_command("gs " + form.replace("@", path)))
-    expect (commands[0] == commands[1]) == above.is_empty()
+    masked_commands = paths.map(path => steady_command("gs " + form.replace("@", path), Naming {}))
+    expect (masked_commands[0] == masked_commands[1]) == above.is_empty()
   }
 }
 
 test "no folder above it makes a file's proc the system's" (folder: Text) {
   paths = [1, 2].map(number => "/m/{folder}/proc/{number}")
   expect steady(paths[0]) != steady(paths[1])
-}
-
-test "--keep applies to a process's folder in a helper's option" {
-  naming = Naming { kept: Patterns.new(["/proc/1"]) }
-  expect naming.steady_command("cat -f/proc/1/stat,/proc/2/stat")
-    == "cat -f/proc/1/stat,/proc/*/stat"
-}
-
-test "a helper's option is shown before an absolute path, unless the pattern names the option" {
-  naming = Naming { temporary: Patterns.new(["work/lily-*/*", "--pass=*"]) }
-  expect naming.steady_command("gs -sOutputFile=/music/work/lily-7/p.pdf --pass=7")
-    == "gs -sOutputFile=work/lily-*/* --pass=*"
-}
-
-test "what's around a temporary path in a word is shown, however the path is spelled" {
-  pattern = each("work/lily-*/*", "*.pdf", "lily-*/p.pdf")
-  naming = Naming { temporary: Patterns.new([pattern]) }
-  path = each("", "./", "../music/", "/", "/music/") + "work/lily-7/p.pdf"
-  for form in ["@", "--out=@", "-o@", "of=@", "pdf:@", "--in=/m/a.ly,@", `cat>"@"`, "-I@:@"] {
-    // This may be one path, with a comma in a folder's name.
-    if form == "--in=/m/a.ly,@" and path.starts_with("work") and not pattern.starts_with("work") {
-      continue
-    }
-
-    expect naming.steady_command(form.replace("@", path)) == form.replace("@", pattern)
-  }
-}
-
-test "a name with a delimiter in it is still masked whole" {
-  naming = Naming { temporary: Patterns.new(["*.ps"]) }
-  option = each("", "--out=")
-  expect naming.steady_command(option + each("run-12:30.ps", "/m/12:30/a.ps", "/m/a=1,b=2.ps"))
-    == option + "*.ps"
 }

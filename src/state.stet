@@ -1,4 +1,5 @@
 // What one look at a process shows, and the state that it's reduced to.
+import ./commands { steady_command }
 import ./names { Naming }
 
 // A closed file is an output that the process doesn't have open at the moment.
@@ -107,7 +108,7 @@ pub fn State.of(sample: Sample, naming: Naming) -> State {
   claim result.files.size == sample.files.count(file => not naming.is_log(file.name))
   claim is_permutation(
     result.helpers,
-    sample.helpers.map(command => naming.steady_command(command)),
+    sample.helpers.map(command => steady_command(command, naming)),
   )
 
   // The same goes for the departures.
@@ -124,7 +125,7 @@ pub fn State.of(sample: Sample, naming: Naming) -> State {
   var departures =
     sample.departures.filter(away => not naming.is_log(away.name)).map(away => away.renamed(naming))
   departures.sort_by(away => (away.name[..], away.usual))
-  helpers = sample.helpers.map(command => naming.steady_command(command)).sorted()
+  helpers = sample.helpers.map(command => steady_command(command, naming)).sorted()
   State { files, departures, helpers }
 }
 
