@@ -8,7 +8,7 @@ pub type Announcer {
   said_at: Duration = 0s,
   stalled_at: Duration? = none,  // A stall can outlast the loops and still spells that come in it.
   found_at: Duration = 0s,       // when a verdict last had a loop, and how long its trips took
-  lap_time: Duration = 0s,
+  trip_time: Duration = 0s,
 }
 
 pub fn Announcer.new() -> Announcer { Announcer {} }
@@ -23,7 +23,7 @@ pub fn Announcer.should_print(edit self, verdict: Verdict, watcher: Watcher) -> 
   match verdict {
     :looping(found) => {
       @found_at = watcher.sampled_at
-      @lap_time = found.lap_time
+      @trip_time = found.trip_time
       is_same_loop = found.began <= @said_at
       if @said is :looping(repeats) and is_same_loop and found.repeats < 2 * repeats {
         return false
@@ -45,7 +45,7 @@ pub fn Announcer.should_print(edit self, verdict: Verdict, watcher: Watcher) -> 
     }
     :changing => {
       // An odd glimpse can take a few trips off a loop's count for a while, though it goes on.
-      may_go_on = @said is :looping(_) and watcher.sampled_at - @found_at < @lap_time * 3
+      may_go_on = @said is :looping(_) and watcher.sampled_at - @found_at < @trip_time * 3
       if may_go_on and watcher.quiet_since() <= @found_at { return false }
 
       was_stalled = @stalled_at.take() is not none

@@ -13,7 +13,7 @@ fn Watch.see(edit self, file: File, seconds: Int = 1) {
   }
 }
 
-fn Watch.see_laps(edit self, count: Int) {
+fn Watch.see_trips(edit self, count: Int) {
   for step in 0..2 * count { @see(reads("/m/score.ly", step % 2)) }
 }
 
@@ -36,13 +36,13 @@ test "each still spell is announced once, even with no verdict between two of th
 
 test "a loop that follows growth is announced, even with no verdict between the two loops" {
   var watch = Watch {}
-  watch.see_laps(40)
+  watch.see_trips(40)
   expect watch.speaks()
-  watch.see_laps(39)
+  watch.see_trips(39)
   expect not watch.speaks()
 
   watch.see(writes("/m/score.pdf", 1))
-  watch.see_laps(3)
+  watch.see_trips(3)
   expect watch.speaks() and not watch.speaks()
 }
 
@@ -92,7 +92,7 @@ test "a loop in a stall is announced, and so is its end" {
   var watch = stall_watch()
   watch.see(reads("/m/score.ly", 2), seconds: 5)
   expect watch.announces(:stalled)
-  watch.see_laps(3)
+  watch.see_trips(3)
   expect watch.watcher.verdict() is :looping(_) and watch.speaks()
   for offset in 10..50 { watch.see(reads("/m/score.ly", offset * 37 % 97)) }
   expect watch.announces(:stalled)
@@ -115,7 +115,7 @@ test "a loop that goes on isn't said to be over, whichever step is glimpsed out 
 test "a loop is over at once after growth, and otherwise when it has been lost for three trips" {
   var watch = Watch {}
   for offset in [100, 0] { watch.see(reads("/m/score.ly", offset)) }
-  watch.see_laps(6)
+  watch.see_trips(6)
   expect watch.speaks()
   if each(false, true) {
     watch.see(writes("/m/score.pdf", 1))
@@ -128,7 +128,7 @@ test "a loop is over at once after growth, and otherwise when it has been lost f
 
 test "a lost loop with nothing new after it is said to be over once, after exactly three trips" {
   var watch = Watch {}
-  watch.see_laps(10)
+  watch.see_trips(10)
   expect watch.watcher.sampled_at == 20s and watch.speaks()
   for second in 21..=28 {
     watch.see(reads("/m/score.ly", 1))

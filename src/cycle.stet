@@ -7,58 +7,58 @@
 pub data Sighting { at: Size, step: Size }
 
 // One trip round the loop.
-pub data Lap { sightings: List<Sighting> }
+pub data Trip { sightings: List<Sighting> }
 
-pub data Cycle { steps: List<Size>, laps: List<Lap> }
+pub data Cycle { steps: List<Size>, trips: List<Trip> }
 
-// More than half of the steps really are in the history where the lap says, and in the loop's
+// More than half of the steps really are in the history where the trip says, and in the loop's
 // order.
-pub spec fn is_real_lap(lap: Lap, steps: [Size], history: [Size]) -> Bool {
-  2 * lap.sightings.size > steps.size
-    and (every seen in lap.sightings {
+pub spec fn is_real_trip(trip: Trip, steps: [Size], history: [Size]) -> Bool {
+  2 * trip.sightings.size > steps.size
+    and (every seen in trip.sightings {
       seen.at < history.size and seen.step < steps.size and history[seen.at] == steps[seen.step]
     })
-    and (every i in 1..lap.sightings.size {
-      lap.sightings[i - 1].at < lap.sightings[i].at
-        and lap.sightings[i - 1].step < lap.sightings[i].step
+    and (every i in 1..trip.sightings.size {
+      trip.sightings[i - 1].at < trip.sightings[i].at
+        and trip.sightings[i - 1].step < trip.sightings[i].step
     })
 }
 
-pub spec fn comes_before(earlier: Lap, later: Lap) -> Bool {
+pub spec fn comes_before(earlier: Trip, later: Trip) -> Bool {
   earlier.sightings.last() is some(end)
     and later.sightings.first() is some(start)
     and end.at < start.at
 }
 
-// Each lap is real, and is over before the next begins.
+// Each trip is real, and is over before the next begins.
 pub spec fn really_happened(cycle: Cycle, history: [Size]) -> Bool {
-  (every lap in cycle.laps { is_real_lap(lap, cycle.steps, history) })
-    and (every i in 1..cycle.laps.size { comes_before(cycle.laps[i - 1], cycle.laps[i]) })
+  (every trip in cycle.trips { is_real_trip(trip, cycle.steps, history) })
+    and (every i in 1..cycle.trips.size { comes_before(cycle.trips[i - 1], cycle.trips[i]) })
 }
 
-pub fn Lap.start(self) -> Size {
+pub fn Trip.start(self) -> Size {
   require not @sightings.is_empty()
 
   @sightings[0].at
 }
 
-pub fn Lap.end(self) -> Size {
+pub fn Trip.end(self) -> Size {
   require not @sightings.is_empty()
 
   @sightings[@sightings.size - 1].at
 }
 
 // `times` are those of the history's positions.
-pub fn Cycle.median_lap_time(self, times: [Duration]) -> Duration {
-  require @laps.size >= 2
+pub fn Cycle.median_trip_time(self, times: [Duration]) -> Duration {
+  require @trips.size >= 2
 
-  ends = @laps.map(lap => times[lap.end()])
+  ends = @trips.map(trip => times[trip.end()])
   gaps = List.filled_by(ends.size - 1, at => ends[at + 1] - ends[at]).sorted()
   gaps[gaps.size / 2]
 }
 
-fn Lap.is_borne_out(self, steps: [Size], history: [Size]) -> Bool {
-  claim result == is_real_lap(self, steps, history)
+fn Trip.is_borne_out(self, steps: [Size], history: [Size]) -> Bool {
+  claim result == is_real_trip(self, steps, history)
 
   if 2 * @sightings.size <= steps.size { return false }
   for i, seen in @sightings {
@@ -75,16 +75,16 @@ fn Lap.is_borne_out(self, steps: [Size], history: [Size]) -> Bool {
 pub fn Cycle.is_borne_out(self, history: [Size]) -> Bool {
   claim result == really_happened(self, history)
 
-  // No part of the history is counted twice, so a short one can't be passed off as many laps.
-  claim if result { @laps.size <= history.size }
+  // No part of the history is counted twice, so a short one can't be passed off as many trips.
+  claim if result { @trips.size <= history.size }
 
-  for i, lap in @laps {
+  for i, trip in @trips {
     invariant if i > 0 {
-      @laps[i - 1].sightings.last() is some(end) and i - 1 <= end.at < history.size
+      @trips[i - 1].sightings.last() is some(end) and i - 1 <= end.at < history.size
     }
 
-    if not lap.is_borne_out(@steps, history) { return false }
-    if i > 0 and @laps[i - 1].end() >= lap.start() { return false }
+    if not trip.is_borne_out(@steps, history) { return false }
+    if i > 0 and @trips[i - 1].end() >= trip.start() { return false }
   }
 
   true
@@ -99,11 +99,11 @@ pub spec fn never_returns(history: [Size]) -> Bool {
 // However many steps are excused as missed, a process that never does the same thing twice isn't
 // taken to be in a loop.
 pub proof fn a_loop_has_to_return(cycle: Cycle, history: [Size]) {
-  require really_happened(cycle, history), cycle.laps.size >= 2
+  require really_happened(cycle, history), cycle.trips.size >= 2
   claim not never_returns(history)
 
-  first = cycle.laps[0]
-  second = cycle.laps[1]
+  first = cycle.trips[0]
+  second = cycle.trips[1]
   if never_returns(history) {
     use_up_steps(
       first, second, cycle.steps, history, first.sightings.size, second.sightings.size,
@@ -112,10 +112,18 @@ pub proof fn a_loop_has_to_return(cycle: Cycle, history: [Size]) {
   }
 }
 
-// If nothing happens twice, two laps have no step in common, so their first i and j sightings take
+// If nothing happens twice, two trips have no step in common, so their first i and j sightings take
 // i + j different steps.
-proof fn use_up_steps(a: Lap, b: Lap, steps: [Size], history: [Size], i: Int, j: Int, bound: Int) {
-  require is_real_lap(a, steps, history), is_real_lap(b, steps, history)
+proof fn use_up_steps(
+  a: Trip,
+  b: Trip,
+  steps: [Size],
+  history: [Size],
+  i: Int,
+  j: Int,
+  bound: Int,
+) {
+  require is_real_trip(a, steps, history), is_real_trip(b, steps, history)
   require comes_before(a, b), never_returns(history)
   require 0 <= i <= a.sightings.size, 0 <= j <= b.sightings.size, bound >= 0
   require i == 0 or a.sightings[i - 1].step < bound

@@ -1,6 +1,6 @@
 // What it means for a reported loop to have really been seen. Only proofs use this, and it speaks
 // of samples alone, so it doesn't depend on how a trail stores or merges them.
-import ./cycle { Cycle, Lap, really_happened }
+import ./cycle { Cycle, Trip, really_happened }
 import ./state { State }
 import ./trail { Seen, Source, Trail }
 import ./watcher { Loop, LoopStep }
@@ -11,10 +11,10 @@ pub spec fn shows(state: State, step: LoopStep) -> Bool {
 }
 
 spec data Match { sample: Int, step: Int }
-spec data Trip { matches: List<Match> }
+spec data SampledTrip { matches: List<Match> }
 
 // Samples showed more than half of the steps, in order.
-spec fn is_real_trip(trip: Trip, steps: [LoopStep], samples: [Seen]) -> Bool {
+spec fn is_in_samples(trip: SampledTrip, steps: [LoopStep], samples: [Seen]) -> Bool {
   2 * trip.matches.size > steps.size
     and (every seen in trip.matches {
       0 <= seen.sample < samples.size
@@ -27,20 +27,20 @@ spec fn is_real_trip(trip: Trip, steps: [LoopStep], samples: [Seen]) -> Bool {
     })
 }
 
-spec fn is_over_before(earlier: Trip, later: Trip) -> Bool {
+spec fn is_over_before(earlier: SampledTrip, later: SampledTrip) -> Bool {
   earlier.matches.last() is some(end)
     and later.matches.first() is some(start)
     and end.sample < start.sample
 }
 
 // The trips may begin at any one step of the loop, which is `first_step`.
-spec data Evidence { trips: List<Trip>, first_step: Int }
+spec data Evidence { trips: List<SampledTrip>, first_step: Int }
 
 spec fn bears_out(evidence: Evidence, found: Loop, samples: [Seen]) -> Bool {
   evidence.trips.size == found.repeats
     and 0 <= evidence.first_step <= found.steps.size
     and (every trip in evidence.trips {
-      is_real_trip(trip, turned(found.steps, evidence.first_step), samples)
+      is_in_samples(trip, turned(found.steps, evidence.first_step), samples)
     })
     and (every i in 1..evidence.trips.size {
       is_over_before(evidence.trips[i - 1], evidence.trips[i])
@@ -64,21 +64,25 @@ pub spec fn describe(steps: [LoopStep], numbers: [Size], trail: Trail) -> Bool {
   }
 }
 
-spec fn trip_of(lap: Lap, sources: [Source]) -> Trip {
-  Trip {
-    matches: lap.sightings.map(seen => Match {
+spec fn sampled_trip(trip: Trip, sources: [Source]) -> SampledTrip {
+  SampledTrip {
+    matches: trip.sightings.map(seen => Match {
       sample: sources.get(seen.at)?.at else -1,
       step: seen.step,
     }),
   }
 }
 
-pub proof fn laps_are_trips(found: Loop, first_step: Int, cycle: Cycle, trail: Trail) {
-  require really_happened(cycle, trail.visits), found.repeats == cycle.laps.size
+pub proof fn trips_were_sampled(found: Loop, first_step: Int, cycle: Cycle, trail: Trail) {
+  require really_happened(cycle, trail.visits), found.repeats == cycle.trips.size
   require 0 <= first_step <= found.steps.size
   require describe(turned(found.steps, first_step), cycle.steps, trail)
   claim was_seen(found, trail.samples)
 
-  evidence = Evidence { trips: cycle.laps.map(lap => trip_of(lap, trail.sources)), first_step }
+  evidence = Evidence {
+    trips: cycle.trips.map(trip => sampled_trip(trip, trail.sources)),
+    first_step,
+  }
+
   prove bears_out(evidence, found, trail.samples)
 }

@@ -2,9 +2,9 @@
 //
 // It works back from the newest visit, since only a loop that's still going matters. So a ring
 // lists a loop's steps newest first. Unrolled for ever, it gives a row of slots: slot 0 is its
-// first step, and slot `size` is that step one lap earlier. Each visit fills a slot, or else is a
+// first step, and slot `size` is that step one trip earlier. Each visit fills a slot, or else is a
 // stray.
-import ./cycle { Cycle, Lap, Sighting }
+import ./cycle { Cycle, Sighting, Trip }
 import ./names { last_part }
 import ./state { File, State }
 import ./trail { Trail }
@@ -29,7 +29,7 @@ fn Ring.misses(self, slot: Size, step: Size) -> Size? {
 }
 
 // Like `misses` for the last of `visits`, but also none if the visit before it shows that it's out
-// of place. Otherwise one odd glimpse of a step would cost a whole lap.
+// of place. Otherwise one odd glimpse of a step would cost a whole trip.
 fn Ring.misses_for_last(self, slot: Size, visits: [Size]) -> Size? {
   missed = try @misses(slot, visits[visits.size - 1])
   if missed == 0 { return 0 }
@@ -82,7 +82,7 @@ fn Strays.is_surprise(edit self, number: Size, trail: Trail) -> Bool {
 }
 
 // Returns true if the stray only caught the process on its way between the steps around `slot`, or
-// with nothing more than another stray had. A long loop has such a stray in most laps, and each
+// with nothing more than another stray had. A long loop has such a stray in most trips, and each
 // time at another of its steps.
 fn Strays.is_excused(edit self, stray: Size, ring: Ring, slot: Size, trail: Trail) -> Bool {
   if trail.last_state(stray) is not none { return false }
@@ -132,20 +132,20 @@ fn is_stage_of(file: File, output: File) -> Bool {
   }
 }
 
-// What was seen at one place of a ring, over all the laps that were looked at.
+// What was seen at one place of a ring, over all the trips that were looked at.
 data Place { times_filled: Int = 0, strays_before: Map<Size, Int> = Map() }
 
 // Returns a better guess: without the steps that were seldom seen, and with the strays that kept
 // turning up in one place.
-fn revise(steps: [Size], places: [Place], laps: Int) -> List<Size> {
+fn revise(steps: [Size], places: [Place], trips: Int) -> List<Size> {
   var revised = List<Size>()
   for at, place in places {
     commonest = place.strays_before.entry_list().max_by(stray => stray.value)
-    if commonest is some(stray) and stray.value >= 2 and 3 * stray.value >= laps {
+    if commonest is some(stray) and stray.value >= 2 and 3 * stray.value >= trips {
       revised.push(stray.key)
     }
 
-    if place.times_filled >= 2 and 4 * place.times_filled >= laps { revised.push(steps[at]) }
+    if place.times_filled >= 2 and 4 * place.times_filled >= trips { revised.push(steps[at]) }
   }
 
   revised
@@ -156,9 +156,9 @@ pub type Fit {
   pub readonly revised: List<Size> = [],  // the guess to try next, which may be empty
   filled: List<Filled> = [],
   // A point for each visit that the loop explains, less one for each stray, for each missed step
-  // and for each step of the loop itself, which keeps two laps from being taken for one. A lap with
-  // a surprise in it costs two laps' points, so a job that starts on something new in most of its
-  // laps never gets ahead.
+  // and for each step of the loop itself, which keeps two trips from being taken for one. A trip
+  // with a surprise in it costs two trips' points, so a job that starts on something new in most of
+  // its trips never gets ahead.
   pub readonly score: Int,
 } where steps.size > 0
 
@@ -168,7 +168,7 @@ pub fn Fit.of(steps: [Size], trail: Trail) -> Fit? {
 
   ring = try Ring.new(steps).turned_to(trail.visits)
   var fit = Fit { steps: ring.steps, score: -steps.size }
-  var strays = Strays {}, surprising_laps = Set<Int>()
+  var strays = Strays {}, surprising_trips = Set<Int>()
   var places = List.filled(steps.size, Place {})
   var slot: Size = 0, points = 0, most_points = 0, best_count = 0
   for at in reverse 0..trail.visits.size {
@@ -180,24 +180,24 @@ pub fn Fit.of(steps: [Size], trail: Trail) -> Fit? {
     } else {
       step = trail.visits[at]
       places[slot % steps.size].strays_before.increment(step)
-      lap = slot / steps.size
+      trip = slot / steps.size
       is_surprise = not ring.places.has(step) and strays.is_surprise(step, trail)
       if is_surprise
-          and not surprising_laps.has(lap)
+          and not surprising_trips.has(trip)
           and not strays.is_excused(step, ring, slot, trail) {
-        surprising_laps.add(lap)
+        surprising_trips.add(trip)
       }
 
       points -= 1
     }
 
-    score = points - steps.size * (1 + 2 * surprising_laps.size)
+    score = points - steps.size * (1 + 2 * surprising_trips.size)
     if score > fit.score {
       fit.score = score
       best_count = fit.filled.size
     }
 
-    // A few bad laps in a row mean that the process was doing something else back then.
+    // A few bad trips in a row mean that the process was doing something else back then.
     most_points = max(most_points, points)
     if points < most_points - 3 * steps.size - 8 { break }
   }
@@ -214,18 +214,18 @@ pub fn Fit.has_every_step_twice(self) -> Bool {
   counts.all(count => count >= 2)
 }
 
-// Returns the loop in the order of time, with the laps that count. Those were run to their end, and
-// had most of their steps seen.
+// Returns the loop in the order of time, with the trips that count. Those were run to their end,
+// and had most of their steps seen.
 pub fn Fit.cycle(self) -> Cycle {
   size = @steps.size
-  whole_laps = if @filled.last() is some(oldest) { (oldest.slot + 1) / size } else { 0 }
-  var laps = List.filled(whole_laps, Lap { sightings: [] })
+  whole_trips = if @filled.last() is some(oldest) { (oldest.slot + 1) / size } else { 0 }
+  var trips = List.filled(whole_trips, Trip { sightings: [] })
   for filled in reverse @filled {
-    if edit laps.get(filled.slot / size) is some(lap) {
-      lap.sightings.push(Sighting { at: filled.at, step: size - 1 - filled.slot % size })
+    if edit trips.get(filled.slot / size) is some(trip) {
+      trip.sightings.push(Sighting { at: filled.at, step: size - 1 - filled.slot % size })
     }
   }
 
-  laps.retain(lap => 2 * lap.sightings.size > size)
-  Cycle { steps: @steps.reversed(), laps: laps.reversed() }
+  trips.retain(trip => 2 * trip.sightings.size > size)
+  Cycle { steps: @steps.reversed(), trips: trips.reversed() }
 }

@@ -1,4 +1,4 @@
-// A brief read or write is caught once or twice in a lap, at other offsets each time, and is too
+// A brief read or write is caught once or twice in a trip, at other offsets each time, and is too
 // short to be a sweep. This keeps a trail in which such glimpses of one shape are all the same
 // step, as long as nothing in them suggests that the process is getting anywhere.
 import ./state { State }

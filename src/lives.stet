@@ -37,18 +37,18 @@ pub fn Lives.note(edit self, files: [File], naming: Naming, now: Duration) {
 // Returns the file that most recently grew more than a whole trip after it was first seen. `times`
 // are those of the trail's visits.
 pub fn Lives.last_growth(self, cycle: Cycle, times: [Duration]) -> (Text, Life)? {
-  require cycle.laps.size >= 2
+  require cycle.trips.size >= 2
   claim every _, life in @by_name {
-    if life.outlasts_trip(cycle, times, cycle.median_lap_time(times)) {
+    if life.outlasts_trip(cycle, times, cycle.median_trip_time(times)) {
       result is some((_, last)) and last.grew_at >= life.grew_at
     }
   }
 
-  lap_time = cycle.median_lap_time(times)
+  trip_time = cycle.median_trip_time(times)
   var latest: (Text, Life)? = none
   for name, life in reverse @by_name {
     if latest is some((_, later)) and later.grew_at >= life.grew_at { continue }
-    if life.outlasts_trip(cycle, times, lap_time) { latest = (name, life) }
+    if life.outlasts_trip(cycle, times, trip_time) { latest = (name, life) }
   }
 
   latest
@@ -57,13 +57,13 @@ pub fn Lives.last_growth(self, cycle: Cycle, times: [Duration]) -> (Text, Life)?
 // Trips vary in length, and a scratch file may last for nearly all of one. So it has to have seen
 // the loop come round to the same step, with time to spare. The clock only decides for a file
 // that's older than the loop.
-pub fn Life.outlasts_trip(self, cycle: Cycle, times: [Duration], lap_time: Duration) -> Bool {
+pub fn Life.outlasts_trip(self, cycle: Cycle, times: [Duration], trip_time: Duration) -> Bool {
   age = @grew_at - @first_seen
-  if @first_seen < times[cycle.laps[0].start()] and age > lap_time { return true }
+  if @first_seen < times[cycle.trips[0].start()] and age > trip_time { return true }
 
   var passed_at = Map<Size, Duration>()
-  for lap in cycle.laps[cycle.laps.partition_point(lap => times[lap.end()] < @first_seen)..] {
-    for sighting in lap.sightings {
+  for trip in cycle.trips[cycle.trips.partition_point(trip => times[trip.end()] < @first_seen)..] {
+    for sighting in trip.sightings {
       time = times[sighting.at]
       if time > @grew_at { return false }
       if time >= @first_seen and 0s < time - passed_at.get_or_insert(sighting.step, time) < age {

@@ -1,4 +1,4 @@
-import ./cycle { Lap, Sighting }
+import ./cycle { Sighting, Trip }
 import ./examples { closed, reads, writes }
 import ./names { Patterns }
 
@@ -18,13 +18,13 @@ test "each output has its own greatest size, even after it was gone, and a log o
 
 // The loop has two steps, and its trips begin at 10s, 14s, 18s and, after a slow one, at 40s.
 fn counts(first_seen: Duration, grew_at: Duration) -> Bool {
-  laps = List.filled_by(4, lap => Lap {
-    sightings: List.filled_by(2, step => Sighting { at: 2 * lap + step, step }),
+  trips = List.filled_by(4, trip => Trip {
+    sightings: List.filled_by(2, step => Sighting { at: 2 * trip + step, step }),
   })
 
   lives = Lives { by_name: Map.of_pairs([("/tmp/A", Life { first_seen, greatest: 1, grew_at })]) }
   times = [10s, 12s, 14s, 16s, 18s, 20s, 40s, 42s]
-  lives.last_growth(Cycle { steps: [0, 1], laps }, times) is not none
+  lives.last_growth(Cycle { steps: [0, 1], trips }, times) is not none
 }
 
 test counts {

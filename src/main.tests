@@ -31,8 +31,8 @@ fn seek(offset: Int) {
   write_file("/proc/70/fdinfo/3", "pos:\t{offset}\nflags:\t0100000\n")
 }
 
-// Each lap takes two seconds, and adds to the log.
-fn run_laps(count: Int) {
+// Each trip takes two seconds, and adds to the log.
+fn run_trips(count: Int) {
   for _ in 0..count {
     for offset in [0, 4] {
       seek(offset)
@@ -50,9 +50,9 @@ fn has_said(watcher: HostProcess, text: Str) -> Bool { watcher.stdout().contains
 test "a loop is printed after its required repeats, with exit code 3" with scenarios {
   with_engraver(() => {
     watcher = start_command("70 --repeats 5")
-    run_laps(4)
+    run_trips(4)
     expect watcher.stdout() == ""
-    run_laps(1)
+    run_trips(1)
     expect watcher.wait_for_exit(1s) == 3
     expect watcher.stdout().starts_with("""
       Process 70 (engrave score.ly) appears to be trapped in this loop:
@@ -71,7 +71,7 @@ test "a log only stops counting as progress once it's marked" with scenarios {
     unmarked = start_command("70 --for 25s")
     by_pattern = start_command("70 --log *.log")
     by_path = start_command("70 --log ../m/run.log")
-    run_laps(13)
+    run_trips(13)
     expect unmarked.exit_code() == 0 and has_said(unmarked, "run.log reached a new greatest size")
     expect by_pattern.exit_code() == 3 and by_path.exit_code() == 3
   })
@@ -86,9 +86,9 @@ test "a log can be marked through a link or by .., before it exists" with scenar
     wait(1s)
     write_file("/m/logs/1.log", "")
     main_host().run_function(() => fake_proc.open(70, 1, "/m/logs/1.log", 0, is_output: true))
-    for lap in 1..=5 {
-      write_file("/m/logs/1.log", "x".repeat(lap))
-      run_laps(1)
+    for trip in 1..=5 {
+      write_file("/m/logs/1.log", "x".repeat(trip))
+      run_trips(1)
     }
 
     expect marked.exit_code() == 3 and unmarked.exit_code() == 0
@@ -213,11 +213,11 @@ test "every option that takes a pattern means the same, however the folder is sp
   })
 }
 
-test "a loop is found even if a lap takes just as long as --every" with scenarios {
+test "a loop is found even if a trip takes just as long as --every" with scenarios {
   with_engraver(() => {
     watcher = start_command("70 --every 2s --repeats 3")
     wait(500ms)  // Evenly spaced samples would all fall in the middle of a step.
-    run_laps(200)
+    run_trips(200)
     expect watcher.exit_code() == 3
   })
 }
@@ -246,7 +246,7 @@ test "an unreadable process is described once, and the watch goes on" with scena
     expect has_said(watcher, "is unreadable from outside")
     wait(1m)
     expect watcher.stdout().count("is unreadable from outside") == 1
-    run_laps(10)
+    run_trips(10)
     expect watcher.wait_for_exit(1s) == 3
   })
 }
@@ -258,7 +258,7 @@ test "the verdict so far is printed when the time is up, or at a signal" with sc
     expect result.exit_code == 4 and result.stdout.contains("no change for 2s")
 
     watcher = start_command("70")
-    run_laps(2)
+    run_trips(2)
     watcher.signal(signal)
     expect watcher.wait_for_exit(1s) == code and has_said(watcher, "no loop has repeated 10 times")
   })
@@ -267,7 +267,7 @@ test "the verdict so far is printed when the time is up, or at a signal" with sc
 test "--follow goes on counting, and says when growth has ended the loop" with scenarios {
   with_engraver(() => {
     watcher = start_command("70 --follow --repeats 3")
-    run_laps(14)
+    run_trips(14)
     counts = watcher.stdout()
       .lines()
       .filter_map(line => (try line.strip_prefix("It has repeated ")).cut(' ').0.to_int())

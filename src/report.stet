@@ -49,8 +49,8 @@ fn looping_lines(subject: Str, found: Loop, watcher: Watcher, context: Context) 
   for at, step in found.steps {
     var own = steps[at].filter(fact => not constant.has(fact))
     if own.is_empty() { own.push("nothing else open or running") }
-    if step.laps_seen < found.repeats {
-      own.push("(seen in {step.laps_seen} of {found.repeats} repeats)")
+    if step.trips_seen < found.repeats {
+      own.push("(seen in {step.trips_seen} of {found.repeats} repeats)")
     }
 
     number = "{at + 1}.".pad_start(4)
@@ -68,8 +68,8 @@ fn looping_lines(subject: Str, found: Loop, watcher: Watcher, context: Context) 
   }
 
   began = clock_time(found.began, watcher, context)
-  lap_time = rough(found.lap_time)
-  lines + ["", "It has repeated {found.repeats} times since {began}, about once every {lap_time}."]
+  trip_time = rough(found.trip_time)
+  lines + ["", "It has repeated {found.repeats} times since {began}, about once every {trip_time}."]
 }
 
 // A state says nothing of an output that has its usual size. This adds those that have `departed`

@@ -49,14 +49,14 @@ test "a loop shows the files of a folder that change, at their usual sizes too" 
   earlier = [departed("/m/out/old.pdf", 5), departed("/m/out/cut.pdf", 7)]
   cut = closed("/m/out/cut.pdf", 6)
   all = earlier[..] + [departed("/m/out/a.pdf", 900)]
-  lap: List<Sample> = [
+  trip: List<Sample> = [
     Sample { files: [cut, writes("/m/out/a.pdf", 900)], departures: earlier },
     Sample { files: [cut, reads("/m/out/a.pdf", 0), reads("/m/score.ly", 0)], departures: earlier },
     Sample { files: [cut, closed("/m/out/a.pdf", 800)], departures: all },
     Sample { files: [cut], departures: all },
   ]
 
-  expect report_on(lap + lap + lap).contains("""
+  expect report_on(trip + trip + trip).contains("""
     loop:
 
       1. writing /m/out/a.pdf, offset 900, size 900
@@ -72,10 +72,10 @@ test "a loop shows the files of a folder that change, at their usual sizes too" 
 
 test "a sweep shows the stretch that it covers" {
   var samples = List<Sample>()
-  for lap in 0..4 {
+  for trip in 0..4 {
     for block in 0..5 {
       samples.push(Sample {
-        files: [reads("/m/score.ly", 1000 * block + if block < 4 { lap } else { -lap })],
+        files: [reads("/m/score.ly", 1000 * block + if block < 4 { trip } else { -trip })],
       })
     }
   }

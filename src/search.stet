@@ -8,13 +8,13 @@ pub type Repeats = Int where it >= 2, "has to be at least 2"
 // Returns the loop that the trail ends in, if it has been round it often enough.
 pub fn find_cycle(trail: Trail, required: Repeats) -> Cycle? {
   claim if result is some(found) {
-    really_happened(found, trail.visits) and required <= found.laps.size <= trail.visits.size
+    really_happened(found, trail.visits) and required <= found.trips.size <= trail.visits.size
   }
 
   // The choice ignores `required`, or a part of the real loop could be reported before its time.
   best = try best_cycle(trail)
   if not best.is_borne_out(trail.visits) { panic("the search made up its evidence") }
-  if best.laps.size >= required { best } else { none }
+  if best.trips.size >= required { best } else { none }
 }
 
 // Revisions usually settle in two or three rounds, but nothing says that they have to.
@@ -41,8 +41,8 @@ fn best_cycle(trail: Trail) -> Cycle? {
 
 const anchor_count = 12
 
-// The pairs of a step's visits, counted back from its latest, between which a lap may lie. The wide
-// ones are for a step that comes more than once in a lap.
+// The pairs of a step's visits, counted back from its latest, between which a trip may lie. The
+// wide ones are for a step that comes more than once in a trip.
 const spans: List<(Size, Size)> = [(0, 1), (1, 2), (2, 3), (0, 2), (0, 3)]
 
 // Returns what happened between the visits to each of the latest steps, newest first.

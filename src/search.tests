@@ -18,11 +18,14 @@ fn trail_of(words: Str) -> Trail {
   trail
 }
 
-// Returns the loop's files, from the one that was seen first, and its number of laps.
+// Returns the loop's files, from the one that was seen first, and its number of trips.
 fn found(words: Str, required: Repeats) -> (Text, Int)? {
   trail = trail_of(words)
   cycle = try find_cycle(trail, required)
-  (from_lowest(cycle.steps).map(step => trail.state(step).files[0].name).join(" "), cycle.laps.size)
+  (
+    from_lowest(cycle.steps).map(step => trail.state(step).files[0].name).join(" "),
+    cycle.trips.size,
+  )
 }
 
 test "a loop is found at its last required step, and not one step sooner" {
@@ -34,7 +37,7 @@ test "a loop is found at its last required step, and not one step sooner" {
   expect found(history[..history.size - 2], required) is none
 }
 
-// Until its second lap ends, this one is also "a c b" with missed steps, so two laps can't tell.
+// Until its second trip ends, this one is also "a c b" with missed steps, so two trips can't tell.
 test "a loop in which every step comes twice is found on time" {
   required = each(3, 10)
   history = "a b a c b c ".repeat(required)
@@ -64,7 +67,7 @@ test "missed steps are tolerated" {
   expect found("a b c d  a c d  a b d  b c d  a b c d  a b c  a b c d", 7) == ("a b c d", 7)
 }
 
-test "a loop is pieced together though no lap of it was seen whole" {
+test "a loop is pieced together though no trip of it was seen whole" {
   expect found("a b c d e f  " + "a c d e f  a b d e f  a b c e f  a b c d f  ".repeat(3), 12)
     == ("a b c d e f", 13)
 }
@@ -73,31 +76,31 @@ test "a step that happened once isn't shown as part of the loop" {
   expect found("a b c d e ".repeat(8) + "a b once c d e  a b c d e", 10) == ("a b c d e", 10)
 }
 
-// Returns laps of the steps s0, s1 and so on. All but the first miss some steps, and have strays.
-fn noisy_laps(size: Int, laps: Int, missed_percent: Int, seed: Int) -> Text {
+// Returns trips of the steps s0, s1 and so on. All but the first miss some steps, and have strays.
+fn noisy_trips(size: Int, trips: Int, missed_percent: Int, seed: Int) -> Text {
   var rng = random.new(seed), words = ""
-  for lap in 0..laps {
+  for trip in 0..trips {
     for step in 0..size {
-      if lap == 0 or rng.below(100) >= missed_percent { words.add("s{step} ") }
-      if lap > 0 and rng.below(100) < 3 { words.add("glimpse{rng.below(3)} ") }
+      if trip == 0 or rng.below(100) >= missed_percent { words.add("s{step} ") }
+      if trip > 0 and rng.below(100) < 3 { words.add("glimpse{rng.below(3)} ") }
     }
   }
 
   words
 }
 
-test "with a quarter of the steps missed, the loop is exact and its laps aren't overcounted" {
+test "with a quarter of the steps missed, the loop is exact and its trips aren't overcounted" {
   size = each(3, 5, 8, 20, 60)
-  (steps, laps) = found(noisy_laps(size, 40, 25, each(0..20)), 10) else panic("no loop was found")
+  (steps, trips) = found(noisy_trips(size, 40, 25, each(0..20)), 10) else panic("no loop was found")
   expect steps == List.filled_by(size, step => "s{step}").join(" ")
-  expect laps <= 40
+  expect trips <= 40
 }
 
-test "a lap that was mostly missed doesn't count" {
+test "a trip that was mostly missed doesn't count" {
   expect found("a b c d  a b c d  a b c d  a d  a b c d  a b c d", 2) == ("a b c d", 5)
 }
 
-test "a step that's glimpsed out of its place doesn't cost a lap" {
+test "a step that's glimpsed out of its place doesn't cost a trip" {
   expect found("a b c d e  a b c d e  a b a c d e  a b c d e", 4) == ("a b c d e", 4)
 }
 
@@ -138,9 +141,9 @@ test "steps in no order aren't a loop" {
 
 type Letter = Int where 0 <= it <= 5
 
-test "any history can be searched, and each lap takes two visits" (letters: List<Letter>) {
-  if found(letters.map(letter => "s{letter}").join(" "), 2) is some((_, laps)) {
-    expect 2 * laps <= letters.size
+test "any history can be searched, and each trip takes two visits" (letters: List<Letter>) {
+  if found(letters.map(letter => "s{letter}").join(" "), 2) is some((_, trips)) {
+    expect 2 * trips <= letters.size
   }
 }
 
@@ -156,7 +159,7 @@ test "a job that gets further into one of its loop's own files in each round isn
 }
 
 // A shell's child has the shell's command line at first, and then for a moment only a name.
-test "helpers that are caught as they start take no laps off a loop" {
+test "helpers that are caught as they start take no trips off a loop" {
   var trail = Trail.new(), rng = random.new(each(0..200)), glimpses = Map<State, Int>()
   for half in 0..48 {
     files = [reads(if half % 2 == 0 { "a.ly" } else { "b.ly" }, 0)]
@@ -173,5 +176,5 @@ test "helpers that are caught as they start take no laps off a loop" {
   // A glimpse that keeps coming at the same point is rightly taken for a step of a longer loop.
   cycle = find_cycle(trail, 2) else panic("no loop was found")
   has_regular_glimpse = cycle.steps.any(step => (glimpses.get(trail.state(step)) else 0) > 2)
-  expect cycle.laps.size == 24 or has_regular_glimpse
+  expect cycle.trips.size == 24 or has_regular_glimpse
 }

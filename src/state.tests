@@ -25,7 +25,7 @@ test "a shape and its marks hold the whole state" (state: State) {
   expect state.shape().with_marks(state.marks()) == state
 }
 
-// Descriptor numbers decide the order, and they may differ from lap to lap.
+// Descriptor numbers decide the order, and they may differ from trip to trip.
 test "copies of one file are in the same order, whichever came first" {
   file = File { name: "/m/score.pdf", access: :writing, offset: 1, size: 1 }
   other =

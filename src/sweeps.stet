@@ -1,4 +1,4 @@
-// A process that streams through a file is caught at other offsets in each lap, so its states may
+// A process that streams through a file is caught at other offsets in each trip, so its states may
 // never repeat. This keeps a second trail, in which such a stretch of samples is a single step.
 import ./state { State }
 import ./trail { Seen, Source, Sweep, Trail }

@@ -12,7 +12,7 @@ pub data Sweep { last: List<Int>, strides: List<i128>, is_progress: Bool = false
 // How the sweeps that were taken for one step have moved, at their start and at their end.
 data Drift { first: Trend, last: Trend }
 
-// Each end of a sweep that's caught at random moves the same way this often in 1 lap of 360.
+// Each end of a sweep that's caught at random moves the same way this often in 1 trip of 360.
 const drifting_moves = 5
 
 fn Drift.creeps_to(edit self, first: [Int], last: [Int]) -> Bool {
@@ -181,7 +181,7 @@ pub fn Trail.visit_sweep(
     _ if sweep.is_progress => @steps.position_or_insert(step, ())
     none => @add_sweep(step, sweep)
 
-    // Real work may get on by less than a stride in each lap, so such a sweep matches no other.
+    // Real work may get on by less than a stride in each trip, so such a sweep matches no other.
     some(same) if @drifts[same].creeps_to(step.marks, sweep.last) =>
       @steps.position_or_insert(step, ())
     some(same) => same

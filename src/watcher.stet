@@ -2,7 +2,7 @@
 // start of the watch.
 import ./activity { Activity, Signs }
 import ./cycle { Cycle, really_happened }
-import ./evidence { describe, laps_are_trips, turned, was_seen }
+import ./evidence { describe, trips_were_sampled, turned, was_seen }
 import ./glimpses { Glimpses }
 import ./growth { Greatest, has_grown }
 import ./lives { Life, Lives }
@@ -24,9 +24,9 @@ pub data Rules {
 }
 
 // `until` is where the offsets and sizes get to, if they move during the step.
-pub data LoopStep { state: State, until: State? = none, laps_seen: Size }
+pub data LoopStep { state: State, until: State? = none, trips_seen: Size }
 
-pub data Loop { steps: List<LoopStep>, repeats: Size, began: Duration, lap_time: Duration }
+pub data Loop { steps: List<LoopStep>, repeats: Size, began: Duration, trip_time: Duration }
 pub type Verdict = looping(Loop) | stalled | unreadable | changing
 
 pub type Watcher {
@@ -220,7 +220,7 @@ pub fn Watcher.quiet_since(self) -> Duration { @last_news()?.1 else 0s }
 // Returns when the trail's loop began, if it has one, and the last growth that counts by its trips.
 fn Watcher.growth_by(self, trail: Trail) -> (Duration, (Text, Life)?) {
   cycle = search.find_cycle(trail, 2) else return (forever, none)
-  (trail.times[cycle.laps[0].start()], @lives.last_growth(cycle, trail.times))
+  (trail.times[cycle.trips[0].start()], @lives.last_growth(cycle, trail.times))
 }
 
 pub fn Watcher.verdict(self) -> Verdict {
@@ -245,7 +245,7 @@ pub fn Watcher.verdict(self) -> Verdict {
   // A loop is only reported while it's turning, so a process that has stopped becomes unreadable.
   claim if result is :looping(reported) {
     any seen in @trail.samples {
-      @sampled_at - seen.time < max(reported.lap_time * 3, @rules.patience)
+      @sampled_at - seen.time < max(reported.trip_time * 3, @rules.patience)
     }
   }
 
@@ -296,55 +296,55 @@ fn Watcher.loop_in(self, trail: Trail) -> Loop? {
   claim if result is some(found) { was_seen(found, trail.samples) }
   claim if result is some(found) {
     any seen in trail.samples {
-      @sampled_at - seen.time < max(found.lap_time * 3, @rules.patience)
+      @sampled_at - seen.time < max(found.trip_time * 3, @rules.patience)
     }
   }
 
   claim if result is some(found) {
-    @cycle_in(trail) is some(checked) and found.repeats == checked.laps.size
+    @cycle_in(trail) is some(checked) and found.repeats == checked.trips.size
   }
 
   cycle = try @cycle_in(trail)
   if progress.is_mostly_new(cycle, @rules.repeats, trail.times, @news_times) { return none }
-  lap_time = cycle.median_lap_time(trail.times)
+  trip_time = cycle.median_trip_time(trail.times)
 
   // A loop that has stopped turning is over. But a slow one may stand still for a long time.
-  overdue = @sampled_at - trail.times[cycle.laps[cycle.laps.size - 1].end()]
-  if overdue >= max(lap_time * 3, @rules.patience) { return none }
+  idle_time = @sampled_at - trail.times[cycle.trips[cycle.trips.size - 1].end()]
+  if idle_time >= max(trip_time * 3, @rules.patience) { return none }
 
   // It begins with the step that was seen first, so that it reads the same whenever it's reported.
   steps = loop_steps(cycle, trail)
   first = cycle.steps.find_min_by(step => step) else panic("a loop has steps")
   found = Loop {
     steps: steps[first..] + steps[..first],
-    repeats: cycle.laps.size,
-    began: trail.times[cycle.laps[0].start()],
-    lap_time,
+    repeats: cycle.trips.size,
+    began: trail.times[cycle.trips[0].start()],
+    trip_time,
   }
 
-  proof laps_are_trips(found, steps.size - first, cycle, trail)
+  proof trips_were_sampled(found, steps.size - first, cycle, trail)
   found
 }
 
-// Returns the loop that the trail ends in, with just the laps since a lasting file last grew.
+// Returns the loop that the trail ends in, with just the trips since a lasting file last grew.
 fn Watcher.cycle_in(self, trail: Trail) -> Cycle? {
   claim if result is some(found) {
-    really_happened(found, trail.visits) and @rules.repeats <= found.laps.size <= trail.visits.size
+    really_happened(found, trail.visits) and @rules.repeats <= found.trips.size <= trail.visits.size
   }
 
   claim if result is some(found) {
     search.find_cycle(trail, @rules.repeats) is some(all) and every _, life in @lives.by_name {
-      if life.outlasts_trip(all, trail.times, all.median_lap_time(trail.times)) {
-        trail.times[found.laps[0].start()] >= life.grew_at
+      if life.outlasts_trip(all, trail.times, all.median_trip_time(trail.times)) {
+        trail.times[found.trips[0].start()] >= life.grew_at
       }
     }
   }
 
   whole = try search.find_cycle(trail, @rules.repeats)
   (_, life) = @lives.last_growth(whole, trail.times) else return whole
-  first = try whole.laps.find_where(lap => trail.times[lap.start()] >= life.grew_at)
-  if whole.laps.size - first < @rules.repeats { return none }
-  Cycle { ..whole, laps: whole.laps[first..] }
+  first = try whole.trips.find_where(trip => trail.times[trip.start()] >= life.grew_at)
+  if whole.trips.size - first < @rules.repeats { return none }
+  Cycle { ..whole, trips: whole.trips[first..] }
 }
 
 fn loop_steps(cycle: Cycle, trail: Trail) -> List<LoopStep> {
@@ -353,11 +353,11 @@ fn loop_steps(cycle: Cycle, trail: Trail) -> List<LoopStep> {
   var steps = cycle.steps.map(step => LoopStep {
     state: trail.state(step),
     until: trail.last_state(step),
-    laps_seen: 0,
+    trips_seen: 0,
   })
 
-  for lap in cycle.laps {
-    for sighting in lap.sightings { steps[sighting.step].laps_seen += 1 }
+  for trip in cycle.trips {
+    for sighting in trip.sightings { steps[sighting.step].trips_seen += 1 }
   }
 
   steps

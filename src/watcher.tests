@@ -13,7 +13,7 @@ fn Watcher.see(edit self, files: [File], helpers: [Text] = []) {
   @observe(Sample { files, helpers }, @sampled_at + 1s)
 }
 
-fn Watcher.see_laps(edit self, count: Int) {
+fn Watcher.see_trips(edit self, count: Int) {
   for _ in 0..count {
     @see([writes("/m/score.pdf", 1200)])
     @see([reads("/m/score.ly", 40)], ["gs"])
@@ -27,46 +27,46 @@ fn Watcher.repeats(self) -> Int? {
 
 test "a loop is reported with its steps, its repeats and its timing" {
   var watcher = new_watcher()
-  watcher.see_laps(3)
+  watcher.see_trips(3)
   expect watcher.verdict() == :changing
 
-  watcher.see_laps(1)
+  watcher.see_trips(1)
   steps = [
     State { files: [writes("/m/score.pdf", 1200)] },
     State { files: [reads("/m/score.ly", 40)], helpers: ["gs"] },
     State { files: [writes("/m/score.pdf", 900)] },
-  ].map(state => LoopStep { state, laps_seen: 4 })
-  expect watcher.verdict() == :looping(Loop { steps, repeats: 4, began: 1s, lap_time: 3s })
+  ].map(state => LoopStep { state, trips_seen: 4 })
+  expect watcher.verdict() == :looping(Loop { steps, repeats: 4, began: 1s, trip_time: 3s })
   expect watcher.news == (:reached(writes("/m/score.pdf", 900)), 3s)
 }
 
-test "one slow lap doesn't change how often a loop is said to repeat" {
+test "one slow trip doesn't change how often a loop is said to repeat" {
   var watcher = new_watcher()
-  watcher.see_laps(3)
+  watcher.see_trips(3)
   for _ in 0..20 { watcher.see([writes("/m/score.pdf", 900)]) }
-  watcher.see_laps(3)
-  expect watcher.verdict() is :looping(found) and found.lap_time == 3s
+  watcher.see_trips(3)
+  expect watcher.verdict() is :looping(found) and found.trip_time == 3s
 }
 
 test "a new greatest size resets the suspicion" {
   var watcher = new_watcher()
-  watcher.see_laps(50)
+  watcher.see_trips(50)
   watcher.see([writes("/m/score.pdf", 1201)])
   expect watcher.verdict() == :changing
   expect watcher.news == (:grew(writes("/m/score.pdf", 1201)), 151s)
 
-  watcher.see_laps(3)
+  watcher.see_trips(3)
   expect watcher.repeats() is none
-  watcher.see_laps(1)
+  watcher.see_trips(1)
   expect watcher.repeats() == 4
 }
 
 type Kind = exact | swept | glimpsed
 
 // Goes once round a loop that only one of the three trails can show.
-fn Watcher.see_lap(edit self, kind: Kind, edit rng: random.Rng) {
+fn Watcher.see_trip(edit self, kind: Kind, edit rng: random.Rng) {
   match kind {
-    :exact => @see_laps(1)
+    :exact => @see_trips(1)
     :swept => @see_sweep(0, 8000, [], edit rng)
     :glimpsed => @see_burst([rng.below(100_000)])
   }
@@ -75,7 +75,7 @@ fn Watcher.see_lap(edit self, kind: Kind, edit rng: random.Rng) {
 test "after growth, the verdicts are those of a watch that has just begun" {
   kind = each(Kind.all)
   var veteran = new_watcher(), newcomer = new_watcher(), rng = random.new(each(0..5))
-  for _ in 0..20 { veteran.see_lap(kind, edit rng) }
+  for _ in 0..20 { veteran.see_trip(kind, edit rng) }
   expect veteran.repeats() is not none
 
   // The newcomer knows the same sizes and offsets, and nothing else. The veteran has a sweep or a
@@ -89,8 +89,8 @@ test "after growth, the verdicts are those of a watch that has just begun" {
   for _ in 0..20 {
     expect veteran.verdict() == newcomer.verdict()
     var same_rng = copy rng
-    newcomer.see_lap(kind, edit same_rng)
-    veteran.see_lap(kind, edit rng)
+    newcomer.see_trip(kind, edit same_rng)
+    veteran.see_trip(kind, edit rng)
   }
 
   expect veteran.repeats() is not none
@@ -106,11 +106,11 @@ test "a growing file hides a loop unless it's marked as a log" {
   expect watcher.repeats() == if name == "/m/run.log" { 10 } else { none }
 }
 
-test "a fresh temporary file in each lap is neither growth nor news" {
+test "a fresh temporary file in each trip is neither growth nor news" {
   var watcher = new_watcher()
-  for lap in 0..6 {
-    watcher.see([writes("/tmp/draft-{lap}.ps", 500)])
-    watcher.see([], ["gs /tmp/draft-{lap}.ps"])
+  for trip in 0..6 {
+    watcher.see([writes("/tmp/draft-{trip}.ps", 500)])
+    watcher.see([], ["gs /tmp/draft-{trip}.ps"])
   }
 
   expect watcher.repeats() == 6
@@ -150,16 +150,16 @@ test "any one change starts the patience again" {
 test "a slow loop is over after three of its trips, whichever trail showed it" {
   kind = each(Kind.all)
   var watcher = Watcher.new(Rules { repeats: 4, patience: 1s }), rng = random.new(1)
-  for _ in 0..20 { watcher.see_lap(kind, edit rng) }
+  for _ in 0..20 { watcher.see_trip(kind, edit rng) }
   :looping(found) = watcher.verdict() else panic("no loop was found")
   watcher.see([])
-  for _ in 0..found.lap_time.seconds() * 3 { watcher.see([]) }
+  for _ in 0..found.trip_time.seconds() * 3 { watcher.see([]) }
   expect watcher.verdict() == :unreadable
 }
 
 test "a loop that stops turning becomes unreadable" {
   var watcher = new_watcher()
-  watcher.see_laps(5)
+  watcher.see_trips(5)
   for _ in 0..29 { watcher.see([writes("/m/score.pdf", 900)]) }
   expect watcher.repeats() == 5
   watcher.see([writes("/m/score.pdf", 900)])
@@ -192,18 +192,18 @@ test "a loop that streams through a file is found, though no offset repeats" {
   length = each(6000, 50_000)
   has_helper = each(false, true)
 
-  // Until the ends of the file have been seen, a lap may be caught further out than any before.
+  // Until the ends of the file have been seen, a trip may be caught further out than any before.
   knows_ends = each(true, false)
   if knows_ends {
     _ = watcher.familiar.note(State { files: [0, length].map(end => reads("/m/score.ly", end)) })
   }
 
-  for lap in 0..if knows_ends { 8 } else { 16 } {
-    expect (watcher.repeats() else 0) <= lap
+  for trip in 0..if knows_ends { 8 } else { 16 } {
+    expect (watcher.repeats() else 0) <= trip
     watcher.see_sweep(0, length, [], edit rng)
     if has_helper { watcher.see([], ["gs"]) }
-    if lap >= 7 and watcher.repeats() is some(repeats) {
-      expect repeats == lap
+    if trip >= 7 and watcher.repeats() is some(repeats) {
+      expect repeats == trip
       return
     }
   }
@@ -213,9 +213,9 @@ test "a loop that streams through a file is found, though no offset repeats" {
 
 test "sweeps that move along, or that go with progress in another file, aren't a loop" {
   var sliding = new_watcher(), joining = new_watcher(), rng = random.new(each(0..5))
-  for lap in 0..30 {
-    sliding.see_sweep(2000 * lap, 2000 * lap + 50_000, [], edit rng)
-    joining.see_sweep(0, 10_000, [reads("/m/parts", lap)], edit rng)
+  for trip in 0..30 {
+    sliding.see_sweep(2000 * trip, 2000 * trip + 50_000, [], edit rng)
+    joining.see_sweep(0, 10_000, [reads("/m/parts", trip)], edit rng)
     expect sliding.repeats() is none and joining.repeats() is none
   }
 }
@@ -223,8 +223,8 @@ test "sweeps that move along, or that go with progress in another file, aren't a
 test "a job that reads an index, and then seeks to its next record, isn't a loop" {
   var watcher = Watcher.new(Rules { repeats: each(7, 10), patience: 30s })
   direction = each(1, -1)
-  for lap in 0..60 {
-    for offset in [0, 100, 200, 500_000 + direction * 1000 * lap] {
+  for trip in 0..60 {
+    for offset in [0, 100, 200, 500_000 + direction * 1000 * trip] {
       watcher.see([reads("/m/parts.db", offset)])
     }
 
@@ -234,9 +234,9 @@ test "a job that reads an index, and then seeks to its next record, isn't a loop
 
 test "a job that seeks to its next record while it streams through a font isn't a loop" {
   var watcher = Watcher.new(Rules { repeats: 10, patience: 30s }), rng = random.new(1)
-  for lap in 0..60 {
+  for trip in 0..60 {
     for block in 0..6 {
-      record = if block < 3 { 0 } else { 500_000 + 1000 * lap }
+      record = if block < 3 { 0 } else { 500_000 + 1000 * trip }
       watcher.see([
         reads("/m/font.otf", 1000 * block + rng.below(500)),
         reads("/m/parts.db", record),
@@ -250,8 +250,8 @@ test "a job that seeks to its next record while it streams through a font isn't 
 test "sweeps that start or end a little further on each time aren't a loop" {
   var watcher = Watcher.new(Rules { repeats: 10, patience: 30s }), rng = random.new(each(0..3))
   (start_gain, end_gain) = each((50, 0), (0, 50))
-  for lap in 0..100 {
-    (start, end) = (start_gain * lap, 20_000 + end_gain * lap)
+  for trip in 0..100 {
+    (start, end) = (start_gain * trip, 20_000 + end_gain * trip)
     watcher.see([reads("/m/score.ly", start)])
     watcher.see_sweep(start, end, [], edit rng)
     watcher.see([reads("/m/score.ly", end)])
@@ -261,13 +261,13 @@ test "sweeps that start or end a little further on each time aren't a loop" {
 
 test "a job that was creeping along is caught once it sticks" {
   var watcher = Watcher.new(Rules { repeats: 10, patience: 30s }), rng = random.new(each(0..3))
-  for lap in 0..=41 {
-    end = 20_000 + 10 * min(lap, 30)
+  for trip in 0..=41 {
+    end = 20_000 + 10 * min(trip, 30)
     watcher.see_sweep(0, end, [], edit rng)
     watcher.see([reads("/m/score.ly", end)])
 
-    // Lap 30 was the last to get further, and a sweep only counts once the next has begun.
-    expect (watcher.repeats() is not none) == (lap == 41)
+    // Trip 30 was the last to get further, and a sweep only counts once the next has begun.
+    expect (watcher.repeats() is not none) == (trip == 41)
   }
 }
 
@@ -288,7 +288,7 @@ fn Watcher.see_burst(edit self, sizes: [Int]) {
 test "a loop that thinks and then writes briefly is found, however often the write is caught" {
   var watcher = Watcher.new(Rules { repeats: 10, patience: 30s }), rng = random.new(each(0..10))
   gap = each(150_000, 70_000, 40_000, 28_000, 22_000)
-  for lap in 1..=80 {
+  for trip in 1..=80 {
     var sizes = List<Int>(), size = rng.below(gap)
     while size < 100_000 {
       sizes.push(size)
@@ -297,7 +297,7 @@ test "a loop that thinks and then writes briefly is found, however often the wri
 
     watcher.see_burst(sizes)
     if watcher.repeats() is some(repeats) {
-      expect repeats <= lap
+      expect repeats <= trip
       return
     }
   }
@@ -319,8 +319,8 @@ test "offsets that a process stays at are exact, so visiting them in no order is
 test "brief writes that creep along aren't a loop, even on a second pass" {
   var watcher = Watcher.new(Rules { repeats: 10, patience: 30s })
   direction = each(1, -1)
-  for lap in 0..100 {
-    size = 50_000 + direction * 100 * (lap % 50) + lap / 50
+  for trip in 0..100 {
+    size = 50_000 + direction * 100 * (trip % 50) + trip / 50
     watcher.see_burst([size, size + 30])
     expect watcher.repeats() is none
   }
@@ -357,8 +357,8 @@ test "progress in any one file keeps a job from being a loop, until it stops" {
     watcher.see_round(kind, file_count, steady, record, edit rng)
   }
 
-  for lap in 0..30 {
-    watcher.see_round(kind, file_count, steady, 500_000 + direction * 1000 * lap, edit rng)
+  for trip in 0..30 {
+    watcher.see_round(kind, file_count, steady, 500_000 + direction * 1000 * trip, edit rng)
     expect watcher.repeats() is none
   }
 
@@ -388,7 +388,7 @@ test "new states can't fill the memory, and a loop after them is still counted i
     expect watcher.trail.visits.size < 100
   }
 
-  watcher.see_laps(1000)
+  watcher.see_trips(1000)
   expect watcher.repeats() == 1000
 }
 
@@ -447,10 +447,10 @@ fn has_rival(trips: [List<Int>]) -> Bool {
   )
 }
 
-// The steps are drawn at random. About half of the first 13 laps miss one of them. Trips are
-// counted back from the latest step, so the count is checked after a whole lap. Returns that lap's
-// number.
-fn laps_to_find(size: LoopSize, seed: u32) -> Int {
+// The steps are drawn at random. About half of the first 13 trips miss one of them. Trips are
+// counted back from the latest step, so the count is checked after a whole trip. Returns that
+// trip's number.
+fn trips_to_find(size: LoopSize, seed: u32) -> Int {
   var watcher = Watcher.new(Rules {
     naming: Naming { logs: Patterns.new(["*.log"]) },
     repeats: 10,
@@ -463,32 +463,32 @@ fn laps_to_find(size: LoopSize, seed: u32) -> Int {
     helpers: if rng.below(2) == 0 { ["gs"] } else { [] },
   })
 
-  var laps = 0, previous = size, trips = List<List<Int>>()
+  var countable = 0, previous = size, trips = List<List<Int>>()
   loop {
-    lap = trips.size + 1
-    missed = if lap == 1 or lap >= 13 { size } else { rng.below(2 * size) }
+    trip = trips.size + 1
+    missed = if trip == 1 or trip >= 13 { size } else { rng.below(2 * size) }
     trips.push(List.filled_by(size, at => Int(at)).filter(at => at != missed))
 
-    // To an observer, "a b" and then "b c" is a single lap.
-    if not (size == 3 and previous == 2 and missed == 0) { laps += 1 }
+    // To an observer, "a b" and then "b c" is a single trip.
+    if not (size == 3 and previous == 2 and missed == 0) { countable += 1 }
     previous = missed
     draft = "/tmp/draft-{rng.below(1_000_000)}.ps"
     for at, step in steps {
       if at == missed { continue }
-      log = writes("/m/run-{lap}.log", watcher.sampled_at.seconds())
+      log = writes("/m/run-{trip}.log", watcher.sampled_at.seconds())
       watcher.see(step.files + [writes(draft, 50), log], step.helpers.map(name => "{name} {draft}"))
-      expect (watcher.repeats() else 0) <= lap
+      expect (watcher.repeats() else 0) <= trip
     }
 
-    if lap < 13 { continue }
+    if trip < 13 { continue }
     if watcher.verdict() is :looping(found)
         and found.steps.map(step => step.state.files[0]) == steps.map(step => step.files[0]) {
-      expect found.repeats == laps
-      return lap
+      expect found.repeats == countable
+      return trip
     }
 
     // By rule 1, the samples have to show ten trips, whichever loop they came from.
-    expect laps < 10 or has_rival(trips)
+    expect countable < 10 or has_rival(trips)
   }
 }
 
@@ -496,12 +496,12 @@ test "any loop is found and counted, despite misses, fresh names and logs" (
   size: LoopSize,
   seed: u32,
 ) {
-  _ = laps_to_find(size, seed)
+  _ = trips_to_find(size, seed)
 }
 
-// Its first 13 laps are "a b c" with seven steps missed, or under seven of "a b c b c" with four.
+// Its first 13 trips are "a b c" with seven steps missed, or under seven of "a b c b c" with four.
 test "a loop whose misses make it look like a longer one is found once they no longer do" {
-  expect laps_to_find(3, 468_539_967) == 14
+  expect trips_to_find(3, 468_539_967) == 14
 }
 
 // Passes briefly over an index, and then rests at a record.
@@ -687,7 +687,7 @@ test "what's in a folder at first is neither growth, a change nor news, and sets
   watcher.find([])
   expect watcher.verdict() == :unreadable and watcher.news is none
 
-  watcher.see_laps(4)
+  watcher.see_trips(4)
   watcher.find([closed("/m/out/a.pdf", each(0, 900)), closed("/m/out/a.done", 0)])
   expect watcher.repeats() == 4 and watcher.news is some((:reached(_), _))
 
@@ -698,7 +698,7 @@ test "what's in a folder at first is neither growth, a change nor news, and sets
 
 test "a new empty file is a change and something new, but isn't growth" {
   var watcher = new_watcher()
-  watcher.see_laps(4)
+  watcher.see_trips(4)
   watcher.find([closed("/m/out/a.done", 0)])
   expect watcher.news == (:made(closed("/m/out/a.done", 0)), 13s)
   expect watcher.changed_at == 13s and watcher.repeats() == 4
@@ -751,7 +751,7 @@ test "an old file's growth counts, though a larger one in its folder is masked a
 test "empty files that are found together count by the trips that they came in" {
   period = each(1, 3)
   var watcher = new_watcher()
-  watcher.see_laps(8)
+  watcher.see_trips(8)
   found = List.filled_by(3, n => Finding {
     file: closed("/m/out/{n}.done", 0),
     delay: 1s + 3s * period * n,
@@ -813,9 +813,9 @@ test "the stall time is up exactly that long after the last new thing" {
 
 test "a loop that can be reported comes before a stall" {
   var watcher = Watcher.new(Rules { repeats: 4, patience: 30s, stall: 9s })
-  watcher.see_laps(3)
+  watcher.see_trips(3)
   expect watcher.verdict() == :changing
-  watcher.see_laps(1)
+  watcher.see_trips(1)
   expect watcher.sampled_at - 3s == 9s and watcher.repeats() == 4
 }
 

@@ -13,9 +13,9 @@ start() {
 import os, signal, subprocess, tempfile, time
 signal.alarm(60)
 $1
-os.mkdir('ready.d'); os.symlink('ready.d', 'ready'); lap = 0
+os.mkdir('ready.d'); os.symlink('ready.d', 'ready'); trip = 0
 while True:
-  lap += 1
+  trip += 1
   $2" < /dev/null > /dev/null 2>&1 &
   subject=$!
   until [ -e ready ]; do kill -0 "$subject"; sleep 0.05; done
@@ -52,11 +52,11 @@ await_text() {
   expect_text "$1"
 }
 
-# Takes a file's name, a setup, a lap that adds to that file, and options. Checks that ten laps
+# Takes a file's name, a setup, a trip that adds to that file, and options. Checks that ten trips
 # aren't taken for a loop of three, and that the file's growth is the last new thing.
 #
-# Any lap may bring other news, since a helper has other command lines and files for an instant as
-# it starts. So the process waits until it has been seen, runs its laps, grows the file once more
+# Any trip may bring other news, since a helper has other command lines and files for an instant as
+# it starts. So the process waits until it has been seen, runs its trips, grows the file once more
 # and stands still. That last growth moves no offset, which a later sample could find new.
 expect_growth() {
   name=$1
@@ -64,7 +64,7 @@ expect_growth() {
   start "$2" "
   while not os.path.exists('go'): time.sleep(0.01)
   $3
-  if lap == 10: os.truncate('$name', 50000); signal.pause()"
+  if trip == 10: os.truncate('$name', 50000); signal.pause()"
   shift 3
 
   : > out
@@ -86,14 +86,14 @@ head -c 100000 /dev/zero > score.ly
 
 # A page break that moves back and forth, with a helper, fresh temporary names and a growing log.
 engraver_setup="score = open('score.ly', 'rb', 0); log = open('run.log', 'wb', 0)"
-engraver_lap="
+engraver_trip="
   log.write(b'moved the page break\n')
   for offset in 4096, 8192: score.seek(offset); time.sleep(0.1)
   with tempfile.NamedTemporaryFile(dir='.', suffix='.ps', buffering=0) as page:
     page.write(b'x' * 700)
     subprocess.run(['sh', '-c', 'exec sleep 0.1', page.name])"
 
-start "$engraver_setup" "$engraver_lap"
+start "$engraver_setup" "$engraver_trip"
 watch 3 --log run.log --repeats 5 --for 40s
 expect_text 'trapped in this loop'
 expect_text 'reading .*/score.ly, offset 4,096'
@@ -101,13 +101,13 @@ expect_text 'writing .*/tmp\*.ps, offset 700, size 700'
 expect_text 'running sleep 0.1'
 
 # The same, but the log isn't marked.
-start "$engraver_setup" "$engraver_lap"
+start "$engraver_setup" "$engraver_trip"
 watch 0 --repeats 3 --for 3s
 expect_text 'is changing, and no loop has repeated 3 times'
-expect_growth run.log "$engraver_setup" "$engraver_lap"
+expect_growth run.log "$engraver_setup" "$engraver_trip"
 
-# The same steps again, but each lap adds to an output that's seldom open.
-expect_growth pages.pdf "$engraver_setup; pages = open('pages.pdf', 'wb', 0)" "$engraver_lap
+# The same steps again, but each trip adds to an output that's seldom open.
+expect_growth pages.pdf "$engraver_setup; pages = open('pages.pdf', 'wb', 0)" "$engraver_trip
   pages.close()
   with open('pages.pdf', 'ab') as pages: pages.write(b'page')" --log run.log
 
@@ -145,8 +145,8 @@ finish 4
 
 # A file that has no name any more. Its offset stays put, so that only its size can be new.
 scratch_setup="scratch = tempfile.TemporaryFile(dir='.', buffering=0)"
-scratch_lap="os.pwrite(scratch.fileno(), b'x', lap); time.sleep(0.01)"
-start "$scratch_setup" "$scratch_lap"
+scratch_trip="os.pwrite(scratch.fileno(), b'x', trip); time.sleep(0.01)"
+start "$scratch_setup" "$scratch_trip"
 watch 0 --for 1s
 expect_text '(deleted) reached a new greatest size'
 
@@ -161,7 +161,7 @@ done
 
 # Such a file can be marked as a log, and so can files that are named through a link.
 ln -s . link
-start "$scratch_setup; log = open('run.log', 'wb', 0)" "log.write(b'x'); $scratch_lap"
+start "$scratch_setup; log = open('run.log', 'wb', 0)" "log.write(b'x'); $scratch_trip"
 watch 4 --for 500ms --log '(deleted)' --log 'link/*.log'
 expect_text 'only its logs are changing'
 
