@@ -39,14 +39,15 @@ pub fn Announcer.should_print(edit self, verdict: Verdict, watcher: Watcher) -> 
     }
     :stalled => {
       was_looping = replace(edit @said, :nothing) is :looping(_)
-      is_same_stall = @stalled_at is some(stalled_at) and watcher.quiet_since() <= stalled_at
+      is_same_stall =
+        @stalled_at is some(stalled_at) and watcher.find_last_news_time() <= stalled_at
       @stalled_at = watcher.sampled_at
       return was_looping or not is_same_stall
     }
     :changing => {
       // An odd glimpse can take a few trips off a loop's count for a while, though it goes on.
       may_go_on = @said is :looping(_) and watcher.sampled_at - @found_at < @trip_time * 3
-      if may_go_on and watcher.quiet_since() <= @found_at { return false }
+      if may_go_on and watcher.find_last_news_time() <= @found_at { return false }
 
       was_stalled = @stalled_at.take() is not none
       return replace(edit @said, :nothing) is :looping(_) or was_stalled

@@ -301,7 +301,7 @@ type Seen = nothing_new | empty_file | growth
 fn Watch.look(edit self) -> Seen {
   now = @watcher.sampled_at + 1s
   @watcher.observe(@scene.sample(), now)
-  match @watcher.last_news() {
+  match @watcher.find_last_news() {
     some((:grew(_), time)) if time == now => :growth
     some((:made(_), time)) if time == now => :empty_file
     else => :nothing_new

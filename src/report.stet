@@ -134,7 +134,7 @@ fn folder_line(tally: Tally) -> Text {
 }
 
 fn news_line(watcher: Watcher, context: Context) -> Text {
-  (news, time) = watcher.last_news()
+  (news, time) = watcher.find_last_news()
     else return "Nothing new has happened since the watch began, {when(0s, watcher, context)}."
   "Something new last happened {when(time, watcher, context)}: {news_fact(news)}."
 }

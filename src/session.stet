@@ -80,9 +80,9 @@ pub fn watch(edit family: Family, plan: Plan) -> Outcome {
     }
 
     // The start or the end of a stall doesn't wait for the next search.
-    was_overdue = watching.is_overdue()
+    was_overdue = watching.is_past_stall_deadline()
     watching.observe(sample, look.time)
-    if watching.is_overdue() != was_overdue { next_search = now }
+    if watching.is_past_stall_deadline() != was_overdue { next_search = now }
     if is_last or is_confirming or now >= next_search {
       searched_at = Clock.monotonic()
       verdict = watching.verdict()
@@ -104,7 +104,7 @@ pub fn watch(edit family: Family, plan: Plan) -> Outcome {
       if is_final { return outcome(verdict) }
     }
 
-    deadline = if watching.is_overdue() { forever } else { watching.stall_deadline() }
+    deadline = if watching.is_past_stall_deadline() { forever } else { watching.stall_deadline() }
     time_left = min(plan.limit else forever, deadline) - (Clock.monotonic() - began)
     _ = tasks.sleep(min(jittered(plan.interval), time_left))
   }

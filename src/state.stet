@@ -58,38 +58,34 @@ fn Departure.renamed(self, naming: Naming) -> Departure {
   Departure { ..self, name: naming.steady_name(@name) }
 }
 
-// Returns what was found in the output folders, under the names that a state would give it.
+// Returns what was found in the output folders, under each name that has a greatest size to beat:
+// first those that a state would give, and then any local ones.
 pub fn Sample.findings(self, naming: Naming) -> List<Finding> {
-  // It has every file that isn't a log, and no other.
+  // It has every file that isn't a log, under each of its names, and no other.
   claim every found in @found {
     naming.is_log(found.file.name) or any kept in result { kept.file == found.file.renamed(naming) }
   }
 
-  claim result.size == @found.count(found => not naming.is_log(found.file.name))
-
-  @found
-    .filter(found => not naming.is_log(found.file.name))
-    .map(found => Finding { file: found.file.renamed(naming), delay: found.delay })
-}
-
-// Returns those of the findings that have local names, under those.
-pub fn Sample.local_findings(self, naming: Naming) -> List<Finding> {
   claim every found in @found {
     if found.local_name is some(name) and not naming.is_log(found.file.name) {
       any kept in result { kept.file == File { ..found.file, name } }
     }
   }
 
-  claim result.is_empty() or any found in @found { not naming.is_log(found.file.name) }
+  claim result.size
+    == @found.count(found => not naming.is_log(found.file.name))
+      + @found.count(found => not naming.is_log(found.file.name) and found.local_name is not none)
 
-  var local = List<Finding>()
+  var steady = List<Finding>(), local = List<Finding>()
   for found in @found {
-    if found.local_name is some(name) and not naming.is_log(found.file.name) {
+    if naming.is_log(found.file.name) { continue }
+    steady.push(Finding { file: found.file.renamed(naming), delay: found.delay })
+    if found.local_name is some(name) {
       local.push(Finding { file: File { ..found.file, name }, delay: found.delay })
     }
   }
 
-  local
+  steady + local
 }
 
 pub fn State.of(sample: Sample, naming: Naming) -> State {

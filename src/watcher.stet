@@ -7,6 +7,7 @@ import ./glimpses { Glimpses }
 import ./growth { Greatest, has_grown }
 import ./lives { Life, Lives }
 import ./names { Naming }
+import ./news { NewsRecord, later, own_growth }
 import ./novelty { Familiar, News }
 import ./progress
 import ./search { Repeats }
@@ -37,15 +38,11 @@ pub type Watcher {
   trail: Trail = Trail.new(),           // what has happened since an output last grew
   sweeps: Sweeps = Sweeps.new(),        // the same, seen less finely
   glimpses: Glimpses = Glimpses.new(),  // and again
-  news_times: List<Duration> = [],      // when those samples showed something new
   pub readonly state: State? = none,
   pub readonly sampled_at: Duration = 0s,
   pub readonly changed_at: Duration? = none,
   activity: Activity = Activity.new(),
-  news: (News, Duration)? = none,
-  // These are only set under --stall, and have no part in finding loops.
-  kept_news: (News, Duration)? = none,  // growth that only shows under a file's real name
-  stall_held_until: Duration = 0s,
+  news: NewsRecord = NewsRecord.new(),
 }
   // The three trails are drawn from the same samples.
   claim @sweeps.trail.samples == @trail.samples and @glimpses.trail.samples == @trail.samples
@@ -59,8 +56,7 @@ pub fn Watcher.new(rules: Rules) -> Watcher {
 
 pub fn Watcher.observe(edit self, sample: Sample, now: Duration) {
   spec seen = State.of(sample, (old @rules).naming)
-  spec seen_in_folders =
-    sample.findings((old @rules).naming) + sample.local_findings((old @rules).naming)
+  spec seen_in_folders = sample.findings((old @rules).naming)
   spec measured = seen_in_folders.map(found => found.file) + seen.files
   spec is_growth = has_grown(measured, old @greatest)
 
@@ -104,12 +100,12 @@ pub fn Watcher.observe(edit self, sample: Sample, now: Duration) {
   // After the first sample, growth or an unfamiliar file, offset or helper is news of this moment.
   claim if old @state is some(before)
       and (is_growth or before != seen and not (old @familiar).knows(seen)) {
-    @news is some((_, time)) and time == now
+    @news.last_shown is some((_, time)) and time == now
   }
 
   // Moving among familiar ones isn't.
   claim if not is_growth and seen_in_folders.is_empty() and (old @familiar).knows(seen) {
-    @news == old @news
+    @news.last_shown == old @news.last_shown
   }
 
   claim @sampled_at == now and identical(@rules, old @rules)
@@ -117,24 +113,22 @@ pub fn Watcher.observe(edit self, sample: Sample, now: Duration) {
   claim every name: Text { @greatest.size_of(name) >= (old @greatest).size_of(name) }
 
   state = State.of(sample, @rules.naming)
-  findings = sample.findings(@rules.naming) + sample.local_findings(@rules.naming)
+  findings = sample.findings(@rules.naming)
   grown = @greatest.note(findings.map(found => found.file) + state.files)
-  real_files = sample.found.map(found => found.file) + sample.files
-  @lives.note(real_files, @rules.naming, now)
-  @put_off_stall(real_files, now)
+  @note_lives(sample, now)
   @sampled_at = now
   @activity.note(sample, @rules.naming, now)
   made = findings.filter(found => @familiar.note_empty(found.file, @greatest))
   is_same = grown is none and @state == state
   if is_same {
-    if @news is some((_, time)) and @changed_at == time { @sweeps.rest_at_news() }
+    if @news.last_shown is some((_, time)) and @changed_at == time { @sweeps.rest_at_news() }
     @glimpses.rest()
     if findings.is_empty() { return }
   } else if grown is not none or @trail.bytes > @rules.history_bytes {
     @trail = Trail.of_one(state, now)
     @sweeps = Sweeps.of_one(state, now)
     @glimpses = Glimpses.of_one(state, now)
-    @news_times.clear()
+    @news.forget_times()
   } else {
     @trail.visit(state, now)
     @sweeps.visit(state, now)
@@ -146,82 +140,29 @@ pub fn Watcher.observe(edit self, sample: Sample, now: Duration) {
   // What the first sample shows may have been so for hours.
   if @state is not none {
     @changed_at = now
-    @note_made(made, now)
-    if (grown.map(file => News.grew(file)) else novelty) is some(news) {
-      @news = (news, now)
-      @news_times.push(now)
-    }
+    @news.note_empty_files(made, now)
+    if (grown.map(file => News.grew(file)) else novelty) is some(news) { @news.note(news, now) }
   }
 
   @state = state
 }
 
-// New empty files count against a loop by the trips that they came in, and several may be found at
-// once. So they're dated from when they could have been found.
-fn Watcher.note_made(edit self, made: [Finding], now: Duration) {
-  latest = made.first() else return
-  @news = (:made(latest.file), now)
-  @news_times.extend(made.map(found => now - found.delay))
-  @news_times.sort()
-  @news_times.dedup()
-}
-
-// An output may grow unnoticed behind a larger one that's masked alike, and without a loop there
-// are no trips to tell it from a scratch file by. So its age decides. Until that reaches the stall
-// time, it only puts the verdict off by as much, which can't add up over many scratch files.
-fn Watcher.put_off_stall(edit self, files: [File], now: Duration) {
+// Call this before `sampled_at` moves on to `now`.
+fn Watcher.note_lives(edit self, sample: Sample, now: Duration) {
+  files = sample.found.map(found => found.file) + sample.files
+  @lives.note(files, @rules.naming, now)
   limit = @rules.stall else return
   for file in files {
-    life = @lives.by_name.get(file.name) else continue
-    if life.grew_at != now { continue }
-    age = now - life.first_seen
-    if age >= limit {
-      @kept_news = (own_growth(file.name, life), now)
-    } else if not @is_overdue() {
-      @stall_held_until = max(@stall_held_until, min(@known_news_time() + age, now) + limit)
+    if @lives.by_name.get(file.name) is some(life) and life.grew_at == now {
+      @news.note_own_growth(file.name, life, limit, previous_sample: @sampled_at)
     }
   }
-}
-
-fn own_growth(name: Str, life: Life) -> News {
-  :grew(File { name, access: :closed, size: life.greatest })
 }
 
 pub fn Watcher.still_for(self) -> Duration { @sampled_at - (@changed_at else 0s) }
 
 // Looks at just the later half of a still spell, since the work before it may have run over.
 pub fn Watcher.signs_of_life(self) -> Signs { @activity.since(@sampled_at - @still_for() / 2) }
-
-// Returns the last new thing, and its time. That may be growth that only counts by the trips of a
-// loop, for which the loop that goes furthest back is taken.
-pub fn Watcher.last_news(self) -> (News, Duration)? {
-  found = [@growth_by(@trail), @growth_by(@sweeps.trail), @growth_by(@glimpses.trail)]
-  known = later(@news, @kept_news)
-  some((_, some((name, life)))) = found.min_by(((began, _)) => began) else return known
-  later(known, (own_growth(name, life), life.grew_at))
-}
-
-// A tie goes to the first.
-fn later(first: (News, Duration)?, second: (News, Duration)?) -> (News, Duration)? {
-  (_, time) = second else return first
-  if first is some((_, first_time)) and first_time >= time { first } else { second }
-}
-
-// Once the user has been told of the last new thing, the stall time has to run from it, even if the
-// loop by whose trips it counted is lost.
-pub fn Watcher.keep_last_news(edit self) {
-  if @rules.stall is not none { @kept_news = @last_news() }
-}
-
-fn Watcher.known_news_time(self) -> Duration { max(@news?.1 else 0s, @kept_news?.1 else 0s) }
-
-pub fn Watcher.quiet_since(self) -> Duration { @last_news()?.1 else 0s }
-
-// Returns when the trail's loop began, if it has one, and the last growth that counts by its trips.
-fn Watcher.growth_by(self, trail: Trail) -> (Duration, (Text, Life)?) {
-  cycle = search.find_cycle(trail, 2) else return (forever, none)
-  (trail.times[cycle.trips[0].start()], @lives.last_growth(cycle, trail.times))
-}
 
 pub fn Watcher.verdict(self) -> Verdict {
   claim if result is :looping(reported) {
@@ -253,16 +194,16 @@ pub fn Watcher.verdict(self) -> Verdict {
   // one that the report names. It's never given in place of a loop.
   claim if result is :stalled {
     @rules.stall is some(limit)
-      and @sampled_at - (@news?.1 else 0s) >= limit
-      and @sampled_at - (@last_news()?.1 else 0s) >= limit
+      and @sampled_at - (@news.last_shown?.1 else 0s) >= limit
+      and @sampled_at - (@find_last_news()?.1 else 0s) >= limit
       and @loop_in(@trail) is none
       and @coarse_loop_in(@sweeps.trail) is none
       and @coarse_loop_in(@glimpses.trail) is none
   }
 
   // Once the time is up, the process isn't let off as changing.
-  claim if @last_news() returns named {
-    if @rules.stall is some(limit) and limit > 0s and @sampled_at >= @stall_held_until {
+  claim if @find_last_news() returns named {
+    if @rules.stall is some(limit) and limit > 0s and @sampled_at >= @news.stall_held_until {
       result is not :changing or @sampled_at - max(named?.1 else 0s, 0s) < limit
     }
   }
@@ -273,18 +214,6 @@ pub fn Watcher.verdict(self) -> Verdict {
   if @still_for() >= @rules.patience { return :unreadable }
   if @has_stalled() { :stalled } else { :changing }
 }
-
-fn Watcher.has_stalled(self) -> Bool {
-  @rules.stall is some(limit) and @is_overdue() and @sampled_at - @quiet_since() >= limit
-}
-
-// Returns the earliest time at which the process can have stalled. This takes no search.
-pub fn Watcher.stall_deadline(self) -> Duration {
-  limit = @rules.stall else return forever
-  max(@known_news_time() + limit, @stall_held_until)
-}
-
-pub fn Watcher.is_overdue(self) -> Bool { @sampled_at >= @stall_deadline() }
 
 // Without moving steps, a coarse trail is only an older copy of the exact one.
 fn Watcher.coarse_loop_in(self, trail: Trail) -> Loop? {
@@ -305,7 +234,7 @@ fn Watcher.loop_in(self, trail: Trail) -> Loop? {
   }
 
   cycle = try @cycle_in(trail)
-  if progress.is_mostly_new(cycle, @rules.repeats, trail.times, @news_times) { return none }
+  if progress.is_mostly_new(cycle, @rules.repeats, trail.times, @news.times) { return none }
   trip_time = cycle.median_trip_time(trail.times)
 
   // A loop that has stopped turning is over. But a slow one may stand still for a long time.
@@ -361,4 +290,41 @@ fn loop_steps(cycle: Cycle, trail: Trail) -> List<LoopStep> {
   }
 
   steps
+}
+
+fn Watcher.has_stalled(self) -> Bool {
+  @rules.stall is some(limit)
+    and @is_past_stall_deadline()
+    and @sampled_at - @find_last_news_time() >= limit
+}
+
+// This only goes by the record, so it takes no search, and one may still show that it's too soon.
+pub fn Watcher.stall_deadline(self) -> Duration {
+  if @rules.stall is some(limit) { @news.stall_deadline(limit) } else { forever }
+}
+
+pub fn Watcher.is_past_stall_deadline(self) -> Bool { @sampled_at >= @stall_deadline() }
+
+// Returns the last new thing, and its time. It may not be on record, if it's growth that only
+// counts by the trips of a loop. So this searches for loops, and takes the one that goes furthest
+// back.
+pub fn Watcher.find_last_news(self) -> (News, Duration)? {
+  found = [@growth_by(@trail), @growth_by(@sweeps.trail), @growth_by(@glimpses.trail)]
+  some((_, some((name, life)))) = found.min_by(((began, _)) => began) else return @news.last()
+  later(@news.last(), own_growth(name, life))
+}
+
+// With nothing new so far, it's the start of the watch.
+pub fn Watcher.find_last_news_time(self) -> Duration { @find_last_news()?.1 else 0s }
+
+// Once the user has been told of the last new thing, the stall time has to run from it, even if the
+// loop by whose trips it counted is lost.
+pub fn Watcher.keep_last_news(edit self) {
+  if @rules.stall is not none { @news.keep(@find_last_news()) }
+}
+
+// Returns when the trail's loop began, if it has one, and the last growth that counts by its trips.
+fn Watcher.growth_by(self, trail: Trail) -> (Duration, (Text, Life)?) {
+  cycle = search.find_cycle(trail, 2) else return (forever, none)
+  (trail.times[cycle.trips[0].start()], @lives.last_growth(cycle, trail.times))
 }

@@ -37,7 +37,7 @@ test "a loop is reported with its steps, its repeats and its timing" {
     State { files: [writes("/m/score.pdf", 900)] },
   ].map(state => LoopStep { state, trips_seen: 4 })
   expect watcher.verdict() == :looping(Loop { steps, repeats: 4, began: 1s, trip_time: 3s })
-  expect watcher.news == (:reached(writes("/m/score.pdf", 900)), 3s)
+  expect watcher.news.last_shown == (:reached(writes("/m/score.pdf", 900)), 3s)
 }
 
 test "one slow trip doesn't change how often a loop is said to repeat" {
@@ -53,7 +53,7 @@ test "a new greatest size resets the suspicion" {
   watcher.see_trips(50)
   watcher.see([writes("/m/score.pdf", 1201)])
   expect watcher.verdict() == :changing
-  expect watcher.news == (:grew(writes("/m/score.pdf", 1201)), 151s)
+  expect watcher.news.last_shown == (:grew(writes("/m/score.pdf", 1201)), 151s)
 
   watcher.see_trips(3)
   expect watcher.repeats() is none
@@ -114,14 +114,14 @@ test "a fresh temporary file in each trip is neither growth nor news" {
   }
 
   expect watcher.repeats() == 6
-  expect watcher.news == (:started("gs /tmp/draft-*.ps"), 2s)
+  expect watcher.news.last_shown == (:started("gs /tmp/draft-*.ps"), 2s)
 }
 
 test "a process that never changes, or only logs, is unreadable" {
   var watcher = new_watcher()
   for step in 0..100 {
     watcher.see([writes("/m/score.pdf", 900), writes("/m/run.log", step)], ["gs"])
-    expect watcher.verdict() == :unreadable and watcher.news is none
+    expect watcher.verdict() == :unreadable and watcher.news.last_shown is none
   }
 }
 
@@ -600,7 +600,7 @@ test "a growing output isn't hidden by a larger one whose name is masked alike" 
   }
 
   stopped_at = watch.job_time
-  expect watch.watcher.last_news()?.0 == :grew(closed("/m/tmp/Violin.pdf", 1200))
+  expect watch.watcher.find_last_news()?.0 == :grew(closed("/m/tmp/Violin.pdf", 1200))
   expect watch.run(List.filled(9, turn()).join([])) is none
   found = watch.run(turn() + turn()) else panic("no loop was found")
   expect found.repeats == 10 and found.began >= stopped_at - 250ms
@@ -613,7 +613,7 @@ test "a scratch file that grows within its trip doesn't hide a loop" {
     n => writing("/m/tmp/S{n}x.ps", 100) + turn() + writing("/m/tmp/S{n}x.ps", 200),
   )
   expect watch.run(rounds.join([]))?.repeats == 10
-  expect watch.watcher.last_news() is some((_, time)) and time < 2s
+  expect watch.watcher.find_last_news() is some((_, time)) and time < 2s
 }
 
 // Each has a larger neighbor that's masked alike, by the guess or by --temp.
@@ -685,29 +685,30 @@ test "what's in a folder at first is neither growth, a change nor news, and sets
   var watcher = new_watcher()
   watcher.find([closed("/m/out/a.pdf", 900), closed("/m/out/a.done", 0)])
   watcher.find([])
-  expect watcher.verdict() == :unreadable and watcher.news is none
+  expect watcher.verdict() == :unreadable and watcher.news.last_shown is none
 
   watcher.see_trips(4)
   watcher.find([closed("/m/out/a.pdf", each(0, 900)), closed("/m/out/a.done", 0)])
-  expect watcher.repeats() == 4 and watcher.news is some((:reached(_), _))
+  expect watcher.repeats() == 4 and watcher.news.last_shown is some((:reached(_), _))
 
   grown = each(closed("/m/out/a.pdf", 901), closed("/m/out/a.done", 1), closed("/m/out/b.pdf", 1))
   watcher.find([grown])
-  expect watcher.verdict() == :changing and watcher.news == (:grew(grown), watcher.sampled_at)
+  expect watcher.verdict() == :changing
+    and watcher.news.last_shown == (:grew(grown), watcher.sampled_at)
 }
 
 test "a new empty file is a change and something new, but isn't growth" {
   var watcher = new_watcher()
   watcher.see_trips(4)
   watcher.find([closed("/m/out/a.done", 0)])
-  expect watcher.news == (:made(closed("/m/out/a.done", 0)), 13s)
+  expect watcher.news.last_shown == (:made(closed("/m/out/a.done", 0)), 13s)
   expect watcher.changed_at == 13s and watcher.repeats() == 4
 }
 
 test "a log that's found in a folder is no change" {
   var watcher = new_watcher()
   for size in 0..5 { watcher.find([closed("/m/out/run.log", size)]) }
-  expect watcher.verdict() == :unreadable and watcher.news is none
+  expect watcher.verdict() == :unreadable and watcher.news.last_shown is none
 }
 
 fn put(name: Str, size: Int) -> List<Rest> {
@@ -855,7 +856,7 @@ test "whatever an output is called, a job hasn't stalled until that long after i
 
   _ = watch.run(wander(1, edit rng))
   expect watch.watcher.verdict() == :stalled
-  expect watch.watcher.last_news()?.0 == :grew(closed(name, last_size))
+  expect watch.watcher.find_last_news()?.0 == :grew(closed(name, last_size))
 }
 
 test "scratch files that grow only put a stall off by the life of one, and don't end it" (
@@ -869,7 +870,7 @@ test "scratch files that grow only put a stall off by the life of one, and don't
     _ = watch.run(scratch + [rest])
 
     // A loop can turn up by chance, and then its trips may make a scratch file's growth new.
-    if watch.watcher.last_news() != watch.watcher.news { return }
+    if watch.watcher.find_last_news() != watch.watcher.news.last_shown { return }
     is_stalled = watch.watcher.verdict() == :stalled
     expect is_stalled or not has_stalled and at < 19 + life
     has_stalled = is_stalled
