@@ -14,46 +14,55 @@ pub type Announcer {
 pub fn Announcer.new() -> Announcer { Announcer {} }
 
 // A loop is announced when it's found, each time that its count has doubled, and when it's over.
-// A still spell is announced once, when it has outlasted the patience. A stall is announced
+// Unless something new has ended it, "changing" waits until it has been lost for three of its
+// trips. A still spell is announced once, when it has outlasted the patience. A stall is announced
 // when it begins and when it's over.
 //
 // A long history is searched seldom, so a spell or a loop may have ended, and another begun, since
 // the last verdict.
-pub fn Announcer.should_print(edit self, verdict: Verdict, watcher: Watcher) -> Bool {
+pub fn Announcer.is_due(self, verdict: Verdict, watcher: Watcher) -> Bool {
   match verdict {
     :looping(found) => {
-      @found_at = watcher.sampled_at
-      @trip_time = found.trip_time
+      :looping(repeats) = @said else return true
       is_same_loop = found.began <= @said_at
-      if @said is :looping(repeats) and is_same_loop and found.repeats < 2 * repeats {
-        return false
-      }
-
-      @said = :looping(found.repeats)
+      not is_same_loop or found.repeats >= 2 * repeats
     }
     :unreadable => {
-      if watcher.still_for() < watcher.rules.patience { return false }
-      is_same_spell = (watcher.changed_at else 0s) <= @said_at
-      if @said is :unreadable and is_same_spell { return false }
-      @said = :unreadable
+      is_same_spell = @said is :unreadable and (watcher.changed_at else 0s) <= @said_at
+      watcher.still_for() >= watcher.rules.patience and not is_same_spell
     }
-    :stalled => {
-      was_looping = replace(edit @said, :nothing) is :looping(_)
-      is_same_stall =
-        @stalled_at is some(stalled_at) and watcher.find_last_news_time() <= stalled_at
-      @stalled_at = watcher.sampled_at
-      return was_looping or not is_same_stall
-    }
-    :changing => {
-      // An odd glimpse can take a few trips off a loop's count for a while, though it goes on.
-      may_go_on = @said is :looping(_) and watcher.sampled_at - @found_at < @trip_time * 3
-      if may_go_on and watcher.find_last_news_time() <= @found_at { return false }
+    :stalled => @said is :looping(_) or not @is_same_stall(watcher)
+    :changing => if @said is :looping(_) { @is_loop_over(watcher) } else { @stalled_at is not none }
+  }
+}
 
-      was_stalled = @stalled_at.take() is not none
-      return replace(edit @said, :nothing) is :looping(_) or was_stalled
+fn Announcer.is_same_stall(self, watcher: Watcher) -> Bool {
+  @stalled_at is some(stalled_at) and watcher.find_last_news_time() <= stalled_at
+}
+
+// An odd glimpse can take a few trips off a loop's count for a while, though it goes on.
+fn Announcer.is_loop_over(self, watcher: Watcher) -> Bool {
+  watcher.sampled_at - @found_at >= @trip_time * 3 or watcher.find_last_news_time() > @found_at
+}
+
+// Records each verdict that stands, whether it's printed or not.
+pub fn Announcer.note(edit self, verdict: Verdict, now: Duration, is_printed: Bool) {
+  match verdict {
+    :looping(found) => {
+      @found_at = now
+      @trip_time = found.trip_time
+      if is_printed { @said = :looping(found.repeats) }
+    }
+    :unreadable => if is_printed { @said = :unreadable }
+    :stalled => {
+      @said = :nothing
+      @stalled_at = now
+    }
+    :changing => if is_printed or @said is :unreadable {
+      @said = :nothing
+      @stalled_at = none
     }
   }
 
-  @said_at = watcher.sampled_at
-  true
+  if is_printed { @said_at = now }
 }

@@ -17,7 +17,13 @@ fn Watch.see_trips(edit self, count: Int) {
   for step in 0..2 * count { @see(reads("/m/score.ly", step % 2)) }
 }
 
-fn Watch.speaks(edit self) -> Bool { @announcer.should_print(@watcher.verdict(), @watcher) }
+fn Watch.prints(edit self, verdict: Verdict) -> Bool {
+  is_printed = @announcer.is_due(verdict, @watcher)
+  @announcer.note(verdict, @watcher.sampled_at, is_printed)
+  is_printed
+}
+
+fn Watch.speaks(edit self) -> Bool { @prints(@watcher.verdict()) }
 
 test "each still spell is announced once, even with no verdict between two of them" {
   has_verdict_between = each(false, true)
@@ -132,6 +138,6 @@ test "a lost loop with nothing new after it is said to be over once, after exact
   expect watch.watcher.sampled_at == 20s and watch.speaks()
   for second in 21..=28 {
     watch.see(reads("/m/score.ly", 1))
-    expect watch.announcer.should_print(:changing, watch.watcher) == (second == 26)
+    expect watch.prints(:changing) == (second == 26)
   }
 }

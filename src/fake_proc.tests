@@ -22,10 +22,13 @@ pub fn open(pid: Int, descriptor: Int, path: Path, offset: Int, is_output: Bool 
   io.save(
     "/proc/{pid}/fdinfo/{descriptor}",
     "pos:\t{offset}\nflags:\t{flags}\nmnt_id:\t32\nino:\t{inode}\n",
+    durable: false,
   )
-  io.remove("/proc/{pid}/fd/{descriptor}")
+  close(pid, descriptor)
   file_details.make_symlink(path, "/proc/{pid}/fd/{descriptor}")
 }
+
+pub fn close(pid: Int, descriptor: Int) { io.remove("/proc/{pid}/fd/{descriptor}", durable: false) }
 
 // A thread that's exiting has let go of the files that it shared with the others.
 pub fn write_thread(folder: Path, parent: Int, is_exiting: Bool, file: Path) {

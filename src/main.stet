@@ -140,12 +140,12 @@ fn run(options: Options) -> u8 {
     zone: zone.local(system.time_zone()),
   }
 
-  var watched = Family.new(options.pid, watcher: Process.pid())
+  watched = Family.new(options.pid, watcher: Process.pid())
 
   // The last verdict waits for every file in an output folder to be measured.
   grace = if options.output.is_empty() { 5s } else { 1m }
   (outcome, received) =
-    sockets.until_signal([:int, :term, :hup], grace, () => session.watch(edit watched, plan))
+    sockets.until_signal([:int, :term, :hup], grace, () => session.watch(watched, plan))
   if received is some(signal) { Signals.exit_with_signal(signal) }
   exit_code(outcome)
 }

@@ -4,13 +4,13 @@ import zone { Zone }
 import ./announcer { Announcer }
 import ./family { Family }
 import ./folders { Folders }
-import ./named { NamedOutputs }
-import ./outputs { Outputs }
 import ./own_writing { OwnWriting }
+import ./pace { Pace }
 import ./proc
 import ./report { Context }
+import ./sampler { Sampler }
 import ./state { Sample }
-import ./walk { Look, Reach }
+import ./walk { Look }
 import ./watcher { Rules, Verdict, Watcher }
 
 pub data Plan {
@@ -24,17 +24,13 @@ pub data Plan {
 
 pub type Outcome = ended | changing | looping | stalled | unreadable
 
-// A search takes longer as the history grows, so it's held to about one part in this many of the
-// time.
-const search_share = 20
-
 // Watches until the process ends, the time is up, the task is canceled or there's a loop or a
 // stall to stop at.
-pub fn watch(edit family: Family, plan: Plan) -> Outcome {
+pub fn watch(family: Family, plan: Plan) -> Outcome {
   // The watcher gets each sample as it was taken, and judges by the user's rules.
   claim before Watcher.new(rules) { identical(rules, plan.rules) }
   claim before Watcher.observe(_, sample, _) {
-    last take_sample returned some(sample) or last sample_remains returned sample
+    last Sampler.take_sample returned some(sample) or last Sampler.sample_remains returned sample
   }
 
   // What's printed and returned is the watcher's latest verdict.
@@ -49,78 +45,103 @@ pub fn watch(edit family: Family, plan: Plan) -> Outcome {
   claim if succeeds and result is not :ended { last Folders.is_complete returned true }
 
   // Nothing is printed without being noted, or it could be taken for the process's output.
-  claim never uses Console except [say]
+  claim never uses Console except [Printer.say]
 
-  var named = NamedOutputs.new(plan.outputs), known_outputs = Outputs.new()
-  var own = OwnWriting.new(tasks.uncanceled(forever, () => proc.own_output())?.id)
-  var folders = first_look(edit named, edit own, plan)
-  began = Clock.monotonic()
-  var watching = Watcher.new(plan.rules), next_search = began
-  var announcing = Announcer.new(), has_spoken = false, is_confirming = false
+  var sampler = Sampler.new(family, plan.outputs, plan.rules.naming)
+  var pace = Pace.new(plan.interval), watcher = Watcher.new(plan.rules)
+  var announcer = Announcer.new(), printer = Printer { zone: plan.zone }, is_confirming = false
   loop {
     // A sample is dated from when the process is read, since its folders may take much longer.
-    (now, moment) = (Clock.monotonic(), Clock.now())
-    is_last = now - began >= (plan.limit else forever) or tasks.is_canceled()
-    reach = if is_last or is_confirming { :everything } else { usual_reach(plan.interval) }
-    look = Look { reach, moment, time: now - began }
-    sample = take_sample(
-      edit family,
-      edit named,
-      edit known_outputs,
-      edit folders,
-      look,
-      edit own,
-      plan,
-    ) else {
-      remains = sample_remains(edit named, edit folders, look, edit own, plan)
-      if not remains.found.is_empty() { watching.observe(remains, look.time) }
-      ending = report.describe_end(watching, context(family, folders, moment, plan))
-      say(ending, edit has_spoken, edit own)
+    time = pace.now()
+    is_last = time >= (plan.limit else forever) or tasks.is_canceled()
+    reach = if is_last or is_confirming { :everything } else { pace.usual_reach() }
+    look = Look { reach, moment: Clock.now(), time }
+    sample = sampler.take_sample(look) else {
+      remains = sampler.sample_remains(look)
+      if not remains.found.is_empty() { watcher.observe(remains, time) }
+      printer.print_end(watcher, edit sampler, look.moment)
       return :ended
     }
 
-    // The start or the end of a stall doesn't wait for the next search.
-    was_overdue = watching.is_past_stall_deadline()
-    watching.observe(sample, look.time)
-    if watching.is_past_stall_deadline() != was_overdue { next_search = now }
-    if is_last or is_confirming or now >= next_search {
-      searched_at = Clock.monotonic()
-      verdict = watching.verdict()
-      next_search = searched_at + (Clock.monotonic() - searched_at) * search_share
+    observe(edit watcher, sample, time, edit pace)
+    if is_last or is_confirming or pace.is_search_due(time) {
+      verdict = judge(watcher, edit pace)
       is_final = is_last or verdict is :looping(_) | :stalled and not plan.follows
-      var announced = copy announcing
-      is_due = is_final or announced.should_print(verdict, watching)
+      is_due = is_final or announcer.is_due(verdict, watcher)
 
       // A file that this sample left out may have grown, so the verdict waits for one that has all.
-      is_confirming = is_due and not folders.is_complete()
+      is_confirming = is_due and not sampler.folders.is_complete()
       if is_confirming { continue }
-      announcing = announced
+
+      announcer.note(verdict, watcher.sampled_at, is_printed: is_due)
       if is_due {
-        message = report.describe(verdict, watching, context(family, folders, moment, plan))
-        say(message, edit has_spoken, edit own)
-        watching.keep_last_news()
+        printer.print_verdict(verdict, watcher, edit sampler, look.moment)
+        watcher.keep_last_news()
       }
 
       if is_final { return outcome(verdict) }
     }
 
-    deadline = if watching.is_past_stall_deadline() { forever } else { watching.stall_deadline() }
-    time_left = min(plan.limit else forever, deadline) - (Clock.monotonic() - began)
-    _ = tasks.sleep(min(jittered(plan.interval), time_left))
+    pace.sleep(next_deadline(watcher, plan))
   }
 }
 
-// A name takes about 2us, so this spends a twentieth of the time on a large folder. A small one is
-// always gone through in one sample.
-fn usual_reach(interval: Duration) -> Reach { :names(max(interval.micros() / 50, 1000)) }
-
-fn first_look(edit named: NamedOutputs, edit own: OwnWriting, plan: Plan) -> Folders {
-  tasks.uncanceled(forever, () => Folders.new(named.resolve().folders, plan.rules.naming, edit own))
+// The start or the end of a stall doesn't wait for the next search.
+fn observe(edit watcher: Watcher, sample: Sample, time: Duration, edit pace: Pace) {
+  was_past_deadline = watcher.is_past_stall_deadline()
+  watcher.observe(sample, time)
+  if watcher.is_past_stall_deadline() != was_past_deadline { pace.hurry_search() }
 }
 
-fn say(message: Str, edit has_spoken: Bool, edit own: OwnWriting) {
-  text = if has_spoken { "\n{message}" } else { "{message}" }
-  has_spoken = true
+fn judge(watcher: Watcher, edit pace: Pace) -> Verdict {
+  began = pace.now()
+  verdict = watcher.verdict()
+  pace.note_search(began)
+  verdict
+}
+
+// A sample is taken when --for or --stall is up, however long --every is.
+fn next_deadline(watcher: Watcher, plan: Plan) -> Duration {
+  stall = if watcher.is_past_stall_deadline() { forever } else { watcher.stall_deadline() }
+  min(plan.limit else forever, stall)
+}
+
+table outcome(verdict: Verdict) -> Outcome {
+  :looping(_) => :looping
+  :stalled    => :stalled
+  :unreadable => :unreadable
+  :changing   => :changing
+}
+
+type Printer { zone: Zone, has_spoken: Bool = false }
+
+fn Printer.print_verdict(
+  edit self,
+  verdict: Verdict,
+  watcher: Watcher,
+  edit sampler: Sampler,
+  now: Moment,
+) {
+  @say(report.describe(verdict, watcher, @context(sampler, now)), edit sampler.own)
+}
+
+fn Printer.print_end(edit self, watcher: Watcher, edit sampler: Sampler, now: Moment) {
+  @say(report.describe_end(watcher, @context(sampler, now)), edit sampler.own)
+}
+
+fn Printer.context(self, sampler: Sampler, now: Moment) -> Context {
+  Context {
+    pid: sampler.family.root,
+    command: sampler.family.command,
+    now,
+    zone: @zone,
+    folders: sampler.folders.tallies(),
+  }
+}
+
+fn Printer.say(edit self, message: Str, edit own: OwnWriting) {
+  text = if @has_spoken { "\n{message}" } else { "{message}" }
+  @has_spoken = true
   tasks.uncanceled(forever, () => {
     before = proc.own_output()
     Console.print(text)
@@ -130,59 +151,4 @@ fn say(message: Str, edit has_spoken: Bool, edit own: OwnWriting) {
       own.note(start, end, text.size + 1)
     }
   })
-}
-
-// Ctrl-C doesn't cut a sample short, since the last verdict rests on it.
-fn take_sample(
-  edit family: Family,
-  edit named: NamedOutputs,
-  edit known_outputs: Outputs,
-  edit folders: Folders,
-  look: Look,
-  edit own: OwnWriting,
-  plan: Plan,
-) -> Sample? {
-  tasks.uncanceled(forever, () => {
-    var sample = family.sample(plan.rules.naming, edit own) else return none
-    targets = named.resolve()
-    known_outputs.add_to(edit sample, targets, plan.rules.naming, edit own)
-    folders.add_to(edit sample, targets.folders, look, plan.rules.naming, edit own)
-    sample
-  })
-}
-
-// A job often writes its last output just before it ends.
-fn sample_remains(
-  edit named: NamedOutputs,
-  edit folders: Folders,
-  look: Look,
-  edit own: OwnWriting,
-  plan: Plan,
-) -> Sample {
-  tasks.uncanceled(forever, () => {
-    var sample = Sample {}
-    last = Look { ..look, reach: :everything }
-    folders.add_to(edit sample, named.resolve().folders, last, plan.rules.naming, edit own)
-    sample
-  })
-}
-
-// At a fixed interval, a loop with the same period would always be caught at the same step.
-fn jittered(interval: Duration) -> Duration { interval * (75 + Random.below(51)) / 100 }
-
-fn context(family: Family, folders: Folders, now: Moment, plan: Plan) -> Context {
-  Context {
-    pid: family.root,
-    command: family.command,
-    now,
-    zone: plan.zone,
-    folders: folders.tallies(),
-  }
-}
-
-table outcome(verdict: Verdict) -> Outcome {
-  :looping(_) => :looping
-  :stalled    => :stalled
-  :unreadable => :unreadable
-  :changing   => :changing
 }

@@ -2,44 +2,36 @@ import io
 import random
 import system { FakeDisk }
 import ./examples { reads, writes }
-import ./names { Naming }
+import ./fake_proc
 import ./state { File }
+import ./watcher { Rules, Watcher }
 
 with Fs, Disk, FileInfo, FileControl = FakeDisk.new()
 
-test "the time between samples varies by a quarter either way, and averages the interval" {
-  gaps = List.filled_by(2000, _ => jittered(200ms).ms())
-  expect gaps.min() == 150 and gaps.max() == 250
-  expect 197 <= gaps.sum() / gaps.size <= 203
-}
-
-// A watch under --repeats 3 that's told what's open, and measures the rest on the disk.
-data Rig {
-  named: NamedOutputs,
-  outputs: Outputs = Outputs.new(),
-  folders: Folders,
-  watcher: Watcher,
-}
+// A watch under --repeats 3 of process 70 on the fake disk.
+data Rig { sampler: Sampler, watcher: Watcher }
 
 fn Rig.new(is_folder_named: Bool) -> Rig {
   io.make_folders("/m/out")
-  var named = NamedOutputs.new(if is_folder_named { ["/m/out"] } else { [] })
-  var own = OwnWriting.new(none)
-  folders = Folders.new(named.resolve().folders, Naming {}, edit own)
-  Rig { named, folders, watcher: Watcher.new(Rules { repeats: 3, patience: 30s }) }
+  put("/m/score.ly", 1)
+  fake_proc.start(70, "engrave")
+  outputs: List<Path> = if is_folder_named { ["/m/out"] } else { [] }
+  Rig {
+    sampler: Sampler.new(Family.new(70, watcher: 99), outputs, Naming {}),
+    watcher: Watcher.new(Rules { repeats: 3, patience: 30s }),
+  }
 }
 
+// Takes a sample while the process has just these files open.
 fn Rig.see(edit self, open: [File]) {
-  for file in open {
+  for descriptor, file in open {
     if file.is_output() { put(file.name, file.size) }
+    fake_proc.open(70, descriptor, system.any_path(file.name), file.offset, file.is_output())
   }
 
   look = Look { reach: :names(20), moment: Clock.now(), time: @watcher.sampled_at + 25ms }
-  var sample = Sample { files: open }, own = OwnWriting.new(none)
-  targets = @named.resolve()
-  @outputs.add_to(edit sample, targets, Naming {}, edit own)
-  @folders.add_to(edit sample, targets.folders, look, Naming {}, edit own)
-  @watcher.observe(sample, look.time)
+  @watcher.observe(@sampler.take_sample(look) else panic("it's running"), look.time)
+  for descriptor in 0..open.size { fake_proc.close(70, descriptor) }
 }
 
 fn Rig.is_looping(self) -> Bool { @watcher.verdict() is :looping(_) }
