@@ -17,11 +17,15 @@ fn steady_word(word: Str, naming: Naming) -> Text {
   cut = pieces[..pieces_to_cut(word, pieces, naming)]
   start = cut.sum(piece => piece.size)
   (before, path) = (word[..start], word[start..])
-  steady = cut.map(piece => naming.steady_name(piece)).join("") + naming.steady_name(path)
+  var steady = naming.steady_name(path)
+  steady.insert(0, cut.map(piece => naming.steady_name(piece)).join(""))
 
   // A pattern that stands for the whole path has swallowed its closing quote.
-  quote = [`"`, "'"].first_where(mark => before.ends_with(mark) and path.ends_with(mark)) else ""
-  with_steady_proc_names(steady + quote, naming)
+  for quote in [`"`, "'"] {
+    if before.ends_with(quote) and path.ends_with(quote) { steady.add(quote) }
+  }
+
+  with_steady_proc_names(steady, naming)
 }
 
 // Returns how many of the pieces come before the word's last path.
@@ -62,31 +66,34 @@ fn is_set_off(before: Str, path: Str) -> Bool {
 // isn't cut at those.
 type Opener = word_start | short_option | delimiter | shell_mark
 
+const delimiters = ascii_set(`=:,;<>"'`)
+const shell_marks = ascii_set("|&(`@")
+
 // Returns what the start of a word ends in, if a path may follow it.
-fn opener(before: [u8]) -> Opener? {
-  if before is ['-', letter] and letter.is_letter() { return :short_option }
-  last = before.last() else return :word_start
-  match last {
-    '=' | ':' | ',' | ';' | '<' | '>' | '"' | '\'' => :delimiter
-    '|' | '&' | '(' | '`' | '@' => :shell_mark
+fn opener(before: Str) -> Opener? {
+  match before.bytes {
+    [] => :word_start
+    ['-', letter] if letter.is_letter() => :short_option
+    [.., last] if delimiters.has(last) => :delimiter
+    [.., last] if shell_marks.has(last) => :shell_mark
     else => none
   }
 }
 
 // Cuts a word after a one-letter option, and on both sides of each delimiter.
 fn pieces_of(word: Str) -> List<Str> {
-  var pieces = List<Str>(), start = 0
-  for end in 1..=word.size {
-    match opener(word.bytes[..end]) {
-      some(:short_option) => pieces.push(word[start..end])
-      some(:delimiter) => pieces.extend([word[start..end - 1], word[end - 1..end]])
-      some(:word_start | :shell_mark) | none => continue
-    }
-
-    start = end
+  var pieces = List<Str>(), rest = word
+  if opener(word.first_bytes(2)) is some(:short_option) {
+    pieces.push(word[..2])
+    rest = word[2..]
   }
 
-  pieces.push(word[start..])
+  while rest.bytes.find_in(delimiters) is some(at) {
+    pieces.extend([rest[..at], rest[at..=at]])
+    rest = rest[at + 1..]
+  }
+
+  pieces.push(rest)
   pieces
 }
 

@@ -44,7 +44,7 @@ pub fn Folders.add_to(
   sampled = Map.of(sample.files.filter(file => file.is_output()), file => (file.name, file.size))
   @measure(tops, look, sampled, naming, edit own)
   sample.found = replace(edit @found, []).reversed()
-  for output in @contents.differences(Set.of(sampled.keys())) { output.add_to(edit sample) }
+  for output in take @contents.differences(Set.of(sampled.keys())) { output.add_to(edit sample) }
   if not tops.is_empty() { @pile.show(edit sample, naming) }
 }
 

@@ -36,7 +36,7 @@ pub fn Outputs.add_to(
   }
 
   var measured = @followed.measure(sampled, naming, edit own)
-  sample.files.extend(measured.grown_temporary)
+  sample.files.append(measured.grown_temporary)
 
   leaving = @followed.add(worth_following(open, targets.folders), naming)
   placed = @followed.names()
@@ -47,7 +47,7 @@ pub fn Outputs.add_to(
   @push_out(leaving)
   due = @pushed_out.next_turn().filter(name => not placed.has(name) and not sampled.has(name))
   @add_grown(edit sample, due.filter_map(name => measure_closed(name, edit own)))
-  for output in @crowd.differences(measured.lasting, sampled) { output.add_to(edit sample) }
+  for output in take @crowd.differences(measured.lasting, sampled) { output.add_to(edit sample) }
 }
 
 // Returns each output once, unless it has no path, or a folder's walk will find it.

@@ -18,12 +18,12 @@ import ./state { Departure, File, Sample }
 // `size` is none while the output isn't there, and `usual` is none if it has no usual size.
 pub data ClosedOutput { name: Text, size: Int?, usual: Int? = none }
 
-pub fn ClosedOutput.add_to(self, edit sample: Sample) {
-  if @size is some(size) {
-    sample.files.push(File { name: @name, access: :closed, size })
-  }
-
+pub fn ClosedOutput.add_to(take self, edit sample: Sample) {
   if @usual is some(usual) and @size != usual {
     sample.departures.push(Departure { name: @name, usual })
+  }
+
+  if @size is some(size) {
+    sample.files.push(File { name: @name, access: :closed, size })
   }
 }
