@@ -2,142 +2,145 @@ import ./examples { reads, writes }
 import ./state { File, Sample }
 import ./watcher { Rules }
 
-data Watch {
+data AnnouncerFixture {
   watcher: Watcher = Watcher.new(Rules { repeats: 3, patience: 30s }),
   announcer: Announcer = Announcer.new(),
 }
 
-fn Watch.see(edit self, file: File, seconds: Int = 1) {
+fn AnnouncerFixture.see(edit self, file: File, seconds: Int = 1) {
   for _ in 0..seconds {
     @watcher.observe(Sample { files: [file] }, @watcher.sampled_at + 1s)
   }
 }
 
-fn Watch.see_trips(edit self, count: Int) {
+fn AnnouncerFixture.see_trips(edit self, count: Int) {
   for step in 0..2 * count { @see(reads("/m/score.ly", step % 2)) }
 }
 
-fn Watch.prints(edit self, verdict: Verdict) -> Bool {
+fn AnnouncerFixture.prints(edit self, verdict: Verdict) -> Bool {
   is_printed = @announcer.is_due(verdict, @watcher)
   @announcer.note(verdict, @watcher.sampled_at, is_printed)
   is_printed
 }
 
-fn Watch.speaks(edit self) -> Bool { @prints(@watcher.verdict()) }
+fn AnnouncerFixture.speaks(edit self) -> Bool { @prints(@watcher.verdict()) }
+
+// The watcher has seen both ends of the score, and its last sample showed something new.
+fn AnnouncerFixture.with_stall() -> AnnouncerFixture {
+  var fixture = AnnouncerFixture {
+    watcher: Watcher.new(Rules { repeats: 3, patience: 30s, stall: 5s }),
+  }
+
+  for offset in [0, 100] { fixture.see(reads("/m/score.ly", offset)) }
+  fixture
+}
+
+fn AnnouncerFixture.announces(edit self, verdict: Verdict) -> Bool {
+  @watcher.verdict() == verdict and @speaks() and not @speaks()
+}
 
 test "each still spell is announced once, even with no verdict between two of them" {
   has_verdict_between = each(false, true)
-  var watch = Watch {}
-  watch.see(reads("/m/score.ly", 0), seconds: 29)
-  expect not watch.speaks()
+  var fixture = AnnouncerFixture {}
+  fixture.see(reads("/m/score.ly", 0), seconds: 29)
+  expect not fixture.speaks()
   for offset in 0..3 {
-    watch.see(reads("/m/score.ly", offset))
-    if offset > 0 and has_verdict_between { expect not watch.speaks() }
-    watch.see(reads("/m/score.ly", offset), seconds: 30)
-    expect watch.speaks()
-    watch.see(reads("/m/score.ly", offset), seconds: 30)
-    expect not watch.speaks()
+    fixture.see(reads("/m/score.ly", offset))
+    if offset > 0 and has_verdict_between { expect not fixture.speaks() }
+    fixture.see(reads("/m/score.ly", offset), seconds: 30)
+    expect fixture.speaks()
+    fixture.see(reads("/m/score.ly", offset), seconds: 30)
+    expect not fixture.speaks()
   }
 }
 
 test "a loop that follows growth is announced, even with no verdict between the two loops" {
-  var watch = Watch {}
-  watch.see_trips(40)
-  expect watch.speaks()
-  watch.see_trips(39)
-  expect not watch.speaks()
+  var fixture = AnnouncerFixture {}
+  fixture.see_trips(40)
+  expect fixture.speaks()
+  fixture.see_trips(39)
+  expect not fixture.speaks()
 
-  watch.see(writes("/m/score.pdf", 1))
-  watch.see_trips(3)
-  expect watch.speaks() and not watch.speaks()
-}
-
-// The watcher has seen both ends of the score, and its last sample showed something new.
-fn stall_watch() -> Watch {
-  var watch = Watch { watcher: Watcher.new(Rules { repeats: 3, patience: 30s, stall: 5s }) }
-  for offset in [0, 100] { watch.see(reads("/m/score.ly", offset)) }
-  watch
-}
-
-fn Watch.announces(edit self, verdict: Verdict) -> Bool {
-  @watcher.verdict() == verdict and @speaks() and not @speaks()
+  fixture.see(writes("/m/score.pdf", 1))
+  fixture.see_trips(3)
+  expect fixture.speaks() and not fixture.speaks()
 }
 
 test "each stall is announced once, even with no verdict between two of them" {
   has_verdict_between = each(false, true)
-  var watch = stall_watch()
+  var fixture = AnnouncerFixture.with_stall()
   for offset in 101..104 {
-    watch.see(reads("/m/score.ly", 1), seconds: 4)
-    if has_verdict_between { expect not watch.speaks() }
-    watch.see(reads("/m/score.ly", 2))
-    expect watch.announces(:stalled)
-    watch.see(reads("/m/score.ly", 3), seconds: 20)
-    expect not watch.speaks()
-    watch.see(reads("/m/score.ly", offset))
-    if has_verdict_between { expect watch.announces(:changing) }
+    fixture.see(reads("/m/score.ly", 1), seconds: 4)
+    if has_verdict_between { expect not fixture.speaks() }
+    fixture.see(reads("/m/score.ly", 2))
+    expect fixture.announces(:stalled)
+    fixture.see(reads("/m/score.ly", 3), seconds: 20)
+    expect not fixture.speaks()
+    fixture.see(reads("/m/score.ly", offset))
+    if has_verdict_between { expect fixture.announces(:changing) }
   }
 }
 
 test "a still spell in a stall neither ends it nor begins another" {
   has_mere_change = each(false, true)
-  var watch = stall_watch()
-  watch.see(reads("/m/score.ly", 1), seconds: 5)
-  expect watch.announces(:stalled)
-  watch.see(reads("/m/score.ly", 1), seconds: 30)
-  expect watch.announces(:unreadable)
+  var fixture = AnnouncerFixture.with_stall()
+  fixture.see(reads("/m/score.ly", 1), seconds: 5)
+  expect fixture.announces(:stalled)
+  fixture.see(reads("/m/score.ly", 1), seconds: 30)
+  expect fixture.announces(:unreadable)
   if has_mere_change {
-    watch.see(reads("/m/score.ly", 2))
-    expect watch.watcher.verdict() == :stalled and not watch.speaks()
+    fixture.see(reads("/m/score.ly", 2))
+    expect fixture.watcher.verdict() == :stalled and not fixture.speaks()
   }
 
-  watch.see(reads("/m/score.ly", 101))
-  expect watch.announces(:changing)
+  fixture.see(reads("/m/score.ly", 101))
+  expect fixture.announces(:changing)
 }
 
 test "a loop in a stall is announced, and so is its end" {
-  var watch = stall_watch()
-  watch.see(reads("/m/score.ly", 2), seconds: 5)
-  expect watch.announces(:stalled)
-  watch.see_trips(3)
-  expect watch.watcher.verdict() is :looping(_) and watch.speaks()
-  for offset in 10..50 { watch.see(reads("/m/score.ly", offset * 37 % 97)) }
-  expect watch.announces(:stalled)
+  var fixture = AnnouncerFixture.with_stall()
+  fixture.see(reads("/m/score.ly", 2), seconds: 5)
+  expect fixture.announces(:stalled)
+  fixture.see_trips(3)
+  expect fixture.watcher.verdict() is :looping(_) and fixture.speaks()
+  for offset in 10..50 { fixture.see(reads("/m/score.ly", offset * 37 % 97)) }
+  expect fixture.announces(:stalled)
 }
 
 test "a loop that goes on isn't said to be over, whichever step is glimpsed out of its place" {
   (place, glimpsed) = (each(12..20), each(0..4))
-  var watch = Watch {}
+  var fixture = AnnouncerFixture {}
   for step in 0..24 {
     if step == place {
-      watch.see(reads("/m/part{glimpsed}.ly", 0))
-      expect not watch.speaks()
+      fixture.see(reads("/m/part{glimpsed}.ly", 0))
+      expect not fixture.speaks()
     }
 
-    watch.see(reads("/m/part{step % 4}.ly", 0))
-    if watch.speaks() { expect watch.watcher.verdict() is :looping(_) }
+    fixture.see(reads("/m/part{step % 4}.ly", 0))
+    if fixture.speaks() { expect fixture.watcher.verdict() is :looping(_) }
   }
 }
 
 test "a loop is over at once after growth, and otherwise when it has been lost for three trips" {
-  var watch = Watch {}
-  for offset in [100, 0] { watch.see(reads("/m/score.ly", offset)) }
-  watch.see_trips(6)
-  expect watch.speaks()
+  var fixture = AnnouncerFixture {}
+  for offset in [100, 0] { fixture.see(reads("/m/score.ly", offset)) }
+  fixture.see_trips(6)
+  expect fixture.speaks()
   if each(false, true) {
-    watch.see(writes("/m/score.pdf", 1))
+    fixture.see(writes("/m/score.pdf", 1))
   } else {
-    for offset in 10..50 { watch.see(reads("/m/score.ly", offset * 37 % 97)) }
+    for offset in 10..50 { fixture.see(reads("/m/score.ly", offset * 37 % 97)) }
   }
 
-  expect watch.announces(:changing)
+  expect fixture.announces(:changing)
 }
 
 test "a lost loop with nothing new after it is said to be over once, after exactly three trips" {
-  var watch = Watch {}
-  watch.see_trips(10)
-  expect watch.watcher.sampled_at == 20s and watch.speaks()
+  var fixture = AnnouncerFixture {}
+  fixture.see_trips(10)
+  expect fixture.watcher.sampled_at == 20s and fixture.speaks()
   for second in 21..=28 {
-    watch.see(reads("/m/score.ly", 1))
-    expect watch.prints(:changing) == (second == 26)
+    fixture.see(reads("/m/score.ly", 1))
+    expect fixture.prints(:changing) == (second == 26)
   }
 }

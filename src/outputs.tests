@@ -2,12 +2,11 @@ import file_details
 import io
 import system { FakeDisk }
 import ./examples { closed, departed, reads, writes }
+import ./fake_disk { put, remove }
 import ./named { NamedOutputs }
 import ./names { Patterns }
 
 with Fs, Disk, FileInfo, FileControl = FakeDisk.new()
-
-fn put(name: Str, size: Size) { Fs.files[name] = List.filled(size, u8(0)) }
 
 // Returns what's added to a sample that has these files open.
 fn Outputs.additions(
@@ -32,6 +31,19 @@ fn Outputs.beside(
   expect added.departures == []
   added.files
 }
+
+type Replacement = nothing | file | folder | dangling_link | link_to_itself
+
+table Place  | path: Str {
+  plain      | "/m/work/job42/score.pdf"
+  in_folder  | "/m/tmp/job42/score.pdf"
+  capitals   | "/m/tmp/Violin.pdf"
+  unfinished | "/m/score.7.part"
+  by_pattern | "/m/draft-1.pdf"
+}
+
+type FileSize = Int where 0 <= it <= 9
+type Deed = write(Place, FileSize) | remove(Place) | use_scratch_file
 
 test "an output is followed once it has been seen open, even if it's removed for a while" {
   var outputs = Outputs.new()
@@ -76,7 +88,7 @@ test "of many outputs, the most recent are followed" {
   expect outputs.beside([]) == List.filled_by(256, page => closed("/m/page{page + 44}", 1))
 }
 
-test "once one has been pushed out, the rest only show when they grow, shrink or go" {
+test "once an output has been pushed out, the rest only show when they grow, shrink or go" {
   var outputs = Outputs.new()
   for page in 0..300 {
     put("/m/page{page}", 5)
@@ -121,7 +133,7 @@ test "only a regular file with a path is followed" {
   var outputs = Outputs.new()
   named: List<Path> = ["/m"]
   put("/m/score.ly", 5)
-  put("(deleted)", 5)
+  put("./(deleted)", 5)
   _ = outputs.beside([writes("(deleted)", 5)], named: named)
   expect outputs.beside([], named: named) == []
 }
@@ -145,8 +157,6 @@ test "the files in an output folder take no other output's place" {
   _ = outputs.beside(List.filled_by(300, page => writes("/m/out/{page}", 1)), named: named)
   expect outputs.beside([], named: named) == [closed("/m/outline.pdf", 5)]
 }
-
-type Replacement = nothing | file | folder | dangling_link | link_to_itself
 
 test "whatever takes the place of an output or its folder, it's gone until it's written again" {
   place: Path = each("/m/pages", "/m/pages/1.pdf")
@@ -176,17 +186,6 @@ test "whatever takes the place of an output or its folder, it's gone until it's 
   expect outputs.beside([], named: named) == [closed("/m/pages/1.pdf", 5)]
 }
 
-table Place  | path: Str {
-  plain      | "/m/work/job42/score.pdf"
-  in_folder  | "/m/tmp/job42/score.pdf"
-  capitals   | "/m/tmp/Violin.pdf"
-  unfinished | "/m/score.7.part"
-  by_pattern | "/m/draft-1.pdf"
-}
-
-type FileSize = Int where 0 <= it <= 9
-type Deed = write(Place, FileSize) | remove(Place) | use_scratch_file
-
 test "wherever an output is kept, and whatever became of it, a sample shows each new greatest size" (
   deeds: List<Deed>,
 ) {
@@ -198,7 +197,7 @@ test "wherever an output is kept, and whatever became of it, a sample shows each
     var open = List<File>()
     match deed {
       :write(place, size) => put(place.path, size)
-      :remove(place) => io.remove(system.any_path(place.path))
+      :remove(place) => remove(place.path)
       :use_scratch_file => open.push(writes("/m/tmp/S{at}x.ps", 1))
     }
 
@@ -216,7 +215,7 @@ test "an output that's remade in every round outlasts any number of scratch file
   var outputs = Outputs.new()
   _ = outputs.beside([writes(path, 0)], naming)
   for round in 1..=4 {
-    io.remove(system.any_path(path))
+    remove(path)
     _ = outputs.beside(List.filled_by(200, n => writes("/m/tmp/S{round}x{n}.ps", 1)), naming)
     expect outputs.beside([], naming) == []
     put(path, round)
