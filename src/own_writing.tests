@@ -110,7 +110,7 @@ test "each write of a job that doesn't append is growth, even over a report" {
   }
 }
 
-test "other files are left as they are" {
+test "a file that the reports don't go to is left as it is" {
   var file = nohup_out(5, true, none), own = OwnWriting.new(nohup)
   file.report(edit own, 100)
   other = OpenFile { ..file.seen(0), id: FileId { device: 1, inode: 8 } }

@@ -22,7 +22,7 @@ test "a loop is found, however many temporary files are made in each of its step
   expect is_found(step: each(5, 12, 20, 30, 45, 70, 200), odds: each(1, 2, 3, 5), seed: each(0..3))
 }
 
-test "they only become steps when nothing else has changed for ten of them, or for far longer than before" {
+test "temporary files become steps after ten with no other change, or far more than before" {
   var pile = Pile.new()
   for offset, (total, unshown) in [(12, 10), (40, 36)] {
     for count in 1..=total {
