@@ -53,8 +53,8 @@ fn has_named_pieces(word: Str, pieces: [Str], naming: Naming) -> Bool {
     or matches == 1 and not naming.temporary.has(word) and not naming.names_folder_of(word)
 }
 
-// Either the path plainly begins here, or it follows an option such as -o, --out= or pdf:. With a
-// digit in it, as run-12: has, that may be the start of a made-up name instead.
+// Either the path plainly begins here, or it follows an option such as -o, --out= or pdf:. Only an
+// option that ends in = may have a digit, since run-12: is the start of a made-up name.
 fn is_set_off(before: Str, path: Str) -> Bool {
   if ["/", "./", "../"].any(top => path.starts_with(top)) { return true }
   not before.has('/')

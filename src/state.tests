@@ -1,4 +1,4 @@
-import ./examples { reads, writes }
+import ./examples { departed, reads, writes }
 import ./names { Patterns }
 
 test "order, temporary names and logs make no difference to a state" {
@@ -19,6 +19,19 @@ test "order, temporary names and logs make no difference to a state" {
     files: [reads("/m/score.ly", 7), writes("/tmp/gs_*", 90)],
     helpers: ["cat", "gs /tmp/gs_*"],
   }
+}
+
+test "a state's departures are masked and sorted as its files are, and leave out logs" {
+  departures = [departed("/tmp/A/1.pdf", 9), departed("/m/run.log", 5), departed("/tmp/B/1.pdf", 7)]
+  expect State.of(Sample { departures }, Naming { logs: Patterns.new(["*.log"]) })
+    == State { departures: [departed("/tmp/*/1.pdf", 7), departed("/tmp/*/1.pdf", 9)] }
+}
+
+test "the first name whose marks differ decides which state is ahead, even if it's a departure" {
+  (name, is_ahead) = each(("/m/a.pdf", false), ("/m/z.pdf", true))
+  earlier = State { files: [reads("/m/score.ly", 1)], departures: [departed(name, 9)] }
+  later = State { files: [reads("/m/score.ly", 2)], departures: [departed(name, 8)] }
+  expect later.is_ahead_of(earlier) == is_ahead and not later.is_ahead_of(later)
 }
 
 test "a shape and its marks hold the whole state" (state: State) {

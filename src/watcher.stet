@@ -11,7 +11,7 @@ import ./news { NewsRecord, later, own_growth }
 import ./novelty { Familiar, News }
 import ./progress
 import ./search { Repeats }
-import ./state { File, Finding, Sample, State }
+import ./state { Sample, State }
 import ./sweeps { Sweeps }
 import ./trail { Seen, Trail }
 

@@ -3,6 +3,7 @@
 import random
 import ./examples { closed, reads, writes }
 import ./names { Patterns }
+import ./state { File, Finding }
 
 pub fn new_watcher() -> Watcher {
   Watcher.new(Rules { naming: Naming { logs: Patterns.new(["*.log"]) }, repeats: 4, patience: 30s })
